@@ -1,0 +1,39 @@
+# Notes
+
+## Open questions
+The brief leaves these open. Each has the answer that the app gives today.
+
+1. **Which price is "today's"?** This calendar month's. Until that has been entered, estimates use the newest price there is, and nothing can be accepted, since an old price could cost a member their growth for good.
+2. **Are the missed units rounded?** No. They're shown to four places, but the cost comes from the exact fraction, and only that cost is rounded, upward, for each correction.
+3. **Which price mustn't change after the preview?** Neither today's nor the missed month's. One that's changed and then changed back counts as changed.
+4. **Can a member have two corrections for one month?** Not two open ones from the same employer. Once one is accepted, the clerk may add another by saying that it's a further amount.
+5. **What if a price turns out to be wrong after an acceptance?** The price can be mended, but the sum stays fixed. There's no way to reverse an acceptance.
+6. **Which currency and time zone?** US dollars, and months begin and end in UTC.
+7. **Is there a list of members?** No. A clerk gives a member's number and name, and the administrator checks them.
+
+## Rules that always hold
+### Who may see and do what
+- A visitor can only sign in or reset a password. Nobody joins without an administrator's invitation.
+- A clerk works for at most one employer. They see the prices and that employer's corrections, and can't find out anything about another employer's.
+- Only an employer's own clerks hand in, amend or withdraw its corrections.
+- An administrator sees everything. Only they enter prices, add employers, say whom a clerk works for, and accept or return a correction. They can't alter what a clerk handed in.
+
+### Money
+- The employer owes the greater of the missed amount and today's cost of the missed units, rounded up to a cent.
+- No member gets less than was missed, or too little to buy the missed units.
+- The shortfall and the lost growth add up to what's owed, and the lost growth is never negative.
+
+### Corrections
+- A correction names a member, a month that has ended, and an amount above zero.
+- Only a waiting correction is accepted, and only at the prices that are saved at that moment.
+- Acceptance is refused if a price, or the correction, has changed since the preview.
+- An accepted sum never changes.
+- No correction is ever deleted, and each change adds a line to its history.
+- An employer never has two open corrections for the same member and month.
+- No month has a price before it has begun.
+
+## Other things that a user would notice
+- An amount is from $0.01 to $1,000,000. A unit price is from $0.01 to $10,000, with up to four decimals.
+- A correction can be handed in before its month has a price. It waits until there is one.
+- A returned correction has a reason. The clerk amends it and hands it in again, or withdraws it for good.
+- Each employer's corrections are numbered from 1.
