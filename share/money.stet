@@ -1,0 +1,8 @@
+// Sums of money, and the price of the fund's units.
+
+pub type Usd = Decimal(2)
+
+// Funds quote their units more finely than to the cent.
+pub type UsdPerUnit = Decimal(4)
+
+pub type Price = UsdPerUnit where 0.01 <= it <= 10_000, "Enter a price from $0.01 to $10,000."

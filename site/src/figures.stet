@@ -1,0 +1,11 @@
+// How the page writes its figures.
+import locale
+import ../../share/money { UsdPerUnit }
+
+pub fn unit_price(price: UsdPerUnit) -> Text { locale.money(price, "USD", decimals: 4) }
+
+// Gives text such as "+2.5%".
+pub fn price_move(from: UsdPerUnit, to: UsdPerUnit) -> Text {
+  sign = if to > from { "+" } else { "" }
+  "{sign}{locale.percent(F64(to) / F64(from) - 1.0, decimals: 1)}"
+}

@@ -1,0 +1,13 @@
+// A list of months to choose from, since some browsers have no picker for a month.
+import time { YearMonth }
+import ../../share/months
+
+const months_offered = 30 * 12
+
+pub view MonthOptions(newest: YearMonth) {
+  <option value="">"Choose a month"</option>
+  for age in 0..months_offered {
+    month = newest.plus_months(-age) else continue
+    <option value="{month}">{months.name(month)}</option>
+  }
+}

@@ -1,0 +1,58 @@
+// The dialogs in which an administrator enters a month's price, or changes it.
+import editing { Draft }
+import time { YearMonth }
+import widgets/dialog
+import ../../share/months
+import ../../src/prices { PriceRow }
+import ./layout { Field, FormButtons }
+import ./month_options { MonthOptions }
+
+pub view NewPriceDialog(month: YearMonth?, this_month: YearMonth, on.close) {
+  <dialog.Dialog aria-label="New price" on.close={on.close()}>
+    <h2>"Enter a price"</h2>
+    <form
+      on.submit={
+        await Server.prices.add(form)
+        on.close()
+      }
+    >
+      <div>
+        <label>
+          "Month"
+          <select name="month" value={month} required><MonthOptions newest={this_month}/></select>
+        </label>
+      </div>
+      <Field
+        label="Unit price"
+        name="price"
+        inputmode="decimal"
+        placeholder="0.0000"
+        required
+        autofocus={month is not none}
+      />
+      <FormButtons label="Save price" on.cancel={on.close()}/>
+    </form>
+  </dialog.Dialog>
+}
+
+pub view ChangePriceDialog(row: PriceRow, on.close) {
+  var draft = Draft.of(row.price)
+
+  <dialog.Dialog aria-label="Change a price" on.close={on.close()}>
+    <h2>"The price for {months.name(row.month)}"</h2>
+    <form
+      edits={edit @draft}
+      key={"{row.month}"}
+      on.submit={
+        await Server.prices.change(row.month, form)
+        on.close()
+      }
+    >
+      <Field label="Unit price" inputmode="decimal" value={edit @draft} required autofocus/>
+      <p class="muted">
+        "Open corrections will use the new price. Accepted sums stay as they are."
+      </p>
+      <FormButtons label="Save price" on.cancel={on.close()}/>
+    </form>
+  </dialog.Dialog>
+}

@@ -1,0 +1,4 @@
+// What the tests of several features share.
+import time { YearMonth }
+
+pub fn month(text: Str) -> YearMonth { YearMonth.parse(text) else panic("that isn't a month") }

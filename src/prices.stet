@@ -1,0 +1,61 @@
+// The monthly price of the fund's units. Everyone who is signed in may read it.
+import calls { Edit }
+import fields
+import time { YearMonth }
+import server/backend { Now, Staff, Tx, User }
+import ../share/money { Price }
+import ../share/months
+import ./state { MonthPrice, PriceEntry, State }
+
+// `replaced` has the month's earlier prices, oldest first.
+pub data PriceRow { key month: YearMonth, price: Price, entered_at: Moment, replaced: List<Price> }
+
+pub PriceRow is fields.Fields
+
+// The rows are in the order of their months.
+pub data PriceList { this_month: YearMonth, rows: List<PriceRow> }
+
+export query list(_: User, db: State, now: Now) -> PriceList {
+  rows = db.prices.all().to_list().map(((month, saved)) => PriceRow {
+    month,
+    price: saved.current.price,
+    entered_at: saved.current.entered_at,
+    replaced: saved.replaced.map(entry => entry.price),
+  })
+
+  PriceList { this_month: months.containing(now), rows }
+}
+
+export mutation add(_: Staff, edit db: State, edit tx: Tx, month: YearMonth, price: Price) {
+  if month > months.containing(tx.now) {
+    fail calls.invalid("{months.name(month)} hasn't begun yet.", field: "month")
+  }
+
+  if db.prices.has(month) {
+    fail calls.invalid("{months.name(month)} already has a price.", field: "month")
+  }
+
+  db.prices.insert(month, MonthPrice { current: new_entry(tx, price) })
+}
+
+export mutation change(
+  _: Staff,
+  edit db: State,
+  edit tx: Tx,
+  month: YearMonth,
+  price: Edit<Price>,
+) -> Price {
+  var saved = db.prices.get(month) else fail calls.not_found("That month has no price yet.")
+  new_price = price.over(saved.current.price)
+  if new_price != saved.current.price {
+    saved.replaced.push(saved.current)
+    saved.current = new_entry(tx, new_price)
+    db.prices.put(month, saved)
+  }
+
+  new_price
+}
+
+fn new_entry(tx: Tx, price: Price) -> PriceEntry {
+  PriceEntry { price, entered_by: tx.user_id, entered_at: tx.now }
+}

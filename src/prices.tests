@@ -1,0 +1,66 @@
+import test_tabs { css }
+import server/scenarios
+import ./account { joined, signed_in }
+import ./helpers { month }
+import ./main { play }
+
+test "prices are listed newest first, each with its change from the month before"
+    with scenarios, test_tabs {
+  play(() => {
+    tab = signed_in("admin").open_tab("/")
+    expect tab.is_visible("No prices have been entered yet.")
+    for (when, price) in [
+      ("2027-02", "12.5"), ("2026-11", "8"), ("2027-03", "12"), ("2027-01", "10"),
+    ] {
+      tab.click("Enter a price")
+      tab.type("Month", when)
+      tab.type("Unit price", price)
+      tab.click("Save price")
+    }
+
+    expect tab.texts(css("td.month"))
+      == ["March 2027", "February 2027", "January 2027", "November 2026"]
+    expect tab.texts(css("td.price")) == ["$12.0000", "$12.5000", "$10.0000", "$8.0000"]
+    expect tab.texts(css("td.move")) == ["-4.0%", "+25.0%", "", ""]
+  })
+}
+
+test "a price that's changed shows what it was" with scenarios, test_tabs {
+  play(() => {
+    admin = signed_in("admin")
+    admin.send(Server.prices.add(month("2027-03"), 120))
+    tab = admin.open_tab("/")
+    tab.click("Change the price for March 2027")
+    tab.type("Unit price", "0")
+    tab.click("Save price")
+    expect tab.is_visible("Enter a price from $0.01 to $10,000.")
+    tab.type("Unit price", "12")
+    tab.click("Save price")
+    expect tab.texts(css("td.price")) == ["$12.0000"] and tab.is_visible("was $120.0000")
+  })
+}
+
+test "a price can't be for a month to come, or overwrite one that wasn't seen" with scenarios {
+  play(() => {
+    (admin, march) = (signed_in("admin"), month("2027-03"))
+    expect admin.send(Server.prices.add(month("2027-04"), 10)) fails e
+      and e.message == "April 2027 hasn't begun yet."
+    admin.send(Server.prices.add(march, 10))
+    expect admin.send(Server.prices.add(march, 11)) fails e
+      and e.message == "March 2027 already has a price."
+    expect admin.send(Server.prices.change(march, Edit.of(9, 11))) fails e
+      and e.code == "changed_elsewhere"
+  })
+}
+
+test "a clerk can read the prices, but can't enter one" with scenarios, test_tabs {
+  play(() => {
+    signed_in("admin").send(Server.prices.add(month("2027-03"), 12))
+    ann = joined("ann")
+    tab = ann.open_tab("/")
+    expect tab.texts(css("td.price")) == ["$12.0000"] and not tab.is_visible("Enter a price")
+    expect ann.send(Server.prices.add(month("2027-02"), 1)) fails e and e.kind is :forbidden
+    expect ann.send(Server.prices.change(month("2027-03"), Edit.of(12, 1))) fails e
+      and e.kind is :forbidden
+  })
+}
