@@ -9,8 +9,10 @@ import ../share/months
 import ./roles { Role }
 
 // A form shows the message that follows each `where`.
-pub type UserName = Text
+pub type Name = Text
   where not it.is_blank() and it.char_count() <= 100, "Enter a name of up to 100 characters."
+
+pub data Employer { name: Name }
 
 pub data PriceEntry { price: Price, entered_by: Text, entered_at: Moment }
 
@@ -19,7 +21,10 @@ pub data MonthPrice { current: PriceEntry, replaced: List<PriceEntry> = [] }
 
 pub type State {
   // By user id. Show these to others, and not email addresses.
-  pub names: store.Table<Text, UserName> = store.Table(),
+  pub names: store.Table<Text, Name> = store.Table(),
+  pub employers: store.Table<Text, Employer> = store.Table(),  // by id
+  // the id of each clerk's employer, by user id
+  pub clerks: store.Table<Text, Text> = store.Table(),
   pub prices: store.Table<YearMonth, MonthPrice> = store.Table(),
 }
 
@@ -33,30 +38,44 @@ pub const store_options: saved_state.Options = saved_state.Options {
     token_transport: :cookie,
     names: :confirmed_emails,
     // So that an admin who leaves can be removed by another. Any admin can then demote or disable
-    // the rest, so say that in your README.
-    top_role: Role.admin.rank(),
+    // the rest.
+    top_role: Role.administrator.rank(),
   },
 }
 
 pub State is saved_state.Stored {
   keeps_members = true
   keeps_jobs = true
-  staff_role = Role.staff.rank()  // The lowest rank for an export that takes `Staff`.
+  staff_role = Role.administrator.rank()  // The lowest rank for an export that takes `Staff`.
 
   // This runs after every change, whichever mutation, job or sign-up made it. If a rule is broken,
   // nothing is saved. state.tests breaks each rule on purpose.
   fn rules(before: State, after: State, edit tx: saved_state.Tx) {
-    State { names, prices } = after
+    State { names, employers, clerks, prices } = after
+    is_administrator = tx.role >= Role.administrator.rank()
 
     only_own_name = names.all_changes(before.names, (member_id, _, _) => member_id == tx.user_id)
     tx.guard_rule(
-      "only staff can set someone else's name",
-      only_own_name or tx.role >= Role.staff.rank(),
+      "only an administrator sets someone else's name",
+      only_own_name or is_administrator,
     )
+
+    kept_setting_up = tx.keeps_rule(
+      "only an administrator adds employers, and says whom a clerk works for",
+      employers.all_changes(before.employers, (_, _, _) => is_administrator)
+        and clerks.all_changes(before.clerks, (_, _, _) => is_administrator),
+    )
+    proved require kept_setting_up
+
+    kept_employers = tx.keeps_rule(
+      "an employer is never removed",
+      employers.all_changes(before.employers, (_, _, employer) => employer is not none),
+    )
+    proved require kept_employers
 
     kept_pricing = tx.keeps_rule(
       "only an administrator enters prices",
-      prices.all_changes(before.prices, (_, _, _) => tx.role >= Role.staff.rank()),
+      prices.all_changes(before.prices, (_, _, _) => is_administrator),
     )
     proved require kept_pricing
 

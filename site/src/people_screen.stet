@@ -1,76 +1,67 @@
-// The staff's list of accounts. For anyone else the query is refused, and they get the error page.
-import ../../src/account
-import ../../src/people { Person }
-import ../../src/roles { Role }
-import ./layout { Field, Shell }
+// The administrator's list of accounts.
+import avatar { Avatar }
+import icons { Icon }
+import widgets/menus { Menu, MenuItem }
+import ../../src/employers { Employer }
+import ../../src/people { Person, Position }
+import ./layout { Shell }
+import ./people_forms { InviteDialog, PositionDialog }
 
 view PeopleScreen() at "/people" in Shell {
   live everyone = await Server.people.list()
-  live is_admin = await Server.account.is_admin()
+  live choices = await Server.employers.list()
+  var is_inviting = false
 
   <title>"People"</title>
-  <h1>"People"</h1>
+  <header>
+    <hgroup><h1>"People"</h1><p>"Who can sign in, and whom they work for."</p></hgroup>
+    <button class="primary" on.click={@is_inviting = true}>
+      <Icon name={icons.plus}/>"Invite someone"
+    </button>
+  </header>
   <ul class="list">
-    for person in @everyone { <PersonRow person={person} is_admin={@is_admin}/> }
+    for person in @everyone { <PersonRow person={person} choices={@choices}/> }
   </ul>
-  <h2>"Invite someone"</h2>
-  <form
-    class="card"
-    on.submit={
-      await Server.people.invite(form)
-      form.reset()
-    }
-  >
-    <Field label="Their name" name="name" required autocomplete="off"/>
-    <Field label="Their email" name="email" type="email" required autocomplete="off"/>
-    <label>
-      "Their role"
-      <select name="role">
-        for role in Role.all.filter(it => @is_admin or it is :member) key role {
-          <option value={role}>{role.name}</option>
-        }
-      </select>
-    </label>
-    if @is_admin {
-      <p class="muted">"An admin can demote or disable any other admin, including you."</p>
-    }
-    <button class="primary">"Invite"</button>
-  </form>
+  if @is_inviting {
+    <InviteDialog choices={@choices} on.close={@is_inviting = false}/>
+  }
 }
 
-view PersonRow(person: Person, is_admin: Bool) {
+view PersonRow(person: Person, choices: List<Employer>) {
+  var is_moving = false
+
   <li tabindex="-1">
-    <div>
-      "{person.name} ({person.email})"
-      <small>
-        {person.role.name}
-        if person.is_invited { ", invited" }
-      </small>
-    </div>
+    <Avatar name={person.name}/>
+    <div><strong>{person.name}</strong><small>{person.email}</small></div>
+    if person.is_invited { <span class="badge warning">"Invited"</span> }
+    if person.is_disabled { <span class="badge danger">"Disabled"</span> }
+    <span class="position">{describe(person.position, choices)}</span>
     if person.may_change {
-      for role in Role.all.filter(it => is_admin and it != person.role) key role {
-        <button
-          aria-label="Make {person.email} {role.name}"
-          on.click={await Server.people.set_role(person.id, role)}
-        >
-          "Make {role.name}"
-        </button>
-      }
-      verb = if person.is_disabled { "Enable" } else { "Disable" }
-      <button
-        aria-label="{verb} {person.email}"
-        on.click={await Server.people.set_disabled(person.id, not person.is_disabled)}
-      >
-        {verb}
-      </button>
-      if person.is_invited {
-        <button
-          aria-label="Delete {person.email}"
-          on.click={await Server.people.withdraw(person.id)}
-        >
-          "Delete"
-        </button>
-      }
+      <Menu class="ghost icon" aria-label="Manage {person.email}">
+        view label() { <Icon name={icons.ellipsis}/> }
+        <MenuItem on.click={@is_moving = true}>"Change role or employer"</MenuItem>
+        <MenuItem on.click={await Server.people.set_disabled(person.id, not person.is_disabled)}>
+          if person.is_disabled { "Enable" } else { "Disable" }
+        </MenuItem>
+        if person.is_invited {
+          <MenuItem on.click={await Server.people.withdraw(person.id)}>
+            "Withdraw invitation"
+          </MenuItem>
+        }
+      </Menu>
+    } else {
+      <span class="badge">"You"</span>
+    }
+    if @is_moving {
+      <PositionDialog person={person} choices={choices} on.close={@is_moving = false}/>
     }
   </li>
+}
+
+fn describe(position: Position, choices: [Employer]) -> Text {
+  match position {
+    :administrator => "Administrator"
+    :clerk(id) => "Clerk at {choices.first_where(it => it.id == id)?.name else "a new employer"}"
+    :unassigned => "No employer"
+  }
 }

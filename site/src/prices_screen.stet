@@ -12,7 +12,7 @@ import ./price_forms { ChangePriceDialog, NewPriceDialog }
 
 view PricesScreen() at "/" in Shell {
   live list = await Server.prices.list()
-  live is_staff = await Server.account.is_staff()
+  live me = await Server.account.me()
   live is_up_to_date = @list.rows.last()?.month == @list.this_month
   var is_adding = false
 
@@ -22,13 +22,13 @@ view PricesScreen() at "/" in Shell {
       <h1>"Unit prices"</h1>
       <p>"What one unit of the plan's fund cost in each month."</p>
     </hgroup>
-    if @is_staff {
+    if @me.is_administrator {
       <button class="primary" on.click={@is_adding = true}>
         <Icon name={icons.plus}/>"Enter a price"
       </button>
     }
   </header>
-  <PriceTable rows={@list.rows} may_change={@is_staff}/>
+  <PriceTable rows={@list.rows} may_change={@me.is_administrator}/>
   if @is_adding {
     <NewPriceDialog
       month={if @is_up_to_date { none } else { @list.this_month }}

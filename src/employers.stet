@@ -1,0 +1,42 @@
+// The employers in the plan.
+import calls { Edit }
+import unicode
+import extra/text_order
+import server/backend { Staff, Tx }
+import ./state { State }
+
+pub type Name = state.Name
+pub data Employer { key id: Text, name: Name }
+
+pub fn name_of(db: State, id: Str) -> Text {
+  db.employers.get(id)?.name else panic("an employer is never removed")
+}
+
+export query list(_: Staff, db: State) -> List<Employer> {
+  var all = db.employers.all().map(row => Employer { id: row.key(), name: row.value().name })
+  text_order.sort_by(edit all, employer => employer.name)
+  all
+}
+
+export mutation add(_: Staff, edit db: State, edit tx: Tx, name: Name) -> Text {
+  id = tx.new_id()
+  save(edit db, id, name)
+  id
+}
+
+export mutation rename(_: Staff, edit db: State, id: Text, name: Edit<Name>) -> Name {
+  saved = db.employers.get(id) else fail calls.not_found("There's no such employer.")
+  new_name = name.over(saved.name)
+  save(edit db, id, new_name)
+  new_name
+}
+
+fn save(edit db: State, id: Str, name: Name) {
+  for row in db.employers.all() {
+    if row.key() != id and unicode.name_key(row.value().name) == unicode.name_key(name) {
+      fail calls.invalid("There's already an employer with that name.", field: "name")
+    }
+  }
+
+  db.employers.put(id, state.Employer { name })
+}
