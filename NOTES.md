@@ -30,7 +30,7 @@ The brief leaves these open. Each has the answer that the app gives today.
 - An accepted sum never changes.
 - No correction is ever deleted, and each change adds a line to its history.
 - An employer never has two open corrections for the same member and month.
-- No month has a price before it has begun.
+- No month gets a price before it has begun.
 
 ## Other things that a user would notice
 - An amount is from $0.01 to $1,000,000. A unit price is from $0.01 to $10,000, with up to four decimals.

@@ -1,5 +1,8 @@
 // Who may see and do what. Queries and mutations ask a Viewer, and don't test the user themselves.
+import calls
 import server/backend { User }
+import server/private_rows { Private }
+import ./correction { Correction, Id }
 import ./roles
 import ./state { State }
 
@@ -24,6 +27,27 @@ pub fn Viewer.may_see(self, employer_id: Str) -> Bool {
   @is_administrator or @employer_id == employer_id
 }
 
-pub fn Viewer.employer_ids(self, db: State) -> List<Text> {
-  db.employers.all().keys().filter(id => @may_see(id))
+// Returns the id of the employer whose corrections the viewer may write.
+pub fn Viewer.own_employer(self) -> Text {
+  @employer_id else fail calls.forbidden("Only an employer's payroll clerk can do that.")
+}
+
+// Returns none if the correction is another employer's.
+pub fn Viewer.open(self, stored: Private<Correction>) -> Correction? {
+  claim (result is not none) == (@is_administrator or @employer_id == stored.owner)
+
+  if @may_see(stored.owner) { stored.read(private_rows.read_as(stored.owner)) } else { none }
+}
+
+pub fn Viewer.corrections_of_member(
+  self,
+  db: State,
+  employer_id: Str,
+  member: Str,
+) -> List<(Id, Correction)> {
+  @open_all(db.corrections.all_with_key(it => it.member, (employer_id, member)).to_list())
+}
+
+fn Viewer.open_all(self, rows: [(Id, Private<Correction>)]) -> List<(Id, Correction)> {
+  rows.filter_map(((id, stored)) => some((id, try @open(stored))))
 }

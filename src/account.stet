@@ -1,13 +1,12 @@
 // Joining, signing in, and a user's own account.
 import calls
 import server/backend { Password, Session, User }
+import ../share/entries { Name }
 import ../share/joining { anyone_may_join }
 import ./access
 import ./account_mail
 import ./employers
 import ./state { database, State }
-
-pub type Name = state.Name
 
 pub fn name_of(db: State, user_id: Str) -> Text { db.names.get(user_id) else "" }
 

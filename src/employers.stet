@@ -3,9 +3,9 @@ import calls { Edit }
 import unicode
 import extra/text_order
 import server/backend { Staff, Tx }
+import ../share/entries { Name }
 import ./state { State }
 
-pub type Name = state.Name
 pub data Employer { key id: Text, name: Name }
 
 pub fn name_of(db: State, id: Str) -> Text {

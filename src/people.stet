@@ -7,8 +7,8 @@ import calls { Edit }
 import server/backend { After, Staff, Tx }
 import server/members
 import server/password_reset
+import ../share/entries { Name }
 import ./account
-import ./account { Name }
 import ./account_mail
 import ./roles
 import ./roles { Role }

@@ -4,6 +4,7 @@ import server/http
 import ./account
 import ./account_mail
 import ./employers
+import ./filing
 import ./people
 import ./prices
 import ./reset
@@ -20,6 +21,7 @@ pub fn config() -> http.Config {
 pub fn add(edit router: backend.Router) {
   account.add_routes(edit router)
   employers.add_routes(edit router)
+  filing.add_routes(edit router)
   people.add_routes(edit router)
   prices.add_routes(edit router)
   reset.add_routes(edit router)

@@ -1,16 +1,18 @@
 // What the server saves, and the rules that it follows. Rows are held in memory, and each change is
 // synced to a log on disk before the reply is sent.
+part correction_rules
+
 import time { YearMonth }
 import server/members
+import server/private_rows { Private }
 import server/saved_state
 import server/store
+import ../share/costing
+import ../share/entries { Name }
 import ../share/money { Price }
 import ../share/months
+import ./correction { Correction, Id, Settlement, Stamp }
 import ./roles { Role }
-
-// A form shows the message that follows each `where`.
-pub type Name = Text
-  where not it.is_blank() and it.char_count() <= 100, "Enter a name of up to 100 characters."
 
 pub data Employer { name: Name }
 
@@ -19,6 +21,23 @@ pub data PriceEntry { price: Price, entered_by: Text, entered_at: Moment }
 // `replaced` has the month's earlier prices, oldest first.
 pub data MonthPrice { current: PriceEntry, replaced: List<PriceEntry> = [] }
 
+pub data CorrectionIndexes {
+  employer: store.Index<Text>,
+  member: store.Index<(Text, Text)>,           // by employer and member
+  open: store.Index<(Text, Text, YearMonth)>,  // by employer, member and month
+}
+
+pub CorrectionIndexes is store.Indexes<Id, Private<Correction>> {
+  fn add_keys(edit self, id: Id, stored: Private<Correction>) {
+    saved = stored.read_for_index(@member)
+    @employer.add(id.employer_id)
+    @member.add((id.employer_id, saved.details.member()))
+    if saved.is_open() {
+      @open.add_unique((id.employer_id, saved.details.member(), saved.details.month))
+    }
+  }
+}
+
 pub type State {
   // By user id. Show these to others, and not email addresses.
   pub names: store.Table<Text, Name> = store.Table(),
@@ -26,9 +45,19 @@ pub type State {
   // the id of each clerk's employer, by user id
   pub clerks: store.Table<Text, Text> = store.Table(),
   pub prices: store.Table<YearMonth, MonthPrice> = store.Table(),
+
+  // Each one's owner is its employer.
+  pub corrections: store.Table<Id, Private<Correction>, store.InMemory, CorrectionIndexes> =
+    store.Table(),
 }
 
 pub State is store.Tables
+
+pub fn State.save(edit self, id: Id, take saved: Correction) {
+  @corrections.put(id, Private(id.employer_id, saved))
+}
+
+pub fn stamp(tx: saved_state.Tx) -> Stamp { Stamp { user_id: tx.user_id, at: tx.now } }
 
 pub const database = saved_state.Database<State>.new()
 
@@ -51,7 +80,7 @@ pub State is saved_state.Stored {
   // This runs after every change, whichever mutation, job or sign-up made it. If a rule is broken,
   // nothing is saved. state.tests breaks each rule on purpose.
   fn rules(before: State, after: State, edit tx: saved_state.Tx) {
-    State { names, employers, clerks, prices } = after
+    State { names, employers, clerks, prices, corrections: _ } = after
     is_administrator = tx.role >= Role.administrator.rank()
 
     only_own_name = names.all_changes(before.names, (member_id, _, _) => member_id == tx.user_id)
@@ -81,9 +110,11 @@ pub State is saved_state.Stored {
 
     this_month = months.containing(tx.now)
     kept_no_forecasts = tx.keeps_rule(
-      "no month has a price before it has begun",
-      prices.all_changes(before.prices, (month, _, _) => month <= this_month),
+      "no month gets a price before it has begun",
+      prices.all_changes(before.prices, (month, was, _) => was is not none or month <= this_month),
     )
     proved require kept_no_forecasts
+
+    keep_correction_rules(before, after, edit tx)
   }
 }

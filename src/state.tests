@@ -1,8 +1,13 @@
 // These tests break each rule in `State.rules` on purpose. The mutations never do, so nothing else
 // would notice if a rule were weakened or removed.
-import ./helpers { month }
+import ../share/money { Usd }
+import ./correction { Event, Quote, QuotedPrice, Status }
+import ./helpers { missed, month }
 
-// Ann works for the mill, and Bo for the bakery.
+const march_first = month("2027-03").first_day().start_of_day()
+
+// Ann works for the mill, and Bo for the bakery. The mill has a correction that's waiting, one
+// that's accepted and one that's returned, each for $100 that has since grown by a fifth.
 fn sample_state() -> State {
   var db = State {}
   for (clerk, employer) in [("ann", "mill"), ("bo", "bakery")] {
@@ -10,7 +15,34 @@ fn sample_state() -> State {
     db.clerks.put(clerk, employer)
   }
 
+  set_price(edit db, "2027-01", 10)
+  set_price(edit db, "2027-03", 12)
+  statuses: List<Status> = [:waiting, accepted(12, 20), :returned("Why?")]
+  for i, status in statuses {
+    db.save(mill(i + 1), Correction {
+      details: missed("M{i}", "2027-01", 100),
+      status,
+      history: [event_by("ann")],
+    })
+  }
+
   db
+}
+
+fn mill(number: Int) -> Id { Id { employer_id: "mill", number } }
+
+fn event_by(user_id: Str) -> Event {
+  Event { step: :accepted, stamp: Stamp { user_id, at: march_first } }
+}
+
+fn accepted(price_now: Price, growth: Usd) -> Status {
+  quote = Quote {
+    then: QuotedPrice { month: month("2027-01"), price: 10, revision: 0 },
+    now: QuotedPrice { month: month("2027-03"), price: price_now, revision: 0 },
+    cost: costing.Cost { shortfall: 100, growth },
+  }
+
+  :accepted(Settlement { quote, accepted_at: march_first })
 }
 
 // Returns the name of the rule that this edit breaks, if it's made in March 2027. Only "admin" is
@@ -18,11 +50,21 @@ fn sample_state() -> State {
 fn broken_rule(user_id: Str, make_edit: fn(edit State)) -> Text? {
   before = sample_state()
   role = if user_id == "admin" { Role.administrator } else { Role.clerk }
-  now = month("2027-03").first_day().start_of_day()
-  var after = copy before, tx = saved_state.fake_tx(user_id, now, role.rank())
+  var after = copy before, tx = saved_state.fake_tx(user_id, march_first, role.rank())
   make_edit(edit after)
   saved_state.run_rules(before, after, edit tx)
   tx.broken_rule.map(rule => "{rule.text()}")
+}
+
+// The same, for an edit to one of the mill's corrections, which is added to its history.
+fn broken_by(user_id: Str, number: Int, make_edit: fn(edit Correction)) -> Text? {
+  broken_rule(user_id, db => {
+    var saved = opened(db.corrections.get(mill(number)))
+      else Correction { details: missed("new", "2027-01", 100), status: :waiting, history: [] }
+    saved.history.push(event_by(user_id))
+    make_edit(edit saved)
+    db.save(mill(number), saved)
+  })
 }
 
 fn set_price(edit db: State, when: Str, price: Price) {
@@ -40,7 +82,7 @@ test "only an administrator enters prices, and not for a month to come" {
   expect broken_rule("ann", db => set_price(edit db, "2027-03", 9))
     == "only an administrator enters prices"
   expect broken_rule("admin", db => set_price(edit db, "2027-04", 9))
-    == "no month has a price before it has begun"
+    == "no month gets a price before it has begun"
 }
 
 test "only an administrator adds employers, and says whom a clerk works for" {
@@ -49,4 +91,50 @@ test "only an administrator adds employers, and says whom a clerk works for" {
   expect broken_rule("ann", db => db.clerks.put("ann", "bakery")) == rule
   expect broken_rule("ann", db => db.employers.put("mill", Employer { name: "Mine" })) == rule
   expect broken_rule("admin", db => db.employers.remove("mill")) == "an employer is never removed"
+}
+
+test "a correction stays with its employer, and is never deleted" {
+  rule = "a correction stays with its employer, and is never deleted"
+  expect broken_rule(each("ann", "admin"), db => db.corrections.remove(mill(1))) == rule
+
+  misfiled = Private("bakery", Correction(missed("new", "2027-01", 1), event_by("ann").stamp))
+  expect broken_rule("ann", db => db.corrections.put(mill(4), misfiled)) == rule
+}
+
+test "clerks write corrections, and administrators decide on them" {
+  rule = "only its employer's clerks write a correction, and only an administrator decides on it"
+  expect broken_by("ann", each(1, 4), it => { it.details.missed = 5 }) is none
+  expect broken_by(each("bo", "admin", ""), each(1, 4), it => { it.details.missed = 5 }) == rule
+  expect broken_by("ann", 1, it => { it.status = accepted(12, 20) }) == rule
+  expect broken_by("admin", each(3, 4), it => { it.status = accepted(12, 20) }) == rule
+  expect broken_by("admin", 1, it => {
+    it.status = :returned("Too much.")
+    it.details.missed = 5
+  }) == rule
+}
+
+test "an accepted correction never changes" {
+  expect broken_by("ann", 2, it => { it.status = each(:waiting, :withdrawn) })
+    == "a correction that's accepted or withdrawn never changes"
+}
+
+test "a correction is for a month that has ended" {
+  expect broken_by("ann", each(1, 4), it => { it.details.month = month("2027-03") })
+    == "a correction is for a month that has ended"
+}
+
+test "acceptance fixes the sum that's owed at this month's price" {
+  expect broken_by("admin", 1, it => { it.status = accepted(12, 20) }) is none
+  expect broken_by("admin", 1, it => {
+    it.status = each(accepted(12, 19.99), accepted(11, 10), accepted(11, 20))
+  }) == "acceptance fixes the sum that's owed at this month's price"
+}
+
+test "a history can't be skipped, rewritten or forged" {
+  rule = "each change adds to a correction's history, with who made it and when"
+  expect broken_by("ann", 1, it => { it.history[each(0, 1)] = event_by("bo") }) == rule
+  expect broken_by("ann", 1, it => {
+    it.status = :withdrawn
+    it.history.truncate(1)
+  }) == rule
 }

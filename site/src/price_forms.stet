@@ -10,6 +10,7 @@ import ./month_options { MonthOptions }
 pub view NewPriceDialog(month: YearMonth?, this_month: YearMonth, on.close) {
   <dialog.Dialog aria-label="New price" on.close={on.close()}>
     <h2>"Enter a price"</h2>
+    // allow(unchecked-edit): the month is only a suggestion, and `add` never replaces a price.
     <form
       on.submit={
         await Server.prices.add(form)

@@ -1,0 +1,32 @@
+// What people type in. A form shows the message that follows each `where`.
+import time { YearMonth }
+import ./money { Amount }
+
+pub type Name = Text
+  where not it.is_blank() and it.char_count() <= 100, "Enter a name of up to 100 characters."
+
+pub type MemberNumber = Text
+  where is_member_number(it), "Enter a member number of up to 20 letters, digits or hyphens."
+
+pub fn is_member_number(text: Str) -> Bool {
+  1 <= text.size <= 20 and text.bytes.all(byte => byte is 'a'..='z' | 'A'..='Z' | '0'..='9' | '-')
+}
+
+pub type Note = Text where it.char_count() <= 500, "Keep the note to 500 characters."
+
+pub type Reason = Text
+  where not it.is_blank() and it.char_count() <= 500, "Give a reason, in up to 500 characters."
+
+// What a clerk hands in. `is_further` says that it's on top of a correction that has already been
+// accepted for the same member and month.
+pub data Details {
+  member_number: MemberNumber,
+  member_name: Name,
+  month: YearMonth,
+  missed: Amount,
+  note: Note = "",
+  is_further: Bool = false,
+}
+
+// Members are told apart by their numbers, in either case.
+pub fn Details.member(self) -> Text { @member_number.upper_ascii() }

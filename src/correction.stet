@@ -1,0 +1,35 @@
+// A correction as it's saved, and the steps that it can take.
+import json { Json }
+import time { YearMonth }
+import ../share/costing { Cost }
+import ../share/entries { Details, Reason }
+import ../share/money { Price }
+
+// Each employer's numbers start from 1, so they give away nothing about another's.
+pub data Id { employer_id: Text, number: Int }
+
+pub Id is Ordered, Json
+
+// `revision` counts the changes to that month's price, so that one which is undone still shows.
+pub data QuotedPrice { month: YearMonth, price: Price, revision: Int }
+
+pub data Quote { then: QuotedPrice, now: QuotedPrice, cost: Cost }
+pub data Settlement { quote: Quote, accepted_at: Moment }
+pub type Status = waiting | returned(Reason) | accepted(Settlement) | withdrawn
+
+pub type Step = handed_in(Details) | amended(Details) | returned(Reason) | accepted | withdrawn
+pub data Stamp { user_id: Text, at: Moment }
+pub data Event { step: Step, stamp: Stamp }
+
+// The history is in order, oldest first.
+pub data Correction { details: Details, status: Status, history: List<Event> }
+
+pub fn Correction.new(details: Details, stamp: Stamp) -> Correction {
+  Correction { details, status: :waiting, history: [Event { step: :handed_in(details), stamp }] }
+}
+
+pub fn Correction.is_open(self) -> Bool { @status is :waiting | :returned(_) }
+
+pub fn Correction.settlement(self) -> Settlement? {
+  if @status is :accepted(settlement) { settlement } else { none }
+}
