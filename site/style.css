@@ -5,12 +5,23 @@
 :root {
   --radius: 8px;
   --font-heading: Charter, "Bitstream Charter", "Sitka Text", Cambria, Georgia, serif;
+  --shortfall: light-dark(#1f4e79, #7fb0e0);
+  --growth: light-dark(#b9770e, #e9b552);
 }
 
 /* The frame */
 .brand { font-family: var(--font-heading); font-size: 1.2rem }
 .me { --gap: 0.5rem; flex-wrap: nowrap; color: inherit; text-decoration: none; line-height: 1.2 }
 .short-form { max-width: 28rem }
+.typed { white-space: pre-line; overflow-wrap: anywhere }
+
+/* A wide column, with a narrow one beside it if there's room. */
+.with-aside { display: grid; grid-template-columns: minmax(0, 1fr); gap: 1.5rem 2.5rem; align-items: start }
+.with-aside > .stack > h2 { margin-top: 0.75rem }
+
+@media (min-width: 60rem) {
+  .with-aside { grid-template-columns: minmax(0, 1fr) 22rem }
+}
 
 /* Signing in */
 .lobby { max-width: 28rem; padding-top: 10vh }

@@ -39,6 +39,12 @@ pub fn Viewer.open(self, stored: Private<Correction>) -> Correction? {
   if @may_see(stored.owner) { stored.read(private_rows.read_as(stored.owner)) } else { none }
 }
 
+// Another employer's correction gets the same refusal as one that doesn't exist.
+pub fn Viewer.correction(self, db: State, id: Id) -> Correction {
+  if db.corrections.get(id) is some(stored) and @open(stored) is some(saved) { return saved }
+  fail calls.not_found("There's no such correction.")
+}
+
 pub fn Viewer.corrections_of_member(
   self,
   db: State,

@@ -1,7 +1,9 @@
 import server/access_test { Customer }
 import server/scenarios { anonymous }
 import server/two_worlds
+import ../share/entries { MemberNumber }
 import ./account { signed_in }
+import ./helpers { hand_in }
 import ./main { play }
 import ./people { Invitation, invited }
 import ./employers
@@ -47,6 +49,7 @@ fn set_up_employer(name: Str) -> Customer {
   ((clerk, _), (signed_out, _)) = (invited(name, position), invited("old-{name}", position))
   (leaver, leaver_id) = invited("left-{name}", position)
   expect signed_out.post("/_calls/sign_out", "").status() == 204
+  _ = hand_in(clerk, MemberNumber.of(name) else panic("the names are plain words"), "2027-01", 100)
   Customer {
     people: [clerk],
     staff: [copy admin],

@@ -4,6 +4,7 @@ import time { YearMonth }
 import ../share/costing { Cost }
 import ../share/entries { Details, Reason }
 import ../share/money { Price }
+import ../share/stages { Stage }
 
 // Each employer's numbers start from 1, so they give away nothing about another's.
 pub data Id { employer_id: Text, number: Int }
@@ -14,10 +15,23 @@ pub Id is Ordered, Json
 pub data QuotedPrice { month: YearMonth, price: Price, revision: Int }
 
 pub data Quote { then: QuotedPrice, now: QuotedPrice, cost: Cost }
+
+pub Quote is Json
+
 pub data Settlement { quote: Quote, accepted_at: Moment }
 pub type Status = waiting | returned(Reason) | accepted(Settlement) | withdrawn
 
+pub table Status.stage(self) -> Stage {
+  :waiting     => :waiting
+  :returned(_) => :returned
+  :accepted(_) => :accepted
+  :withdrawn   => :withdrawn
+}
+
 pub type Step = handed_in(Details) | amended(Details) | returned(Reason) | accepted | withdrawn
+
+pub Step is Json
+
 pub data Stamp { user_id: Text, at: Moment }
 pub data Event { step: Step, stamp: Stamp }
 
@@ -29,7 +43,3 @@ pub fn Correction.new(details: Details, stamp: Stamp) -> Correction {
 }
 
 pub fn Correction.is_open(self) -> Bool { @status is :waiting | :returned(_) }
-
-pub fn Correction.settlement(self) -> Settlement? {
-  if @status is :accepted(settlement) { settlement } else { none }
-}

@@ -12,7 +12,7 @@ export mutation hand_in(user: User, edit db: State, edit tx: Tx, details: Detail
   employer_id = viewer.own_employer()
   id = Id { employer_id, number: db.corrections.count_by(it => it.employer, employer_id) + 1 }
   check_details(db, viewer, id, details, tx.now)
-  db.save(id, Correction(details, stamp(tx)))
+  db.add(id, Correction(details, stamp(tx)))
   id
 }
 

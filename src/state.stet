@@ -53,6 +53,10 @@ pub type State {
 
 pub State is store.Tables
 
+pub fn State.add(edit self, id: Id, take new: Correction) {
+  @corrections.insert(id, Private(id.employer_id, new))
+}
+
 pub fn State.save(edit self, id: Id, take saved: Correction) {
   @corrections.put(id, Private(id.employer_id, saved))
 }

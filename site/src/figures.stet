@@ -1,6 +1,8 @@
 // How the page writes its figures.
 import locale
-import ../../share/money { UsdPerUnit }
+import ../../share/money { Usd, UsdPerUnit }
+
+pub fn dollars(amount: Usd) -> Text { locale.money(amount, "USD") }
 
 pub fn unit_price(price: UsdPerUnit) -> Text { locale.money(price, "USD", decimals: 4) }
 

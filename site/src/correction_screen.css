@@ -1,0 +1,23 @@
+.history { margin: 0; padding: 0 0.3rem; list-style: none }
+.history p { margin: 0 }
+
+.history li {
+  position: relative;
+  margin: 0;
+  padding-bottom: 1rem;
+  padding-inline-start: 1.1rem;
+  border-inline-start: 2px solid var(--border);
+}
+
+.history li:last-child { padding-bottom: 0 }
+
+.history li::before {
+  content: "";
+  position: absolute;
+  top: 0.4rem;
+  inset-inline-start: -6px;
+  width: 10px;
+  height: 10px;
+  border-radius: 50%;
+  background: var(--shortfall);
+}

@@ -1,0 +1,48 @@
+// A correction as the page is shown it.
+import fields
+import server/backend { User }
+import ../share/entries { Details }
+import ../share/stages { Stage }
+import ./access
+import ./account
+import ./correction { Correction, Id, Quote, Step }
+import ./employers
+import ./quotes
+import ./state { State }
+
+// `quote` is none if the correction was withdrawn, or if its month has no price yet.
+pub data Row { key id: Id, employer: Text, details: Details, stage: Stage, quote: Quote? }
+
+pub Row is fields.Fields
+
+pub fn row(db: State, id: Id, saved: Correction) -> Row {
+  Row {
+    id,
+    employer: employers.name_of(db, id.employer_id),
+    details: saved.details,
+    stage: saved.status.stage(),
+    quote: quotes.to_show(db, saved),
+  }
+}
+
+pub data HistoryLine { step: Step, person: Text, at: Moment }
+
+// `others` has the same member's other corrections from that employer.
+pub data CaseFile { row: Row, history: List<HistoryLine>, others: List<Row> }
+
+export query get(user: User, db: State, employer_id: Text, number: Int) -> CaseFile {
+  (viewer, id) = (access.viewer(db, user), Id { employer_id, number })
+  saved = viewer.correction(db, id)
+  history = saved.history.map(event => HistoryLine {
+    step: event.step,
+    person: account.name_of(db, event.stamp.user_id),
+    at: event.stamp.at,
+  })
+
+  others = viewer.corrections_of_member(db, employer_id, saved.details.member())
+    .map(((other_id, other)) => row(db, other_id, other))
+    .filter(other => other.id != id)
+    .sorted_by(other => other.details.month)
+
+  CaseFile { row: row(db, id, saved), history, others }
+}

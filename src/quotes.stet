@@ -1,0 +1,29 @@
+// Finds the two prices that a correction is costed at.
+import time { YearMonth }
+import ../share/costing
+import ../share/entries { Details }
+import ./correction { Correction, Quote, QuotedPrice }
+import ./state { State }
+
+// Returns what it costs at the price of the month `today`, or none if either month has no price.
+pub fn as_of(db: State, details: Details, today: YearMonth) -> Quote? {
+  then = try price_in(db, details.month)
+  now = try price_in(db, today)
+  Quote { then, now, cost: costing.cost(details.missed, then.price, now.price) }
+}
+
+// An accepted correction has the quote that was fixed, and an open one follows the newest price.
+pub fn to_show(db: State, saved: Correction) -> Quote? {
+  match saved.status {
+    :accepted(settlement) => settlement.quote
+    :withdrawn => none
+    :waiting | :returned(_) => as_of(db, saved.details, try newest_month(db))
+  }
+}
+
+fn newest_month(db: State) -> YearMonth? { db.prices.all().reversed().limit(1).keys().first() }
+
+fn price_in(db: State, month: YearMonth) -> QuotedPrice? {
+  saved = try db.prices.get(month)
+  QuotedPrice { month, price: saved.current.price, revision: saved.replaced.size }
+}
