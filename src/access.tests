@@ -58,6 +58,7 @@ fn set_up_employer(name: Str) -> Customer {
       "/_calls/people/*",
       "/_calls/prices/add",
       "/_calls/prices/change",
+      "/_calls/review/*",
     ],
     refused: [(signed_out, "/_calls/account/me")],
     leavers: [(leaver, admin.new_call(Server.people.set_disabled(leaver_id, true)))],

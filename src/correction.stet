@@ -43,3 +43,16 @@ pub fn Correction.new(details: Details, stamp: Stamp) -> Correction {
 }
 
 pub fn Correction.is_open(self) -> Bool { @status is :waiting | :returned(_) }
+
+// A correction only goes back to waiting by being amended.
+pub fn Correction.move_to(edit self, status: Status, stamp: Stamp) {
+  step: Step = match status {
+    :waiting => :amended(@details)
+    :returned(reason) => :returned(reason)
+    :accepted(_) => :accepted
+    :withdrawn => :withdrawn
+  }
+
+  @status = status
+  @history.push(Event { step, stamp })
+}

@@ -1,7 +1,10 @@
 // A correction as the page is shown it.
+import calls
 import fields
-import server/backend { User }
+import time { YearMonth }
+import server/backend { Now, User }
 import ../share/entries { Details }
+import ../share/months
 import ../share/stages { Stage }
 import ./access
 import ./account
@@ -10,14 +13,40 @@ import ./employers
 import ./quotes
 import ./state { State }
 
+// A correction as it was at one time. The page sends this back with each change to it.
+pub data Version { id: Id, revision: Int }
+
+// Refuses a change to a correction that's closed, or that has moved on from this version.
+pub fn Version.check_current(self, saved: Correction) {
+  if not saved.is_open() {
+    fail out_of_date("Correction {@id.number} has already been {saved.status.stage().name}.")
+  }
+
+  if @revision != saved.history.size {
+    fail out_of_date("Correction {@id.number} has changed since you saw it. Look at it again.")
+  }
+}
+
+pub fn out_of_date(message: Str) -> calls.CallError {
+  calls.invalid(message).with_code("changed_elsewhere")
+}
+
 // `quote` is none if the correction was withdrawn, or if its month has no price yet.
-pub data Row { key id: Id, employer: Text, details: Details, stage: Stage, quote: Quote? }
+pub data Row {
+  key id: Id,
+  version: Version,
+  employer: Text,
+  details: Details,
+  stage: Stage,
+  quote: Quote?,
+}
 
 pub Row is fields.Fields
 
 pub fn row(db: State, id: Id, saved: Correction) -> Row {
   Row {
     id,
+    version: Version { id, revision: saved.history.size },
     employer: employers.name_of(db, id.employer_id),
     details: saved.details,
     stage: saved.status.stage(),
@@ -28,9 +57,9 @@ pub fn row(db: State, id: Id, saved: Correction) -> Row {
 pub data HistoryLine { step: Step, person: Text, at: Moment }
 
 // `others` has the same member's other corrections from that employer.
-pub data CaseFile { row: Row, history: List<HistoryLine>, others: List<Row> }
+pub data CaseFile { row: Row, history: List<HistoryLine>, others: List<Row>, this_month: YearMonth }
 
-export query get(user: User, db: State, employer_id: Text, number: Int) -> CaseFile {
+export query get(user: User, db: State, now: Now, employer_id: Text, number: Int) -> CaseFile {
   (viewer, id) = (access.viewer(db, user), Id { employer_id, number })
   saved = viewer.correction(db, id)
   history = saved.history.map(event => HistoryLine {
@@ -44,5 +73,5 @@ export query get(user: User, db: State, employer_id: Text, number: Int) -> CaseF
     .filter(other => other.id != id)
     .sorted_by(other => other.details.month)
 
-  CaseFile { row: row(db, id, saved), history, others }
+  CaseFile { row: row(db, id, saved), history, others, this_month: months.containing(now) }
 }

@@ -1,14 +1,17 @@
 // What the tests of several features share.
+import calls { Edit, ExportCall, Seen }
 import test_tabs { BrowserTab }
 import time { YearMonth }
-import server/scenarios { TestClient }
+import server/scenarios { TestClient, kill, start, wait }
 import ../share/entries { Details, MemberNumber }
 import ../share/money { Amount, Price }
 import ./account { signed_in }
 import ./correction { Id }
+import ./corrections { CaseFile }
 import ./filing
 import ./people { clerk_of }
 import ./prices
+import ./review { Preview }
 
 pub fn month(text: Str) -> YearMonth { YearMonth.parse(text) else panic("that isn't a month") }
 
@@ -35,4 +38,33 @@ pub fn hand_in(clerk: TestClient, member: MemberNumber, when: Str, amount: Amoun
 
 pub fn open_correction(person: TestClient, id: Id) -> BrowserTab {
   person.open_tab("/corrections/{id.employer_id}/{id.number}")
+}
+
+pub fn change_price(admin: TestClient, when: Str, from: Price, to: Price) {
+  _ = admin.send(Server.prices.change(month(when), Edit.of(from, to)))
+}
+
+pub fn case_file(person: TestClient, id: Id) -> CaseFile {
+  person.send(Server.corrections.get(id.employer_id, id.number))
+}
+
+pub fn preview(person: TestClient, id: Id) -> Preview {
+  shown = case_file(person, id)
+  Preview { version: shown.row.version, quote: shown.row.quote }
+}
+
+// These calls are made from what the person sees now, and can be sent later.
+pub fn accepting(person: TestClient, ids: [Id]) -> ExportCall<()> {
+  Server.review.accept(Seen.of(ids.map(id => preview(person, id))))
+}
+
+pub fn returning(person: TestClient, id: Id) -> ExportCall<()> {
+  Server.review.send_back(Seen.of(preview(person, id).version), "Check the amount.")
+}
+
+// The server is stopped meanwhile, so that its timers needn't run for a month.
+pub fn skip_to_april() {
+  kill()
+  wait(24h * 31)
+  start([])
 }

@@ -2,10 +2,12 @@
 import locale
 import ../../share/entries { Details }
 import ../../share/months
+import ../../src/account
 import ../../src/corrections { CaseFile, HistoryLine, Row }
 import ./correction_parts { Bill, StageBadge, address_of }
 import ./figures { dollars }
 import ./layout { Shell }
+import ./review_buttons { ReviewButtons }
 import ./working { Working }
 
 view CorrectionScreen(
@@ -13,6 +15,7 @@ view CorrectionScreen(
   number: Int,
 ) at "/corrections/{employer_id}/{number}" in Shell {
   live file = await Server.corrections.get(employer_id, number)
+  live me = await Server.account.me()
   live details = @file.row.details
 
   <title>"Correction {number}, {@details.member_name}"</title>
@@ -25,7 +28,11 @@ view CorrectionScreen(
   <div class="with-aside">
     <div class="stack"><Facts file={@file}/></div>
     <aside class="stack">
-      <Outcome file={@file}/>
+      <Outcome file={@file}>
+        if @me.is_administrator and @file.row.stage is :waiting {
+          <ReviewButtons row={@file.row} this_month={@file.this_month}/>
+        }
+      </Outcome>
       <History lines={@file.history}/>
     </aside>
   </div>
@@ -33,6 +40,12 @@ view CorrectionScreen(
 
 view Facts(file: CaseFile) {
   details = file.row.details
+
+  if file.history.last()?.step is some(:returned(reason)) {
+    <p class="alert warning typed">
+      <span><strong>"Returned to payroll: "</strong> {reason}</span>
+    </p>
+  }
 
   if file.row.quote is some(quote) {
     <Working missed={details.missed} then={quote.then} now={quote.now}/>
@@ -72,7 +85,7 @@ view OtherCorrections(rows: List<Row>) {
   </ul>
 }
 
-view Outcome(file: CaseFile) {
+view Outcome(file: CaseFile, children: view()) {
   is_fixed = file.row.stage is :accepted
 
   <div class="card stack outcome">
@@ -96,6 +109,7 @@ view Outcome(file: CaseFile) {
     } else {
       <p class="muted">"It isn't known yet."</p>
     }
+    children()
   </div>
 }
 

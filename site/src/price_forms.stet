@@ -57,3 +57,13 @@ pub view ChangePriceDialog(row: PriceRow, on.close) {
     </form>
   </dialog.Dialog>
 }
+
+// Enters a missing price from the screen that needs it.
+pub view PriceButton(month: YearMonth, this_month: YearMonth) {
+  var is_open = false
+
+  <button on.click={@is_open = true}>"Enter the price for {months.short_name(month)}"</button>
+  if @is_open {
+    <NewPriceDialog month={month} this_month={this_month} on.close={@is_open = false}/>
+  }
+}

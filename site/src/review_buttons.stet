@@ -1,0 +1,57 @@
+// What an administrator can do with a correction that's waiting.
+import calls
+import time { YearMonth }
+import widgets/dialog
+import ../../share/months
+import ../../src/corrections { Row }
+import ../../src/review { Preview }
+import ./figures { dollars }
+import ./layout { FormButtons }
+import ./price_forms { PriceButton }
+
+pub fn preview_of(row: Row) -> Preview { Preview { version: row.version, quote: row.quote } }
+
+// Returns a month whose price has to be entered before the correction can be accepted.
+pub fn price_needed(row: Row, this_month: YearMonth) -> YearMonth? {
+  quote = row.quote else return row.details.month
+  if quote.now.month == this_month { none } else { this_month }
+}
+
+pub view ReviewButtons(row: Row, this_month: YearMonth) {
+  live accepting = calls.deciding_on(List.filled(1, preview_of(row)))
+
+  if price_needed(row, this_month) is some(month) {
+    <p class="alert warning">"It can't be accepted until {months.name(month)} has a price."</p>
+    <PriceButton month={month} this_month={this_month}/>
+  } else if row.quote is some(quote) {
+    <button class="primary" on.click={await Server.review.accept(@accepting.seen)}>
+      "Accept {dollars(quote.cost.owed())}"
+    </button>
+  }
+  <ReturnButton row={row}/>
+}
+
+view ReturnButton(row: Row) {
+  live decision = calls.deciding_on(row.version)
+  var is_asking = false
+
+  <button on.click={@is_asking = true}>"Return to employer"</button>
+  if @is_asking {
+    <dialog.Dialog aria-label="Return this correction" on.close={@is_asking = false}>
+      <h2>"Return it to {row.employer}"</h2>
+      <form
+        on.submit={
+          await Server.review.send_back(@decision.seen, form)
+          @is_asking = false
+        }
+      >
+        <div>
+          <label>
+            "What should payroll check?" <textarea name="reason" rows="3" required></textarea>
+          </label>
+        </div>
+        <FormButtons label="Return it" on.cancel={@is_asking = false}/>
+      </form>
+    </dialog.Dialog>
+  }
+}

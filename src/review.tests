@@ -1,0 +1,163 @@
+import tasks
+import test_tabs { css }
+import server/scenarios { becomes_true, kill, start }
+import ./account { signed_in }
+import ./helpers {
+  accepting, case_file, change_price, hand_in, month, open_correction, preview, returning,
+  set_up_plan, skip_to_april,
+}
+import ./main { play }
+
+const price_changed = "The price has changed since your preview"
+
+test "acceptance fixes the sum, through new prices and a restart" with scenarios, test_tabs {
+  play(() => {
+    (admin, ann) = set_up_plan()
+    id = hand_in(ann, "M1", "2027-01", 100)
+    open_correction(admin, id).click("Accept $120.00")
+    change_price(admin, "2027-03", 12, 20)
+    change_price(admin, "2027-01", 10, 5)
+    kill()
+    start([])
+    tab = open_correction(ann, id)
+    expect tab.texts(css(".outcome .badge")) == ["Accepted"]
+    expect tab.texts(css(".bill dd")) == ["$100.00", "$20.00", "$120.00"]
+    expect tab.texts(css(".working strong")) == ["$100.00", "10.0000 units", "$120.00"]
+  })
+}
+
+test "acceptance is refused if either price has changed, even if it was changed back"
+    with scenarios {
+  play(() => {
+    (admin, ann) = set_up_plan()
+    id = hand_in(ann, "M1", "2027-01", 100)
+    first = accepting(admin, [id])
+    change_price(admin, "2027-03", 12, 12.0001)
+    expect admin.send(first) fails e and e.message.starts_with(price_changed)
+    change_price(admin, "2027-03", 12.0001, 12)
+    expect admin.send(first) fails e and e.message.starts_with(price_changed)
+
+    second = accepting(admin, [id])
+    change_price(admin, "2027-01", 10, 11)
+    expect admin.send(second) fails e and e.message.starts_with(price_changed)
+
+    third = accepting(admin, [id])
+    change_price(admin, "2027-02", 15, 16)  // That month has no part in the sum.
+    admin.send(third)
+  })
+}
+
+test "if a new price overtakes a press of Accept, the page says so and shows the new sum"
+    with scenarios, test_tabs {
+  play(() => {
+    (admin, ann) = set_up_plan()
+    id = hand_in(ann, "M1", "2027-01", 100)
+    tab = open_correction(admin, id)
+    tab.set_network(:late_request(2s))
+    tab.click("Accept $120.00")
+    change_price(admin, "2027-03", 12, 13)
+    expect becomes_true(
+      15s,
+      () => tab.has_text(css("body"), price_changed) and tab.is_visible("Accept $130.00"),
+    )
+    expect case_file(admin, id).row.stage is :waiting
+  })
+}
+
+test "if the sum changes on the screen, the next press of Accept is stopped"
+    with scenarios, test_tabs {
+  play(() => {
+    (admin, ann) = set_up_plan()
+    id = hand_in(ann, "M1", "2027-01", 100)
+    tab = open_correction(admin, id)
+    change_price(admin, "2027-03", 12, 13)
+    expect becomes_true(15s, () => tab.is_visible("Accept $130.00"))
+    tab.click("Accept $130.00")
+    expect tab.has_text(css("body"), "has changed since")
+      and case_file(admin, id).row.stage is :waiting
+    tab.click("Accept $130.00")
+    expect case_file(admin, id).row.stage is :accepted
+  })
+}
+
+test "in a new month, nothing is accepted until that has a price" with scenarios, test_tabs {
+  play(() => {
+    (march_admin, ann) = set_up_plan()
+    id = hand_in(ann, "M1", "2027-01", 100)
+    from_march = accepting(march_admin, [id])
+    skip_to_april()
+    admin = signed_in("admin")
+    expect admin.send(from_march) fails e and e.message == "Enter the price for April 2027 first."
+
+    tab = open_correction(admin, id)
+    expect not tab.is_visible("Accept $120.00")
+    tab.click("Enter the price for Apr 2027")
+    tab.type("Unit price", "12")
+    tab.click("Save price")
+    expect admin.send(from_march) fails e and e.message.starts_with(price_changed)
+    tab.click("Accept $120.00")
+    expect case_file(admin, id).row.stage is :accepted
+  })
+}
+
+test "a made-up sum isn't accepted, and nor is a correction whose month has no price"
+    with scenarios {
+  play(() => {
+    (admin, ann) = set_up_plan()
+    var forged = preview(admin, hand_in(ann, "M1", "2027-01", 100))
+    if edit forged.quote is some(quote) { quote.cost.growth = 0 }
+    expect admin.send(Server.review.accept(Seen.of([forged]))) fails e
+      and e.code == "changed_elsewhere"
+    expect admin.send(accepting(admin, [hand_in(ann, "M1", "2020-01", 100)])) fails e
+      and e.message == "Enter the price for January 2020 first."
+  })
+}
+
+test "the clerk is told why a correction was returned, and it can't then be accepted"
+    with scenarios, test_tabs {
+  play(() => {
+    (admin, ann) = set_up_plan()
+    id = hand_in(ann, "M1", "2027-01", 100)
+    tab = open_correction(admin, id)
+    tab.click("Return to employer")
+    tab.type("What should payroll check?", " ")
+    tab.click("Return it")
+    expect tab.is_visible("Give a reason, in up to 500 characters.")
+    tab.type("What should payroll check?", "She left in 2026.")
+    tab.click("Return it")
+    expect open_correction(ann, id).has_text(css(".alert"), "She left in 2026.")
+    expect admin.send(accepting(admin, [id])) fails e and e.message.contains("is with its employer")
+  })
+}
+
+test "a clerk can't accept or return a correction" with scenarios, test_tabs {
+  play(() => {
+    (_, ann) = set_up_plan()
+    id = hand_in(ann, "M1", "2027-01", 100)
+    expect not open_correction(ann, id).is_visible("Accept $120.00")
+    expect ann.send(accepting(ann, [id])) fails e and e.kind is :forbidden
+    expect ann.send(returning(ann, id)) fails e and e.kind is :forbidden
+  })
+}
+
+test "of several decisions at once, just one counts" with scenarios {
+  play(() => {
+    (admin, ann) = set_up_plan()
+    id = hand_in(ann, "M1", "2027-01", 100)
+    decisions = [accepting(admin, [id]), returning(admin, id), accepting(admin, [id])]
+    replies = simulate(only: [], () => tasks.map_index(3, i => admin.post_call(decisions[i])))
+    expect replies.count(reply => reply.status() == 200) == 1
+    expect case_file(admin, id).history.size == 2
+  })
+}
+
+test "an acceptance is saved once, even if its reply is lost or the server crashes" with scenarios {
+  play(() => {
+    (admin, ann) = set_up_plan()
+    id = hand_in(ann, "M1", "2027-01", 100)
+    (same_call, acceptance) = (admin.with_header("idempotency-key", "k1"), accepting(admin, [id]))
+    _ = simulate(() => same_call.post_call(acceptance))
+    same_call.send(acceptance)
+    expect case_file(ann, id).history.map(line => line.step is :accepted) == [false, true]
+  })
+}
