@@ -45,6 +45,15 @@ pub fn Viewer.correction(self, db: State, id: Id) -> Correction {
   fail calls.not_found("There's no such correction.")
 }
 
+pub fn Viewer.correction_to_write(self, db: State, id: Id) -> Correction {
+  _ = @own_employer()
+  @correction(db, id)
+}
+
+pub fn Viewer.corrections_of(self, db: State, employer_id: Str) -> List<(Id, Correction)> {
+  @open_all(db.corrections.all_with_key(it => it.employer, employer_id).to_list())
+}
+
 pub fn Viewer.corrections_of_member(
   self,
   db: State,

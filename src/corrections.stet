@@ -18,12 +18,15 @@ pub data Version { id: Id, revision: Int }
 
 // Refuses a change to a correction that's closed, or that has moved on from this version.
 pub fn Version.check_current(self, saved: Correction) {
-  if not saved.is_open() {
-    fail out_of_date("Correction {@id.number} has already been {saved.status.stage().name}.")
-  }
-
+  check_open(@id, saved)
   if @revision != saved.history.size {
     fail out_of_date("Correction {@id.number} has changed since you saw it. Look at it again.")
+  }
+}
+
+pub fn check_open(id: Id, saved: Correction) {
+  if not saved.is_open() {
+    fail calls.invalid("Correction {id.number} has already been {saved.status.stage().name}.")
   }
 }
 

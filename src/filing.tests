@@ -1,7 +1,10 @@
 import tasks
-import server/scenarios { anonymous }
+import test_tabs { BrowserTab, css }
+import server/scenarios { anonymous, wait }
 import ./account { joined, signed_in }
-import ./helpers { missed }
+import ./helpers {
+  accepting, case_file, hand_in, missed, open_correction, preview, returning, set_up_plan,
+}
 import ./main { play }
 import ./people { clerk_of }
 
@@ -43,5 +46,154 @@ test "of several copies that are handed in at once, one is saved" with scenarios
     replies = simulate(only: [], () => tasks.map_index(3, _ => ann.post_call(handing_in)))
     expect replies.count(reply => reply.status() == 200) == 1
     expect replies.count(reply => reply.contains("is still open")) == 2
+  })
+}
+
+test "an accepted correction can't be amended or withdrawn, or handed in again by mistake"
+    with scenarios {
+  play(() => {
+    (admin, ann) = set_up_plan()
+    (id, details) = (hand_in(ann, "M1", "2027-01", 100), missed("M1", "2027-01", 100))
+    admin.send(accepting(admin, [id]))
+
+    lowering = Edit.of(details, missed("M1", "2027-01", 1))
+    expect ann.send(Server.filing.amend(id.employer_id, 1, lowering)) fails e
+      and e.message == "Correction 1 has already been accepted."
+    expect ann.send(Server.filing.withdraw(Seen.of(preview(ann, id).version))) fails e
+      and e.message == "Correction 1 has already been accepted."
+    expect ann.send(Server.filing.hand_in(details)) fails e
+      and e.message.contains("mark this one as a further amount")
+    expect ann.send(Server.filing.hand_in(Details { ..details, is_further: true })).number == 2
+  })
+}
+
+test "an amendment stops the decisions that were made on the old version" with scenarios {
+  play(() => {
+    (admin, ann) = set_up_plan()
+    id = hand_in(ann, "M1", "2027-01", 100)
+    decisions = [accepting(admin, [id]), returning(admin, id)]
+    other_member = Edit.of(missed("M1", "2027-01", 100), missed("M2", "2027-01", 100))
+    _ = ann.send(Server.filing.amend(id.employer_id, 1, other_member))
+    for decision in decisions {
+      expect admin.send(decision) fails e and e.message.starts_with("Correction 1 has changed")
+    }
+  })
+}
+
+test "an amendment is checked as a new correction is" with scenarios {
+  play(() => {
+    ann = clerk_of("Mill", "ann")
+    (id, _) = (hand_in(ann, "M1", "2027-01", 100), hand_in(ann, "M1", "2027-02", 100))
+    for (when, refusal) in [("2027-02", "is still open"), ("2027-03", "hasn't ended")] {
+      change = Edit.of(missed("M1", "2027-01", 100), missed("M1", when, 100))
+      expect ann.send(Server.filing.amend(id.employer_id, 1, change)) fails e
+        and e.message.contains(refusal)
+    }
+  })
+}
+
+test "nobody else can amend or withdraw an employer's correction" with scenarios {
+  play(() => {
+    ((admin, ann), bo) = (set_up_plan(), clerk_of("Bakery", "bo"))
+    id = hand_in(ann, "M1", "2027-01", 100)
+    amending = Server.filing.amend(
+      id.employer_id,
+      1,
+      Edit.of(missed("M1", "2027-01", 100), missed("M1", "2027-01", 1)),
+    )
+    withdrawing = Server.filing.withdraw(Seen.of(preview(ann, id).version))
+    expect admin.send(amending) fails e and e.kind is :forbidden
+    expect admin.send(withdrawing) fails e and e.kind is :forbidden
+    expect bo.send(amending) fails e and e.kind is :not_found
+    expect bo.send(withdrawing) fails e and e.kind is :not_found
+  })
+}
+
+// ## Through the page
+
+fn fill_in(tab: BrowserTab) {
+  tab.type("Member number", "M1")
+  tab.type("Member's name", "Ida Lund")
+  tab.type("Month missed", "December 2026")
+  tab.type("Amount left unpaid", "100")
+}
+
+test "a clerk sees an estimate, and hands in once whatever the network does"
+    with scenarios, test_tabs {
+  play(() => {
+    (_, ann) = set_up_plan()
+    tab = ann.open_tab("/corrections/new")
+    fill_in(tab)
+    expect tab.texts(css(".bill dd")) == ["$100.00", "$33.34", "$133.34"]
+    expect tab.has_text(
+      css("aside"),
+      "11.1111 units at $9.0000. In March 2027, each costs $12.0000",
+    )
+    tab.set_network(each(:ok, :lost_reply(1), :repeat(5s)))
+    tab.click("Hand in")
+    wait(45s)
+    expect tab.texts(css("h1")) == ["Ida Lund, December 2026"]
+    expect hand_in(ann, "M2", "2027-01", 1).number == 2
+  })
+}
+
+test "a mistake is explained, and what was typed stays" with scenarios, test_tabs {
+  play(() => {
+    tab = clerk_of("Mill", "ann").open_tab("/corrections/new")
+    fill_in(tab)
+    tab.type("Member number", "M 1")
+    tab.type("Amount left unpaid", "-5")
+    tab.click("Hand in")
+    expect tab.is_visible("Enter a member number of up to 20 letters, digits or hyphens.")
+    expect tab.is_visible("Enter an amount from $0.01 to $1,000,000.")
+    expect tab.value("Member's name") == "Ida Lund"
+  })
+}
+
+test "a member who has been named before can be picked from a list" with scenarios, test_tabs {
+  play(() => {
+    ann = clerk_of("Mill", "ann")
+    (_, _) = (hand_in(ann, "M17", "2027-01", 1), hand_in(ann, "M2", "2027-01", 1))
+    tab = ann.open_tab("/corrections/new")
+    tab.type("Member number", "m1")
+    expect tab.texts(css("[role=option]")) == ["M17 · Member M17"]
+    tab.click("M17 · Member M17")
+    expect tab.value("Member number") == "M17" and tab.value("Member's name") == "Member M17"
+  })
+}
+
+test "a clerk amends a correction that was returned, and the history has each step"
+    with scenarios, test_tabs {
+  play(() => {
+    (admin, ann) = set_up_plan()
+    id = hand_in(ann, "M1", "2027-01", 1000)
+    admin.send(returning(admin, id))
+    tab = open_correction(ann, id)
+    tab.click("Amend")
+    tab.type("Amount left unpaid", "10")
+    tab.click("Hand in again")
+    expect tab.texts(css(".outcome .badge")) == ["Waiting"]
+    expect tab.texts(css(".bill dd")) == ["$10.00", "$2.00", "$12.00"]
+    expect tab.texts(css(".history p")) == [
+      "Handed in: $1,000.00 for Member M1 (M1), January 2027",
+      "Returned: Check the amount.",
+      "Amended: $10.00 for Member M1 (M1), January 2027",
+    ]
+    expect case_file(ann, id).history.map(line => line.person) == ["ann", "Administrator", "ann"]
+  })
+}
+
+test "a withdrawn correction can't be accepted, and its month is free again"
+    with scenarios, test_tabs {
+  play(() => {
+    (admin, ann) = set_up_plan()
+    id = hand_in(ann, "M1", "2027-01", 100)
+    (acceptance, tab) = (accepting(admin, [id]), open_correction(ann, id))
+    tab.click("Withdraw")
+    tab.click("Withdraw it")
+    expect tab.is_visible("Nothing is owed.") and not tab.is_visible("Amend")
+    expect admin.send(acceptance) fails e
+      and e.message == "Correction 1 has already been withdrawn."
+    expect hand_in(ann, "M1", "2027-01", 90).number == 2
   })
 }

@@ -14,6 +14,7 @@ import ./state { State, stamp }
 pub data Preview { version: Version, quote: Quote? }
 
 // Accepts all of them, or else none.
+// allow(mass-assignment): an id is only looked up, and a quote is only compared.
 export mutation accept(staff: Staff, edit db: State, edit tx: Tx, seen: Seen<List<Preview>>) {
   viewer = access.viewer(db, User.of_staff(staff))
   for preview in seen.value {
@@ -24,6 +25,7 @@ export mutation accept(staff: Staff, edit db: State, edit tx: Tx, seen: Seen<Lis
   }
 }
 
+// allow(mass-assignment): the id is only looked up.
 export mutation send_back(
   staff: Staff,
   edit db: State,

@@ -2,6 +2,7 @@
 import ../../share/costing { Cost }
 import ../../share/stages { Stage }
 import ../../src/correction { Id }
+import ../../src/corrections { CaseFile }
 import ./figures { dollars }
 
 pub fn address_of(id: Id) -> Href { "/corrections/{id.employer_id}/{id.number}" }
@@ -30,4 +31,12 @@ pub view Bill(cost: Cost, label: Str) {
       <div class="sum"><dt>{label}</dt><dd>{dollars(cost.owed())}</dd></div>
     </dl>
   </div>
+}
+
+pub view ReturnNotice(file: CaseFile) {
+  if file.history.last()?.step is some(:returned(reason)) {
+    <p class="alert warning typed">
+      <span><strong>"Returned to payroll: "</strong> {reason}</span>
+    </p>
+  }
 }

@@ -4,8 +4,9 @@ import ../../share/entries { Details }
 import ../../share/months
 import ../../src/account
 import ../../src/corrections { CaseFile, HistoryLine, Row }
-import ./correction_parts { Bill, StageBadge, address_of }
+import ./correction_parts { Bill, ReturnNotice, StageBadge, address_of }
 import ./figures { dollars }
+import ./filing_screens { ClerkButtons }
 import ./layout { Shell }
 import ./review_buttons { ReviewButtons }
 import ./working { Working }
@@ -32,6 +33,9 @@ view CorrectionScreen(
         if @me.is_administrator and @file.row.stage is :waiting {
           <ReviewButtons row={@file.row} this_month={@file.this_month}/>
         }
+        if not @me.is_administrator and @file.row.stage is :waiting | :returned {
+          <ClerkButtons row={@file.row}/>
+        }
       </Outcome>
       <History lines={@file.history}/>
     </aside>
@@ -41,12 +45,7 @@ view CorrectionScreen(
 view Facts(file: CaseFile) {
   details = file.row.details
 
-  if file.history.last()?.step is some(:returned(reason)) {
-    <p class="alert warning typed">
-      <span><strong>"Returned to payroll: "</strong> {reason}</span>
-    </p>
-  }
-
+  <ReturnNotice file={file}/>
   if file.row.quote is some(quote) {
     <Working missed={details.missed} then={quote.then} now={quote.now}/>
   } else if file.row.stage is :withdrawn {

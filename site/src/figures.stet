@@ -1,10 +1,15 @@
 // How the page writes its figures.
 import locale
-import ../../share/money { Usd, UsdPerUnit }
+import ../../share/costing
+import ../../share/money { Amount, Price, Usd, UsdPerUnit }
 
 pub fn dollars(amount: Usd) -> Text { locale.money(amount, "USD") }
 
 pub fn unit_price(price: UsdPerUnit) -> Text { locale.money(price, "USD", decimals: 4) }
+
+pub fn units(missed: Amount, price: Price) -> Text {
+  locale.number(costing.missed_units(missed, price), decimals: 4)
+}
 
 // Gives text such as "+2.5%".
 pub fn price_move(from: UsdPerUnit, to: UsdPerUnit) -> Text {

@@ -20,7 +20,9 @@ pub view NewPriceDialog(month: YearMonth?, this_month: YearMonth, on.close) {
       <div>
         <label>
           "Month"
-          <select name="month" value={month} required><MonthOptions newest={this_month}/></select>
+          <select name="month" value={month} required>
+            <MonthOptions newest={this_month} chosen={month}/>
+          </select>
         </label>
       </div>
       <Field

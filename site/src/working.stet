@@ -1,10 +1,9 @@
 // How a missed amount becomes today's cost, a step at a time.
-import locale
 import ../../share/costing
 import ../../share/money { Amount }
 import ../../share/months
 import ../../src/correction { QuotedPrice }
-import ./figures { dollars, price_move, unit_price }
+import ./figures { dollars, price_move, unit_price, units }
 
 pub view Working(missed: Amount, then: QuotedPrice, now: QuotedPrice) {
   <ol class="working">
@@ -15,9 +14,7 @@ pub view Working(missed: Amount, then: QuotedPrice, now: QuotedPrice) {
     </li>
     <li>
       <span>"Would have bought"</span>
-      <strong>
-        "{locale.number(costing.missed_units(missed, then.price), decimals: 4)} units"
-      </strong>
+      <strong>"{units(missed, then.price)} units"</strong>
       <small>"at {unit_price(then.price)} each"</small>
     </li>
     <li>
