@@ -13,6 +13,11 @@
 .brand { font-family: var(--font-heading); font-size: 1.2rem }
 .me { --gap: 0.5rem; flex-wrap: nowrap; color: inherit; text-decoration: none; line-height: 1.2 }
 .short-form { max-width: 28rem }
+.call-out { flex: 1; justify-content: space-between }
+.ledger { --gap: 1.25rem }
+.member { display: grid; line-height: 1.3 }
+.full-width { max-width: none }
+.pair { display: grid; grid-template-columns: repeat(auto-fit, minmax(max(14rem, 40%), 1fr)); gap: 1rem }
 .typed { white-space: pre-line; overflow-wrap: anywhere }
 
 /* A wide column, with a narrow one beside it if there's room. */

@@ -50,6 +50,14 @@ pub fn Viewer.correction_to_write(self, db: State, id: Id) -> Correction {
   @correction(db, id)
 }
 
+pub fn Viewer.employer_ids(self, db: State) -> List<Text> {
+  db.employers.all().keys().filter(id => @may_see(id))
+}
+
+pub fn Viewer.corrections(self, db: State) -> List<(Id, Correction)> {
+  @employer_ids(db).flat_map(id => @corrections_of(db, id))
+}
+
 pub fn Viewer.corrections_of(self, db: State, employer_id: Str) -> List<(Id, Correction)> {
   @open_all(db.corrections.all_with_key(it => it.employer, employer_id).to_list())
 }

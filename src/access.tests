@@ -54,7 +54,8 @@ fn set_up_employer(name: Str) -> Customer {
     people: [clerk],
     staff: [copy admin],
     staff_only: [
-      "/_calls/employers/*",
+      "/_calls/employers/add",
+      "/_calls/employers/rename",
       "/_calls/people/*",
       "/_calls/prices/add",
       "/_calls/prices/change",

@@ -2,18 +2,21 @@
 import calls { Edit }
 import unicode
 import extra/text_order
-import server/backend { Staff, Tx }
+import server/backend { Staff, Tx, User }
 import ../share/entries { Name }
+import ./access
 import ./state { State }
 
 pub data Employer { key id: Text, name: Name }
 
-pub fn name_of(db: State, id: Str) -> Text {
+pub fn name_of(db: State, id: Str) -> Name {
   db.employers.get(id)?.name else panic("an employer is never removed")
 }
 
-export query list(_: Staff, db: State) -> List<Employer> {
-  var all = db.employers.all().map(row => Employer { id: row.key(), name: row.value().name })
+// A clerk gets only their own.
+export query list(user: User, db: State) -> List<Employer> {
+  var all =
+    access.viewer(db, user).employer_ids(db).map(id => Employer { id, name: name_of(db, id) })
   text_order.sort_by(edit all, employer => employer.name)
   all
 }

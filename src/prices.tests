@@ -7,7 +7,7 @@ import ./main { play }
 test "prices are listed newest first, each with its change from the month before"
     with scenarios, test_tabs {
   play(() => {
-    tab = signed_in("admin").open_tab("/")
+    tab = signed_in("admin").open_tab("/prices")
     expect tab.is_visible("No prices have been entered yet.")
     for (when, price) in [
       ("2027-02", "12.5"), ("2026-11", "8"), ("2027-03", "12"), ("2027-01", "10"),
@@ -29,7 +29,7 @@ test "a price that's changed shows what it was" with scenarios, test_tabs {
   play(() => {
     admin = signed_in("admin")
     admin.send(Server.prices.add(month("2027-03"), 120))
-    tab = admin.open_tab("/")
+    tab = admin.open_tab("/prices")
     tab.click("Change the price for March 2027")
     tab.type("Unit price", "0")
     tab.click("Save price")
@@ -57,7 +57,7 @@ test "a clerk can read the prices, but can't enter one" with scenarios, test_tab
   play(() => {
     signed_in("admin").send(Server.prices.add(month("2027-03"), 12))
     ann = joined("ann")
-    tab = ann.open_tab("/")
+    tab = ann.open_tab("/prices")
     expect tab.texts(css("td.price")) == ["$12.0000"] and not tab.is_visible("Enter a price")
     expect ann.send(Server.prices.add(month("2027-02"), 1)) fails e and e.kind is :forbidden
     expect ann.send(Server.prices.change(month("2027-03"), Edit.of(12, 1))) fails e

@@ -6,6 +6,7 @@ import ./account_mail
 import ./corrections
 import ./employers
 import ./filing
+import ./ledger
 import ./people
 import ./prices
 import ./reset
@@ -25,6 +26,7 @@ pub fn add(edit router: backend.Router) {
   corrections.add_routes(edit router)
   employers.add_routes(edit router)
   filing.add_routes(edit router)
+  ledger.add_routes(edit router)
   people.add_routes(edit router)
   prices.add_routes(edit router)
   reset.add_routes(edit router)

@@ -6,6 +6,7 @@ import ./layout { Lobby }
 import ./account_screen
 import ./correction_screen
 import ./employers_screen
+import ./ledger_screen
 import ./people_screen
 import ./prices_screen
 import ./reset_screens
@@ -22,6 +23,6 @@ view ErrorPage(error: CallError) at else in Lobby {
     <SignInForm/>
   } else {
     <h1>{error.message}</h1>
-    <a href="/">"Go to the first screen"</a>
+    <a href="/">"Go to the corrections"</a>
   }
 }

@@ -1,14 +1,14 @@
-.bill { display: grid; gap: 1rem }
+.bill, .totals { display: grid; gap: 1rem }
 .shortfall { --part: var(--shortfall) }
 .growth { --part: var(--growth) }
 
 .bar { display: flex; gap: 2px; height: 0.6rem; border-radius: 1rem; overflow: hidden }
 .bar span { min-width: 3px; background: var(--part) }
 
-dl { display: grid; gap: 0.5rem; margin: 0 }
-dl div { display: flex; flex-wrap: wrap; justify-content: space-between; align-items: baseline; gap: 0 1rem }
-dt { color: inherit; font-size: inherit; font-weight: normal }
-dd { margin: 0; font-variant-numeric: tabular-nums }
+.bill dl { display: grid; gap: 0.5rem; margin: 0 }
+.bill dl div { display: flex; flex-wrap: wrap; justify-content: space-between; align-items: baseline; gap: 0 1rem }
+.bill dt { color: inherit; font-size: inherit; font-weight: normal }
+.bill dd { margin: 0; font-variant-numeric: tabular-nums }
 
 dt[class]::before {
   content: "";
@@ -23,3 +23,4 @@ dt[class]::before {
 .sum { padding-top: 0.5rem; border-top: 1px solid var(--border) }
 .sum dt { font-weight: 600 }
 .sum dd { font: 600 1.75rem var(--font-heading) }
+.totals dd { font-family: var(--font-heading) }

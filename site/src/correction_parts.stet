@@ -19,17 +19,33 @@ table tone(stage: Stage) -> Literal {
 // What's owed, with a bar that shows how much of it is lost growth.
 pub view Bill(cost: Cost, label: Str) {
   <div class="bill">
-    <div class="bar" aria-hidden="true">
-      <span class="shortfall" style.flex-grow="{cost.shortfall.units}"></span>
-      if cost.growth > 0 {
-        <span class="growth" style.flex-grow="{cost.growth.units}"></span>
-      }
-    </div>
+    <SplitBar cost={cost}/>
     <dl>
       <div><dt class="shortfall">"Shortfall"</dt><dd>{dollars(cost.shortfall)}</dd></div>
       <div><dt class="growth">"Lost growth"</dt><dd>{dollars(cost.growth)}</dd></div>
       <div class="sum"><dt>{label}</dt><dd>{dollars(cost.owed())}</dd></div>
     </dl>
+  </div>
+}
+
+// The same, across the width of the screen.
+pub view Totals(cost: Cost, label: Str) {
+  <div class="totals">
+    <dl class="stats">
+      <div><dt class="shortfall">"Shortfall"</dt><dd>{dollars(cost.shortfall)}</dd></div>
+      <div><dt class="growth">"Lost growth"</dt><dd>{dollars(cost.growth)}</dd></div>
+      <div><dt>{label}</dt><dd>{dollars(cost.owed())}</dd></div>
+    </dl>
+    if cost.shortfall > 0 { <SplitBar cost={cost}/> }
+  </div>
+}
+
+view SplitBar(cost: Cost) {
+  <div class="bar" aria-hidden="true">
+    <span class="shortfall" style.flex-grow="{cost.shortfall.units}"></span>
+    if cost.growth > 0 {
+      <span class="growth" style.flex-grow="{cost.growth.units}"></span>
+    }
   </div>
 }
 

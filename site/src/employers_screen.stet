@@ -56,6 +56,13 @@ view EmployerRow(employer: Employer, clerks: List<Text>) {
           }
         </small>
       </div>
+      <a
+        class="button ghost"
+        href="/?filter=employer:{employer.id}"
+        aria-label="Corrections from {employer.name}"
+      >
+        "Corrections"
+      </a>
       <button class="ghost" aria-label="Rename {employer.name}" on.click={@is_renaming = true}>
         "Rename"
       </button>

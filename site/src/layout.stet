@@ -41,7 +41,12 @@ pub view Shell(children: view()) in Layout {
     <header>
       <Brand/>
       <nav>
-        <a href="/" aria-current={current("")}><Icon name={icons.chart_line}/>"Prices"</a>
+        <a href="/" aria-current={current("corrections")}>
+          <Icon name={icons.inbox}/>"Corrections"
+        </a>
+        <a href="/prices" aria-current={current("prices")}>
+          <Icon name={icons.chart_line}/>"Prices"
+        </a>
         if @me.is_administrator {
           <a href="/employers" aria-current={current("employers")}>
             <Icon name={icons.building_2}/>"Employers"
@@ -63,7 +68,7 @@ pub view Shell(children: view()) in Layout {
 
 // Marks the link to the section that's open.
 fn current(section: Str) -> Literal? {
-  if (router.segments().first() else "") == section { "page" } else { none }
+  if (router.segments().first() else "corrections") == section { "page" } else { none }
 }
 
 view Brand() {

@@ -10,7 +10,7 @@ import ./figures { price_move, unit_price }
 import ./layout { Shell }
 import ./price_forms { ChangePriceDialog, NewPriceDialog }
 
-view PricesScreen() at "/" in Shell {
+view PricesScreen() at "/prices" in Shell {
   live list = await Server.prices.list()
   live me = await Server.account.me()
   live is_up_to_date = @list.rows.last()?.month == @list.this_month

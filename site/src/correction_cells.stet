@@ -1,0 +1,33 @@
+// The cells of a table of corrections.
+import ../../share/months
+import ../../src/corrections { Row }
+import ./correction_parts { address_of }
+import ./figures { dollars, units }
+
+pub view CorrectionCell(row: Row, field: Text) {
+  match field {
+    "member" => <div class="member">
+      <a class="row-link" href={address_of(row.id)}>{row.details.member_name}</a>
+      <small class="muted">{row.details.member()}</small>
+    </div>
+    "employer" => "{row.employer}"
+    "number" => "{row.id.number}"
+    "month" => "{months.short_name(row.details.month)}"
+    "shortfall" => "{dollars(row.details.missed)}"
+    else => <QuoteCell row={row} field={field}/>
+  }
+}
+
+view QuoteCell(row: Row, field: Text) {
+  if row.quote is some(quote) {
+    match field {
+      "units" => "{units(row.details.missed, quote.then.price)}"
+      "growth" => "{dollars(quote.cost.growth)}"
+      else => <strong>{dollars(quote.cost.owed())}</strong>
+    }
+  } else if field == "owed" and row.stage is not :withdrawn {
+    <span class="badge warning">"No price yet"</span>
+  } else {
+    <span class="muted">"–"</span>
+  }
+}

@@ -1,0 +1,155 @@
+// The first screen: the corrections at each stage, and what they come to.
+import icons { Icon }
+import locale
+import extra/data_table { Column, FilterOption, Query, column }
+import widgets/tabs
+import ../../share/months
+import ../../share/stages { Stage }
+import ../../src/account { Me }
+import ../../src/employers { Employer }
+import ../../src/ledger { Ledger }
+import ./correction_cells { CorrectionCell }
+import ./correction_parts { Totals }
+import ./layout { Shell }
+import ./price_forms { PriceButton }
+
+view LedgerScreen(
+  edit stage: Stage = :waiting,
+  edit search: Text = "",
+  edit filter: Text = "",
+  edit sort: Text = "",
+  edit page: Int = 1,
+  edit page_size: Int = 25,
+) at "/" in Shell {
+  live me = await Server.account.me()
+  live known = await Server.employers.list()
+  live found = await Server.ledger.list(@stage, Query {
+    search: @search,
+    filter: @filter,
+    sort: @sort,
+    page: @page,
+    page_size: @page_size,
+  })
+
+  live query = Query {
+    search: @search,
+    filter: @filter,
+    sort: @sort,
+    page: @page,
+    page_size: @page_size,
+  }
+
+  live columns = columns_for(@me, @known)
+  live table = data_table.table(
+    @found.page.rows,
+    row => "{row.id.employer_id}/{row.id.number}",
+    @columns,
+    @query,
+    default_sort: "month",
+    server_total: @found.page.total,
+    is_loading: @found.page.query != @query,
+    on.query: (@search, @filter, @sort, @page, @page_size) = value.parts(),
+  )
+
+  <title>"Corrections"</title>
+  <Heading me={@me}/>
+  if @me.is_administrator and @known.is_empty() { <FirstSteps/> }
+  if @me.is_administrator { <PricesNeeded found={@found}/> }
+  <tabs.Tabs
+    id="stages"
+    aria-label="Stages"
+    items={Stage.all}
+    selected={@stage}
+    on.select={(@stage, @page) = (value, 1)}
+  >
+    view label(tab) {
+      "{tab.label} ({@found.counts.first_where(it => it.stage == tab)?.count else 0})"
+    }
+  </tabs.Tabs>
+  <tabs.Panel id="stages" class="stack ledger">
+    if @stage is not :withdrawn { <Summary found={@found} stage={@stage}/> }
+    <data_table.DataTable
+      table={@table}
+      label="Corrections"
+      empty="There are no {@stage.name} corrections."
+    >
+      view cell(row, field) { <CorrectionCell row={row} field={field}/> }
+    </data_table.DataTable>
+  </tabs.Panel>
+}
+
+fn columns_for(me: Me, known: [Employer]) -> List<Column> {
+  options = known.map(employer => FilterOption { value: employer.id, label: employer.name })
+  all = [
+    column("member", "Member", cell_class: "wrap"),
+    column("employer", "Employer", options: options, cell_class: "wrap"),
+    column("number", "No."),
+    column("month", "Month"),
+    column("units", "Units", sortable: false, numeric: true),
+    column("shortfall", "Shortfall", numeric: true),
+    column("growth", "Lost growth", numeric: true),
+    column("owed", "Owed", numeric: true),
+  ]
+
+  all.filter(it => me.is_administrator or it.field != "employer")
+}
+
+view Heading(me: Me) {
+  <header>
+    <hgroup>
+      <h1>"Corrections"</h1>
+      <p>
+        if me.is_administrator {
+          "Late contributions from every employer in the plan."
+        } else if me.employer is some(name) {
+          "Late contributions from {name}."
+        } else {
+          "You have no employer yet. Ask the plan's administrator to give you one."
+        }
+      </p>
+    </hgroup>
+    if me.employer is not none {
+      <a class="button primary" href="/corrections/new">
+        <Icon name={icons.plus}/>"New correction"
+      </a>
+    }
+  </header>
+}
+
+view FirstSteps() {
+  <div class="card stack">
+    <h2>"Set up the plan"</h2>
+    <ol>
+      <li><a href="/prices">"Enter the unit prices"</a> " for this month and earlier ones."</li>
+      <li><a href="/employers">"Add each employer."</a></li>
+      <li>
+        <a href="/people">"Invite their payroll clerks,"</a> " whose corrections will arrive here."
+      </li>
+    </ol>
+  </div>
+}
+
+view PricesNeeded(found: Ledger) {
+  newest = found.prices_needed.last() else return
+
+  <div class="alert warning">
+    <div class="row call-out">
+      <span>
+        "Corrections are held up with no price for {locale.list(found.prices_needed.map(months.name))}."
+      </span>
+      <PriceButton month={newest} this_month={found.this_month}/>
+    </div>
+  </div>
+}
+
+view Summary(found: Ledger, stage: Stage) {
+  <Totals
+    cost={found.total}
+    label={if stage is :accepted { "Owed, as fixed" } else { "Owed if accepted today" }}
+  />
+  if found.uncosted > 0 {
+    <p class="muted">
+      "These figures leave out the lost growth on {found.uncosted.with_noun("correction", "corrections")} with no price yet."
+    </p>
+  }
+}

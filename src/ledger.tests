@@ -1,0 +1,90 @@
+import test_tabs { BrowserTab, css }
+import server/scenarios { TestClient, wait }
+import ./account { joined, signed_in }
+import ./helpers { accepting, change_price, hand_in, returning, set_up_plan }
+import ./main { play }
+import ./people { clerk_of }
+
+// The mill has three corrections waiting, one accepted and one returned. The bakery has one
+// waiting.
+fn set_up_ledger() -> (TestClient, TestClient) {
+  (admin, ann) = set_up_plan()
+  _ = hand_in(ann, "M1", "2027-02", 120)
+  _ = hand_in(ann, "M2", "2026-12", 100)
+  _ = hand_in(ann, "M3", "2026-06", 7)
+  admin.send(accepting(admin, [hand_in(ann, "M4", "2027-01", 1_000)]))
+  admin.send(returning(admin, hand_in(ann, "M5", "2027-01", 30)))
+  _ = hand_in(clerk_of("Bakery", "bo"), "B1", "2027-01", 50)
+  (admin, ann)
+}
+
+fn members(tab: BrowserTab) -> List<Text> { tab.texts(css("tbody .member small")) }
+fn totals(tab: BrowserTab) -> List<Text> { tab.texts(css(".stats dd")) }
+
+test "a clerk sees only their employer's corrections, and what those come to"
+    with scenarios, test_tabs {
+  play(() => {
+    tab = set_up_ledger().1.open_tab("/")
+    expect tab.texts(css("[role=tab]"))
+      == ["Waiting (3)", "Returned (1)", "Accepted (1)", "Withdrawn (0)"]
+    expect members(tab) == ["M3", "M2", "M1"]
+    expect tab.texts(css("thead th"))
+      == ["Member", "No.", "Month", "Units", "Shortfall", "Lost growth", "Owed"]
+    expect tab.texts(css("tbody tr:nth-child(1) td"))[1..]
+      == ["3", "Jun 2026", "–", "$7.00", "–", "No price yet"]
+    expect tab.texts(css("tbody tr:nth-child(2) td"))[1..]
+      == ["2", "Dec 2026", "11.1111", "$100.00", "$33.34", "$133.34"]
+    expect totals(tab) == ["$227.00", "$33.34", "$260.34"]
+    expect tab.has_text(css("main"), "leave out the lost growth on 1 correction")
+  })
+}
+
+test "a new price moves the open totals, and not the accepted ones" with scenarios, test_tabs {
+  play(() => {
+    (admin, ann) = set_up_ledger()
+    change_price(admin, "2027-03", 12, 20)
+    tab = ann.open_tab("/")
+    tab.click("Returned (1)")
+    expect members(tab) == ["M5"] and totals(tab) == ["$30.00", "$30.00", "$60.00"]
+    tab.click("Accepted (1)")
+    expect members(tab) == ["M4"] and totals(tab) == ["$1,000.00", "$200.00", "$1,200.00"]
+  })
+}
+
+test "an administrator sorts, pages and searches through everyone's corrections"
+    with scenarios, test_tabs {
+  play(() => {
+    (admin, _) = set_up_ledger()
+    tab = admin.open_tab("/")
+    expect members(tab) == ["M3", "M2", "B1", "M1"]
+    expect tab.is_visible("Corrections are held up with no price for June 2026.")
+    orders = [
+      ("-owed", "M2 M1 B1 M3"), ("shortfall", "M3 B1 M2 M1"), ("growth", "M1 M3 B1 M2"),
+      ("member", "B1 M1 M2 M3"),
+    ]
+    for (order, expected) in orders {
+      tab.visit("/?sort={order}")
+      expect members(tab).join(" ") == expected
+    }
+
+    tab.visit("/?page=2&page_size=3")
+    expect members(tab) == ["M1"] and totals(tab) == ["$277.00", "$43.34", "$320.34"]
+    tab.type("Search", "december")
+    wait(1s)
+    expect members(tab) == ["M2"] and totals(tab) == ["$100.00", "$33.34", "$133.34"]
+    tab.visit("/employers")
+    tab.click("Corrections from Bakery")
+    expect members(tab) == ["B1"]
+  })
+}
+
+test "with nothing to list, the first screen says what to do" with scenarios, test_tabs {
+  play(() => {
+    tab = signed_in("admin").open_tab("/")
+    expect tab.is_visible("Set up the plan") and totals(tab) == ["$0.00", "$0.00", "$0.00"]
+    _ = set_up_ledger()
+    newcomer = joined("cy").open_tab("/")
+    expect newcomer.has_text(css("main"), "You have no employer yet.")
+    expect newcomer.is_visible("There are no waiting corrections.")
+  })
+}
