@@ -1,6 +1,6 @@
 import tasks
 import test_tabs { css }
-import server/scenarios { becomes_true, kill, start }
+import server/scenarios { becomes_true, kill, start, wait }
 import ./account { signed_in }
 import ./helpers {
   accepting, case_file, change_price, hand_in, month, open_correction, preview, returning,
@@ -159,5 +159,35 @@ test "an acceptance is saved once, even if its reply is lost or the server crash
     _ = simulate(() => same_call.post_call(acceptance))
     same_call.send(acceptance)
     expect case_file(ann, id).history.map(line => line.step is :accepted) == [false, true]
+  })
+}
+
+test "an administrator accepts the ticked corrections together, after seeing their total"
+    with scenarios, test_tabs {
+  play(() => {
+    (admin, ann) = set_up_plan()
+    ids = [
+      hand_in(ann, "M1", "2026-12", 100),
+      hand_in(ann, "M2", "2027-01", 10),
+      hand_in(ann, "M3", "2027-02", 1),
+    ]
+    tab = admin.open_tab("/")
+    tab.click(css("tbody tr:nth-child(1) input"))
+    tab.click(css("tbody tr:nth-child(3) input"))
+    tab.click("Accept selected")
+    expect tab.is_visible(
+      "This fixes $134.34 for good: a shortfall of $101.00, and $33.34 of lost growth."
+    )
+    is_overtaken = each(false, true)
+    if is_overtaken { change_price(admin, "2027-02", 15, 6) }
+    wait(15s)
+    tab.click("Accept")
+
+    stages = ids.map(id => case_file(ann, id).row.stage)
+    if is_overtaken {
+      expect stages == [:waiting, :waiting, :waiting] and tab.has_text(css("body"), price_changed)
+    } else {
+      expect stages == [:accepted, :waiting, :accepted] and tab.is_visible("Accepted (2)")
+    }
   })
 }

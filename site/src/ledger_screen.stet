@@ -12,6 +12,7 @@ import ./correction_cells { CorrectionCell }
 import ./correction_parts { Totals }
 import ./layout { Shell }
 import ./price_forms { PriceButton }
+import ./review_buttons { AcceptSeveral }
 
 view LedgerScreen(
   edit stage: Stage = :waiting,
@@ -39,6 +40,7 @@ view LedgerScreen(
     page_size: @page_size,
   }
 
+  live may_accept = @me.is_administrator and @stage is :waiting
   live columns = columns_for(@me, @known)
   live table = data_table.table(
     @found.page.rows,
@@ -46,6 +48,7 @@ view LedgerScreen(
     @columns,
     @query,
     default_sort: "month",
+    selectable: @may_accept,
     server_total: @found.page.total,
     is_loading: @found.page.query != @query,
     on.query: (@search, @filter, @sort, @page, @page_size) = value.parts(),
@@ -74,6 +77,11 @@ view LedgerScreen(
       empty="There are no {@stage.name} corrections."
     >
       view cell(row, field) { <CorrectionCell row={row} field={field}/> }
+      view buttons() {
+        if @may_accept {
+          <AcceptSeveral rows={@table.rows_when_selected()} on.send={@table.clear_selection()}/>
+        }
+      }
     </data_table.DataTable>
   </tabs.Panel>
 }

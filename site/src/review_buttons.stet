@@ -2,6 +2,8 @@
 import calls
 import time { YearMonth }
 import widgets/dialog
+import widgets/toasts
+import ../../share/costing
 import ../../share/months
 import ../../src/corrections { Row }
 import ../../src/review { Preview }
@@ -54,4 +56,29 @@ view ReturnButton(row: Row) {
       </form>
     </dialog.Dialog>
   }
+}
+
+// `rows` are as they were when they were ticked, so a price that has changed since is noticed.
+pub view AcceptSeveral(rows: List<Row>, on.send) {
+  fn ask_and_accept(previews: List<Preview>) {
+    how_many = previews.size.with_noun("correction", "corrections")
+    total = costing.total(previews.filter_map(it => it.quote?.cost))
+    detail = "This fixes {dollars(total.owed())} for good: a shortfall of {dollars(total.shortfall)}, and {dollars(total.growth)} of lost growth."
+    if not await dialog.confirm("Accept {how_many}?", detail: detail, accept: "Accept") { return }
+
+    await on.send()
+    await Server.review.accept(calls.Seen.of(previews))
+    toasts.show("Accepted {how_many}.", kind: :success)
+  }
+
+  is_uncosted = rows.any(row => row.quote is none)
+
+  if is_uncosted { <small class="muted">"Untick those with no price."</small> }
+  <button
+    class="primary"
+    disabled={rows.is_empty() or is_uncosted}
+    on.click={await ask_and_accept(rows.map(preview_of))}
+  >
+    "Accept selected"
+  </button>
 }
