@@ -22,10 +22,17 @@
 
 /* A wide column, with a narrow one beside it if there's room. */
 .with-aside { display: grid; grid-template-columns: minmax(0, 1fr); gap: 1.5rem 2.5rem; align-items: start }
-.with-aside > .stack > h2 { margin-top: 0.75rem }
+.with-aside footer { display: flex; gap: 0.5rem }
+.with-aside > .stack:not(.card) > h2 { margin-top: 0.75rem }
 
 @media (min-width: 60rem) {
   .with-aside { grid-template-columns: minmax(0, 1fr) 22rem }
+}
+
+/* All four stages have to fit across a phone. */
+@media (max-width: 30rem) {
+  [role=tablist] { gap: 0.25rem; justify-content: space-between }
+  [role=tab] { font-size: 0.8rem }
 }
 
 /* Signing in */

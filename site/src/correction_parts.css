@@ -24,3 +24,4 @@ dt[class]::before {
 .sum dt { font-weight: 600 }
 .sum dd { font: 600 1.75rem var(--font-heading) }
 .totals dd { font-family: var(--font-heading) }
+.totals .stats > div { padding-top: 0; border-top: 0 }

@@ -1,3 +1,6 @@
+.outcome { --gap: 0.75rem }
+.outcome > :global(button), .outcome > :global(.button) { width: 100% }
+
 .history { margin: 0; padding: 0 0.3rem; list-style: none }
 .history p { margin: 0 }
 

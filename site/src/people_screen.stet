@@ -36,22 +36,18 @@ view PersonRow(person: Person, choices: List<Employer>) {
     if person.is_invited { <span class="badge warning">"Invited"</span> }
     if person.is_disabled { <span class="badge danger">"Disabled"</span> }
     <span class="position">{describe(person.position, choices)}</span>
-    if person.may_change {
-      <Menu class="ghost icon" aria-label="Manage {person.email}">
-        view label() { <Icon name={icons.ellipsis}/> }
-        <MenuItem on.click={@is_moving = true}>"Change role or employer"</MenuItem>
-        <MenuItem on.click={await Server.people.set_disabled(person.id, not person.is_disabled)}>
-          if person.is_disabled { "Enable" } else { "Disable" }
+    <Menu class="ghost icon" aria-label="Manage {person.email}" disabled={not person.may_change}>
+      view label() { <Icon name={icons.ellipsis}/> }
+      <MenuItem on.click={@is_moving = true}>"Change role or employer"</MenuItem>
+      <MenuItem on.click={await Server.people.set_disabled(person.id, not person.is_disabled)}>
+        if person.is_disabled { "Enable" } else { "Disable" }
+      </MenuItem>
+      if person.is_invited {
+        <MenuItem on.click={await Server.people.withdraw(person.id)}>
+          "Withdraw invitation"
         </MenuItem>
-        if person.is_invited {
-          <MenuItem on.click={await Server.people.withdraw(person.id)}>
-            "Withdraw invitation"
-          </MenuItem>
-        }
-      </Menu>
-    } else {
-      <span class="badge">"You"</span>
-    }
+      }
+    </Menu>
     if @is_moving {
       <PositionDialog person={person} choices={choices} on.close={@is_moving = false}/>
     }
