@@ -1,7 +1,7 @@
 import test_tabs { css }
 import server/scenarios
 import ./account { joined, signed_in }
-import ./helpers { month }
+import ./helpers { month, set_up_plan }
 import ./main { play }
 
 test "prices are listed newest first, each with its change from the month before"
@@ -62,5 +62,20 @@ test "a clerk can read the prices, but can't enter one" with scenarios, test_tab
     expect ann.send(Server.prices.add(month("2027-02"), 1)) fails e and e.kind is :forbidden
     expect ann.send(Server.prices.change(month("2027-03"), Edit.of(12, 1))) fails e
       and e.kind is :forbidden
+  })
+}
+
+test "the chart spaces the prices by their months, and reads out the one that's pointed at"
+    with scenarios, test_tabs {
+  play(() => {
+    (admin, ann) = set_up_plan()
+    admin.send(Server.prices.add(month("2026-10"), 5))
+    tab = ann.open_tab("/prices")
+    expect tab.attribute(css(".chart polyline"), "points")
+      == "0.0,100.0 40.0,60.0 60.0,50.0 80.0,0.0 100.0,30.0"
+    expect tab.texts(css(".axis span")) == ["$15.0000", "$5.0000", "Oct 2026", "Mar 2027"]
+    expect tab.has_text(css("figcaption"), "March 2027: $12.0000")
+    tab.hover(css(".dot + .strip + .strip"))
+    expect tab.has_text(css("figcaption"), "December 2026: $9.0000")
   })
 }

@@ -23,6 +23,7 @@ test "acceptance fixes the sum, through new prices and a restart" with scenarios
     expect tab.texts(css(".outcome .badge")) == ["Accepted"]
     expect tab.texts(css(".bill dd")) == ["$100.00", "$20.00", "$120.00"]
     expect tab.texts(css(".working strong")) == ["$100.00", "10.0000 units", "$120.00"]
+    expect tab.attribute(css(".chart polyline"), "points") == "0.0,100.0 50.0,0.0 100.0,60.0"
   })
 }
 

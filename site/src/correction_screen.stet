@@ -3,11 +3,14 @@ import locale
 import ../../share/entries { Details }
 import ../../share/months
 import ../../src/account
+import ../../src/correction { Quote }
 import ../../src/corrections { CaseFile, HistoryLine, Row }
+import ../../src/prices { PriceRow }
 import ./correction_parts { Bill, ReturnNotice, StageBadge, address_of }
 import ./figures { dollars }
 import ./filing_screens { ClerkButtons }
 import ./layout { Shell }
+import ./price_chart { Point, PriceChart }
 import ./review_buttons { ReviewButtons }
 import ./working { Working }
 
@@ -17,6 +20,7 @@ view CorrectionScreen(
 ) at "/corrections/{employer_id}/{number}" in Shell {
   live file = await Server.corrections.get(employer_id, number)
   live me = await Server.account.me()
+  live list = await Server.prices.list()
   live details = @file.row.details
 
   <title>"Correction {number}, {@details.member_name}"</title>
@@ -27,7 +31,7 @@ view CorrectionScreen(
     </hgroup>
   </header>
   <div class="with-aside">
-    <div class="stack"><Facts file={@file}/></div>
+    <div class="stack"><Facts file={@file} price_rows={@list.rows}/></div>
     <aside class="stack">
       <Outcome file={@file}>
         if @me.is_administrator and @file.row.stage is :waiting {
@@ -42,12 +46,13 @@ view CorrectionScreen(
   </div>
 }
 
-view Facts(file: CaseFile) {
+view Facts(file: CaseFile, price_rows: List<PriceRow>) {
   details = file.row.details
 
   <ReturnNotice file={file}/>
   if file.row.quote is some(quote) {
     <Working missed={details.missed} then={quote.then} now={quote.now}/>
+    <PriceChart points={points_for(quote, price_rows)} label="The price since then"/>
   } else if file.row.stage is :withdrawn {
     <p class="empty">"This correction for {dollars(details.missed)} was withdrawn."</p>
   } else {
@@ -65,6 +70,20 @@ view Facts(file: CaseFile) {
     <p class="typed">{details.note}</p>
   }
   if not file.others.is_empty() { <OtherCorrections rows={file.others}/> }
+}
+
+// The ends come from the quote, since an accepted one keeps its prices even if they're changed.
+fn points_for(quote: Quote, rows: [PriceRow]) -> List<Point> {
+  Quote { then, now, .. } = quote
+  var points: List<Point> = [Point { month: then.month, price: then.price }]
+  for row in rows {
+    if then.month < row.month < now.month {
+      points.push(Point { month: row.month, price: row.price })
+    }
+  }
+
+  if now.month > then.month { points.push(Point { month: now.month, price: now.price }) }
+  points
 }
 
 view OtherCorrections(rows: List<Row>) {

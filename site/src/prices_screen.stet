@@ -8,6 +8,7 @@ import ../../src/account
 import ../../src/prices { PriceRow }
 import ./figures { price_move, unit_price }
 import ./layout { Shell }
+import ./price_chart { Point, PriceChart }
 import ./price_forms { ChangePriceDialog, NewPriceDialog }
 
 view PricesScreen() at "/prices" in Shell {
@@ -28,6 +29,10 @@ view PricesScreen() at "/prices" in Shell {
       </button>
     }
   </header>
+  <PriceChart
+    points={@list.rows.map(row => Point { month: row.month, price: row.price })}
+    label="Price history"
+  />
   <PriceTable rows={@list.rows} may_change={@me.is_administrator}/>
   if @is_adding {
     <NewPriceDialog
