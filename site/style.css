@@ -29,6 +29,9 @@
   .with-aside { grid-template-columns: minmax(0, 1fr) 22rem }
 }
 
+@media screen { .long-table { max-height: 70vh } }
+@media print { main > header button { display: none } }
+
 /* All four stages have to fit across a phone. */
 @media (max-width: 30rem) {
   [role=tablist] { gap: 0.25rem; justify-content: space-between }

@@ -29,7 +29,7 @@ export query list(user: User, db: State, now: Now, stage: Stage, query: Query) -
   (words, employer_ids) = (query.search_words(), query.filter_values("employer"))
   matching = visible.filter(row => matches(row, words, employer_ids))
   var rows = matching.filter(row => row.stage == stage)
-  sort(edit rows, query.order("month"))
+  sort(edit rows, query.order("details.month"))
 
   this_month = months.containing(now)
   Ledger {
@@ -59,11 +59,11 @@ fn known_cost(row: Row) -> Cost { row.quote?.cost else Cost { shortfall: row.det
 
 fn sort(edit rows: List<Row>, order: data_table.Sort) {
   match order.field {
-    "member" => text_order.sort_by(edit rows, row => row.details.member_name)
+    "details.member_name" => text_order.sort_by(edit rows, row => row.details.member_name)
     "employer" => text_order.sort_by(edit rows, row => row.employer)
-    "number" => rows.sort_by(row => row.id.number)
-    "shortfall" => rows.sort_by(row => row.details.missed)
-    "growth" => rows.sort_by(row => known_cost(row).growth)
+    "id.number" => rows.sort_by(row => row.id.number)
+    "details.missed" => rows.sort_by(row => row.details.missed)
+    "quote.cost.growth" => rows.sort_by(row => known_cost(row).growth)
     "owed" => rows.sort_by(row => known_cost(row).owed())
     else => rows.sort_by(row => row.details.month)
   }

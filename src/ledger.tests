@@ -59,8 +59,8 @@ test "an administrator sorts, pages and searches through everyone's corrections"
     expect members(tab) == ["M3", "M2", "B1", "M1"]
     expect tab.is_visible("Corrections are held up with no price for June 2026.")
     orders = [
-      ("-owed", "M2 M1 B1 M3"), ("shortfall", "M3 B1 M2 M1"), ("growth", "M1 M3 B1 M2"),
-      ("member", "B1 M1 M2 M3"),
+      ("-owed", "M2 M1 B1 M3"), ("details.missed", "M3 B1 M2 M1"),
+      ("quote.cost.growth", "M1 M3 B1 M2"), ("details.member_name", "B1 M1 M2 M3"),
     ]
     for (order, expected) in orders {
       tab.visit("/?sort={order}")

@@ -11,6 +11,7 @@ import ./people_screen
 import ./prices_screen
 import ./reset_screens
 import ./sign_in { SignInForm }
+import ./statement_screens
 
 // The page's settings, which an ordinary app leaves as they are.
 const config = site.Config {}

@@ -2,18 +2,18 @@
 import ../../share/months
 import ../../src/corrections { Row }
 import ./correction_parts { address_of }
-import ./figures { dollars, units }
+import ./figures { dollars, unit_price, units }
 
 pub view CorrectionCell(row: Row, field: Text) {
   match field {
-    "member" => <div class="member">
+    "details.member_name" => <div class="member">
       <a class="row-link" href={address_of(row.id)}>{row.details.member_name}</a>
       <small class="muted">{row.details.member()}</small>
     </div>
     "employer" => "{row.employer}"
-    "number" => "{row.id.number}"
-    "month" => "{months.short_name(row.details.month)}"
-    "shortfall" => "{dollars(row.details.missed)}"
+    "id.number" => "{row.id.number}"
+    "details.month" => "{months.short_name(row.details.month)}"
+    "details.missed" => "{dollars(row.details.missed)}"
     else => <QuoteCell row={row} field={field}/>
   }
 }
@@ -21,8 +21,10 @@ pub view CorrectionCell(row: Row, field: Text) {
 view QuoteCell(row: Row, field: Text) {
   if row.quote is some(quote) {
     match field {
+      "quote.then.price" => "{unit_price(quote.then.price)}"
+      "quote.now.price" => "{unit_price(quote.now.price)}"
       "units" => "{units(row.details.missed, quote.then.price)}"
-      "growth" => "{dollars(quote.cost.growth)}"
+      "quote.cost.growth" => "{dollars(quote.cost.growth)}"
       else => <strong>{dollars(quote.cost.owed())}</strong>
     }
   } else if field == "owed" and row.stage is not :withdrawn {

@@ -44,6 +44,9 @@ pub view Shell(children: view()) in Layout {
         <a href="/" aria-current={current("corrections")}>
           <Icon name={icons.inbox}/>"Corrections"
         </a>
+        <a href="/statements" aria-current={current("statements")}>
+          <Icon name={icons.receipt_text}/>"Statements"
+        </a>
         <a href="/prices" aria-current={current("prices")}>
           <Icon name={icons.chart_line}/>"Prices"
         </a>

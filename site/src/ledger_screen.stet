@@ -47,7 +47,7 @@ view LedgerScreen(
     row => "{row.id.employer_id}/{row.id.number}",
     @columns,
     @query,
-    default_sort: "month",
+    default_sort: "details.month",
     selectable: @may_accept,
     server_total: @found.page.total,
     is_loading: @found.page.query != @query,
@@ -89,13 +89,13 @@ view LedgerScreen(
 fn columns_for(me: Me, known: [Employer]) -> List<Column> {
   options = known.map(employer => FilterOption { value: employer.id, label: employer.name })
   all = [
-    column("member", "Member", cell_class: "wrap"),
+    column("details.member_name", "Member", cell_class: "wrap"),
     column("employer", "Employer", options: options, cell_class: "wrap"),
-    column("number", "No."),
-    column("month", "Month"),
+    column("id.number", "No."),
+    column("details.month", "Month"),
     column("units", "Units", sortable: false, numeric: true),
-    column("shortfall", "Shortfall", numeric: true),
-    column("growth", "Lost growth", numeric: true),
+    column("details.missed", "Shortfall", numeric: true),
+    column("quote.cost.growth", "Lost growth", numeric: true),
     column("owed", "Owed", numeric: true),
   ]
 
