@@ -1,6 +1,6 @@
 // What people type in. A form shows the message that follows each `where`.
 import time { YearMonth }
-import ./money { Amount }
+import ./money { Amount, Price }
 
 pub type Name = Text
   where not it.is_blank() and it.char_count() <= 100, "Enter a name of up to 100 characters."
@@ -30,3 +30,8 @@ pub data Details {
 
 // Members are told apart by their numbers, in either case.
 pub fn Details.member(self) -> Text { @member_number.upper_ascii() }
+
+pub data MonthlyPrice { month: YearMonth, price: Price }
+
+// The most rows that one import may have.
+pub const max_batch = 500

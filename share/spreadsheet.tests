@@ -1,0 +1,53 @@
+const march = YearMonth { year: 2026, month: 3 }
+
+test "columns are found by name, between commas or tabs" {
+  text = each(
+    "\u{feff}Member,Name,Month,Amount\r\n,,,\r\nM1,\"Lund, Ida\",2026-03,\"$1,250.50\"\r\n",
+    "amount\tDepartment\t month\tname\tmember\n\n1250.5\tSales\tMar 2026\tLund, Ida\t M1 ",
+  )
+
+  details = Details { member_number: "M1", member_name: "Lund, Ida", month: march, missed: 1250.5 }
+  expect corrections(text) == Sheet { rows: [Row { line: 3, value: details }] }
+}
+
+test "each bad line is named, and the good ones are still read" {
+  sheet =
+    corrections("member,name,month,amount\nM1,Ida,2026-13,5\nM2,Bo,2026-03,5\nM3,Cy,2026-03,0")
+  expect sheet.rows.map(row => row.line) == [3]
+  expect sheet.problems == [
+    Problem { line: 2, message: "“2026-13” isn't a month, such as 2026-03." },
+    Problem { line: 4, message: "“0” isn't an amount from $0.01 to $1,000,000." },
+  ]
+}
+
+test "nothing is read without the columns' names, or if a row has a stray comma" {
+  sheet = prices(each("2026-03,10\n2026-04,11", "month,price\n2026-03,1,250"))
+  expect sheet.rows.is_empty() and sheet.problems.size == 1
+}
+
+test "a sheet may have 500 rows, and no more" {
+  expect prices("month,price{"\n2026-03,1".repeat(500)}").rows.size == 500
+  expect prices("month,price{"\n2026-03,1".repeat(501)}").problems.map(it => it.line) == [502]
+}
+
+test "a month is read only if there's no doubt about it" {
+  expect read_month(each("2026-03", "2026-03-31", "march 2026", "MAR 2026")) == march
+  expect read_month(each("", "03/04/2026", "Mar-26", "Mar 26", "Ma 2026")) is none
+}
+
+test "an amount is never rounded or guessed at" {
+  expect read_amount(
+    each("12,50", "0,125", "1.234,50", "1,2345", "1,000.0,5", "1.005", "-5", "(5)", "")
+  ) is none
+}
+
+test "any amount reads back, with or without its commas" (amount: Amount) {
+  written = "${(amount.units / 100).with_commas()}.{(amount.units % 100).zero_pad(2)}"
+  expect read_amount(written) == amount and read_amount("{amount}") == amount
+}
+
+test "whatever is pasted, no line has two outcomes" (body: Text) {
+  sheet = corrections("member,name,month,amount\n{body}")
+  lines = sheet.rows.map(it => it.line) + sheet.problems.map(it => it.line)
+  expect Set.of(lines).size == lines.size
+}
