@@ -18,6 +18,7 @@
 .member { display: grid; line-height: 1.3 }
 .full-width { max-width: none }
 .pair { display: grid; grid-template-columns: repeat(auto-fit, minmax(max(14rem, 40%), 1fr)); gap: 1rem }
+.sheet-text { min-height: 7rem; max-height: 14rem; font-family: ui-monospace, monospace }
 .typed { white-space: pre-line; overflow-wrap: anywhere }
 
 /* A wide column, with a narrow one beside it if there's room. */

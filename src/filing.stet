@@ -1,7 +1,8 @@
 // What a payroll clerk does with their employer's corrections.
 import calls { Edit, Seen }
-import server/backend { Tx, User }
-import ../share/entries { Details, MemberNumber, Name }
+import time { YearMonth }
+import server/backend { Now, Tx, User }
+import ../share/entries { Details, MemberNumber, Name, max_batch }
 import ../share/months
 import ./access { Viewer }
 import ./correction { Correction, Id }
@@ -10,11 +11,25 @@ import ./state { State, stamp }
 
 export mutation hand_in(user: User, edit db: State, edit tx: Tx, details: Details) -> Id {
   viewer = access.viewer(db, user)
-  employer_id = viewer.own_employer()
-  id = Id { employer_id, number: db.corrections.count_by(it => it.employer, employer_id) + 1 }
+  id = next_id(db, viewer)
   check_details(db, viewer, id, details, tx.now)
   db.add(id, Correction(details, stamp(tx)))
   id
+}
+
+// Hands in all of them, or else none.
+export mutation hand_in_batch(user: User, edit db: State, edit tx: Tx, batch: List<Details>) {
+  viewer = access.viewer(db, user)
+  for refusal in refusals(db, viewer, batch, tx.now) {
+    if refusal is some(message) { fail calls.invalid(message) }
+  }
+
+  for details in batch { db.add(next_id(db, viewer), Correction(details, stamp(tx))) }
+}
+
+// Says why each row would be refused, or none for one that wouldn't.
+export query check_batch(user: User, db: State, now: Now, batch: List<Details>) -> List<Text?> {
+  refusals(db, access.viewer(db, user), batch, now)
 }
 
 // This also hands in again a correction that was returned, even if nothing in it has changed.
@@ -62,6 +77,31 @@ export query members(user: User, db: State) -> List<Member> {
   }
 
   known.values()
+}
+
+fn next_id(db: State, viewer: Viewer) -> Id {
+  employer_id = viewer.own_employer()
+  Id { employer_id, number: db.corrections.count_by(it => it.employer, employer_id) + 1 }
+}
+
+fn refusals(db: State, viewer: Viewer, batch: [Details], now: Moment) -> List<Text?> {
+  id = next_id(db, viewer)
+  if batch.size > max_batch {
+    fail calls.invalid("Import up to {max_batch} rows at a time.")
+  }
+
+  var listed = Set<(Text, YearMonth)>(), found = List<Text?>()
+  for details in batch {
+    var refusal: Text? = none
+    if not listed.add((details.member(), details.month)) {
+      refusal = "Member {details.member()} is listed twice for {months.name(details.month)}."
+    }
+
+    check_details(db, viewer, id, details, now) catch e { refusal = e.message }
+    found.push(refusal)
+  }
+
+  found
 }
 
 fn check_details(db: State, viewer: Viewer, id: Id, details: Details, now: Moment) {

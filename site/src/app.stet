@@ -4,6 +4,7 @@ import calls { CallError }
 import site
 import ./layout { Lobby }
 import ./account_screen
+import ./correction_import_screen
 import ./correction_screen
 import ./employers_screen
 import ./ledger_screen

@@ -117,6 +117,7 @@ view Heading(me: Me) {
       </p>
     </hgroup>
     if me.employer is not none {
+      <a class="button" href="/corrections/import"><Icon name={icons.upload}/>"Import"</a>
       <a class="button primary" href="/corrections/new">
         <Icon name={icons.plus}/>"New correction"
       </a>

@@ -1,0 +1,68 @@
+import test_tabs { css }
+import server/scenarios { TestClient, wait }
+import ../share/entries { MemberNumber }
+import ./filing
+import ./helpers { hand_in, missed, set_up_plan }
+import ./main { play }
+
+fn count_members(clerk: TestClient) -> Int { clerk.send(Server.filing.members()).size }
+
+test "a clerk imports a file, after seeing what's in it" with scenarios, test_tabs {
+  play(() => {
+    tab = set_up_plan().1.open_tab("/")
+    tab.click("Import")
+    tab.add_file(
+      "late.csv",
+      "text/csv",
+      "member,name,month,amount,note\nM1,Ida,2026-12,100,Bonus\nM1,Ida,Jan 2027,$50,",
+    )
+    tab.type(css("input[type=file]"), "late.csv")
+    expect tab.texts(css("tbody tr:first-child td"))
+      == ["Ida", "M1", "Dec 2026", "Bonus", "$100.00"]
+    expect tab.is_visible("A shortfall of $150.00 in all")
+    tab.click("Hand in 2 corrections")
+    expect tab.address() == "/" and tab.texts(css(".stats dd")) == ["$150.00", "$43.34", "$193.34"]
+  })
+}
+
+test "every line that's wrong is listed before anything is handed in" with scenarios, test_tabs {
+  play(() => {
+    (_, ann) = set_up_plan()
+    _ = hand_in(ann, "M1", "2027-01", 5)
+    tab = ann.open_tab("/corrections/import")
+    tab.type(
+      "Rows to import",
+      """
+        member,name,month,amount
+        M1,Ida,2027-01,5
+        M2,Bo,2027-01,five
+        M3,Cy,2027-03,5
+        M4,Di,2027-01,5
+        m4,Di,2027-01,6
+        """,
+    )
+    wait(1s)
+    expect tab.texts(css(".problems li")) == [
+      "Line 2: Correction 1 for member M1 and January 2027 is still open. Amend that one instead.",
+      "Line 3: “five” isn't an amount from $0.01 to $1,000,000.",
+      "Line 4: March 2027 hasn't ended yet.",
+      "Line 6: Member M4 is listed twice for January 2027.",
+    ]
+    expect tab.is_disabled("Hand in 4 corrections")
+  })
+}
+
+test "a batch of up to 500 is saved whole, or not at all" with scenarios {
+  play(() => {
+    (_, ann) = set_up_plan()
+    rows = List.filled_by(501, i => missed(MemberNumber.of("M{i}") else never, "2027-01", 1))
+    expect ann.send(Server.filing.hand_in_batch(rows)) fails e and e.message.contains("up to 500")
+    expect ann.send(Server.filing.hand_in_batch([rows[0], rows[1], rows[0]])) fails e
+      and e.message.contains("listed twice")
+    expect count_members(ann) == 0
+    ann.send(Server.filing.hand_in_batch(rows[..500]))
+    expect ann.send(Server.filing.hand_in_batch(rows[499..])) fails e
+      and e.message.contains("still open")
+    expect count_members(ann) == 500
+  })
+}
