@@ -58,6 +58,7 @@ fn set_up_employer(name: Str) -> Customer {
       "/_calls/employers/rename",
       "/_calls/people/*",
       "/_calls/prices/add",
+      "/_calls/prices/add_batch",
       "/_calls/prices/change",
       "/_calls/review/*",
     ],

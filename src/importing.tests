@@ -4,6 +4,7 @@ import ../share/entries { MemberNumber }
 import ./filing
 import ./helpers { hand_in, missed, set_up_plan }
 import ./main { play }
+import ./prices
 
 fn count_members(clerk: TestClient) -> Int { clerk.send(Server.filing.members()).size }
 
@@ -64,5 +65,21 @@ test "a batch of up to 500 is saved whole, or not at all" with scenarios {
     expect ann.send(Server.filing.hand_in_batch(rows[499..])) fails e
       and e.message.contains("still open")
     expect count_members(ann) == 500
+  })
+}
+
+test "an import of prices adds the new months, and never changes a saved one"
+    with scenarios, test_tabs {
+  play(() => {
+    (admin, _) = set_up_plan()
+    tab = admin.open_tab("/prices/import")
+    tab.type("Rows to import", "month,price\n2026-11,8\n2026-12,9.5")
+    tab.click("Import 2 prices")
+    expect tab.has_text(css("body"), "December 2026 already has a price.")
+    expect admin.send(Server.prices.list()).rows.size == 4
+
+    tab.type("Rows to import", "month,price\n2026-11,8.1234\n2026-12,9")
+    tab.click("Import 2 prices")
+    expect tab.texts(css("td.price")) == ["$12.0000", "$15.0000", "$10.0000", "$9.0000", "$8.1234"]
   })
 }

@@ -3,9 +3,10 @@ import calls { Edit }
 import fields
 import time { YearMonth }
 import server/backend { Now, Staff, Tx, User }
+import ../share/entries { MonthlyPrice, max_batch }
 import ../share/money { Price }
 import ../share/months
-import ./state { MonthPrice, PriceEntry, State }
+import ./state { PriceRecord, PriceEntry, State }
 
 // `replaced` has the month's earlier prices, oldest first.
 pub data PriceRow { key month: YearMonth, price: Price, entered_at: Moment, replaced: List<Price> }
@@ -27,6 +28,24 @@ export query list(_: User, db: State, now: Now) -> PriceList {
 }
 
 export mutation add(_: Staff, edit db: State, edit tx: Tx, month: YearMonth, price: Price) {
+  add_price(edit db, tx, month, price)
+}
+
+// Adds all of them, or else none. One that's already saved just as it's given is skipped, so the
+// fund's whole history can be imported again when it has grown.
+export mutation add_batch(_: Staff, edit db: State, edit tx: Tx, batch: List<MonthlyPrice>) {
+  if batch.size > max_batch {
+    fail calls.invalid("Import up to {max_batch} rows at a time.")
+  }
+
+  for row in batch {
+    if db.prices.get(row.month)?.current.price != row.price {
+      add_price(edit db, tx, row.month, row.price)
+    }
+  }
+}
+
+fn add_price(edit db: State, tx: Tx, month: YearMonth, price: Price) {
   if month > months.containing(tx.now) {
     fail calls.invalid("{months.name(month)} hasn't begun yet.", field: "month")
   }
@@ -35,7 +54,7 @@ export mutation add(_: Staff, edit db: State, edit tx: Tx, month: YearMonth, pri
     fail calls.invalid("{months.name(month)} already has a price.", field: "month")
   }
 
-  db.prices.insert(month, MonthPrice { current: new_entry(tx, price) })
+  db.prices.insert(month, PriceRecord { current: new_entry(tx, price) })
 }
 
 export mutation change(

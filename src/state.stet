@@ -19,7 +19,7 @@ pub data Employer { name: Name }
 pub data PriceEntry { price: Price, entered_by: Text, entered_at: Moment }
 
 // `replaced` has the month's earlier prices, oldest first.
-pub data MonthPrice { current: PriceEntry, replaced: List<PriceEntry> = [] }
+pub data PriceRecord { current: PriceEntry, replaced: List<PriceEntry> = [] }
 
 pub data CorrectionIndexes {
   employer: store.Index<Text>,
@@ -44,7 +44,7 @@ pub type State {
   pub employers: store.Table<Text, Employer> = store.Table(),  // by id
   // the id of each clerk's employer, by user id
   pub clerks: store.Table<Text, Text> = store.Table(),
-  pub prices: store.Table<YearMonth, MonthPrice> = store.Table(),
+  pub prices: store.Table<YearMonth, PriceRecord> = store.Table(),
 
   // Each one's owner is its employer.
   pub corrections: store.Table<Id, Private<Correction>, store.InMemory, CorrectionIndexes> =

@@ -69,7 +69,7 @@ fn broken_by(user_id: Str, number: Int, make_edit: fn(edit Correction)) -> Text?
 
 fn set_price(edit db: State, when: Str, price: Price) {
   entry = PriceEntry { price, entered_by: "admin", entered_at: Moment.epoch() }
-  db.prices.put(month(when), MonthPrice { current: entry })
+  db.prices.put(month(when), PriceRecord { current: entry })
 }
 
 test "only an administrator sets someone else's name" {

@@ -9,6 +9,7 @@ import ./correction_screen
 import ./employers_screen
 import ./ledger_screen
 import ./people_screen
+import ./price_import_screen
 import ./prices_screen
 import ./reset_screens
 import ./sign_in { SignInForm }

@@ -1,6 +1,6 @@
 // One correction, with its working, its history and what can be done with it.
 import locale
-import ../../share/entries { Details }
+import ../../share/entries { Details, MonthlyPrice }
 import ../../share/months
 import ../../src/account
 import ../../src/correction { Quote }
@@ -10,7 +10,7 @@ import ./correction_parts { Bill, ReturnNotice, StageBadge, address_of }
 import ./figures { dollars }
 import ./filing_screens { ClerkButtons }
 import ./layout { Shell }
-import ./price_chart { Point, PriceChart }
+import ./price_chart { PriceChart }
 import ./review_buttons { ReviewButtons }
 import ./working { Working }
 
@@ -73,16 +73,19 @@ view Facts(file: CaseFile, price_rows: List<PriceRow>) {
 }
 
 // The ends come from the quote, since an accepted one keeps its prices even if they're changed.
-fn points_for(quote: Quote, rows: [PriceRow]) -> List<Point> {
+fn points_for(quote: Quote, rows: [PriceRow]) -> List<MonthlyPrice> {
   Quote { then, now, .. } = quote
-  var points: List<Point> = [Point { month: then.month, price: then.price }]
+  var points: List<MonthlyPrice> = [MonthlyPrice { month: then.month, price: then.price }]
   for row in rows {
     if then.month < row.month < now.month {
-      points.push(Point { month: row.month, price: row.price })
+      points.push(MonthlyPrice { month: row.month, price: row.price })
     }
   }
 
-  if now.month > then.month { points.push(Point { month: now.month, price: now.price }) }
+  if now.month > then.month {
+    points.push(MonthlyPrice { month: now.month, price: now.price })
+  }
+
   points
 }
 

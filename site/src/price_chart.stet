@@ -1,15 +1,14 @@
 // A line chart of the price. Places in it are percentages, so that it can stretch to any width
 // while its labels keep their size.
 import time { YearMonth }
+import ../../share/entries { MonthlyPrice }
 import ../../share/money { Price }
 import ../../share/months
 import ./figures { unit_price }
 
-pub data Point { key month: YearMonth, price: Price }
-
 data Scale { first: YearMonth, last: YearMonth, low: Price, high: Price }
 
-fn scale_for(points: [Point]) -> Scale? {
+fn scale_for(points: [MonthlyPrice]) -> Scale? {
   prices = points.map(point => point.price)
   Scale {
     first: try points.first()?.month,
@@ -33,8 +32,8 @@ fn percent(part: Int, whole: Int) -> F64 {
 }
 
 // The points are in the order of their months. What's above the first price is shaded as growth.
-pub view PriceChart(points: List<Point>, label: Str) {
-  var pointed_at: Point? = none
+pub view PriceChart(points: List<MonthlyPrice>, label: Str) {
+  var pointed_at: MonthlyPrice? = none
 
   if points.size < 2 { return }
 
@@ -56,7 +55,7 @@ pub view PriceChart(points: List<Point>, label: Str) {
         style.left="{scale.x(shown.month)}%"
         style.top="{scale.y(shown.price)}%"
       ></span>
-      for point in points {
+      for i, point in points key i {
         <span
           class="strip"
           style.left="{scale.x(point.month)}%"
@@ -71,7 +70,7 @@ pub view PriceChart(points: List<Point>, label: Str) {
   </figure>
 }
 
-view Line(points: List<Point>, scale: Scale, label: Str) {
+view Line(points: List<MonthlyPrice>, scale: Scale, label: Str) {
   start = scale.y(points.first()?.price else return)
   corners =
     points.map(it => "{scale.x(it.month).to_fixed(1)},{scale.y(it.price).to_fixed(1)}").join(" ")

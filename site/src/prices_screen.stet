@@ -3,12 +3,13 @@ import icons { Icon }
 import locale
 import time { YearMonth }
 import extra/data_table { column }
+import ../../share/entries { MonthlyPrice }
 import ../../share/months
 import ../../src/account
 import ../../src/prices { PriceRow }
 import ./figures { price_move, unit_price }
 import ./layout { Shell }
-import ./price_chart { Point, PriceChart }
+import ./price_chart { PriceChart }
 import ./price_forms { ChangePriceDialog, NewPriceDialog }
 
 view PricesScreen() at "/prices" in Shell {
@@ -24,13 +25,14 @@ view PricesScreen() at "/prices" in Shell {
       <p>"What one unit of the plan's fund cost in each month."</p>
     </hgroup>
     if @me.is_administrator {
+      <a class="button" href="/prices/import"><Icon name={icons.upload}/>"Import"</a>
       <button class="primary" on.click={@is_adding = true}>
         <Icon name={icons.plus}/>"Enter a price"
       </button>
     }
   </header>
   <PriceChart
-    points={@list.rows.map(row => Point { month: row.month, price: row.price })}
+    points={@list.rows.map(row => MonthlyPrice { month: row.month, price: row.price })}
     label="Price history"
   />
   <PriceTable rows={@list.rows} may_change={@me.is_administrator}/>
