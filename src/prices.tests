@@ -79,3 +79,15 @@ test "the chart spaces the prices by their months, and reads out the one that's 
     expect tab.has_text(css("figcaption"), "December 2026: $9.0000")
   })
 }
+
+test "a price that's far from the nearest month's gets a warning" with scenarios, test_tabs {
+  play(() => {
+    tab = set_up_plan().0.open_tab("/prices")
+    tab.click("Enter a price")
+    tab.type("Month", "October 2026")
+    for (price, is_far) in [("89", true), ("8.9", false), ("0.89", true)] {
+      tab.type("Unit price", price)
+      expect tab.has_text(css("dialog"), "away from $9.0000, the price for December 2026") == is_far
+    }
+  })
+}

@@ -2,15 +2,19 @@
 import editing { Draft }
 import time { YearMonth }
 import widgets/dialog
+import ../../share/money { UsdPerUnit }
 import ../../share/months
 import ../../src/prices { PriceRow }
+import ./figures { unit_price }
 import ./layout { Field, FormButtons }
 import ./month_options { MonthOptions }
 
 pub view NewPriceDialog(month: YearMonth?, this_month: YearMonth, on.close) {
+  var chosen = month
+  var typed = ""
+
   <dialog.Dialog aria-label="New price" on.close={on.close()}>
     <h2>"Enter a price"</h2>
-    // allow(unchecked-edit): the month is only a suggestion, and `add` never replaces a price.
     <form
       on.submit={
         await Server.prices.add(form)
@@ -20,8 +24,8 @@ pub view NewPriceDialog(month: YearMonth?, this_month: YearMonth, on.close) {
       <div>
         <label>
           "Month"
-          <select name="month" value={month} required>
-            <MonthOptions newest={this_month} chosen={month}/>
+          <select name="month" value={edit @chosen} required>
+            <MonthOptions newest={this_month} chosen={@chosen}/>
           </select>
         </label>
       </div>
@@ -32,7 +36,9 @@ pub view NewPriceDialog(month: YearMonth?, this_month: YearMonth, on.close) {
         placeholder="0.0000"
         required
         autofocus={month is not none}
+        on.input={@typed = value}
       />
+      <JumpWarning month={@chosen} typed={@typed}/>
       <FormButtons label="Save price" on.cancel={on.close()}/>
     </form>
   </dialog.Dialog>
@@ -52,12 +58,29 @@ pub view ChangePriceDialog(row: PriceRow, on.close) {
       }
     >
       <Field label="Unit price" inputmode="decimal" value={edit @draft} required autofocus/>
+      <JumpWarning month={row.month} typed={@draft.text()}/>
       <p class="muted">
         "Open corrections will use the new price. Accepted sums stay as they are."
       </p>
       <FormButtons label="Save price" on.cancel={on.close()}/>
     </form>
   </dialog.Dialog>
+}
+
+// An acceptance can't be undone, so this points out a likely slip before it's saved.
+view JumpWarning(month: YearMonth?, typed: Text) {
+  live list = Server.prices.list()
+
+  when = month else return
+  price = UsdPerUnit.read(typed) else return
+  others = (@list?.rows else return).filter(row => row.month != when)
+  nearest = others.min_by(row => row.month.months_until(when).abs()) else return
+
+  if not (0.75 <= F64(price) / F64(nearest.price) <= 1.25) {
+    <p class="alert warning">
+      "That's over 25% away from {unit_price(nearest.price)}, the price for {months.name(nearest.month)}. Check it before you save."
+    </p>
+  }
 }
 
 // Enters a missing price from the screen that needs it.
