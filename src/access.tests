@@ -1,12 +1,17 @@
+import calls { Edit }
 import server/access_test { Customer }
-import server/scenarios { anonymous }
+import server/scenarios { TestClient, anonymous }
 import server/two_worlds
-import ../share/entries { MemberNumber }
+import ../share/entries { Details, MemberNumber, MonthlyPrice }
 import ./account { signed_in }
-import ./helpers { hand_in }
+import ./helpers { accepting, hand_in, missed, month, returning, set_up_plan }
 import ./main { play }
-import ./people { Invitation, invited }
+import ./people { Invitation, clerk_of, invited }
 import ./employers
+import ./filing
+import ./corrections
+import ./prices
+import ./statements
 
 // This finds each export by itself. It fails if one lets an employer's clerk see or change what's
 // another employer's, or do what's only for administrators.
@@ -42,6 +47,34 @@ test "only an administrator can tell what someone's email address is" with scena
   })
 }
 
+test "an employer can't tell that another has corrections, even for the same member and month"
+    with scenarios {
+  set_time_limit(5m)
+  two_worlds.run(play, worlds => {
+    ((admin, ann), bo) = (set_up_plan(), clerk_of("Bakery", "bo"))
+    _ = worlds.secretly(owner: ann, outsiders: [copy bo], () => {
+      admin.send(accepting(admin, [hand_in(ann, "M1", "2027-01", 100)]))
+      ann.post_call(Server.filing.hand_in(missed("M1", "2027-02", 70)))
+    })
+
+    admin.send(accepting(admin, [hand_in(bo, "M1", "2027-01", 5)]))
+    _ = hand_in(bo, "M1", "2027-02", 5)
+  })
+}
+
+test "a clerk who moves to another employer loses the old one's corrections" with scenarios {
+  play(() => {
+    admin = signed_in("admin")
+    mill = people.Position.clerk(admin.send(Server.employers.add("Mill")))
+    bakery = people.Position.clerk(admin.send(Server.employers.add("Bakery")))
+    (ann, ann_id) = invited("ann", mill)
+    id = hand_in(ann, "M1", "2027-01", 100)
+    _ = admin.send(Server.people.set_position(ann_id, Edit.of(mill, bakery)))
+    expect ann.send(Server.corrections.get(id.employer_id, 1)) fails e and e.kind is :not_found
+    expect ann.send(Server.filing.members()).is_empty()
+  })
+}
+
 // This is called for each of two employers, on one server.
 fn set_up_employer(name: Str) -> Customer {
   admin = signed_in("admin")
@@ -49,7 +82,7 @@ fn set_up_employer(name: Str) -> Customer {
   ((clerk, _), (signed_out, _)) = (invited(name, position), invited("old-{name}", position))
   (leaver, leaver_id) = invited("left-{name}", position)
   expect signed_out.post("/_calls/sign_out", "").status() == 204
-  _ = hand_in(clerk, MemberNumber.of(name) else panic("the names are plain words"), "2027-01", 100)
+  add_corrections(admin, clerk, MemberNumber.of(name) else panic("the names are plain words"))
   Customer {
     people: [clerk],
     staff: [copy admin],
@@ -65,4 +98,18 @@ fn set_up_employer(name: Str) -> Customer {
     refused: [(signed_out, "/_calls/account/me")],
     leavers: [(leaver, admin.new_call(Server.people.set_disabled(leaver_id, true)))],
   }
+}
+
+// Takes a member's corrections through each step, so that the test has requests to copy.
+fn add_corrections(admin: TestClient, clerk: TestClient, member: MemberNumber) {
+  batch = ["2027-01", "2027-03"].map(when => MonthlyPrice { month: month(when), price: 10 })
+  admin.send(Server.prices.add_batch(batch))
+  first = hand_in(clerk, member, "2027-01", 100)
+  admin.send(accepting(admin, [first]))
+  _ = clerk.send(Server.statements.get(first.employer_id, month("2027-03")))
+
+  further = Details { ..missed(member, "2027-01", 5), is_further: true }
+  second = clerk.send(Server.filing.hand_in(further))
+  admin.send(returning(admin, second))
+  _ = clerk.send(Server.filing.amend(second.employer_id, second.number, Edit.of(further, further)))
 }
