@@ -41,7 +41,12 @@ pub fn Viewer.open(self, stored: Private<Correction>) -> Correction? {
 
 // Another employer's correction gets the same refusal as one that doesn't exist.
 pub fn Viewer.correction(self, db: State, id: Id) -> Correction {
-  if db.corrections.get(id) is some(stored) and @open(stored) is some(saved) { return saved }
+  if @may_see(id.employer_id)
+      and db.corrections.get(id) is some(stored)
+      and @open(stored) is some(saved) {
+    return saved
+  }
+
   fail calls.not_found("There's no such correction.")
 }
 

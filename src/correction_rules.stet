@@ -93,3 +93,37 @@ fn is_recorded(was: Correction?, now: Correction, stamp: Stamp) -> Bool {
   newest.stamp == stamp
     and if was is some(previous) { earlier == previous.history } else { earlier.is_empty() }
 }
+
+// ## What a loop over several corrections has done so far
+
+pub spec fn has_only_handed_in(
+  before: State,
+  after: State,
+  employer_id: Text?,
+  by_whom: Stamp,
+) -> Bool {
+  every id: Id {
+    after.corrections.row(id) == before.corrections.row(id)
+      or (before.corrections.row(id) is none
+        and opened(after.corrections.row(id)) is some(now)
+        and employer_id == id.employer_id
+        and now.status is :waiting
+        and now.details.month < months.containing(by_whom.at)
+        and is_recorded(none, now, by_whom))
+  }
+}
+
+pub spec fn has_only_decided(before: State, after: State, by_whom: Stamp) -> Bool {
+  every id: Id {
+    after.corrections.row(id) == before.corrections.row(id)
+      or has_decided(before, after, id, by_whom)
+  }
+}
+
+pub spec fn has_decided(before: State, after: State, id: Id, by_whom: Stamp) -> Bool {
+  was = opened(before.corrections.row(id))
+  opened(after.corrections.row(id)) is some(now)
+    and is_decision(was, now)
+    and is_settled_rightly(before, now, months.containing(by_whom.at))
+    and is_recorded(was, now, by_whom)
+}

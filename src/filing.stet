@@ -5,16 +5,12 @@ import server/backend { Now, Tx, User }
 import ../share/entries { Details, MemberNumber, Name, max_batch }
 import ../share/months
 import ./access { Viewer }
-import ./correction { Correction, Id }
+import ./correction { Correction, Id, Stamp }
 import ./corrections { Version }
 import ./state { State, stamp }
 
 export mutation hand_in(user: User, edit db: State, edit tx: Tx, details: Details) -> Id {
-  viewer = access.viewer(db, user)
-  id = next_id(db, viewer)
-  check_details(db, viewer, id, details, tx.now)
-  db.add(id, Correction(details, stamp(tx)))
-  id
+  add(edit db, access.viewer(db, user), details, stamp(tx))
 }
 
 // Hands in all of them, or else none.
@@ -24,7 +20,11 @@ export mutation hand_in_batch(user: User, edit db: State, edit tx: Tx, batch: Li
     if refusal is some(message) { fail calls.invalid(message) }
   }
 
-  for details in batch { db.add(next_id(db, viewer), Correction(details, stamp(tx))) }
+  for details in batch {
+    invariant state.has_only_handed_in(old db, db, viewer.employer_id, stamp(tx))
+
+    _ = add(edit db, viewer, details, stamp(tx))
+  }
 }
 
 // Says why each row would be refused, or none for one that wouldn't.
@@ -77,6 +77,13 @@ export query members(user: User, db: State) -> List<Member> {
   }
 
   known.values()
+}
+
+fn add(edit db: State, viewer: Viewer, details: Details, handed_in: Stamp) -> Id {
+  id = next_id(db, viewer)
+  check_details(db, viewer, id, details, handed_in.at)
+  db.add(id, Correction(details, handed_in))
+  id
 }
 
 fn next_id(db: State, viewer: Viewer) -> Id {

@@ -39,6 +39,12 @@ export mutation add_batch(_: Staff, edit db: State, edit tx: Tx, batch: List<Mon
   }
 
   for row in batch {
+    invariant every month: YearMonth {
+      if db.prices.row(month) is not none {
+        (old db).prices.row(month) is not none or month <= months.containing(tx.now)
+      }
+    }
+
     if db.prices.get(row.month)?.current.price != row.price {
       add_price(edit db, tx, row.month, row.price)
     }

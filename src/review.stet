@@ -18,10 +18,17 @@ pub data Preview { version: Version, quote: Quote? }
 export mutation accept(staff: Staff, edit db: State, edit tx: Tx, seen: Seen<List<Preview>>) {
   viewer = access.viewer(db, User.of_staff(staff))
   for preview in seen.value {
-    var saved = viewer.correction(db, preview.version.id)
+    invariant state.has_only_decided(old db, db, stamp(tx))
+
+    id = preview.version.id
+    var saved = viewer.correction(db, id)
     quote = quote_to_fix(db, saved, preview, months.containing(tx.now))
+
+    // It's still waiting, so this loop hasn't been here before.
+    prove db.corrections.row(id) == (old db).corrections.row(id)
     saved.move_to(:accepted(Settlement { quote, accepted_at: tx.now }), stamp(tx))
-    db.save(preview.version.id, saved)
+    db.save(id, saved)
+    prove state.has_decided(old db, db, id, stamp(tx))
   }
 }
 

@@ -67,6 +67,8 @@ pub view AcceptSeveral(rows: List<Row>, on.send) {
     if not await dialog.confirm("Accept {how_many}?", detail: detail, accept: "Accept") { return }
 
     await on.send()
+
+    // allow(unchecked-edit): these are the previews that the question added up, and no refresh changes them.
     await Server.review.accept(calls.Seen.of(previews))
     toasts.show("Accepted {how_many}.", kind: :success)
   }
