@@ -24,3 +24,9 @@
   border-radius: 50%;
   background: var(--shortfall);
 }
+
+/* In one column, the sum and its buttons come before the working. */
+@media (width < 60rem) {
+  aside { display: contents }
+  .outcome { order: -1 }
+}

@@ -8,7 +8,7 @@ import ../../src/account
 import ./sign_in { SignInAgain }
 
 // Goes around every screen.
-view Layout(children: view()) {
+pub view Layout(children: view()) {
   <title>"Made Whole"</title>
   if Server.session_ended { <SignInAgain/> }
 
@@ -24,7 +24,9 @@ view Layout(children: view()) {
 }
 
 // Goes around the screens that a visitor may see.
-pub view Lobby(children: view()) in Layout {
+pub view VisitorLayout(children: view()) in Layout { <Lobby>children()</Lobby> }
+
+pub view Lobby(children: view()) {
   <main class="flow lobby">
     <Brand/>
     children()

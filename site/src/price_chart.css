@@ -1,4 +1,4 @@
-.chart { display: grid; grid-template-columns: auto minmax(0, 1fr); gap: 0.75rem; margin: 0; padding-right: 6px; overflow-x: clip }
+.chart { display: grid; grid-template-columns: auto minmax(0, 1fr); gap: 0.75rem; margin: 0; padding: 0.5rem 6px 1.5rem 0; overflow-x: clip }
 figcaption { display: flex; flex-wrap: wrap; grid-column: 1 / -1; justify-content: space-between; align-items: baseline; gap: 0 1rem; margin-bottom: 0.5rem; color: inherit }
 
 .axis { display: flex; justify-content: space-between; color: var(--muted-foreground); font-size: 0.75rem; line-height: 1 }

@@ -16,23 +16,23 @@ pub view SheetInput(edit text: Text, example: Str) {
       contents else return toasts.show("Choose a CSV file in UTF-8, of up to 1 MB.", kind: :error)
   }
 
-  <uploads.DropZone class="stack" on.files={open(value)}>
-    <label>
-      "Rows to import"
-      <textarea
-        class="sheet-text"
-        rows="5"
-        spellcheck="false"
-        placeholder={example}
-        value={edit @text}
-      ></textarea>
-    </label>
-    <div class="row">
-      <uploads.FileButton accept=".csv,.tsv,.txt" multiple={false} on.files={open(value)}>
-        <Icon name={icons.upload}/>"Choose a CSV file"
-      </uploads.FileButton>
-      <span class="muted">"Or drop one here, or paste cells from a spreadsheet."</span>
-    </div>
+  // This is outside the drop zone, since cells that are pasted may come with a picture of
+  // themselves.
+  <label>
+    "Rows to import"
+    <textarea
+      class="sheet-text"
+      rows="5"
+      spellcheck="false"
+      placeholder={example}
+      value={edit @text}
+    ></textarea>
+  </label>
+  <uploads.DropZone class="row" on.files={open(value)}>
+    <uploads.FileButton accept=".csv,.tsv,.txt" multiple={false} on.files={open(value)}>
+      <Icon name={icons.upload}/>"Choose a CSV file"
+    </uploads.FileButton>
+    <span class="muted">"Or drop one here, or paste cells from a spreadsheet above."</span>
   </uploads.DropZone>
 }
 
