@@ -1,9 +1,10 @@
 import test_tabs { BrowserTab, css }
 import server/scenarios { TestClient, wait }
 import ./account { joined, signed_in }
-import ./helpers { accepting, change_price, hand_in, returning, set_up_plan }
+import ./helpers { accepting, change_price, hand_in, missed, returning, set_up_plan }
 import ./main { play }
 import ./people { clerk_of }
+import ./filing
 
 // The mill has three corrections waiting, one accepted and one returned. The bakery has one
 // waiting.
@@ -86,5 +87,24 @@ test "with nothing to list, the first screen says what to do" with scenarios, te
     newcomer = joined("cy").open_tab("/")
     expect newcomer.has_text(css("main"), "You have no employer yet.")
     expect newcomer.is_visible("There are no waiting corrections.")
+  })
+}
+
+test "a clerk is pointed to what's been returned" with scenarios, test_tabs {
+  play(() => {
+    tab = set_up_ledger().1.open_tab("/")
+    tab.click("1 correction")
+    expect members(tab) == ["M5"]
+  })
+}
+
+test "a further amount is marked in the list from which it may be accepted"
+    with scenarios, test_tabs {
+  play(() => {
+    (admin, ann) = set_up_ledger()
+    var further = missed("M4", "2027-01", 1_000)
+    further.is_further = true
+    _ = ann.send(Server.filing.hand_in(further))
+    expect members(admin.open_tab("/?search=M4")) == ["M4 · further amount"]
   })
 }

@@ -6,16 +6,23 @@ import ./figures { dollars, unit_price, units }
 
 pub view CorrectionCell(row: Row, field: Text) {
   match field {
-    "details.member_name" => <div class="member">
-      <a class="row-link" href={address_of(row.id)}>{row.details.member_name}</a>
-      <small class="muted">{row.details.member()}</small>
-    </div>
+    "details.member_name" => <MemberCell row={row}/>
     "employer" => "{row.employer}"
     "id.number" => "{row.id.number}"
     "details.month" => "{months.short_name(row.details.month)}"
     "details.missed" => "{dollars(row.details.missed)}"
     else => <QuoteCell row={row} field={field}/>
   }
+}
+
+view MemberCell(row: Row) {
+  <div class="member">
+    <a class="row-link" href={address_of(row.id)}>{row.details.member_name}</a>
+    <small class="muted">
+      {row.details.member()}
+      if row.details.is_further { " · further amount" }
+    </small>
+  </div>
 }
 
 view QuoteCell(row: Row, field: Text) {

@@ -57,7 +57,10 @@ view LedgerScreen(
   <title>"Corrections"</title>
   <Heading me={@me}/>
   if @me.is_administrator and @known.is_empty() { <FirstSteps/> }
-  if @me.is_administrator { <PricesNeeded found={@found}/> }
+  <PricesNeeded found={@found} may_enter={@me.is_administrator}/>
+  if not @me.is_administrator and @stage is not :returned {
+    <ReturnedNotice count={count_at(@found, :returned)}/>
+  }
   <tabs.Tabs
     id="stages"
     aria-label="Stages"
@@ -65,9 +68,7 @@ view LedgerScreen(
     selected={@stage}
     on.select={(@stage, @page) = (value, 1)}
   >
-    view label(tab) {
-      "{tab.label} ({@found.counts.first_where(it => it.stage == tab)?.count else 0})"
-    }
+    view label(tab) { "{tab.label} ({count_at(@found, tab)})" }
   </tabs.Tabs>
   <tabs.Panel id="stages" class="stack ledger">
     if @stage is not :withdrawn { <Summary found={@found} stage={@stage}/> }
@@ -84,6 +85,10 @@ view LedgerScreen(
       }
     </data_table.DataTable>
   </tabs.Panel>
+}
+
+fn count_at(found: Ledger, stage: Stage) -> Int {
+  found.counts.first_where(it => it.stage == stage)?.count else 0
 }
 
 fn columns_for(me: Me, known: [Employer]) -> List<Column> {
@@ -138,7 +143,7 @@ view FirstSteps() {
   </div>
 }
 
-view PricesNeeded(found: Ledger) {
+view PricesNeeded(found: Ledger, may_enter: Bool) {
   newest = found.prices_needed.last() else return
 
   <div class="alert warning">
@@ -146,15 +151,28 @@ view PricesNeeded(found: Ledger) {
       <span>
         "Corrections are held up with no price for {locale.list(found.prices_needed.map(months.name))}."
       </span>
-      <PriceButton month={newest} this_month={found.this_month}/>
+      if may_enter {
+        <PriceButton month={newest} this_month={found.this_month}/>
+      }
     </div>
   </div>
+}
+
+view ReturnedNotice(count: Int) {
+  if count == 0 { return }
+  <p class="alert warning">
+    <span>
+      "The administrator has returned "
+      <a href="/?stage=returned">{count.with_noun("correction", "corrections")}</a>
+      " for you to look at."
+    </span>
+  </p>
 }
 
 view Summary(found: Ledger, stage: Stage) {
   <Totals
     cost={found.total}
-    label={if stage is :accepted { "Owed, as fixed" } else { "Owed if accepted today" }}
+    label={if stage is :accepted { "Owed, as fixed" } else { "Owed at the latest price" }}
   />
   if found.uncosted > 0 {
     <p class="muted">
