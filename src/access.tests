@@ -109,7 +109,6 @@ fn add_corrections(admin: TestClient, clerk: TestClient, member: MemberNumber) {
   _ = clerk.send(Server.statements.get(first.employer_id, month("2027-03")))
 
   further = Details { ..missed(member, "2027-01", 5), is_further: true }
-  second = clerk.send(Server.filing.hand_in(further))
-  admin.send(returning(admin, second))
-  _ = clerk.send(Server.filing.amend(second.employer_id, second.number, Edit.of(further, further)))
+  admin.send(returning(admin, clerk.send(Server.filing.hand_in(further))))
+  _ = hand_in(clerk, "M2", "2027-01", 7)
 }
