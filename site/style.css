@@ -10,8 +10,15 @@
 }
 
 /* The frame */
-.brand { font-family: var(--font-heading); font-size: 1.2rem }
+.brand { font-family: var(--font-heading); font-size: 1.2rem; white-space: nowrap }
 .me { --gap: 0.5rem; flex-wrap: nowrap; color: inherit; text-decoration: none; line-height: 1.2 }
+.me .name { max-width: 10rem; overflow: hidden; text-overflow: ellipsis; white-space: nowrap }
+
+@media (width < 70rem) { .me .name { display: none } }
+@media (48rem < width < 62rem) { .shell nav svg { display: none } }
+
+/* Parts of screens */
+.alert { max-width: none }
 .short-form { max-width: 28rem }
 .call-out { flex: 1; justify-content: space-between }
 .ledger { --gap: 1.25rem }

@@ -41,7 +41,8 @@ view LedgerScreen(
   }
 
   live may_accept = @me.is_administrator and @stage is :waiting
-  live columns = columns_for(@me, @known)
+  var is_narrow = Window.size().0 < 1_000
+  live columns = columns_for(@me, @known, @is_narrow)
   live table = data_table.table(
     @found.page.rows,
     row => "{row.id.employer_id}/{row.id.number}",
@@ -91,14 +92,14 @@ fn count_at(found: Ledger, stage: Stage) -> Int {
   found.counts.first_where(it => it.stage == stage)?.count else 0
 }
 
-fn columns_for(me: Me, known: [Employer]) -> List<Column> {
+fn columns_for(me: Me, known: [Employer], is_narrow: Bool) -> List<Column> {
   options = known.map(employer => FilterOption { value: employer.id, label: employer.name })
   all = [
     column("details.member_name", "Member", cell_class: "wrap"),
     column("employer", "Employer", options: options, cell_class: "wrap"),
-    column("id.number", "No."),
+    column("id.number", "No.", hidden: is_narrow),
     column("details.month", "Month"),
-    column("units", "Units", sortable: false, numeric: true),
+    column("units", "Units", sortable: false, hidden: is_narrow, numeric: true),
     column("details.missed", "Shortfall", numeric: true),
     column("quote.cost.growth", "Lost growth", numeric: true),
     column("owed", "Owed", numeric: true),
