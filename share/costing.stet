@@ -11,7 +11,7 @@ pub fn Cost.owed(self) -> Usd { @shortfall + @growth }
 
 pub fn cost(missed: Amount, then: Price, now: Price) -> Cost {
   spec cents = result.shortfall.units + result.growth.units
-  claim result.shortfall == missed
+  claim result.shortfall == missed and result.owed().units == cents
   claim cents == max(missed.units, value_today(missed, then, now).units)
 
   // The member never gets less than was missed, or too little to buy the missed units.

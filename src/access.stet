@@ -23,7 +23,7 @@ pub fn viewer(db: State, user: User) -> Viewer {
   }
 }
 
-pub fn Viewer.may_see(self, employer_id: Str) -> Bool {
+fn Viewer.may_see(self, employer_id: Str) -> Bool {
   @is_administrator or @employer_id == employer_id
 }
 

@@ -42,7 +42,8 @@ pub type State {
   // By user id. Show these to others, and not email addresses.
   pub names: store.Table<Text, Name> = store.Table(),
   pub employers: store.Table<Text, Employer> = store.Table(),  // by id
-  // the id of each clerk's employer, by user id
+
+  // The id of each clerk's employer, by user id.
   pub clerks: store.Table<Text, Text> = store.Table(),
   pub prices: store.Table<YearMonth, PriceRecord> = store.Table(),
 

@@ -138,3 +138,9 @@ test "a history can't be skipped, rewritten or forged" {
     it.history.truncate(1)
   }) == rule
 }
+
+test "the store refuses a second open correction for one member and month" {
+  row = Private("mill", Correction(missed("m0", "2027-01", 1), event_by("ann").stamp))
+  expect sample_state().corrections.has_conflict(mill(4), row)
+  expect not sample_state().corrections.has_conflict(Id { employer_id: "bakery", number: 1 }, row)
+}
