@@ -16,6 +16,8 @@ test "a clerk sees the units, and the shortfall apart from the lost growth"
       == ["for December 2026", "at $9.0000 each", "at $12.0000 each (+33.3%)"]
     expect tab.texts(css(".bill dt")) == ["Shortfall", "Lost growth", "Owed"]
     expect tab.texts(css(".bill dd")) == ["$100.00", "$33.34", "$133.34"]
+    expect (tab.attribute(css(".bar .shortfall"), "style") else "").contains("flex-grow: 10000")
+    expect (tab.attribute(css(".bar .growth"), "style") else "").contains("flex-grow: 3334")
   })
 }
 
@@ -47,7 +49,9 @@ test "a member's other corrections are listed, but only from the same employer"
     _ = hand_in(ann, "M1", "2026-12", 30)
     _ = hand_in(ann, "M2", "2026-11", 40)
     _ = hand_in(clerk_of("Bakery", "bo"), "M1", "2026-10", 50)
-    expect open_correction(admin, id).texts(css(".others a")) == ["December 2026", "February 2027"]
+    tab = open_correction(admin, id)
+    expect tab.texts(css(".others a")) == ["December 2026", "February 2027"]
+    expect tab.texts(css(".others small"))[0] == "Correction 3 · Member M1 · $30.00 unpaid"
   })
 }
 

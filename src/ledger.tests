@@ -1,7 +1,7 @@
 import test_tabs { BrowserTab, css }
 import server/scenarios { TestClient, wait }
 import ./account { joined, signed_in }
-import ./helpers { accepting, change_price, hand_in, missed, returning, set_up_plan }
+import ./helpers { accepting, change_price, hand_in, missed, returning, set_up_plan, skip_to_april }
 import ./main { play }
 import ./people { clerk_of }
 import ./filing
@@ -106,5 +106,16 @@ test "a further amount is marked in the list from which it may be accepted"
     further.is_further = true
     _ = ann.send(Server.filing.hand_in(further))
     expect members(admin.open_tab("/?search=M4")) == ["M4 · further amount"]
+  })
+}
+
+test "in a new month, the list keeps the last price and says that a new one is needed"
+    with scenarios, test_tabs {
+  play(() => {
+    _ = set_up_ledger()
+    skip_to_april()
+    tab = signed_in("bo").open_tab("/")
+    expect tab.is_visible("Corrections are held up with no price for April 2027.")
+    expect totals(tab) == ["$50.00", "$10.00", "$60.00"]
   })
 }
