@@ -37,3 +37,12 @@ The brief leaves these open. Each has the answer that the app gives today.
 - A correction can be handed in before its month has a price. It waits until there is one.
 - A returned correction has a reason. The clerk amends it and hands it in again, or withdraws it for good.
 - Each employer's corrections are numbered from 1.
+- A clerk can also amend or withdraw a correction while it's waiting.
+- A member's number has up to 20 letters, digits or hyphens. Case doesn't matter, but leading zeros do.
+- An import has up to 500 rows, and is saved whole or not at all. So is an acceptance of several corrections.
+- An import can't hand in a further amount, or change a saved price. Those are done one at a time.
+- An import refuses what could be misread, such as 12,50 or 03/04/2026.
+- The forms offer the last 30 years of months. An import can name older ones.
+- A typed price that's over 25% from the nearest month's gets a warning, and can still be saved.
+- A correction is on the statement for the month in which it was accepted.
+- An employer can be renamed, but not removed. No two have the same name.
