@@ -6,7 +6,7 @@ import server/backend { Now, Staff, Tx, User }
 import ../share/entries { MonthlyPrice, max_batch }
 import ../share/money { Price }
 import ../share/months
-import ./state { PriceRecord, PriceEntry, State }
+import ./state { PriceRecord, PriceEntry, State, stamp }
 
 // `replaced` has the month's earlier prices, oldest first.
 pub data PriceRow { key month: YearMonth, price: Price, entered_at: Moment, replaced: List<Price> }
@@ -39,11 +39,7 @@ export mutation add_batch(_: Staff, edit db: State, edit tx: Tx, batch: List<Mon
   }
 
   for row in batch {
-    invariant every month: YearMonth {
-      if db.prices.row(month) is not none {
-        (old db).prices.row(month) is not none or month <= months.containing(tx.now)
-      }
-    }
+    invariant state.has_only_added_prices(old db, db, stamp(tx))
 
     if db.prices.get(row.month)?.current.price != row.price {
       add_price(edit db, tx, row.month, row.price)

@@ -1,6 +1,7 @@
 // What the server saves, and the rules that it follows. Rows are held in memory, and each change is
 // synced to a log on disk before the reply is sent.
 part correction_rules
+part price_rules
 
 import time { YearMonth }
 import server/members
@@ -85,7 +86,7 @@ pub State is saved_state.Stored {
   // This runs after every change, whichever mutation, job or sign-up made it. If a rule is broken,
   // nothing is saved. state.tests breaks each rule on purpose.
   fn rules(before: State, after: State, edit tx: saved_state.Tx) {
-    State { names, employers, clerks, prices, corrections: _ } = after
+    State { names, employers, clerks, prices: _, corrections: _ } = after
     is_administrator = tx.role >= Role.administrator.rank()
 
     only_own_name = names.all_changes(before.names, (member_id, _, _) => member_id == tx.user_id)
@@ -107,19 +108,7 @@ pub State is saved_state.Stored {
     )
     proved require kept_employers
 
-    kept_pricing = tx.keeps_rule(
-      "only an administrator enters prices",
-      prices.all_changes(before.prices, (_, _, _) => is_administrator),
-    )
-    proved require kept_pricing
-
-    this_month = months.containing(tx.now)
-    kept_no_forecasts = tx.keeps_rule(
-      "no month gets a price before it has begun",
-      prices.all_changes(before.prices, (month, was, _) => was is not none or month <= this_month),
-    )
-    proved require kept_no_forecasts
-
+    keep_price_rules(before, after, edit tx)
     keep_correction_rules(before, after, edit tx)
   }
 }

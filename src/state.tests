@@ -67,9 +67,11 @@ fn broken_by(user_id: Str, number: Int, make_edit: fn(edit Correction)) -> Text?
   })
 }
 
+// Enters or changes a price, as an administrator does.
 fn set_price(edit db: State, when: Str, price: Price) {
-  entry = PriceEntry { price, entered_by: "admin", entered_at: Moment.epoch() }
-  db.prices.put(month(when), PriceRecord { current: entry })
+  current = PriceEntry { price, entered_by: "admin", entered_at: march_first }
+  replaced = db.prices.get(month(when)).map(was => was.replaced + [was.current]) else []
+  db.prices.put(month(when), PriceRecord { current, replaced })
 }
 
 test "only an administrator sets someone else's name" {
@@ -83,6 +85,29 @@ test "only an administrator enters prices, and not for a month to come" {
     == "only an administrator enters prices"
   expect broken_rule("admin", db => set_price(edit db, "2027-04", 9))
     == "no month gets a price before it has begun"
+}
+
+test "a price can't be removed, changed without a trace, or put in someone else's name" {
+  rule = "a price is never removed, and each change keeps the old one, with who made it and when"
+  expect broken_rule("admin", db => db.prices.remove(month("2027-01"))) == rule
+  expect broken_by_price("2027-01", it => { it.replaced.clear() }) == rule
+  expect broken_by_price("2027-01", it => { it.replaced[0].price = 9 }) == rule
+  expect broken_by_price("2027-01", it => { it.replaced.insert(0, it.current) }) == rule
+
+  // January has a price already, and February hasn't.
+  when = each("2027-01", "2027-02")
+  expect broken_by_price(when, _ => {}) is none
+  expect broken_by_price(when, it => { it.replaced.push(it.current) }) == rule
+  expect broken_by_price(when, it => { it.current.entered_by = "ann" }) == rule
+  expect broken_by_price(when, it => { it.current.entered_at = march_first - 1ms }) == rule
+}
+
+// An administrator sets a month's price to $9, and edits its record in the same change.
+fn broken_by_price(when: Str, make_edit: fn(edit PriceRecord)) -> Text? {
+  broken_rule("admin", db => {
+    set_price(edit db, when, 9)
+    _ = db.prices.update(month(when), make_edit)
+  })
 }
 
 test "only an administrator adds employers, and says whom a clerk works for" {
