@@ -55,6 +55,12 @@ fn keep_correction_rules(before: State, after: State, edit tx: saved_state.Tx) {
     all_edits(before, after, (_, was, now) => is_recorded(was, now, stamp)),
   )
   proved require kept_history
+
+  kept_truth = tx.keeps_rule(
+    "a history's newest line says what happened",
+    all_edits(before, after, (_, was, now) => is_told_truly(was, now)),
+  )
+  proved require kept_truth
 }
 
 // Tests each correction that was added or edited.
@@ -94,6 +100,19 @@ fn is_recorded(was: Correction?, now: Correction, stamp: Stamp) -> Bool {
     and if was is some(previous) { earlier == previous.history } else { earlier.is_empty() }
 }
 
+// Only a line that has details may change them, so the last such line has the ones that are saved.
+fn is_told_truly(was: Correction?, now: Correction) -> Bool {
+  newest = now.history.last() else return false
+  has_same_details = was?.details == now.details
+  match newest.step {
+    :handed_in(details) => was is none and now.status is :waiting and now.details == details
+    :amended(details) => was is not none and now.status is :waiting and now.details == details
+    :returned(reason) => has_same_details and now.status == :returned(reason)
+    :accepted => has_same_details and now.status is :accepted(_)
+    :withdrawn => has_same_details and now.status is :withdrawn
+  }
+}
+
 // ## What a loop over several corrections has done so far
 
 pub spec fn has_only_handed_in(
@@ -109,7 +128,8 @@ pub spec fn has_only_handed_in(
         and employer_id == id.employer_id
         and now.status is :waiting
         and now.details.month < months.containing(by_whom.at)
-        and is_recorded(none, now, by_whom))
+        and is_recorded(none, now, by_whom)
+        and is_told_truly(none, now))
   }
 }
 
@@ -126,4 +146,5 @@ pub spec fn has_decided(before: State, after: State, id: Id, by_whom: Stamp) -> 
     and is_decision(was, now)
     and is_settled_rightly(before, now, months.containing(by_whom.at))
     and is_recorded(was, now, by_whom)
+    and is_told_truly(was, now)
 }

@@ -1,7 +1,7 @@
 // These tests break each rule in `State.rules` on purpose. The mutations never do, so nothing else
 // would notice if a rule were weakened or removed.
 import ../share/money { Usd }
-import ./correction { Event, Quote, QuotedPrice, Status }
+import ./correction { Event, Quote, QuotedPrice, Status, Step }
 import ./helpers { missed, month }
 
 const march_first = month("2027-03").first_day().start_of_day()
@@ -19,11 +19,9 @@ fn sample_state() -> State {
   set_price(edit db, "2027-03", 12)
   statuses: List<Status> = [:waiting, accepted(12, 20), :returned("Why?")]
   for i, status in statuses {
-    db.save(mill(i + 1), Correction {
-      details: missed("M{i}", "2027-01", 100),
-      status,
-      history: [event_by("ann")],
-    })
+    var saved = Correction(missed("M{i}", "2027-01", 100), stamp_by("ann"))
+    if status is not :waiting { saved.move_to(status, stamp_by("admin")) }
+    db.save(mill(i + 1), saved)
   }
 
   db
@@ -31,9 +29,7 @@ fn sample_state() -> State {
 
 fn mill(number: Int) -> Id { Id { employer_id: "mill", number } }
 
-fn event_by(user_id: Str) -> Event {
-  Event { step: :accepted, stamp: Stamp { user_id, at: march_first } }
-}
+fn stamp_by(user_id: Str) -> Stamp { Stamp { user_id, at: march_first } }
 
 fn accepted(price_now: Price, growth: Usd) -> Status {
   quote = Quote {
@@ -58,11 +54,23 @@ fn broken_rule(user_id: Str, make_edit: fn(edit State)) -> Text? {
 
 // The same, for an edit to one of the mill's corrections, which is added to its history.
 fn broken_by(user_id: Str, number: Int, make_edit: fn(edit Correction)) -> Text? {
+  broken_by_history(user_id, number, make_edit, _ => {})
+}
+
+// The same, and then `tamper` edits that history.
+fn broken_by_history(
+  user_id: Str,
+  number: Int,
+  make_edit: fn(edit Correction),
+  tamper: fn(edit List<Event>),
+) -> Text? {
   broken_rule(user_id, db => {
     var saved = opened(db.corrections.get(mill(number)))
       else Correction { details: missed("new", "2027-01", 100), status: :waiting, history: [] }
-    saved.history.push(event_by(user_id))
     make_edit(edit saved)
+    saved.move_to(copy saved.status, stamp_by(user_id))
+    if saved.history.size == 1 { saved.history[0].step = :handed_in(saved.details) }
+    tamper(edit saved.history)
     db.save(mill(number), saved)
   })
 }
@@ -122,7 +130,7 @@ test "a correction stays with its employer, and is never deleted" {
   rule = "a correction stays with its employer, and is never deleted"
   expect broken_rule(each("ann", "admin"), db => db.corrections.remove(mill(1))) == rule
 
-  misfiled = Private("bakery", Correction(missed("new", "2027-01", 1), event_by("ann").stamp))
+  misfiled = Private("bakery", Correction(missed("new", "2027-01", 1), stamp_by("ann")))
   expect broken_rule("ann", db => db.corrections.put(mill(4), misfiled)) == rule
 }
 
@@ -157,15 +165,49 @@ test "acceptance fixes the sum that's owed at this month's price" {
 
 test "a history can't be skipped, rewritten or forged" {
   rule = "each change adds to a correction's history, with who made it and when"
-  expect broken_by("ann", 1, it => { it.history[each(0, 1)] = event_by("bo") }) == rule
+  expect broken_by_history("ann", 1, withdraw, _ => {}) is none
+  expect broken_by_history("ann", 1, withdraw, it => { it[each(0, 1)].stamp = stamp_by("bo") })
+    == rule
+  expect broken_by_history("ann", 1, withdraw, it => { it[1].stamp.at = march_first - 1ms }) == rule
+  expect broken_by_history("ann", 1, withdraw, it => { it.truncate(1) }) == rule
+}
+
+fn withdraw(edit saved: Correction) { saved.status = :withdrawn }
+
+test "a history's newest line says what happened, and nothing else will do" {
+  (five, six) = (missed("M0", "2027-02", 5), missed("M0", "2027-02", 6))
+  steps: List<Step> = [
+    :handed_in(five), :amended(five), :returned("Why?"), :accepted, :withdrawn,
+    :handed_in(six), :amended(six), :returned("Who?"),
+  ]
+  (happened, told) = (steps[each(0..5)], each(0..steps.size))
+  user_id = if happened is :returned(_) | :accepted { "admin" } else { "ann" }
+  number = if happened is :handed_in(_) { 4 } else { 1 }
+  broken = broken_by_history(
+    user_id,
+    number,
+    saved => match happened {
+      :handed_in(details) | :amended(details) => saved.details = details
+      :returned(reason) => saved.status = :returned(reason)
+      :accepted => saved.status = accepted(12, 20)
+      :withdrawn => saved.status = :withdrawn
+    },
+    history => { history[history.size - 1].step = steps[told] },
+  )
+
+  expect (broken is none) == (steps[told] == happened)
+  expect broken is none or broken == "a history's newest line says what happened"
+}
+
+test "a withdrawal can't hide an amendment" {
   expect broken_by("ann", 1, it => {
     it.status = :withdrawn
-    it.history.truncate(1)
-  }) == rule
+    it.details.missed = 5
+  }) == "a history's newest line says what happened"
 }
 
 test "the store refuses a second open correction for one member and month" {
-  row = Private("mill", Correction(missed("m0", "2027-01", 1), event_by("ann").stamp))
+  row = Private("mill", Correction(missed("m0", "2027-01", 1), stamp_by("ann")))
   expect sample_state().corrections.has_conflict(mill(4), row)
   expect not sample_state().corrections.has_conflict(Id { employer_id: "bakery", number: 1 }, row)
 }
