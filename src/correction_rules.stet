@@ -22,6 +22,16 @@ fn keep_correction_rules(before: State, after: State, edit tx: saved_state.Tx) {
   )
   proved require kept_duties
 
+  this_month = months.containing(tx.now)
+  kept_statements = tx.keeps_rule(
+    "nothing on a past month's statement is added, changed or removed",
+    after.corrections.all_changes(before.corrections, (_, old_row, new_row) => {
+      not is_billed_before(opened(old_row), this_month)
+        and not is_billed_before(opened(new_row), this_month)
+    }),
+  )
+  proved require kept_statements
+
   kept_closed = tx.keeps_rule(
     "a correction that's accepted or withdrawn never changes",
     all_edits(
@@ -32,7 +42,6 @@ fn keep_correction_rules(before: State, after: State, edit tx: saved_state.Tx) {
   )
   proved require kept_closed
 
-  this_month = months.containing(tx.now)
   kept_past = tx.keeps_rule(
     "a correction is for a month that has ended",
     all_edits(
@@ -45,7 +54,7 @@ fn keep_correction_rules(before: State, after: State, edit tx: saved_state.Tx) {
 
   kept_sum = tx.keeps_rule(
     "acceptance fixes the sum that's owed at this month's price",
-    all_edits(before, after, (_, _, now) => is_settled_rightly(after, now, this_month)),
+    all_edits(before, after, (_, _, now) => is_settled_rightly(after, now, tx.now)),
   )
   proved require kept_sum
 
@@ -84,13 +93,21 @@ fn is_decision(was: Correction?, now: Correction) -> Bool {
 
 fn is_clerical(now: Correction) -> Bool { now.status is :waiting | :withdrawn }
 
-fn is_settled_rightly(db: State, saved: Correction, this_month: YearMonth) -> Bool {
-  :accepted(Settlement { quote, .. }) = saved.status else return true
-  then = db.prices.get(saved.details.month) else return false
-  now = db.prices.get(this_month) else return false
-  quote.then.price == then.current.price
-    and quote.now.price == now.current.price
-    and quote.cost == costing.cost(saved.details.missed, then.current.price, now.current.price)
+fn is_settled_rightly(db: State, saved: Correction, now: Moment) -> Bool {
+  :accepted(Settlement { quote, accepted_at }) = saved.status else return true
+  accepted_at == now
+    and is_saved_price(db, quote.then, saved.details.month)
+    and is_saved_price(db, quote.now, months.containing(now))
+    and quote.cost == costing.cost(saved.details.missed, quote.then.price, quote.now.price)
+}
+
+fn is_saved_price(db: State, quoted: QuotedPrice, month: YearMonth) -> Bool {
+  record = db.prices.get(month) else return false
+  quoted == QuotedPrice { month, price: record.current.price, revision: record.replaced.size }
+}
+
+fn is_billed_before(saved: Correction?, month: YearMonth) -> Bool {
+  saved?.status is some(:accepted(settlement)) and months.containing(settlement.accepted_at) < month
 }
 
 fn is_recorded(was: Correction?, now: Correction, stamp: Stamp) -> Bool {
@@ -113,6 +130,9 @@ fn is_told_truly(was: Correction?, now: Correction) -> Bool {
   }
 }
 
+// What's saved under an id, for claims. It's never compiled, so no reply can use it.
+pub spec fn saved_at(db: State, id: Id) -> Correction? { opened(db.corrections.row(id)) }
+
 // ## What a loop over several corrections has done so far
 
 pub spec fn has_only_handed_in(
@@ -123,14 +143,24 @@ pub spec fn has_only_handed_in(
 ) -> Bool {
   every id: Id {
     after.corrections.row(id) == before.corrections.row(id)
-      or (before.corrections.row(id) is none
-        and opened(after.corrections.row(id)) is some(now)
-        and employer_id == id.employer_id
-        and now.status is :waiting
-        and now.details.month < months.containing(by_whom.at)
-        and is_recorded(none, now, by_whom)
-        and is_told_truly(none, now))
+      or has_handed_in(before, after, id, employer_id, by_whom)
   }
+}
+
+pub spec fn has_handed_in(
+  before: State,
+  after: State,
+  id: Id,
+  employer_id: Text?,
+  by_whom: Stamp,
+) -> Bool {
+  before.corrections.row(id) is none
+    and saved_at(after, id) is some(now)
+    and employer_id == id.employer_id
+    and now.status is :waiting
+    and now.details.month < months.containing(by_whom.at)
+    and is_recorded(none, now, by_whom)
+    and is_told_truly(none, now)
 }
 
 pub spec fn has_only_decided(before: State, after: State, by_whom: Stamp) -> Bool {
@@ -141,10 +171,10 @@ pub spec fn has_only_decided(before: State, after: State, by_whom: Stamp) -> Boo
 }
 
 pub spec fn has_decided(before: State, after: State, id: Id, by_whom: Stamp) -> Bool {
-  was = opened(before.corrections.row(id))
-  opened(after.corrections.row(id)) is some(now)
+  was = saved_at(before, id)
+  saved_at(after, id) is some(now)
     and is_decision(was, now)
-    and is_settled_rightly(before, now, months.containing(by_whom.at))
+    and is_settled_rightly(before, now, by_whom.at)
     and is_recorded(was, now, by_whom)
     and is_told_truly(was, now)
 }

@@ -23,7 +23,8 @@ export mutation hand_in_batch(user: User, edit db: State, edit tx: Tx, batch: Li
   for details in batch {
     invariant state.has_only_handed_in(old db, db, viewer.employer_id, stamp(tx))
 
-    _ = add(edit db, viewer, details, stamp(tx))
+    id = add(edit db, viewer, details, stamp(tx))
+    prove state.has_handed_in(old db, db, id, viewer.employer_id, stamp(tx))
   }
 }
 
@@ -80,6 +81,14 @@ export query members(user: User, db: State) -> List<Member> {
 }
 
 fn add(edit db: State, viewer: Viewer, details: Details, handed_in: Stamp) -> Id {
+  claim if succeeds {
+    viewer.employer_id == result.employer_id
+      and details.month < months.containing(handed_in.at)
+      and (old db).corrections.row(result) is none
+      and state.saved_at(db, result) == Correction(details, handed_in)
+      and db.corrections.differs_only_at((old db).corrections, result)
+  }
+
   id = next_id(db, viewer)
   check_details(db, viewer, id, details, handed_in.at)
   db.add(id, Correction(details, handed_in))

@@ -12,7 +12,7 @@ import ../share/costing
 import ../share/entries { Name }
 import ../share/money { Price }
 import ../share/months
-import ./correction { Correction, Id, Settlement, Stamp }
+import ./correction { Correction, Id, QuotedPrice, Settlement, Stamp }
 import ./roles { Role }
 
 pub data Employer { name: Name }

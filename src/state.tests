@@ -5,6 +5,7 @@ import ./correction { Event, Quote, QuotedPrice, Status, Step }
 import ./helpers { missed, month }
 
 const march_first = month("2027-03").first_day().start_of_day()
+const april_first = month("2027-04").first_day().start_of_day()
 
 // Ann works for the mill, and Bo for the bakery. The mill has a correction that's waiting, one
 // that's accepted and one that's returned, each for $100 that has since grown by a fifth.
@@ -41,12 +42,11 @@ fn accepted(price_now: Price, growth: Usd) -> Status {
   :accepted(Settlement { quote, accepted_at: march_first })
 }
 
-// Returns the name of the rule that this edit breaks, if it's made in March 2027. Only "admin" is
-// an administrator.
-fn broken_rule(user_id: Str, make_edit: fn(edit State)) -> Text? {
+// Returns the name of the rule that this edit breaks. Only "admin" is an administrator.
+fn broken_rule(user_id: Str, make_edit: fn(edit State), now: Moment = march_first) -> Text? {
   before = sample_state()
   role = if user_id == "admin" { Role.administrator } else { Role.clerk }
-  var after = copy before, tx = saved_state.fake_tx(user_id, march_first, role.rank())
+  var after = copy before, tx = saved_state.fake_tx(user_id, now, role.rank())
   make_edit(edit after)
   saved_state.run_rules(before, after, edit tx)
   tx.broken_rule.map(rule => "{rule.text()}")
@@ -161,6 +161,32 @@ test "acceptance fixes the sum that's owed at this month's price" {
   expect broken_by("admin", 1, it => {
     it.status = each(accepted(12, 19.99), accepted(11, 10), accepted(11, 20))
   }) == "acceptance fixes the sum that's owed at this month's price"
+}
+
+test "an acceptance has the right months, counts of changes and time" {
+  :accepted(right) = accepted(12, 20) else never
+  var wrong = copy right
+  match each(0..6) {
+    0 => wrong.quote.then.month = month("2026-12")
+    1 => wrong.quote.now.month = month("2027-02")
+    2 => wrong.quote.then.revision = 1
+    3 => wrong.quote.now.revision = 1
+    4 => wrong.accepted_at = march_first + 1ms
+    else => wrong.accepted_at = april_first
+  }
+
+  expect broken_by("admin", 1, it => { it.status = :accepted(wrong) })
+    == "acceptance fixes the sum that's owed at this month's price"
+}
+
+test "a past month's statement stays as it was" {
+  rule = "nothing on a past month's statement is added, changed or removed"
+  :accepted(settlement) = accepted(12, 20) else never
+  backdated = Settlement { ..settlement, accepted_at: march_first - 1ms }
+  expect broken_by("admin", 1, it => { it.status = :accepted(backdated) }) == rule
+
+  reopened = Correction(missed("M1", "2027-01", 100), stamp_by("ann"))
+  expect broken_rule("ann", db => db.save(mill(2), reopened), now: april_first) == rule
 }
 
 test "a history can't be skipped, rewritten or forged" {
