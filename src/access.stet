@@ -12,9 +12,7 @@ pub check Viewer { pub readonly is_administrator: Bool, pub readonly employer_id
 
 pub fn viewer(db: State, user: User) -> Viewer {
   claim result.is_administrator == (user.role >= roles.Role.administrator.rank())
-  claim if result.employer_id is some(id) {
-    db.clerks.row(user.id) == id and not result.is_administrator
-  }
+  claim result.employer_id == if result.is_administrator { none } else { db.clerks.row(user.id) }
 
   is_administrator = roles.with_rank(user.role) is :administrator
   Viewer {

@@ -14,11 +14,15 @@ import server/private_rows
 import server/saved_state
 import ./access
 import ./people
+import ./review
 import ./routes
 import ./state { database }
 
 // Apart from the rules, only Viewer.open can look inside a saved correction.
 claim never uses private_rows.read_as except [access.Viewer.open, state.State.rules]
+
+// Only Accept, which is proved to check its preview, can save an acceptance.
+claim never uses state.State.save_accepted except [review.accept]
 
 fn main() {
   system.private_file_modes()  // so that this machine's other users can't read what it saves

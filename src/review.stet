@@ -2,12 +2,14 @@
 import calls { Seen }
 import time { YearMonth }
 import server/backend { Staff, Tx, User }
+import ../share/costing
 import ../share/entries { Reason }
 import ../share/months
-import ./access
-import ./correction { Correction, Quote, QuotedPrice, Settlement }
+import ./access { Viewer }
+import ./correction { Correction, Id, Quote, QuotedPrice, Settlement, Stamp }
 import ./corrections { Version }
 import ./quotes
+import ./roles { Role }
 import ./state { State, stamp }
 
 // A correction and its cost, as the administrator saw them.
@@ -16,20 +18,52 @@ pub data Preview { version: Version, quote: Quote? }
 // Accepts all of them, or else none.
 // allow(mass-assignment): an id is only looked up, and a quote is only compared.
 export mutation accept(staff: Staff, edit db: State, edit tx: Tx, seen: Seen<List<Preview>>) {
+  spec previews = seen.value
+  spec month = months.containing((old tx).now)
+
+  // It's refused if a correction or a price has changed since the preview, or if a correction is
+  // listed twice. Nothing else is refused.
+  claim if succeeds { are_current(old db, previews, month) }
+  claim if staff.role >= Role.administrator.rank() and are_current(old db, previews, month) {
+    succeeds
+  }
+
+  // It fixes the sums that were previewed, and no others.
+  claim if succeeds {
+    every preview in previews { has_fixed(db, preview) }
+  }
+
+  claim if succeeds { has_touched_only(old db, db, previews) }
+
   viewer = access.viewer(db, User.of_staff(staff))
-  for preview in seen.value {
+  for done, preview in seen.value {
     invariant state.has_only_decided(old db, db, stamp(tx))
+    invariant are_current(old db, previews[..done], month)
+    invariant every earlier in previews[..done] { has_fixed(db, earlier) }
+    invariant has_touched_only(old db, db, previews[..done])
 
-    id = preview.version.id
-    var saved = viewer.correction(db, id)
-    quote = quote_to_fix(db, saved, preview, months.containing(tx.now))
+    spec id = preview.version.id
+    prove if are_current(old db, previews, month) {
+      db.corrections.row(id) == (old db).corrections.row(id)
+    }
 
-    // It's still waiting, so this loop hasn't been here before.
-    prove db.corrections.row(id) == (old db).corrections.row(id)
-    saved.move_to(:accepted(Settlement { quote, accepted_at: tx.now }), stamp(tx))
-    db.save(id, saved)
+    accept_one(edit db, viewer, preview, stamp(tx))
     prove state.has_decided(old db, db, id, stamp(tx))
   }
+}
+
+fn accept_one(edit db: State, viewer: Viewer, preview: Preview, by_whom: Stamp) {
+  spec id = preview.version.id
+  claim if succeeds {
+    state.has_decided(old db, db, id, by_whom)
+      and has_fixed(db, preview)
+      and db.corrections.differs_only_at((old db).corrections, id)
+  }
+
+  var saved = viewer.correction(db, preview.version.id)
+  quote = quote_to_fix(db, saved, preview, months.containing(by_whom.at))
+  saved.move_to(:accepted(Settlement { quote, accepted_at: by_whom.at }), by_whom)
+  db.save_accepted(preview.version.id, saved)
 }
 
 // allow(mass-assignment): the id is only looked up.
@@ -47,19 +81,8 @@ export mutation send_back(
 }
 
 fn quote_to_fix(db: State, saved: Correction, preview: Preview, this_month: YearMonth) -> Quote {
-  // The rules would hold if every acceptance were refused, so this says exactly when one isn't.
-  claim succeeds
-    == (saved.status is :waiting
-      and preview.version.revision == saved.history.size
-      and preview.quote is not none
-      and preview.quote == quotes.as_of(db, saved.details, this_month))
-
-  // Nobody fixes a sum that they didn't see, or one from a price that has been changed since.
-  claim if succeeds {
-    result == preview.quote
-      and still_stands(db, result.then, saved.details.month)
-      and still_stands(db, result.now, this_month)
-  }
+  claim succeeds == is_current(db, saved, preview, this_month)
+  claim if succeeds { result == preview.quote }
 
   check_waiting(saved, preview.version)
   quote = quotes.as_of(db, saved.details, this_month) else {
@@ -76,6 +99,35 @@ fn quote_to_fix(db: State, saved: Correction, preview: Preview, this_month: Year
   quote
 }
 
+fn check_waiting(saved: Correction, seen: Version) {
+  seen.check_current(saved)
+  if saved.status is not :waiting {
+    fail calls.invalid(
+      "Correction {seen.id.number} is with its employer, who has to hand it in again."
+    )
+  }
+}
+
+// ## What the claims above mean
+
+spec fn are_current(db: State, previews: [Preview], this_month: YearMonth) -> Bool {
+  every i, preview in previews {
+    state.saved_at(db, preview.version.id) is some(saved)
+      and is_current(db, saved, preview, this_month)
+      and every j in 0..i { previews[j].version.id != preview.version.id }
+  }
+}
+
+// The rules on saved data see to it that each change makes a history or a count of changes longer.
+spec fn is_current(db: State, saved: Correction, preview: Preview, this_month: YearMonth) -> Bool {
+  saved.status is :waiting
+    and preview.version.revision == saved.history.size
+    and preview.quote is some(quote)
+    and still_stands(db, quote.then, saved.details.month)
+    and still_stands(db, quote.now, this_month)
+    and quote.cost == costing.cost(saved.details.missed, quote.then.price, quote.now.price)
+}
+
 spec fn still_stands(db: State, quoted: QuotedPrice, month: YearMonth) -> Bool {
   quoted.month == month
     and db.prices.row(month) is some(saved)
@@ -83,11 +135,14 @@ spec fn still_stands(db: State, quoted: QuotedPrice, month: YearMonth) -> Bool {
     and saved.replaced.size == quoted.revision
 }
 
-fn check_waiting(saved: Correction, seen: Version) {
-  seen.check_current(saved)
-  if saved.status is not :waiting {
-    fail calls.invalid(
-      "Correction {seen.id.number} is with its employer, who has to hand it in again."
-    )
+spec fn has_fixed(db: State, preview: Preview) -> Bool {
+  state.saved_at(db, preview.version.id)?.status is some(:accepted(settlement))
+    and settlement.quote == preview.quote
+}
+
+spec fn has_touched_only(before: State, after: State, previews: [Preview]) -> Bool {
+  every id: Id {
+    after.corrections.row(id) == before.corrections.row(id)
+      or any preview in previews { preview.version.id == id }
   }
 }

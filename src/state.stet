@@ -48,8 +48,8 @@ pub type State {
   pub clerks: store.Table<Text, Text> = store.Table(),
   pub prices: store.Table<YearMonth, PriceRecord> = store.Table(),
 
-  // Each one's owner is its employer.
-  pub corrections: store.Table<Id, Private<Correction>, store.InMemory, CorrectionIndexes> =
+  // Each one's owner is its employer. Other modules write them through the methods below.
+  pub readonly corrections: store.Table<Id, Private<Correction>, store.InMemory, CorrectionIndexes> =
     store.Table(),
 }
 
@@ -60,6 +60,13 @@ pub fn State.add(edit self, id: Id, take new: Correction) {
 }
 
 pub fn State.save(edit self, id: Id, take saved: Correction) {
+  proved require saved.status is not :accepted(_)
+
+  @corrections.put(id, Private(id.employer_id, saved))
+}
+
+// This is apart from `save` so that main.stet can say who may call it.
+pub fn State.save_accepted(edit self, id: Id, take saved: Correction) {
   @corrections.put(id, Private(id.employer_id, saved))
 }
 
