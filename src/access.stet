@@ -71,9 +71,47 @@ pub fn Viewer.corrections_of_member(
   employer_id: Str,
   member: Str,
 ) -> List<(Id, Correction)> {
-  @open_all(db.corrections.all_with_key(it => it.member, (employer_id, member)).to_list())
+  claim every (id, saved) in result {
+    state.is_for_member(db, id, employer_id, member) and state.saved_at(db, id) == saved
+  }
+
+  claim if db.has_known_employers() and @may_see(employer_id) {
+    every id: Id {
+      if state.is_for_member(db, id, employer_id, member)
+          and state.saved_at(db, id) is some(saved) {
+        result.has((id, saved))
+      }
+    }
+  }
+
+  rows = db.corrections.all_with_key(it => it.member, (employer_id, member)).to_list()
+  spec indexed = db.corrections.rows_with(it => it.member, (employer_id, member))
+  prove every (id, _) in rows { state.is_for_member(db, id, employer_id, member) }
+  prove every id: Id {
+    if state.is_for_member(db, id, employer_id, member) { indexed.has(id) }
+  }
+
+  prove every id: Id {
+    if indexed.has(id) { rows.map(row => row.0).has(id) }
+  }
+
+  prove every id: Id {
+    if indexed.has(id) {
+      any row in rows { row.0 == id }
+    }
+  }
+
+  @open_all(rows)
 }
 
 fn Viewer.open_all(self, rows: [(Id, Private<Correction>)]) -> List<(Id, Correction)> {
+  claim every (id, stored) in rows {
+    if @open(stored) is some(saved) { result.has((id, saved)) }
+  }
+
+  claim every (id, saved) in result {
+    any row in rows { row.0 == id and @open(row.1) == saved }
+  }
+
   rows.filter_map(((id, stored)) => some((id, try @open(stored))))
 }

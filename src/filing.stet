@@ -22,6 +22,7 @@ export mutation hand_in_batch(user: User, edit db: State, edit tx: Tx, batch: Li
 
   for details in batch {
     invariant state.has_only_handed_in(old db, db, viewer.employer_id, stamp(tx))
+    invariant if (old db).is_valid() { db.is_valid() }
 
     id = add(edit db, viewer, details, stamp(tx))
     prove state.has_handed_in(old db, db, id, viewer.employer_id, stamp(tx))
@@ -89,6 +90,12 @@ fn add(edit db: State, viewer: Viewer, details: Details, handed_in: Stamp) -> Id
       and db.corrections.differs_only_at((old db).corrections, result)
   }
 
+  claim if succeeds
+      and (old db).is_valid()
+      and (old db).employers.row(result.employer_id) is not none {
+    db.is_valid()
+  }
+
   id = next_id(db, viewer)
   check_details(db, viewer, id, details, handed_in.at)
   db.add(id, Correction(details, handed_in))
@@ -121,6 +128,12 @@ fn refusals(db: State, viewer: Viewer, batch: [Details], now: Moment) -> List<Te
 }
 
 fn check_details(db: State, viewer: Viewer, id: Id, details: Details, now: Moment) {
+  spec waiting = Correction { details, status: :waiting, history: [] }
+  claim if succeeds { details.month < months.containing(now) }
+  claim if db.is_valid() and viewer.employer_id == id.employer_id {
+    succeeds == (details.month < months.containing(now) and db.has_room_for(id, waiting))
+  }
+
   month = months.name(details.month)
   if details.month >= months.containing(now) {
     fail calls.invalid("{month} hasn't ended yet.", field: "month")

@@ -19,7 +19,11 @@ import ./routes
 import ./state { database }
 
 // Apart from the rules, only Viewer.open can look inside a saved correction.
-claim never uses private_rows.read_as except [access.Viewer.open, state.State.rules]
+claim never uses private_rows.read_as except [
+  access.Viewer.open,
+  state.State.rules,
+  state.State.invariants,
+]
 
 // Only Accept, which is proved to check its preview, can save an acceptance.
 claim never uses state.State.save_accepted except [review.accept]

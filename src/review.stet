@@ -38,6 +38,7 @@ export mutation accept(staff: Staff, edit db: State, edit tx: Tx, seen: Seen<Lis
   viewer = access.viewer(db, User.of_staff(staff))
   for done, preview in seen.value {
     invariant state.has_only_decided(old db, db, stamp(tx))
+    invariant if (old db).is_valid() { db.is_valid() }
     invariant are_current(old db, previews[..done], month)
     invariant every earlier in previews[..done] { has_fixed(db, earlier) }
     invariant has_touched_only(old db, db, previews[..done])
@@ -59,6 +60,8 @@ fn accept_one(edit db: State, viewer: Viewer, preview: Preview, by_whom: Stamp) 
       and has_fixed(db, preview)
       and db.corrections.differs_only_at((old db).corrections, id)
   }
+
+  claim if succeeds and (old db).is_valid() { db.is_valid() }
 
   var saved = viewer.correction(db, preview.version.id)
   quote = quote_to_fix(db, saved, preview, months.containing(by_whom.at))

@@ -1,6 +1,7 @@
 // What the server saves, and the rules that it follows. Rows are held in memory, and each change is
 // synced to a log on disk before the reply is sent.
 part correction_rules
+part invariants
 part price_rules
 
 import time { YearMonth }
@@ -117,5 +118,37 @@ pub State is saved_state.Stored {
 
     keep_price_rules(before, after, edit tx)
     keep_correction_rules(before, after, edit tx)
+
+    // So the guards in `invariants` never have a change of ours to refuse.
+    if not tx.skips_proof {
+      proved require if before.is_valid() { after.is_valid() }
+    }
+  }
+
+  // This runs after the rules, and on all the rows when a new release starts.
+  fn invariants(before: State, after: State, edit checks: saved_state.Checks) {
+    State { employers, clerks, corrections, .. } = after
+    has_employers = employers.all_changes(before.employers, (_, _, row) => row is not none)
+      and clerks.all_changes(before.clerks, (_, _, row) => if row is some(id) {
+        employers.has(id)
+      } else {
+        true
+      })
+      and corrections.all_changes(before.corrections, (id, _, row) => {
+        row?.owner == id.employer_id and employers.has(id.employer_id)
+      })
+
+    checks.guard_rule("each clerk and each correction has an employer in the plan", has_employers)
+
+    // A start has no rows before it, and a proof can only follow it through a walk of the table.
+    checks.guard_rule(
+      "a member has one open correction for a month, and a repeat is marked as a further amount",
+      if before.corrections.size() == 0 {
+        all_stand_together(after)
+      } else {
+        all_edits(before, after, (id, _, now) => stands_beside_others(after, id, now))
+      },
+    )
+    proved require if before.is_valid() and checks.have_passed() { after.is_valid() }
   }
 }

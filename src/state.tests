@@ -1,5 +1,6 @@
 // These tests break each rule in `State.rules` on purpose. The mutations never do, so nothing else
 // would notice if a rule were weakened or removed.
+import ../share/entries { Details }
 import ../share/money { Usd }
 import ./correction { Event, Quote, QuotedPrice, Status, Step }
 import ./helpers { missed, month }
@@ -236,4 +237,39 @@ test "the store refuses a second open correction for one member and month" {
   row = Private("mill", Correction(missed("m0", "2027-01", 1), stamp_by("ann")))
   expect sample_state().corrections.has_conflict(mill(4), row)
   expect not sample_state().corrections.has_conflict(Id { employer_id: "bakery", number: 1 }, row)
+}
+
+const repeat_rule =
+  "a member has one open correction for a month, and a repeat is marked as a further amount"
+
+test "a repeat of an accepted correction has to be marked as a further amount" {
+  (number, repeat) = (each(1, 4), missed("m1", "2027-01", 100))
+  expect broken_by("ann", number, it => { it.details = repeat }) == repeat_rule
+  expect broken_by("ann", number, it => { it.details = Details { ..repeat, is_further: true } })
+    is none
+  expect broken_by("ann", number, it => { it.details = missed("M1", "2027-02", 100) }) is none
+  expect broken_by("ann", number, it => { it.details = missed("M01", "2027-01", 100) }) is none
+  expect broken_rule("bo", db => {
+    db.add(Id { employer_id: "bakery", number }, Correction(repeat, stamp_by("bo")))
+  }) is none
+}
+
+test "not even a further amount can be open beside a correction that's been returned" {
+  further = Details { ..missed("M2", "2027-01", 5), is_further: true }
+  expect broken_by("ann", 4, it => { it.details = further }) == repeat_rule
+}
+
+test "saved rows are refused if they charge twice for one member and month" {
+  var db = sample_state()
+  expect all_stand_together(db)
+  is_further = each(false, true)
+  var repeat = Correction(Details { ..missed("M1", "2027-01", 100), is_further }, stamp_by("ann"))
+  repeat.move_to(accepted(12, 20), stamp_by("admin"))
+  db.save_accepted(mill(4), repeat)
+  expect all_stand_together(db) == is_further
+}
+
+test "a clerk works for an employer that's in the plan" {
+  expect broken_rule("admin", db => db.clerks.put("ann", "nowhere"))
+    == "each clerk and each correction has an employer in the plan"
 }
