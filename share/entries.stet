@@ -31,6 +31,11 @@ pub data Details {
 // Members are told apart by their numbers, in either case.
 pub fn Details.member(self) -> Text { @member_number.upper_ascii() }
 
+// The rule against charging twice relies on this.
+pub proof fn only_case_is_ignored(a: Details, b: Details) {
+  claim (a.member() == b.member()) == a.member_number.equals_no_case_ascii(b.member_number)
+}
+
 pub data MonthlyPrice { month: YearMonth, price: Price }
 
 // The most rows that one import may have.

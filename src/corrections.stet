@@ -8,7 +8,7 @@ import ../share/months
 import ../share/stages { Stage }
 import ./access
 import ./account
-import ./correction { Correction, Id, Quote, Step }
+import ./correction { Correction, Id, Quote, Status, Step }
 import ./employers
 import ./quotes
 import ./state { State }
@@ -22,6 +22,13 @@ pub fn Version.check_current(self, saved: Correction) {
   if @revision != saved.history.size {
     fail out_of_date("Correction {@id.number} has changed since you saw it. Look at it again.")
   }
+}
+
+// The correction was still at the version that was seen, and it's the only one that has changed.
+pub spec fn has_moved(before: State, after: State, seen: Version, to: Status) -> Bool {
+  state.saved_at(before, seen.id)?.history.size == seen.revision
+    and state.saved_at(after, seen.id)?.status == to
+    and after.corrections.differs_only_at(before.corrections, seen.id)
 }
 
 pub fn check_open(id: Id, saved: Correction) {

@@ -10,22 +10,41 @@ import ./corrections { Version }
 import ./state { State, stamp }
 
 export mutation hand_in(user: User, edit db: State, edit tx: Tx, details: Details) -> Id {
+  claim if succeeds {
+    state.saved_at(db, result) == Correction(details, stamp(tx))
+      and db.corrections.differs_only_at((old db).corrections, result)
+  }
+
+  // The rules would hold if everything were refused, so this says that what's in order isn't.
+  claim if is_in_order(old db, access.viewer(old db, user), details, stamp(tx)) { succeeds }
+
   add(edit db, access.viewer(db, user), details, stamp(tx))
 }
 
 // Hands in all of them, or else none.
 export mutation hand_in_batch(user: User, edit db: State, edit tx: Tx, batch: List<Details>) {
+  claim if succeeds {
+    every details in batch { has_added(old db, db, details) }
+  }
+
   viewer = access.viewer(db, user)
   for refusal in refusals(db, viewer, batch, tx.now) {
     if refusal is some(message) { fail calls.invalid(message) }
   }
 
-  for details in batch {
+  for done, details in batch {
+    invariant every earlier in batch[..done] { has_added(old db, db, earlier) }
     invariant state.has_only_handed_in(old db, db, viewer.employer_id, stamp(tx))
     invariant if (old db).is_valid() { db.is_valid() }
 
     id = add(edit db, viewer, details, stamp(tx))
     prove state.has_handed_in(old db, db, id, viewer.employer_id, stamp(tx))
+  }
+}
+
+spec fn has_added(before: State, after: State, details: Details) -> Bool {
+  any id: Id {
+    before.corrections.row(id) is none and state.saved_at(after, id)?.details == details
   }
 }
 
@@ -43,6 +62,16 @@ export mutation amend(
   number: Int,
   change: Edit<Details>,
 ) -> Details {
+  spec target = Id { employer_id, number }
+  claim if succeeds {
+    state.saved_at(old db, target) is some(was)
+      and result == change.over(was.details)
+      and state.saved_at(db, target) is some(now)
+      and now.details == result
+      and now.status is :waiting
+      and db.corrections.differs_only_at((old db).corrections, target)
+  }
+
   (viewer, id) = (access.viewer(db, user), Id { employer_id, number })
   var saved = viewer.correction_to_write(db, id)
   corrections.check_open(id, saved)
@@ -58,6 +87,8 @@ export mutation amend(
 
 // allow(mass-assignment): the id is only looked up.
 export mutation withdraw(user: User, edit db: State, edit tx: Tx, seen: Seen<Version>) {
+  claim if succeeds { corrections.has_moved(old db, db, seen.value, :withdrawn) }
+
   var saved = access.viewer(db, user).correction_to_write(db, seen.value.id)
   seen.value.check_current(saved)
   saved.move_to(:withdrawn, stamp(tx))
@@ -90,6 +121,7 @@ fn add(edit db: State, viewer: Viewer, details: Details, handed_in: Stamp) -> Id
       and db.corrections.differs_only_at((old db).corrections, result)
   }
 
+  claim if is_in_order(old db, viewer, details, handed_in) { succeeds }
   claim if succeeds
       and (old db).is_valid()
       and (old db).employers.row(result.employer_id) is not none {
@@ -100,6 +132,17 @@ fn add(edit db: State, viewer: Viewer, details: Details, handed_in: Stamp) -> Id
   check_details(db, viewer, id, details, handed_in.at)
   db.add(id, Correction(details, handed_in))
   id
+}
+
+spec fn is_in_order(db: State, viewer: Viewer, details: Details, handed_in: Stamp) -> Bool {
+  db.is_valid()
+    and viewer.employer_id is not none
+    and details.month < months.containing(handed_in.at)
+    and every id: Id {
+      if viewer.employer_id == id.employer_id and state.saved_at(db, id) is some(other) {
+        state.can_both_stand(Correction(details, handed_in), other)
+      }
+    }
 }
 
 fn next_id(db: State, viewer: Viewer) -> Id {

@@ -28,17 +28,29 @@ export query list(_: User, db: State, now: Now) -> PriceList {
 }
 
 export mutation add(_: Staff, edit db: State, edit tx: Tx, month: YearMonth, price: Price) {
+  claim succeeds == (month <= months.containing(tx.now) and (old db).prices.row(month) is none)
+  claim if succeeds { has_set(old db, db, month, price) }
+
   add_price(edit db, tx, month, price)
 }
 
 // Adds all of them, or else none. One that's already saved just as it's given is skipped, so the
 // fund's whole history can be imported again when it has grown.
 export mutation add_batch(_: Staff, edit db: State, edit tx: Tx, batch: List<MonthlyPrice>) {
+  claim state.has_only_added_prices(old db, db, stamp(tx))
+  claim if succeeds {
+    every row in batch { db.prices.row(row.month)?.current.price == row.price }
+  }
+
   if batch.size > max_batch {
     fail calls.invalid("Import up to {max_batch} rows at a time.")
   }
 
-  for row in batch {
+  for done, row in batch {
+    invariant every earlier in batch[..done] {
+      db.prices.row(earlier.month)?.current.price == earlier.price
+    }
+
     invariant state.has_only_added_prices(old db, db, stamp(tx))
 
     if db.prices.get(row.month)?.current.price != row.price {
@@ -66,6 +78,12 @@ export mutation change(
   month: YearMonth,
   price: Edit<Price>,
 ) -> Price {
+  claim if succeeds {
+    (old db).prices.row(month) is some(was)
+      and result == price.over(was.current.price)
+      and has_set(old db, db, month, result)
+  }
+
   var saved = db.prices.get(month) else fail calls.not_found("That month has no price yet.")
   new_price = price.over(saved.current.price)
   if new_price != saved.current.price {
@@ -79,4 +97,9 @@ export mutation change(
 
 fn new_entry(tx: Tx, price: Price) -> PriceEntry {
   PriceEntry { price, entered_by: tx.user_id, entered_at: tx.now }
+}
+
+spec fn has_set(before: State, after: State, month: YearMonth, price: Price) -> Bool {
+  after.prices.row(month)?.current.price == price
+    and after.prices.differs_only_at(before.prices, month)
 }

@@ -77,6 +77,10 @@ export mutation send_back(
   seen: Seen<Version>,
   reason: Reason,
 ) {
+  claim if succeeds {
+    corrections.has_moved(old db, db, seen.value, :returned(reason))
+  }
+
   var saved = access.viewer(db, User.of_staff(staff)).correction(db, seen.value.id)
   check_waiting(saved, seen.value)
   saved.move_to(:returned(reason), stamp(tx))
