@@ -21,7 +21,7 @@ pub fn viewer(db: State, user: User) -> Viewer {
   }
 }
 
-fn Viewer.may_see(self, employer_id: Str) -> Bool {
+pub fn Viewer.may_see(self, employer_id: Str) -> Bool {
   @is_administrator or @employer_id == employer_id
 }
 
@@ -54,6 +54,14 @@ pub fn Viewer.correction_to_write(self, db: State, id: Id) -> Correction {
 }
 
 pub fn Viewer.employer_ids(self, db: State) -> List<Text> {
+  claim every id: Text {
+    result.has(id) == (@may_see(id) and db.employers.row(id) is not none)
+  }
+
+  claim every j in 0..result.size {
+    every i in 0..j { result[i] != result[j] }
+  }
+
   db.employers.all().keys().filter(id => @may_see(id))
 }
 
@@ -62,7 +70,33 @@ pub fn Viewer.corrections(self, db: State) -> List<(Id, Correction)> {
 }
 
 pub fn Viewer.corrections_of(self, db: State, employer_id: Str) -> List<(Id, Correction)> {
-  @open_all(db.corrections.all_with_key(it => it.employer, employer_id).to_list())
+  claim if not @may_see(employer_id) { result.is_empty() }
+  claim if @may_see(employer_id) and db.has_known_employers() {
+    lists_just(db, result, id => id.employer_id == employer_id)
+  }
+
+  // Walking another employer's rows would take a time that tells how many there are.
+  if not @may_see(employer_id) { return [] }
+
+  rows = db.corrections.all_with_key(it => it.employer, employer_id).to_list()
+  spec indexed = db.corrections.rows_with(it => it.employer, employer_id)
+  prove every (id, _) in rows { id.employer_id == employer_id }
+  prove rows.strictly_sorted((a, b) => a.0.number < b.0.number)
+  prove every id: Id {
+    if id.employer_id == employer_id and db.corrections.row(id) is not none { indexed.has(id) }
+  }
+
+  prove every id: Id {
+    if indexed.has(id) { rows.map(row => row.0).has(id) }
+  }
+
+  prove every id: Id {
+    if indexed.has(id) {
+      any row in rows { row.0 == id }
+    }
+  }
+
+  @open_all(rows)
 }
 
 pub fn Viewer.corrections_of_member(
@@ -71,22 +105,17 @@ pub fn Viewer.corrections_of_member(
   employer_id: Str,
   member: Str,
 ) -> List<(Id, Correction)> {
-  claim every (id, saved) in result {
-    state.is_for_member(db, id, employer_id, member) and state.saved_at(db, id) == saved
+  claim if not @may_see(employer_id) { result.is_empty() }
+  claim if @may_see(employer_id) and db.has_known_employers() {
+    lists_just(db, result, id => state.is_for_member(db, id, employer_id, member))
   }
 
-  claim if db.has_known_employers() and @may_see(employer_id) {
-    every id: Id {
-      if state.is_for_member(db, id, employer_id, member)
-          and state.saved_at(db, id) is some(saved) {
-        result.has((id, saved))
-      }
-    }
-  }
+  if not @may_see(employer_id) { return [] }
 
   rows = db.corrections.all_with_key(it => it.member, (employer_id, member)).to_list()
   spec indexed = db.corrections.rows_with(it => it.member, (employer_id, member))
   prove every (id, _) in rows { state.is_for_member(db, id, employer_id, member) }
+  prove rows.strictly_sorted((a, b) => a.0.number < b.0.number)
   prove every id: Id {
     if state.is_for_member(db, id, employer_id, member) { indexed.has(id) }
   }
@@ -104,13 +133,28 @@ pub fn Viewer.corrections_of_member(
   @open_all(rows)
 }
 
+// The list has each wanted correction once, in the order of their numbers, and nothing else.
+pub spec fn lists_just(db: State, list: [(Id, Correction)], is_wanted: fn(Id) -> Bool) -> Bool {
+  list.strictly_sorted((a, b) => a.0.number < b.0.number)
+    and (every (id, saved) in list {
+      is_wanted(id) and identical(state.saved_at(db, id), some(saved))
+    })
+    and (every id: Id {
+      if is_wanted(id) and state.saved_at(db, id) is some(saved) { list.has((id, saved)) }
+    })
+}
+
 fn Viewer.open_all(self, rows: [(Id, Private<Correction>)]) -> List<(Id, Correction)> {
   claim every (id, stored) in rows {
     if @open(stored) is some(saved) { result.has((id, saved)) }
   }
 
   claim every (id, saved) in result {
-    any row in rows { row.0 == id and @open(row.1) == saved }
+    any row in rows { row.0 == id and identical(@open(row.1), some(saved)) }
+  }
+
+  claim if rows.strictly_sorted((a, b) => a.0.number < b.0.number) {
+    result.strictly_sorted((a, b) => a.0.number < b.0.number)
   }
 
   rows.filter_map(((id, stored)) => some((id, try @open(stored))))
