@@ -40,11 +40,17 @@ spec fn buys_missed_units(cents: Int, missed: Amount, then: Price, now: Price) -
 
 // This is rounded for people to read, so no cost is worked out from it.
 pub fn missed_units(missed: Amount, then: Price) -> Units {
+  // It's within half of its last place.
+  claim 2 * (result.units * then.units - missed.units * 1_000_000).abs() <= then.units
+
   // An amount counts in hundredths of a dollar, and a price in ten-thousandths.
   Units.from_ratio(missed.units * 100, then.units, :half_up)
     else panic("the limits on amounts and prices keep this small")
 }
 
 pub fn total(costs: [Cost]) -> Cost {
+  claim result.shortfall.units == costs.sum(it => it.shortfall.units)
+  claim result.growth.units == costs.sum(it => it.growth.units)
+
   Cost { shortfall: costs.sum(it => it.shortfall), growth: costs.sum(it => it.growth) }
 }
