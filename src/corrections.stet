@@ -72,13 +72,24 @@ pub data CaseFile { row: Row, history: List<HistoryLine>, others: List<Row>, thi
 export query get(user: User, db: State, now: Now, employer_id: Text, number: Int) -> CaseFile {
   (viewer, id) = (access.viewer(db, user), Id { employer_id, number })
   saved = viewer.correction(db, id)
+  same_member = viewer.corrections_of_member(db, employer_id, saved.details.member())
+  case_file(db, id, saved, same_member, now)
+}
+
+fn case_file(
+  db: State,
+  id: Id,
+  saved: Correction,
+  same_member: [(Id, Correction)],
+  now: Moment,
+) -> CaseFile {
   history = saved.history.map(event => HistoryLine {
     step: event.step,
     person: account.name_of(db, event.stamp.user_id),
     at: event.stamp.at,
   })
 
-  others = viewer.corrections_of_member(db, employer_id, saved.details.member())
+  others = same_member
     .map(((other_id, other)) => row(db, other_id, other))
     .filter(other => other.id != id)
     .sorted_by(other => other.details.month)

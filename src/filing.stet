@@ -100,8 +100,12 @@ pub data Member { number: MemberNumber, name: Name }
 // The members whom the clerk's employer has named, each by the name in their newest correction.
 export query members(user: User, db: State) -> List<Member> {
   viewer = access.viewer(db, user)
+  members_named_in(viewer.corrections_of(db, viewer.own_employer()))
+}
+
+fn members_named_in(own: [(Id, Correction)]) -> List<Member> {
   var known = Map<Text, Member>()
-  for (_, saved) in viewer.corrections_of(db, viewer.own_employer()) {
+  for (_, saved) in own {
     if saved.status is :withdrawn { continue }
     known[saved.details.member()] = Member {
       number: saved.details.member_number,
@@ -145,7 +149,7 @@ spec fn is_in_order(db: State, viewer: Viewer, details: Details, handed_in: Stam
     }
 }
 
-fn next_id(db: State, viewer: Viewer) -> Id {
+pub fn next_id(db: State, viewer: Viewer) -> Id {
   employer_id = viewer.own_employer()
   Id { employer_id, number: db.corrections.count_by(it => it.employer, employer_id) + 1 }
 }
@@ -156,15 +160,21 @@ fn refusals(db: State, viewer: Viewer, batch: [Details], now: Moment) -> List<Te
     fail calls.invalid("Import up to {max_batch} rows at a time.")
   }
 
-  var listed = Set<(Text, YearMonth)>(), found = List<Text?>()
-  for details in batch {
-    var refusal: Text? = none
-    if not listed.add((details.member(), details.month)) {
-      refusal = "Member {details.member()} is listed twice for {months.name(details.month)}."
-    }
+  with_repeats(batch, batch.map(details => refusal_for(db, viewer, id, details, now)))
+}
 
-    check_details(db, viewer, id, details, now) catch e { refusal = e.message }
-    found.push(refusal)
+pub fn refusal_for(db: State, viewer: Viewer, id: Id, details: Details, now: Moment) -> Text? {
+  check_details(db, viewer, id, details, now) catch e { return e.message }
+  none
+}
+
+// Adds a refusal for each row that repeats an earlier one, unless it has one already.
+fn with_repeats(batch: [Details], take found: List<Text?>) -> List<Text?> {
+  var listed = Set<(Text, YearMonth)>()
+  for i, details in batch {
+    if not listed.add((details.member(), details.month)) and found[i] is none {
+      found[i] = "Member {details.member()} is listed twice for {months.name(details.month)}."
+    }
   }
 
   found
@@ -177,14 +187,25 @@ fn check_details(db: State, viewer: Viewer, id: Id, details: Details, now: Momen
     succeeds == (details.month < months.containing(now) and db.has_room_for(id, waiting))
   }
 
-  month = months.name(details.month)
   if details.month >= months.containing(now) {
-    fail calls.invalid("{month} hasn't ended yet.", field: "month")
+    fail calls.invalid("{months.name(details.month)} hasn't ended yet.", field: "month")
   }
 
-  for (other_id, other) in viewer.corrections_of_member(db, id.employer_id, details.member()) {
+  check_beside(viewer.corrections_of_member(db, id.employer_id, details.member()), id, details)
+}
+
+fn check_beside(same_member: [(Id, Correction)], id: Id, details: Details) {
+  claim succeeds == every (other_id, other) in same_member {
+    other_id == id
+      or other.details.month != details.month
+      or other.status is :withdrawn
+      or (other.status is :accepted(_) and details.is_further)
+  }
+
+  for (other_id, other) in same_member {
     if other_id == id or other.details.month != details.month { continue }
-    clash = "Correction {other_id.number} for member {details.member()} and {month}"
+    clash =
+      "Correction {other_id.number} for member {details.member()} and {months.name(details.month)}"
     if other.is_open() {
       fail calls.invalid("{clash} is still open. Amend that one instead.")
     }

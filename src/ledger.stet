@@ -8,6 +8,7 @@ import ../share/costing { Cost }
 import ../share/months
 import ../share/stages { Stage }
 import ./access
+import ./correction { Correction, Id }
 import ./corrections { Row }
 import ./state { State }
 
@@ -24,8 +25,17 @@ pub data Ledger {
 }
 
 export query list(user: User, db: State, now: Now, stage: Stage, query: Query) -> Ledger {
-  visible =
-    access.viewer(db, user).corrections(db).map(((id, saved)) => corrections.row(db, id, saved))
+  ledger_of(db, access.viewer(db, user).corrections(db), now, stage, query)
+}
+
+fn ledger_of(
+  db: State,
+  found: [(Id, Correction)],
+  now: Moment,
+  stage: Stage,
+  query: Query,
+) -> Ledger {
+  visible = found.map(((id, saved)) => corrections.row(db, id, saved))
   (words, employer_ids) = (query.search_words(), query.filter_values("employer"))
   matching = visible.filter(row => matches(row, words, employer_ids))
   var rows = matching.filter(row => row.stage == stage)

@@ -94,7 +94,7 @@ pub State is saved_state.Stored {
   // This runs after every change, whichever mutation, job or sign-up made it. If a rule is broken,
   // nothing is saved. state.tests breaks each rule on purpose.
   fn rules(before: State, after: State, edit tx: saved_state.Tx) {
-    State { names, employers, clerks, prices: _, corrections: _ } = after
+    State { names, employers, clerks, prices, corrections } = after
     is_administrator = tx.role >= Role.administrator.rank()
 
     only_own_name = names.all_changes(before.names, (member_id, _, _) => member_id == tx.user_id)
@@ -115,6 +115,18 @@ pub State is saved_state.Stored {
       employers.all_changes(before.employers, (_, _, employer) => employer is not none),
     )
     proved require kept_employers
+
+    // privacy.stet shows that another employer's corrections make no difference to a reply, as long
+    // as they make none to these tables.
+    kept_apart = tx.keeps_rule(
+      "a change to a correction changes no other table",
+      corrections.all_changes(before.corrections, (_, _, _) => false)
+        or (names.all_changes(before.names, (_, _, _) => false)
+          and employers.all_changes(before.employers, (_, _, _) => false)
+          and clerks.all_changes(before.clerks, (_, _, _) => false)
+          and prices.all_changes(before.prices, (_, _, _) => false)),
+    )
+    proved require kept_apart
 
     keep_price_rules(before, after, edit tx)
     keep_correction_rules(before, after, edit tx)

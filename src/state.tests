@@ -135,6 +135,20 @@ test "a correction stays with its employer, and is never deleted" {
   expect broken_rule("ann", db => db.corrections.put(mill(4), misfiled)) == rule
 }
 
+test "a change to a correction leaves no trace where other employers can see it" {
+  expect broken_rule("admin", db => {
+    var saved = opened(db.corrections.get(mill(1))) else never
+    saved.move_to(:returned("Why?"), stamp_by("admin"))
+    db.save(mill(1), saved)
+    match each(0..4) {
+      0 => db.names.put("admin", "Returned one")
+      1 => db.employers.put("bakery", Employer { name: "Returned one" })
+      2 => db.clerks.remove("bo")
+      else => set_price(edit db, "2027-03", 1)
+    }
+  }) == "a change to a correction changes no other table"
+}
+
 test "clerks write corrections, and administrators decide on them" {
   rule = "only its employer's clerks write a correction, and only an administrator decides on it"
   expect broken_by("ann", each(1, 4), it => { it.details.missed = 5 }) is none

@@ -40,10 +40,22 @@ export query list(user: User, db: State, now: Now) -> List<Summary> {
     every summary in result { is_summary(db, summary, now) }
   }
 
+  // privacy.stet can't follow a loop, so this says what a clerk gets.
+  spec asker = access.viewer(db, user)
+  claim if succeeds and asker.employer_ids(db).is_empty() { result.is_empty() }
+  claim if succeeds and asker.employer_ids(db) is [only] {
+    identical(result, summaries_of(db, asker, only, now))
+  }
+
   viewer = access.viewer(db, user)
   employer_ids = viewer.employer_ids(db)
   var summaries = List<Summary>()
   for done, employer_id in employer_ids {
+    invariant if done == 0 { summaries.is_empty() }
+    invariant if done == 1 {
+      identical(summaries, summaries_of(db, viewer, employer_ids[0], now))
+    }
+
     invariant are_distinct(summaries)
     invariant every summary in summaries { employer_ids[..done].has(summary.employer_id) }
     invariant if db.has_known_employers() {
@@ -62,7 +74,7 @@ export query list(user: User, db: State, now: Now) -> List<Summary> {
   summaries
 }
 
-fn summaries_of(db: State, viewer: Viewer, employer_id: Str, now: Moment) -> List<Summary> {
+pub fn summaries_of(db: State, viewer: Viewer, employer_id: Str, now: Moment) -> List<Summary> {
   claim are_distinct(result) and every summary in result { summary.employer_id == employer_id }
   claim if db.has_known_employers() {
     every summary in result { is_summary(db, summary, now) }
@@ -74,7 +86,7 @@ fn summaries_of(db: State, viewer: Viewer, employer_id: Str, now: Moment) -> Lis
     }
   }
 
-  statements_of(db, viewer, employer_id, now).map(it => it.summary)
+  statements_of(db, employer_id, viewer.corrections_of(db, employer_id), now).map(it => it.summary)
 }
 
 export query get(
@@ -96,7 +108,8 @@ export query get(
       and is_right(db, result, now)
   }
 
-  all = statements_of(db, access.viewer(db, user), employer_id, now)
+  filed = access.viewer(db, user).corrections_of(db, employer_id)
+  all = statements_of(db, employer_id, filed, now)
   all.first_where(it => it.summary.month == month)
     else fail calls.not_found("There's no such statement.")
 }
@@ -104,18 +117,24 @@ export query get(
 // `month` is the one in which the correction was accepted.
 data Line { month: YearMonth, row: Row }
 
-fn statements_of(db: State, viewer: Viewer, employer_id: Str, now: Moment) -> List<Statement> {
-  claim if not viewer.may_see(employer_id) { result.is_empty() }
+fn statements_of(
+  db: State,
+  employer_id: Str,
+  filed: [(Id, Correction)],
+  now: Moment,
+) -> List<Statement> {
+  spec is_whole = access.lists_just(db, filed, id => id.employer_id == employer_id)
+  claim if filed.is_empty() { result.is_empty() }
   claim every j in 0..result.size {
     every i in 0..j { result[i].summary.month != result[j].summary.month }
   }
 
   claim every statement in result { statement.summary.employer_id == employer_id }
-  claim if db.has_known_employers() {
+  claim if is_whole {
     every statement in result { is_right(db, statement, now) }
   }
 
-  claim if db.has_known_employers() and viewer.may_see(employer_id) {
+  claim if is_whole {
     every id: Id {
       if id.employer_id == employer_id and billed_in(db, id) is some(month) {
         any statement in result { statement.summary.month == month }
@@ -123,7 +142,7 @@ fn statements_of(db: State, viewer: Viewer, employer_id: Str, now: Moment) -> Li
     }
   }
 
-  lines = lines_of(db, viewer, employer_id)
+  lines = lines_of(db, filed)
   by_month = lines.group_by(line => line.month)
   statements = by_month.map(
     (month, group) => statement_for(db, employer_id, month, group.map(line => line.row), now)
@@ -153,13 +172,15 @@ fn statements_of(db: State, viewer: Viewer, employer_id: Str, now: Moment) -> Li
   statements
 }
 
-fn lines_of(db: State, viewer: Viewer, employer_id: Str) -> List<Line> {
-  claim if not viewer.may_see(employer_id) { result.is_empty() }
-  claim if db.has_known_employers() and viewer.may_see(employer_id) {
-    are_lines_of(db, employer_id, result)
+fn lines_of(db: State, filed: [(Id, Correction)]) -> List<Line> {
+  claim if filed.is_empty() { result.is_empty() }
+  claim every employer_id: Text {
+    if access.lists_just(db, filed, id => id.employer_id == employer_id) {
+      are_lines_of(db, employer_id, result)
+    }
   }
 
-  viewer.corrections_of(db, employer_id).filter_map(((id, saved)) => {
+  filed.filter_map(((id, saved)) => {
     :accepted(settlement) = saved.status else return none
     Line { month: months.containing(settlement.accepted_at), row: corrections.row(db, id, saved) }
   })
