@@ -1,7 +1,10 @@
 // What a payroll clerk does with their employer's corrections.
+part filing_claims
+
 import calls { Edit, Seen }
 import time { YearMonth }
 import server/backend { Now, Tx, User }
+import server/private_rows { Private }
 import ../share/entries { Details, MemberNumber, Name, max_batch }
 import ../share/months
 import ./access { Viewer }
@@ -16,41 +19,30 @@ export mutation hand_in(user: User, edit db: State, edit tx: Tx, details: Detail
   }
 
   // The rules would hold if everything were refused, so this says that what's in order isn't.
-  claim if is_in_order(old db, access.viewer(old db, user), details, stamp(tx)) { succeeds }
+  claim if (old db).is_valid()
+      and is_in_order(old db, access.viewer(old db, user), details, tx.now) {
+    succeeds
+  }
 
   add(edit db, access.viewer(db, user), details, stamp(tx))
 }
 
 // Hands in all of them, or else none.
 export mutation hand_in_batch(user: User, edit db: State, edit tx: Tx, batch: List<Details>) {
-  claim if succeeds {
-    every details in batch { has_added(old db, db, details) }
+  claim if succeeds and next_id(old db, access.viewer(old db, user)) returns next {
+    has_added(old db, db, next, batch, stamp(tx))
   }
 
   viewer = access.viewer(db, user)
-  for refusal in refusals(db, viewer, batch, tx.now) {
-    if refusal is some(message) { fail calls.invalid(message) }
-  }
-
-  for done, details in batch {
-    invariant every earlier in batch[..done] { has_added(old db, db, earlier) }
-    invariant state.has_only_handed_in(old db, db, viewer.employer_id, stamp(tx))
-    invariant if (old db).is_valid() { db.is_valid() }
-
-    id = add(edit db, viewer, details, stamp(tx))
-    prove state.has_handed_in(old db, db, id, viewer.employer_id, stamp(tx))
-  }
-}
-
-spec fn has_added(before: State, after: State, details: Details) -> Bool {
-  any id: Id {
-    before.corrections.row(id) is none and state.saved_at(after, id)?.details == details
-  }
+  first = next_id(db, viewer)
+  fail_at_first(refusals(db, viewer, first, batch, tx.now))
+  add_all(edit db, viewer, first, batch, stamp(tx))
 }
 
 // Says why each row would be refused, or none for one that wouldn't.
 export query check_batch(user: User, db: State, now: Now, batch: List<Details>) -> List<Text?> {
-  refusals(db, access.viewer(db, user), batch, now)
+  viewer = access.viewer(db, user)
+  refusals(db, viewer, next_id(db, viewer), batch, now)
 }
 
 // This also hands in again a correction that was returned, even if nothing in it has changed.
@@ -125,7 +117,7 @@ fn add(edit db: State, viewer: Viewer, details: Details, handed_in: Stamp) -> Id
       and db.corrections.differs_only_at((old db).corrections, result)
   }
 
-  claim if is_in_order(old db, viewer, details, handed_in) { succeeds }
+  claim if (old db).is_valid() and is_in_order(old db, viewer, details, handed_in.at) { succeeds }
   claim if succeeds
       and (old db).is_valid()
       and (old db).employers.row(result.employer_id) is not none {
@@ -138,15 +130,39 @@ fn add(edit db: State, viewer: Viewer, details: Details, handed_in: Stamp) -> Id
   id
 }
 
-spec fn is_in_order(db: State, viewer: Viewer, details: Details, handed_in: Stamp) -> Bool {
-  db.is_valid()
-    and viewer.employer_id is not none
-    and details.month < months.containing(handed_in.at)
-    and every id: Id {
-      if viewer.employer_id == id.employer_id and state.saved_at(db, id) is some(other) {
-        state.can_both_stand(Correction(details, handed_in), other)
-      }
-    }
+fn fail_at_first(found: [Text?]) {
+  claim succeeds == every refusal in found { refusal is none }
+
+  for refusal in found {
+    if refusal is some(message) { fail calls.invalid(message) }
+  }
+}
+
+// `refusals` has checked the batch, so this can't fail.
+fn add_all(edit db: State, viewer: Viewer, first: Id, batch: [Details], handed_in: Stamp) {
+  proved require viewer.employer_id == first.employer_id
+  proved require every details in batch { details.month < months.containing(handed_in.at) }
+  spec is_safe = (old db).is_valid()
+    and (old db).employers.row(first.employer_id) is not none
+    and ((old db).corrections.row(first) is not none
+      or are_in_order(old db, viewer, batch, handed_in.at))
+  claim has_added(old db, db, first, batch, handed_in)
+  claim state.has_only_handed_in(old db, db, viewer.employer_id, handed_in)
+  claim if is_safe { db.is_valid() }
+
+  for done, details in batch {
+    invariant has_added(old db, db, first, batch[..done], handed_in)
+    invariant state.has_only_handed_in(old db, db, viewer.employer_id, handed_in)
+    invariant if is_safe { db.is_valid() }
+
+    id = Id { ..first, number: first.number + done }
+    spec before = db
+    db.add(id, Correction(details, handed_in))
+    prove state.has_handed_in(old db, db, id, viewer.employer_id, handed_in)
+    prove (old db).corrections.row(first) is none
+    prove if is_safe { is_in_order(old db, viewer, details, handed_in.at) }
+    prove if is_safe { before.has_room_for(id, Correction(details, handed_in)) }
+  }
 }
 
 pub fn next_id(db: State, viewer: Viewer) -> Id {
@@ -154,8 +170,15 @@ pub fn next_id(db: State, viewer: Viewer) -> Id {
   Id { employer_id, number: db.corrections.count_by(it => it.employer, employer_id) + 1 }
 }
 
-fn refusals(db: State, viewer: Viewer, batch: [Details], now: Moment) -> List<Text?> {
-  id = next_id(db, viewer)
+fn refusals(db: State, viewer: Viewer, id: Id, batch: [Details], now: Moment) -> List<Text?> {
+  proved require viewer.employer_id == id.employer_id
+  claim if succeeds and (every refusal in result { refusal is none }) {
+    (every details in batch { details.month < months.containing(now) })
+      and if db.is_valid() and db.corrections.row(id) is none {
+        are_in_order(db, viewer, batch, now)
+      }
+  }
+
   if batch.size > max_batch {
     fail calls.invalid("Import up to {max_batch} rows at a time.")
   }
@@ -170,8 +193,27 @@ pub fn refusal_for(db: State, viewer: Viewer, id: Id, details: Details, now: Mom
 
 // Adds a refusal for each row that repeats an earlier one, unless it has one already.
 fn with_repeats(batch: [Details], take found: List<Text?>) -> List<Text?> {
+  proved require found.size == batch.size
+  claim if every refusal in result { refusal is none } {
+    (every refusal in old found { refusal is none }) and every j, details in batch {
+      every i in 0..j { not is_repeat(batch[i], details) }
+    }
+  }
+
   var listed = Set<(Text, YearMonth)>()
   for i, details in batch {
+    invariant found.size == batch.size
+    invariant every k in 0..i { listed.has((batch[k].member(), batch[k].month)) }
+    invariant every k in 0..found.size {
+      if found[k] is none { (old found)[k] is none }
+    }
+
+    invariant every k in 0..i {
+      if found[k] is none {
+        every earlier in 0..k { not is_repeat(batch[earlier], batch[k]) }
+      }
+    }
+
     if not listed.add((details.member(), details.month)) and found[i] is none {
       found[i] = "Member {details.member()} is listed twice for {months.name(details.month)}."
     }

@@ -205,6 +205,35 @@ pub fn handing_in(
   proof_only(identical(from_a, from_b) and look_alike(a, b, user))
 }
 
+pub fn importing(
+  edit a: State,
+  edit b: State,
+  edit tx: Tx,
+  user: User,
+  batch: List<Details>,
+) -> ProofOnly<Bool> fails nothing {
+  proved require look_alike(a, b, user)
+  claim result
+
+  viewer = access.viewer(a, user)
+  if viewer.employer_id is some(own) {
+    proof counts_agree(a, b, user, own)
+    spec id = filing.next_id(a, viewer)
+    prove every details in batch {
+      identical(
+        filing.refusal_for(a, viewer, id, details, tx.now),
+        filing.refusal_for(b, viewer, id, details, tx.now),
+      )
+    } by {
+      members_agree(a, b, user, own, details.member())
+    }
+  }
+
+  from_a = outcome(() => filing.hand_in_batch(user, edit a, edit tx, batch))
+  from_b = outcome(() => filing.hand_in_batch(user, edit b, edit tx, batch))
+  proof_only(identical(from_a, from_b) and look_alike(a, b, user))
+}
+
 pub fn amending(
   edit a: State,
   edit b: State,

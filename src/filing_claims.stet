@@ -1,0 +1,42 @@
+// What the claims about handing in mean.
+part of filing
+
+// It's for a month that has ended, and clashes with none of its employer's saved corrections.
+spec fn is_in_order(db: State, viewer: Viewer, details: Details, now: Moment) -> Bool {
+  viewer.employer_id is not none and details.month < months.containing(now) and every id: Id {
+    if viewer.employer_id == id.employer_id and state.saved_at(db, id) is some(other) {
+      state.can_both_stand(Correction { details, status: :waiting, history: [] }, other)
+    }
+  }
+}
+
+// The batch's rows are saved under the numbers from `first` on, and nothing else has changed.
+spec fn has_added(
+  before: State,
+  after: State,
+  first: Id,
+  batch: [Details],
+  handed_in: Stamp,
+) -> Bool {
+  every id: Id {
+    if id.employer_id == first.employer_id and 0 <= id.number - first.number < batch.size {
+      before.corrections.row(id) is none
+        and identical(
+          after.corrections.row(id),
+          some(Private(id.employer_id, Correction(batch[id.number - first.number], handed_in))),
+        )
+    } else {
+      identical(after.corrections.row(id), before.corrections.row(id))
+    }
+  }
+}
+
+spec fn are_in_order(db: State, viewer: Viewer, batch: [Details], now: Moment) -> Bool {
+  (every details in batch { is_in_order(db, viewer, details, now) }) and every j, details in batch {
+    every i in 0..j { not is_repeat(batch[i], details) }
+  }
+}
+
+spec fn is_repeat(a: Details, b: Details) -> Bool {
+  a.member() == b.member() and a.month == b.month
+}
