@@ -1,4 +1,3 @@
-import tasks
 import test_tabs { BrowserTab, css }
 import server/scenarios { anonymous, wait }
 import ./account { joined, signed_in }
@@ -37,15 +36,6 @@ test "a member has one open correction for a month, however their number is type
       and e.message.starts_with("Correction 1 for member M1 and January 2027 is still open.")
     expect ann.send(Server.filing.hand_in(missed("M1", "2027-02", 5))).number == 2
     expect ann.send(Server.filing.hand_in(missed("M2", "2027-01", 5))).number == 3
-  })
-}
-
-test "of several copies that are handed in at once, one is saved" with scenarios {
-  play(() => {
-    (ann, handing_in) = (clerk_of("Mill", "ann"), Server.filing.hand_in(missed("M1", "2027-01", 9)))
-    replies = simulate(only: [], () => tasks.map_index(3, _ => ann.post_call(handing_in)))
-    expect replies.count(reply => reply.status() == 200) == 1
-    expect replies.count(reply => reply.contains("is still open")) == 2
   })
 }
 

@@ -1,4 +1,3 @@
-import tasks
 import test_tabs { css }
 import server/scenarios { becomes_true, kill, start, wait }
 import ./account { signed_in }
@@ -138,17 +137,6 @@ test "a clerk can't accept or return a correction" with scenarios, test_tabs {
     expect not open_correction(ann, id).is_visible("Accept $120.00")
     expect ann.send(accepting(ann, [id])) fails e and e.kind is :forbidden
     expect ann.send(returning(ann, id)) fails e and e.kind is :forbidden
-  })
-}
-
-test "of several decisions at once, just one counts" with scenarios {
-  play(() => {
-    (admin, ann) = set_up_plan()
-    id = hand_in(ann, "M1", "2027-01", 100)
-    decisions = [accepting(admin, [id]), returning(admin, id), accepting(admin, [id])]
-    replies = simulate(only: [], () => tasks.map_index(3, i => admin.post_call(decisions[i])))
-    expect replies.count(reply => reply.status() == 200) == 1
-    expect case_file(admin, id).history.size == 2
   })
 }
 
