@@ -1,15 +1,16 @@
-import calls { Edit }
+import calls { Edit, Seen }
 import server/access_test { Customer }
-import server/scenarios { TestClient, anonymous }
+import server/scenarios { Reply, TestClient, anonymous }
 import server/two_worlds
 import ../share/entries { Details, MemberNumber, MonthlyPrice }
 import ./account { signed_in }
-import ./helpers { accepting, hand_in, missed, month, returning, set_up_plan }
+import ./helpers { accepting, hand_in, missed, month, preview, returning, set_up_plan }
 import ./main { play }
 import ./people { Invitation, clerk_of, invited }
 import ./employers
 import ./filing
-import ./corrections
+import ./correction { Id }
+import ./corrections { Version }
 import ./prices
 import ./statements
 
@@ -51,15 +52,54 @@ test "an employer can't tell that another has corrections, even for the same mem
     with scenarios {
   set_time_limit(5m)
   two_worlds.run(play, worlds => {
-    ((admin, ann), bo) = (set_up_plan(), clerk_of("Bakery", "bo"))
-    _ = worlds.secretly(owner: ann, outsiders: [copy bo], () => {
-      admin.send(accepting(admin, [hand_in(ann, "M1", "2027-01", 100)]))
-      ann.post_call(Server.filing.hand_in(missed("M1", "2027-02", 70)))
-    })
+    ((admin, ann), bo, (cy, _)) = (set_up_plan(), clerk_of("Bakery", "bo"), invited("cy"))
+    mill = copy ann.send(Server.employers.list())[0].id
+    _ = worlds.secretly(
+      owner: ann,
+      outsiders: [copy bo, copy cy],
+      () => take_every_step(admin, ann),
+    )
+
+    // The made-up writes change one input at a time, so they seldom have the right id and version.
+    for outsider in [bo, cy] { meddle(outsider, mill) }
 
     admin.send(accepting(admin, [hand_in(bo, "M1", "2027-01", 5)]))
     _ = hand_in(bo, "M1", "2027-02", 5)
+    batch =
+      ["M2", "M3", "M4"].map(member => missed(MemberNumber.of(member) else never, "2027-01", 5))
+    _ = bo.send(Server.filing.check_batch(batch))
+    bo.send(Server.filing.hand_in_batch(batch))
   })
+}
+
+// Leaves a correction at each stage, one that was amended, a further amount, and one with no price.
+fn take_every_step(admin: TestClient, clerk: TestClient) -> Reply {
+  admin.send(accepting(admin, [hand_in(clerk, "M1", "2027-01", 100)]))
+  admin.send(returning(admin, hand_in(clerk, "M2", "2027-01", 100)))
+  withdrawn = hand_in(clerk, "M3", "2027-01", 100)
+  clerk.send(Server.filing.withdraw(Seen.of(preview(clerk, withdrawn).version)))
+
+  amended = hand_in(clerk, "M4", "2027-01", 1_000)
+  admin.send(returning(admin, amended))
+  change = Edit.of(missed("M4", "2027-01", 1_000), missed("M4", "2027-01", 100))
+  _ = clerk.send(Server.filing.amend(amended.employer_id, amended.number, change))
+
+  _ = clerk.send(Server.filing.hand_in(Details { ..missed("M1", "2027-01", 5), is_further: true }))
+  clerk.post_call(Server.filing.hand_in_batch([
+    missed("M1", "2027-02", 70), missed("M1", "2020-01", 70),
+  ]))
+}
+
+// Tries to read, amend and withdraw the first four of those, knowing just what they say.
+fn meddle(outsider: TestClient, employer_id: Text) {
+  _ = outsider.post_call(Server.statements.get(employer_id, month("2027-03")))
+  for i, revision in [2, 2, 2, 3] {
+    id = Id { employer_id, number: i + 1 }
+    saved = missed(MemberNumber.of("M{id.number}") else never, "2027-01", 100)
+    _ = outsider.post_call(Server.corrections.get(employer_id, id.number))
+    _ = outsider.post_call(Server.filing.amend(employer_id, id.number, Edit.of(saved, saved)))
+    _ = outsider.post_call(Server.filing.withdraw(Seen.of(Version { id, revision })))
+  }
 }
 
 test "a clerk who moves to another employer loses the old one's corrections" with scenarios {
