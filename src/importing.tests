@@ -20,8 +20,10 @@ test "a clerk imports a file, after seeing what's in it" with scenarios, test_ta
     tab.type(css("input[type=file]"), "late.csv")
     expect tab.texts(css("tbody tr:first-child td"))
       == ["Ida", "M1", "Dec 2026", "Bonus", "$100.00"]
+    expect tab.texts(css("tbody tr:nth-child(2) td")) == ["Ida", "M1", "Jan 2027", "", "$50.00"]
     expect tab.is_visible("A shortfall of $150.00 in all")
     tab.click("Hand in 2 corrections")
+    expect tab.has_text(css("body"), "Handed in 2 corrections.")
     expect tab.address() == "/" and tab.texts(css(".stats dd")) == ["$150.00", "$43.34", "$193.34"]
   })
 }
@@ -81,5 +83,14 @@ test "an import of prices adds the new months, and never changes a saved one"
     tab.type("Rows to import", "month,price\n2026-11,8.1234\n2026-12,9")
     tab.click("Import 2 prices")
     expect tab.texts(css("td.price")) == ["$12.0000", "$15.0000", "$10.0000", "$9.0000", "$8.1234"]
+  })
+}
+
+test "prices to import are charted in the order of their months" with scenarios, test_tabs {
+  play(() => {
+    tab = set_up_plan().0.open_tab("/prices/import")
+    tab.type("Rows to import", "month,price\n2026-05,6\n2026-01,4\n2026-02,8")
+    expect tab.attribute(css(".chart polyline"), "points") == "0.0,100.0 25.0,0.0 100.0,50.0"
+    expect tab.is_visible("Import 3 prices")
   })
 }

@@ -1,7 +1,7 @@
 import test_tabs { css }
-import server/scenarios
+import server/scenarios { wait }
 import ./account { joined, signed_in }
-import ./helpers { month, set_up_plan }
+import ./helpers { change_price, month, set_up_plan }
 import ./main { play }
 
 test "prices are listed newest first, each with its change from the month before"
@@ -89,5 +89,61 @@ test "a price that's far from the nearest month's gets a warning" with scenarios
       tab.type("Unit price", price)
       expect tab.has_text(css("dialog"), "away from $9.0000, the price for December 2026") == is_far
     }
+  })
+}
+
+test "a move of just 25% gets no warning, and a price isn't compared with itself"
+    with scenarios, test_tabs {
+  play(() => {
+    admin = signed_in("admin")
+    admin.send(Server.prices.add(month("2027-01"), 8.04))
+    admin.send(Server.prices.add(month("2027-03"), 100))
+    tab = admin.open_tab("/prices")
+    tab.click("Change the price for March 2027")
+    expect tab.texts(css("dialog h2")) == ["The price for March 2027"]
+    for (price, is_far) in [
+      ("10.05", false), ("10.0501", true), ("6.03", false), ("6.0299", true),
+    ] {
+      tab.type("Unit price", price)
+      expect tab.has_text(css("dialog"), "over 25% away from $8.0400, the price for January 2027")
+        == is_far
+    }
+  })
+}
+
+test "each price shows when it was entered, and its earlier values in order"
+    with scenarios, test_tabs {
+  play(() => {
+    admin = signed_in("admin")
+    admin.send(Server.prices.add(month("2027-01"), 10))
+    admin.send(Server.prices.add(month("2027-02"), 1))
+    wait(48h, jumps: 2)
+    change_price(admin, "2027-02", 1, 110)
+    change_price(admin, "2027-02", 110, 11)
+    tab = admin.open_tab("/prices")
+    expect tab.texts(css("tbody td")).chunks(5).map(cells => cells[..4].join("|")) == [
+      "February 2027|Mar 3, 2027 was $1.0000, then $110.0000|$11.0000|+10.0%",
+      "January 2027|Mar 1, 2027|$10.0000|",
+    ]
+
+    tab.click("Enter a price")
+    expect tab.value("Month") == "2027-03" and tab.texts(css("dialog option"))[1] == "March 2027"
+  })
+}
+
+test "the chart shades what's above the first price, and its dot follows the pointer"
+    with scenarios, test_tabs {
+  play(() => {
+    (admin, ann) = set_up_plan()
+    admin.send(Server.prices.add(month("2026-11"), 10.5))
+    tab = ann.open_tab("/prices")
+    expect tab.attribute(css(".chart polygon"), "points")
+      == "0.0,75.0 25.0,100.0 50.0,83.3 75.0,0.0 100.0,50.0 100,75"
+    expect tab.attribute(css(".chart rect"), "height") == "75"
+    expect tab.attribute(css(".chart line"), "y1") == "75"
+      and tab.attribute(css(".chart line"), "y2") == "75"
+    expect tab.attribute(css(".dot"), "style") == "left: 100%; top: 50%;"
+    tab.hover(css(".dot + .strip + .strip"))
+    expect tab.attribute(css(".dot"), "style") == "left: 25%; top: 100%;"
   })
 }

@@ -75,8 +75,9 @@ view JumpWarning(month: YearMonth?, typed: Text) {
   price = UsdPerUnit.read(typed) else return
   others = (@list?.rows else return).filter(row => row.month != when)
   nearest = others.min_by(row => row.month.months_until(when).abs()) else return
+  (usual, quarter) = (nearest.price.units, nearest.price.units / 4)
 
-  if not (0.75 <= F64(price) / F64(nearest.price) <= 1.25) {
+  if not (usual - quarter <= price.units <= usual + quarter) {
     <p class="alert warning">
       "That's over 25% away from {unit_price(nearest.price)}, the price for {months.name(nearest.month)}. Check it before you save."
     </p>
