@@ -77,6 +77,9 @@ test "an open correction says that it follows the price, and why a fall lowers n
     expect tab.texts(css(".working small"))[2] == "at $12.0000 each (-20.0%)"
     expect tab.has_text(css("main"), "The price has fallen") and tab.count(css(".bar .growth")) == 0
     expect tab.is_visible("Accept $150.00")
+    tab.visit("/")
+    expect tab.count(css(".bar .shortfall")) == 1 and tab.count(css(".bar .growth")) == 0
+    tab.back()
 
     change_price(admin, "2027-03", 12, 15)
     tab.reload()
@@ -126,6 +129,24 @@ test "a further amount is shown beside the correction that it adds to" {
     ]
     tab.click("January 2027")
     expect tab.title() == "Correction 1, Member M1"
+  })
+}
+
+test "a returned correction shows its newest reason, until it's handed in again" {
+  play(() => {
+    (admin, ann) = set_up_plan()
+    _ = hand_in(ann, "M1", "2026-12", 1)
+    (id, details) = (hand_in(ann, "M1", "2027-01", 100), missed("M1", "2027-01", 100))
+    admin.send(returning(admin, id))
+    _ = ann.send(Server.filing.amend(id.employer_id, 2, Edit.of(details, details)))
+    tab = open_correction(ann, id)
+    expect tab.count(css(".alert")) == 0
+
+    admin.send(Server.review.send_back(Seen.of(preview(admin, id).version), "Still too much."))
+    tab.reload()
+    expect tab.texts(css(".alert")) == ["Returned to payroll: Still too much."]
+    expect tab.texts(css("hgroup p")) == ["Correction 2 · Mill · Member M1"]
+    expect tab.texts(css(".outcome h2")) == ["Cost today"]
   })
 }
 
@@ -192,8 +213,15 @@ test "an administrator's list has each employer's rows, and says what's left out
 
     tab.visit("/?page_size=3")
     expect tab.has_text(css("main"), "of 4")
+    tab.click("Filter by Employer")
+    tab.click("Bakery")
+    expect tab.texts(css(".stats dd")) == ["$45.00", "$0.00", "$45.00"]
     tab.visit("/?stage=accepted")
     expect tab.texts(css(".stats dt"))[2] == "Owed, as fixed"
+
+    _ = hand_in(ann, "M4", "2026-06", 1)
+    tab.visit("/")
+    expect tab.has_text(css("main"), "lost growth on 3 corrections")
 
     bakery = bo.open_tab("/")
     expect bakery.is_visible("Late contributions from Bakery.")
@@ -314,6 +342,7 @@ test "a long statement prints all of its rows" {
     tab = ann.open_tab("/statements/{waiting[0].id.employer_id}/2027-03")
     tab.set_printing(true)
     expect tab.count(css("tbody .member")) == 150
+    expect tab.texts(css("hgroup p")) == ["Mill · 150 corrections accepted so far"]
     expect tab.texts(css(".stats dd")) == ["$150.00", "$30.00", "$180.00"]
   })
 }

@@ -143,6 +143,7 @@ test "the chart shades what's above the first price, and its dot follows the poi
     expect tab.attribute(css(".chart line"), "y1") == "75"
       and tab.attribute(css(".chart line"), "y2") == "75"
     expect tab.attribute(css(".dot"), "style") == "left: 100%; top: 50%;"
+    expect tab.attribute(css(".dot + .strip + .strip"), "style") == "left: 25%; width: 25%;"
     tab.hover(css(".dot + .strip + .strip"))
     expect tab.attribute(css(".dot"), "style") == "left: 25%; top: 100%;"
   })

@@ -91,6 +91,7 @@ test "in a new month, nothing is accepted until that has a price" with scenarios
 
     tab = open_correction(admin, id)
     expect not tab.is_visible("Accept $120.00")
+    expect tab.is_visible("It can't be accepted until April 2027 has a price.")
     tab.click("Enter the price for Apr 2027")
     tab.type("Unit price", "12")
     tab.click("Save price")
