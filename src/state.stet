@@ -98,10 +98,11 @@ pub State is saved_state.Stored {
     is_administrator = tx.role >= Role.administrator.rank()
 
     only_own_name = names.all_changes(before.names, (member_id, _, _) => member_id == tx.user_id)
-    tx.guard_rule(
+    kept_names = tx.keeps_rule(
       "only an administrator sets someone else's name",
       only_own_name or is_administrator,
     )
+    proved require kept_names
 
     kept_setting_up = tx.keeps_rule(
       "only an administrator adds employers, and says whom a clerk works for",
