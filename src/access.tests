@@ -102,7 +102,8 @@ fn meddle(outsider: TestClient, employer_id: Text) {
   }
 }
 
-test "a clerk who moves to another employer loses the old one's corrections" with scenarios {
+test "a clerk who moves to another employer, or to none, loses the old one's corrections"
+    with scenarios {
   play(() => {
     admin = signed_in("admin")
     mill = people.Position.clerk(admin.send(Server.employers.add("Mill")))
@@ -112,6 +113,19 @@ test "a clerk who moves to another employer loses the old one's corrections" wit
     _ = admin.send(Server.people.set_position(ann_id, Edit.of(mill, bakery)))
     expect ann.send(Server.corrections.get(id.employer_id, 1)) fails e and e.kind is :not_found
     expect ann.send(Server.filing.members()).is_empty()
+
+    // Nor does a spell as an administrator leave them with their old employer.
+    positions: List<people.Position> = [
+      bakery,
+      mill,
+      each(:unassigned, :administrator),
+      :unassigned,
+    ]
+    for i in 0..3 {
+      _ = admin.send(Server.people.set_position(ann_id, Edit.of(positions[i], positions[i + 1])))
+    }
+
+    expect ann.send(Server.corrections.get(id.employer_id, 1)) fails e and e.kind is :not_found
   })
 }
 

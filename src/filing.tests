@@ -99,6 +99,30 @@ test "nobody else can amend or withdraw an employer's correction" with scenarios
   })
 }
 
+test "an amendment that changes nothing adds no history, and doesn't stop an acceptance"
+    with scenarios {
+  play(() => {
+    (admin, ann) = set_up_plan()
+    (id, details) = (hand_in(ann, "M1", "2027-01", 100), missed("M1", "2027-01", 100))
+    acceptance = accepting(admin, [id])
+    _ = ann.send(Server.filing.amend(id.employer_id, 1, Edit.of(details, details)))
+    expect case_file(ann, id).history.size == 1
+    admin.send(acceptance)
+  })
+}
+
+test "each member is suggested once, by their newest correction that wasn't withdrawn"
+    with scenarios {
+  play(() => {
+    ann = clerk_of("Mill", "ann")
+    (_, _) = (hand_in(ann, "M1", "2027-01", 1), hand_in(ann, "m1", "2027-02", 1))
+    ann.send(
+      Server.filing.withdraw(Seen.of(preview(ann, hand_in(ann, "M2", "2027-01", 1)).version))
+    )
+    expect ann.send(Server.filing.members()) == [Member { number: "m1", name: "Member m1" }]
+  })
+}
+
 // ## Through the page
 
 fn fill_in(tab: BrowserTab) {

@@ -1,8 +1,9 @@
 import test_tabs { css }
 import server/scenarios { TestClient, wait }
-import ../share/entries { MemberNumber }
+import ../share/entries { MemberNumber, MonthlyPrice }
+import ./account { signed_in }
 import ./filing
-import ./helpers { hand_in, missed, set_up_plan }
+import ./helpers { hand_in, missed, month, set_up_plan }
 import ./main { play }
 import ./prices
 
@@ -92,5 +93,27 @@ test "prices to import are charted in the order of their months" with scenarios,
     tab.type("Rows to import", "month,price\n2026-05,6\n2026-01,4\n2026-02,8")
     expect tab.attribute(css(".chart polyline"), "points") == "0.0,100.0 25.0,0.0 100.0,50.0"
     expect tab.is_visible("Import 3 prices")
+  })
+}
+
+test "a row that's listed twice is first told of what else is wrong with it" with scenarios {
+  play(() => {
+    early = missed("M1", "2027-03", 1)
+    expect set_up_plan().1.send(Server.filing.check_batch([early, early]))
+      == [some("March 2027 hasn't ended yet."), some("March 2027 hasn't ended yet.")]
+  })
+}
+
+test "up to 500 prices are imported at once" with scenarios {
+  play(() => {
+    admin = signed_in("admin")
+    rows = List.filled_by(501, i => MonthlyPrice {
+      month: month("2027-03").plus_months(-i) else never,
+      price: 1,
+    })
+
+    expect admin.send(Server.prices.add_batch(rows)) fails e and e.message.contains("up to 500")
+    admin.send(Server.prices.add_batch(rows[..500]))
+    expect admin.send(Server.prices.list()).rows.size == 500
   })
 }

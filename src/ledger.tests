@@ -119,3 +119,22 @@ test "in a new month, the list keeps the last price and says that a new one is n
     expect totals(tab) == ["$50.00", "$10.00", "$60.00"]
   })
 }
+
+test "a search needs all of its words, from any column, and narrows the counts too" with scenarios {
+  play(() => {
+    (_, ann) = set_up_ledger()
+    var named = missed("X-Y", "2027-01", 1)
+    named.member_name = "Ida Lund"
+    _ = ann.send(Server.filing.hand_in(named))
+
+    // The counts are of those that are waiting, returned, accepted and withdrawn.
+    searches: List<(Text, List<Int>)> = [
+      ("lund", [1, 0, 0, 0]), ("x-y", [1, 0, 0, 0]), ("january", [1, 1, 1, 0]),
+      ("january m5", [0, 1, 0, 0]), ("january 6", [1, 0, 0, 0]), ("B1", [0, 0, 0, 0]),
+    ]
+    for (search, counts) in searches {
+      found = ann.send(Server.ledger.list(:waiting, Query { search }))
+      expect found.counts.map(it => it.count) == counts and found.page.total == counts[0]
+    }
+  })
+}

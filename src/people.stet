@@ -99,6 +99,10 @@ export mutation set_position(
   id: Text,
   position: Edit<Position>,
 ) -> Position {
+  claim if succeeds {
+    db.clerks.row(id) == if result is :clerk(employer_id) { some(employer_id) } else { none }
+  }
+
   rank = tx.members.get(id)?.role else fail calls.not_found("That account has been deleted.")
   new_position = position.over(position_of(db, id, rank))
   give_position(staff, edit db, edit tx, id, new_position)

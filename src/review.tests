@@ -43,6 +43,7 @@ test "acceptance is refused if either price has changed, even if it was changed 
 
     third = accepting(admin, [id])
     change_price(admin, "2027-02", 15, 16)  // That month has no part in the sum.
+    change_price(admin, "2027-03", 12, 12)  // Saving the same price isn't a change.
     admin.send(third)
   })
 }
