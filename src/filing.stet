@@ -64,6 +64,8 @@ export mutation amend(
       and db.corrections.differs_only_at((old db).corrections, target)
   }
 
+  claim if succeeds and (old db).is_valid() { db.is_valid() }
+
   (viewer, id) = (access.viewer(db, user), Id { employer_id, number })
   var saved = viewer.correction_to_write(db, id)
   corrections.check_open(id, saved)
@@ -80,6 +82,7 @@ export mutation amend(
 // allow(mass-assignment): the id is only looked up.
 export mutation withdraw(user: User, edit db: State, edit tx: Tx, seen: Seen<Version>) {
   claim if succeeds { corrections.has_moved(old db, db, seen.value, :withdrawn) }
+  claim if succeeds and (old db).is_valid() { db.is_valid() }
 
   var saved = access.viewer(db, user).correction_to_write(db, seen.value.id)
   seen.value.check_current(saved)

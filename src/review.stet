@@ -81,6 +81,9 @@ export mutation send_back(
     corrections.has_moved(old db, db, seen.value, :returned(reason))
   }
 
+  claim if succeeds { state.has_decided(old db, db, seen.value.id, stamp(tx)) }
+  claim if succeeds and (old db).is_valid() { db.is_valid() }
+
   var saved = access.viewer(db, User.of_staff(staff)).correction(db, seen.value.id)
   check_waiting(saved, seen.value)
   saved.move_to(:returned(reason), stamp(tx))
