@@ -68,13 +68,14 @@ fn all_stand_together(db: State) -> Bool {
 fn stands_beside_others(db: State, id: Id, saved: Correction) -> Bool {
   claim result == db.has_room_for(id, saved)
 
-  spec member = saved.details.member()
-  ids = db.corrections
-    .all_with_key(it => it.member, (id.employer_id, saved.details.member()))
-    .keys()
-  spec indexed = db.corrections.rows_with(it => it.member, (id.employer_id, member))
+  (member, month) = (saved.details.member(), saved.details.month)
+  ids = db.corrections.all_with_key(it => it.month, (id.employer_id, copy member, month)).keys()
+  spec indexed = db.corrections.rows_with(it => it.month, (id.employer_id, member, month))
   prove every other_id: Id {
-    if is_for_member(db, other_id, id.employer_id, member) { indexed.has(other_id) }
+    if is_for_member(db, other_id, id.employer_id, member)
+        and saved_at(db, other_id)?.details.month == month {
+      indexed.has(other_id)
+    }
   }
 
   prove every other_id: Id {
