@@ -27,9 +27,10 @@ The brief leaves these open. Each has the answer that the app gives today.
 - A correction names a member, a month that has ended, and an amount above zero.
 - Only a waiting correction is accepted, and only at the prices that are saved at that moment.
 - Acceptance is refused if a price, or the correction, has changed since the preview.
-- An accepted sum never changes.
-- No correction is ever deleted, and each change adds a line to its history.
-- An employer never has two open corrections for the same member and month.
+- An accepted sum never changes. It's on exactly one statement, and no sum is added to a past month's.
+- No correction is ever deleted, and each change adds a line to its history that says what happened.
+- An employer never has two open corrections for the same member and month. A repeat of an accepted one is marked as a further amount.
+- No price is ever removed, and each change to one is counted.
 - No month gets a price before it has begun.
 
 ## Other things that a user would notice
@@ -45,4 +46,4 @@ The brief leaves these open. Each has the answer that the app gives today.
 - The forms offer the last 30 years of months. An import can name older ones.
 - A typed price that's over 25% from the nearest month's gets a warning, and can still be saved.
 - A correction is on the statement for the month in which it was accepted.
-- An employer can be renamed, but not removed. No two have the same name.
+- An employer can be renamed, but not removed. No two have the same name. Its past statements show the new name.

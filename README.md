@@ -15,29 +15,47 @@ Open http://127.0.0.1:8081 and sign in. Enter some prices, including this month'
     stet accept                       # records the saved types, after they change
 
 ## What's proved
-**For every amount and pair of prices that the app allows** (share/costing.stet):
-- What's owed is never less than was missed, always buys the missed units, and is the fewest cents that do both.
+**The sum that's owed,** for every amount and pair of prices that the app allows (share/costing.stet):
+- It's never less than was missed, always buys the missed units, and is the fewest cents that do both.
 - The shortfall is the missed amount, and the lost growth is the rest.
 
-**For every change that the server can make** (src/state.stet and src/correction_rules.stet):
-- Acceptance fixes just that sum, at the prices that are saved for the missed month and for this one.
+**Every change that the server can make,** including those of routes that are added later (src/state.stet, src/correction_rules.stet, src/price_rules.stet and src/invariants.stet). These are also checked as each change is saved.
+- Acceptance fixes just that sum, at the prices that are saved for the missed month and for this one. It records those months, and the time at which it's made.
 - A correction that's accepted or withdrawn never changes. None is deleted or moved to another employer.
+- No correction is added to a past month's statement, or changed on one. That goes by the server's clock, so it doesn't hold if the clock is set back into that month.
+- An employer never has two open corrections for a member and month. Once one is accepted, a repeat can't be handed in or accepted unless it's marked as a further amount. A release won't start on saved rows that break this.
 - Only an employer's own clerks write its corrections, and only for months that have ended.
 - Only an administrator accepts or returns one, only while it's waiting, and without altering what was handed in.
-- Each change to a correction adds a line to its history, with who made it and when. What that line says happened is only tested.
-- Only an administrator enters prices, adds employers or says whom a clerk works for. No month gets a price before it has begun.
+- Each change to a correction adds a line to its history, which truly says what happened, who did it and when. Earlier lines never change.
+- No price is removed. Each change keeps the old price and is counted, even one that's undone.
+- Only an administrator enters prices, adds employers, says whom a clerk works for, or sets someone else's name. No month gets a price before it has begun.
 
-**For the functions that decide:**
-- The check on a preview passes only if the correction's history is as long as it was, and both prices have the same value and count of changes. That Accept makes this check, and that each change of price is counted, are only tested.
-- A saved correction opens only for an administrator or its employer's clerk, and nothing else but the rules can look inside one.
+**Accept** (src/review.stet), which is the only route that can save an acceptance:
+- It succeeds exactly when each correction is waiting and listed once, has the sum that was previewed, and neither it nor its two prices have changed since.
+- It then fixes the previewed sums, and touches no other correction. That the page sends the preview that it showed is only tested.
 
-The proofs take Stet's store and sign-in on trust. Telling the month from the clock is only tested.
+**The other changes** (src/filing.stet, src/review.stet and src/prices.stet):
+- Handing in, importing, amending, withdrawing, returning and entering a price each save what was asked for.
+- A single correction that's in order isn't refused, and nor is a month's first price. That the others aren't refused is only tested.
+
+**What's shown** (src/statements.stet and src/quotes.stet):
+- Each accepted sum is on exactly one statement: its employer's, for the month in which it was accepted. A statement has nothing else, and its count and totals are those of its rows.
+- An open correction's estimate is at the newest price.
+
+**Employers are kept apart** (src/privacy.stet):
+- Whatever other employers' corrections there are, a clerk gets the same reply or refusal. That's proved for the list, a correction, the statements, the members, the prices, the employers and their own account, and for handing in, checking an import, importing, amending and withdrawing.
+- No change to a correction alters anything else that a clerk can read.
+- It doesn't cover signing in, passwords or the administrators' routes, which are only tested, or a new route until it's added there. Nor does it cover how long a reply takes.
+
+The proofs take Stet's store, sign-in and routing on trust, and say nothing of a call that panics. They don't cover the page. The rules about changes don't cover rows that an earlier release saved, or that a migration converts.
 
 ## What's only tested
-- No reply, count or refusal tells one employer anything about another's corrections.
-- A member has one open correction for a month, and a repeat of an accepted one has to be marked as a further amount.
-- Everything on the page, the totals, the statements, and the reading of spreadsheets.
-- Screens that are out of date, people acting at once, lost replies, crashes and a new month.
+- That a visitor can only sign in or reset a password, and that a clerk is refused the administrators' routes. src/access.tests finds each route by itself. It also plays a scene with and without another employer's corrections, at every stage, and compares the replies.
+- The list's counts, totals, search and order, and the numbering of corrections. src/model.tests takes three months of random steps, and compares the lists and statements with a plain model's.
+- That employers' names differ, and the reading of spreadsheets.
+- Everything on the page, including the form's estimate and the downloaded statement. The tests read back its figures, and catch each of 73 mistakes that were planted there.
+- People acting at once. src/races.tests gives each call a turn at setting off first, and then tries a sample of the orders.
+- Screens that are out of date, lost replies, crashes and a new month.
 - test/large_plan.py gives the built server 20,500 corrections, and compares its totals with exact fractions. The list reads all the corrections that its viewer may see, which took about a tenth of a second at that size.
 
 ## The code
