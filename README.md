@@ -44,7 +44,7 @@ Open http://127.0.0.1:8081 and sign in. Enter some prices, including this month'
 
 **Employers are kept apart** (src/privacy.stet):
 - Whatever other employers' corrections there are, a clerk gets the same reply or refusal. That's proved for the list, a correction, the statements, the members, the prices, the employers and their own account, and for handing in, checking an import, importing, amending and withdrawing.
-- No change to a correction alters anything else that a clerk can read.
+- A change to a correction leaves the names, employers, clerks and prices alone, so it can't be seen through those.
 - It doesn't cover signing in, passwords or the administrators' routes, which are only tested, or a new route until it's added there. Nor does it cover how long a reply takes.
 
 The proofs take Stet's store, sign-in and routing on trust, and say nothing of a call that panics. They don't cover the page. The rules about changes don't cover rows that an earlier release saved, or that a migration converts.

@@ -39,6 +39,8 @@ pub data Event { step: Step, stamp: Stamp }
 pub data Correction { details: Details, status: Status, history: List<Event> }
 
 pub fn Correction.new(details: Details, stamp: Stamp) -> Correction {
+  claim result.details == details and result.status is :waiting
+
   Correction { details, status: :waiting, history: [Event { step: :handed_in(details), stamp }] }
 }
 

@@ -16,7 +16,7 @@ pub fn as_of(db: State, details: Details, today: YearMonth) -> Quote? {
 pub fn to_show(db: State, saved: Correction) -> Quote? {
   claim if saved.status is :accepted(settlement) { result == settlement.quote }
   claim if saved.status is :withdrawn { result is none }
-  claim if saved.is_open() {
+  claim if saved.status is :waiting | :returned(_) {
     match result {
       none => db.prices.row(saved.details.month) is none
       some(quote) => is_estimate(db, saved.details, quote)
