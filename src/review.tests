@@ -1,11 +1,12 @@
 import test_tabs { css }
-import server/scenarios { becomes_true, kill, start, wait }
+import server/scenarios { becomes_true, kill, move_clock, start, wait }
 import ./account { signed_in }
 import ./helpers {
   accepting, case_file, change_price, hand_in, month, open_correction, preview, returning,
   set_up_plan, skip_to_april,
 }
 import ./main { play }
+import ./prices
 
 const price_changed = "The price has changed since your preview"
 
@@ -98,6 +99,29 @@ test "in a new month, nothing is accepted until that has a price" with scenarios
     tab.click("Save price")
     expect admin.send(from_march) fails e and e.message.starts_with(price_changed)
     tab.click("Accept $120.00")
+    expect case_file(admin, id).row.stage is :accepted
+  })
+}
+
+test "if the clock is set back a month, nothing is accepted at that month's price"
+    with scenarios, test_tabs {
+  play(() => {
+    (march_admin, ann) = set_up_plan()
+    id = hand_in(ann, "M1", "2027-01", 100)
+    from_march = accepting(march_admin, [id])
+    skip_to_april()
+    admin = signed_in("admin")
+    admin.send(Server.prices.add(month("2027-04"), 20))
+    move_clock(-24h)
+
+    refusal = "April 2027 has a price, but the server's clock says that it's March 2027."
+    expect admin.send(from_march) fails e and e.message.starts_with(refusal)
+    tab = open_correction(admin, id)
+    tab.click("Accept $200.00")
+    expect tab.has_text(css("body"), refusal)
+
+    move_clock(24h)
+    tab.click("Accept $200.00")
     expect case_file(admin, id).row.stage is :accepted
   })
 }
