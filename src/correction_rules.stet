@@ -58,6 +58,13 @@ fn keep_correction_rules(before: State, after: State, edit tx: saved_state.Tx) {
   )
   proved require kept_sum
 
+  // This doesn't ask the clock, which may have been set back.
+  kept_newest = tx.keeps_rule(
+    "acceptance is at the newest price there is",
+    all_edits(before, after, (_, _, now) => is_at_newest_price(after, now)),
+  )
+  proved require kept_newest
+
   stamp = Stamp { user_id: tx.user_id, at: tx.now }
   kept_history = tx.keeps_rule(
     "each change adds to a correction's history, with who made it and when",
@@ -104,6 +111,11 @@ fn is_settled_rightly(db: State, saved: Correction, now: Moment) -> Bool {
 fn is_saved_price(db: State, quoted: QuotedPrice, month: YearMonth) -> Bool {
   record = db.prices.get(month) else return false
   quoted == QuotedPrice { month, price: record.current.price, revision: record.replaced.size }
+}
+
+fn is_at_newest_price(db: State, saved: Correction) -> Bool {
+  :accepted(settlement) = saved.status else return true
+  db.prices.all().reversed().limit(1).keys().first() == settlement.quote.now.month
 }
 
 fn is_billed_before(saved: Correction?, month: YearMonth) -> Bool {

@@ -194,6 +194,17 @@ test "an acceptance has the right months, counts of changes and time" {
     == "acceptance fixes the sum that's owed at this month's price"
 }
 
+test "acceptance is at the newest price, even if the clock has been set back" {
+  var before = sample_state()
+  var tx = saved_state.fake_tx("admin", march_first, Role.administrator.rank())
+  set_price(edit before, "2027-04", 20)
+  var after = copy before, saved = opened(before.corrections.get(mill(1))) else never
+  saved.move_to(accepted(12, 20), stamp_by("admin"))
+  after.save_accepted(mill(1), saved)
+  saved_state.run_rules(before, after, edit tx)
+  expect tx.broken_rule?.text() == "acceptance is at the newest price there is"
+}
+
 test "a past month's statement stays as it was" {
   rule = "nothing on a past month's statement is added, changed or removed"
   :accepted(settlement) = accepted(12, 20) else never
