@@ -25,7 +25,7 @@ The brief leaves these open. Each has the answer that the app gives today.
 
 ### Corrections
 - A correction names a member, a month that has ended, and an amount above zero.
-- Only a waiting correction is accepted, and only at the prices that are saved at that moment.
+- Only a waiting correction is accepted, and only at the prices that are saved at that moment. None is accepted while a later month has a price, as it would if the clock were set back.
 - Acceptance is refused if a price, or the correction, has changed since the preview.
 - An accepted sum never changes. It's on exactly one statement, and no sum is added to a past month's.
 - No correction is ever deleted, and each change adds a line to its history that says what happened.

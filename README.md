@@ -20,9 +20,9 @@ Open http://127.0.0.1:8081 and sign in. Enter some prices, including this month'
 - The shortfall is the missed amount, and the lost growth is the rest.
 
 **Every change that the server can make,** including those of routes that are added later (src/state.stet, src/correction_rules.stet, src/price_rules.stet and src/invariants.stet). These are also checked as each change is saved.
-- Acceptance fixes just that sum, at the prices that are saved for the missed month and for this one. It records those months, and the time at which it's made.
+- Acceptance fixes just that sum, at the prices that are saved for the missed month and for this one. It records those months, and the time at which it's made. Whatever the clock says, it's never at an older month's price than the newest there is.
 - A correction that's accepted or withdrawn never changes. None is deleted or moved to another employer.
-- No correction is added to a past month's statement, or changed on one. That goes by the server's clock, so it doesn't hold if the clock is set back into that month.
+- No correction is added to a past month's statement, or changed on one. That goes by the server's clock, so it doesn't hold if the clock is set back into that month before a later one has a price.
 - An employer never has two open corrections for a member and month. Once one is accepted, a repeat can't be handed in or accepted unless it's marked as a further amount. A release won't start on saved rows that break this.
 - Only an employer's own clerks write its corrections, and only for months that have ended.
 - Only an administrator accepts or returns one, only while it's waiting, and without altering what was handed in.
@@ -31,7 +31,7 @@ Open http://127.0.0.1:8081 and sign in. Enter some prices, including this month'
 - Only an administrator enters prices, adds employers, says whom a clerk works for, or sets someone else's name. No month gets a price before it has begun.
 
 **Accept** (src/review.stet), which is the only route that can save an acceptance:
-- It succeeds exactly when each correction is waiting and listed once, has the sum that was previewed, and neither it nor its two prices have changed since.
+- It succeeds exactly when each correction is waiting and listed once, has the sum that was previewed, neither it nor its two prices have changed since, and no later month has a price.
 - It then fixes the previewed sums, and touches no other correction. That the page sends the preview that it showed is only tested.
 
 **The other changes** (src/filing.stet, src/review.stet and src/prices.stet):

@@ -187,6 +187,7 @@ pub spec fn has_decided(before: State, after: State, id: Id, by_whom: Stamp) -> 
   saved_at(after, id) is some(now)
     and is_decision(was, now)
     and is_settled_rightly(before, now, by_whom.at)
+    and is_at_newest_price(before, now)
     and is_recorded(was, now, by_whom)
     and is_told_truly(was, now)
 }

@@ -39,7 +39,7 @@ spec fn is_estimate(db: State, details: Details, quote: Quote) -> Bool {
     and every later: YearMonth { later <= now.month or db.prices.row(later) is none }
 }
 
-fn newest_month(db: State) -> YearMonth? { db.prices.all().reversed().limit(1).keys().first() }
+pub fn newest_month(db: State) -> YearMonth? { db.prices.all().reversed().limit(1).keys().first() }
 
 fn price_in(db: State, month: YearMonth) -> QuotedPrice? {
   saved = try db.prices.get(month)

@@ -21,8 +21,8 @@ export mutation accept(staff: Staff, edit db: State, edit tx: Tx, seen: Seen<Lis
   spec previews = seen.value
   spec month = months.containing((old tx).now)
 
-  // It's refused if a correction or a price has changed since the preview, or if a correction is
-  // listed twice. Nothing else is refused.
+  // It's refused if a correction or a price has changed since the preview, if a later month has a
+  // price, or if a correction is listed twice. Nothing else is refused.
   claim if succeeds { are_current(old db, previews, month) }
   claim if staff.role >= Role.administrator.rank() and are_current(old db, previews, month) {
     succeeds
@@ -92,9 +92,15 @@ export mutation send_back(
 
 fn quote_to_fix(db: State, saved: Correction, preview: Preview, this_month: YearMonth) -> Quote {
   claim succeeds == is_current(db, saved, preview, this_month)
-  claim if succeeds { result == preview.quote }
+  claim if succeeds { result == preview.quote and quotes.newest_month(db) == result.now.month }
 
   check_waiting(saved, preview.version)
+  if quotes.newest_month(db) is some(newest) and newest > this_month {
+    fail calls.invalid(
+      "{months.name(newest)} has a price, but the server's clock says that it's {months.name(this_month)}. Nothing can be accepted until they agree."
+    )
+  }
+
   quote = quotes.as_of(db, saved.details, this_month) else {
     unpriced = if db.prices.has(this_month) { saved.details.month } else { this_month }
     fail calls.invalid("Enter the price for {months.name(unpriced)} first.")
@@ -135,6 +141,7 @@ spec fn is_current(db: State, saved: Correction, preview: Preview, this_month: Y
     and preview.quote is some(quote)
     and still_stands(db, quote.then, saved.details.month)
     and still_stands(db, quote.now, this_month)
+    and (every later: YearMonth { later <= this_month or db.prices.row(later) is none })
     and quote.cost == costing.cost(saved.details.missed, quote.then.price, quote.now.price)
 }
 

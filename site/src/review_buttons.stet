@@ -16,7 +16,7 @@ pub fn preview_of(row: Row) -> Preview { Preview { version: row.version, quote: 
 // Returns a month whose price has to be entered before the correction can be accepted.
 pub fn price_needed(row: Row, this_month: YearMonth) -> YearMonth? {
   quote = row.quote else return row.details.month
-  if quote.now.month == this_month { none } else { this_month }
+  if quote.now.month < this_month { this_month } else { none }
 }
 
 pub view ReviewButtons(row: Row, this_month: YearMonth) {
