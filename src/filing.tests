@@ -5,7 +5,8 @@ import ./helpers {
   accepting, case_file, hand_in, missed, open_correction, preview, returning, set_up_plan,
 }
 import ./main { play }
-import ./people { clerk_of }
+import ./employers
+import ./people { Position, clerk_of, invited }
 
 test "only a clerk with an employer can hand in a correction" with scenarios {
   play(() => {
@@ -161,6 +162,23 @@ test "a mistake is explained, and what was typed stays" with scenarios, test_tab
     expect tab.is_visible("Enter a member number of up to 20 letters, digits or hyphens.")
     expect tab.is_visible("Enter an amount from $0.01 to $1,000,000.")
     expect tab.value("Member's name") == "Ida Lund"
+  })
+}
+
+test "what a clerk typed for one employer isn't handed in for the one that they're moved to"
+    with scenarios, test_tabs {
+  play(() => {
+    admin = signed_in("admin")
+    mill = Position.clerk(admin.send(Server.employers.add("Mill")))
+    bakery = Position.clerk(admin.send(Server.employers.add("Bakery")))
+    (ann, ann_id) = invited("ann", mill)
+    tab = ann.open_tab("/corrections/new")
+    fill_in(tab)
+    _ = admin.send(Server.people.set_position(ann_id, Edit.of(mill, bakery)))
+    wait(20s)
+    tab.click("Hand in")
+    expect ann.send(Server.filing.members()).is_empty()
+    expect tab.has_text(css("main"), "This was filled in for an employer that you don't work for.")
   })
 }
 
