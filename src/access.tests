@@ -1,6 +1,7 @@
 import calls { Edit, Seen }
+import test_tabs { BrowserTab, css }
 import server/access_test { Customer }
-import server/scenarios { Reply, TestClient, anonymous }
+import server/scenarios { Reply, TestClient, anonymous, wait }
 import server/two_worlds
 import ../share/entries { Details, MemberNumber, MonthlyPrice }
 import ./account { signed_in }
@@ -127,6 +128,53 @@ test "a clerk who moves to another employer, or to none, loses the old one's cor
 
     expect ann.send(Server.corrections.get(id.employer_id, 1)) fails e and e.kind is :not_found
   })
+}
+
+test "whenever a clerk is moved, nothing that they'd typed reaches their new employer"
+    with scenarios, test_tabs {
+  set_time_limit(3m)
+  play(() => {
+    admin = signed_in("admin")
+    mill = people.Position.clerk(admin.send(Server.employers.add("Mill")))
+    bakery = people.Position.clerk(admin.send(Server.employers.add("Bakery")))
+    ((ann, ann_id), (bo, _)) = (invited("ann", mill), invited("bo", bakery))
+    tab = type_a_member(ann, each(:form, :sheet, :amendment))
+    is_on_its_way = each(false, true)
+    if is_on_its_way {
+      tab.set_network(:late_request(5s))
+      tab.click(css("main button.primary"))
+    }
+
+    _ = admin.send(Server.people.set_position(ann_id, Edit.of(mill, bakery)))
+    wait(20s)
+    if tab.count(css("main button.primary:enabled")) > 0 { tab.click(css("main button.primary")) }
+    wait(20s)
+    expect bo.send(Server.filing.members()).is_empty()
+  })
+}
+
+type WayIn = form | sheet | amendment
+
+// Returns a tab in which all that's left is to hand it in.
+fn type_a_member(clerk: TestClient, way: WayIn) -> BrowserTab {
+  id = hand_in(clerk, "M1", "2027-01", 100)
+  tab = clerk.open_tab(match way {
+    :form => "/corrections/new"
+    :sheet => "/corrections/import"
+    :amendment => "/corrections/{id.employer_id}/{id.number}/amend"
+  })
+
+  if way is :sheet {
+    tab.type("Rows to import", "member,name,month,amount\nM2,Ida Lund,2026-12,5")
+  } else {
+    tab.type("Member number", "M2")
+    tab.type("Member's name", "Ida Lund")
+    tab.type("Month missed", "December 2026")
+    tab.type("Amount left unpaid", "5")
+  }
+
+  expect tab.is_enabled(css("main button.primary"))
+  tab
 }
 
 // This is called for each of two employers, on one server.
