@@ -15,7 +15,7 @@ The brief leaves these open. Each has the answer that the app gives today.
 ### Who may see and do what
 - A visitor can only sign in or reset a password. Nobody joins without an administrator's invitation.
 - A clerk works for at most one employer. They see the prices and that employer's corrections, and can't find out anything about another employer's.
-- Only an employer's own clerks hand in, amend or withdraw its corrections.
+- Only an employer's own clerks hand in, amend or withdraw its corrections. A form that was opened for one employer is never filed under another, even if its clerk is moved.
 - An administrator sees everything. Only they enter prices, add employers, say whom a clerk works for, and accept or return a correction. They can't alter what a clerk handed in.
 
 ### Money

@@ -35,7 +35,7 @@ Open http://127.0.0.1:8081 and sign in. Enter some prices, including this month'
 - It then fixes the previewed sums, and touches no other correction. That the page sends the preview that it showed is only tested.
 
 **The other changes** (src/filing.stet, src/review.stet and src/prices.stet):
-- Handing in, importing, amending, withdrawing, returning and entering a price each save what was asked for.
+- Handing in, importing, amending, withdrawing, returning and entering a price each save what was asked for. A correction is filed under the employer that the call names. That the page names the one that its form was opened for is only tested.
 - A single correction that's in order isn't refused, and nor is a month's first price. That the others aren't refused is only tested.
 
 **What's shown** (src/statements.stet and src/quotes.stet):

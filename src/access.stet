@@ -30,6 +30,15 @@ pub fn Viewer.own_employer(self) -> Text {
   @employer_id else fail calls.forbidden("Only an employer's payroll clerk can do that.")
 }
 
+// A clerk may have been moved since they filled in a form, so the form says whom it's for.
+pub fn Viewer.check_works_for(self, employer_id: Str) {
+  claim succeeds == (@employer_id == employer_id)
+
+  if @own_employer() != employer_id {
+    fail calls.forbidden("This was filled in for an employer that you don't work for.")
+  }
+}
+
 // Returns none if the correction is another employer's.
 pub fn Viewer.open(self, stored: Private<Correction>) -> Correction? {
   claim (result is not none) == (@is_administrator or @employer_id == stored.owner)

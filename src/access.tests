@@ -5,7 +5,9 @@ import server/scenarios { Reply, TestClient, anonymous, wait }
 import server/two_worlds
 import ../share/entries { Details, MemberNumber, MonthlyPrice }
 import ./account { signed_in }
-import ./helpers { accepting, hand_in, missed, month, preview, returning, set_up_plan }
+import ./helpers {
+  accepting, hand_in, handing_in, importing, missed, month, preview, returning, set_up_plan,
+}
 import ./main { play }
 import ./people { Invitation, clerk_of, invited }
 import ./employers
@@ -69,7 +71,7 @@ test "an employer can't tell that another has corrections, even for the same mem
     batch =
       ["M2", "M3", "M4"].map(member => missed(MemberNumber.of(member) else never, "2027-01", 5))
     _ = bo.send(Server.filing.check_batch(batch))
-    bo.send(Server.filing.hand_in_batch(batch))
+    bo.send(importing(bo, batch))
   })
 }
 
@@ -85,10 +87,8 @@ fn take_every_step(admin: TestClient, clerk: TestClient) -> Reply {
   change = Edit.of(missed("M4", "2027-01", 1_000), missed("M4", "2027-01", 100))
   _ = clerk.send(Server.filing.amend(amended.employer_id, amended.number, change))
 
-  _ = clerk.send(Server.filing.hand_in(Details { ..missed("M1", "2027-01", 5), is_further: true }))
-  clerk.post_call(Server.filing.hand_in_batch([
-    missed("M1", "2027-02", 70), missed("M1", "2020-01", 70),
-  ]))
+  _ = clerk.send(handing_in(clerk, Details { ..missed("M1", "2027-01", 5), is_further: true }))
+  clerk.post_call(importing(clerk, [missed("M1", "2027-02", 70), missed("M1", "2020-01", 70)]))
 }
 
 // Tries to read, amend and withdraw the first four of those, knowing just what they say.
@@ -211,6 +211,7 @@ fn add_corrections(admin: TestClient, clerk: TestClient, member: MemberNumber) {
   _ = clerk.send(Server.statements.get(first.employer_id, month("2027-03")))
 
   further = Details { ..missed(member, "2027-01", 5), is_further: true }
-  admin.send(returning(admin, clerk.send(Server.filing.hand_in(further))))
+  admin.send(returning(admin, clerk.send(handing_in(clerk, further))))
   _ = hand_in(clerk, "M2", "2027-01", 7)
+  clerk.send(importing(clerk, [missed("M3", "2027-01", 8), missed("M4", "2027-01", 9)]))
 }

@@ -11,13 +11,14 @@ import ./state { database, State }
 pub fn name_of(db: State, user_id: Str) -> Text { db.names.get(user_id) else "" }
 
 // `employer` is the name of the one that a clerk works for.
-pub data Me { name: Text, is_administrator: Bool, employer: Text? }
+pub data Me { name: Text, is_administrator: Bool, employer_id: Text?, employer: Text? }
 
 export query me(user: User, db: State) -> Me {
   viewer = access.viewer(db, user)
   Me {
     name: name_of(db, user.id),
     is_administrator: viewer.is_administrator,
+    employer_id: viewer.employer_id,
     employer: viewer.employer_id.map(id => employers.name_of(db, id)),
   }
 }

@@ -8,8 +8,8 @@ import ../share/entries { Details, MemberNumber }
 import ./account { signed_in }
 import ./filing
 import ./helpers {
-  accepting, change_price, hand_in, missed, month, open_correction, preview, returning, set_up_plan,
-  skip_to_april,
+  accepting, change_price, hand_in, handing_in, importing, missed, month, open_correction, preview,
+  returning, set_up_plan, skip_to_april,
 }
 import ./ledger
 import ./main { play }
@@ -32,7 +32,7 @@ test "an accepted correction shows the month, prices and times of its acceptance
   play(() => {
     (admin, ann) = set_up_plan()
     _ = hand_in(ann, "M9", "2027-01", 1)
-    id = ann.send(Server.filing.hand_in(Details {
+    id = ann.send(handing_in(ann, Details {
       ..missed("m1", "2026-12", 1_250.5),
       member_name: "Ida Lund",
       note: "Overtime",
@@ -117,7 +117,7 @@ test "a further amount is shown beside the correction that it adds to" {
     admin.send(accepting(admin, [hand_in(ann, "M1", "2027-01", 100)]))
     admin.send(returning(admin, hand_in(ann, "M1", "2026-12", 45)))
     further = Details { ..missed("M1", "2027-01", 5), member_name: "Ida Lund", is_further: true }
-    tab = open_correction(admin, ann.send(Server.filing.hand_in(further)))
+    tab = open_correction(admin, ann.send(handing_in(ann, further)))
     expect tab.has_text(css(".alert"), "Payroll marked this as a further amount")
     expect tab.texts(css(".others :is(a, small, .badge)")) == [
       "December 2026",
@@ -281,7 +281,7 @@ test "a statement and its file have every figure under its own heading" {
   play(() => {
     (admin, ann) = set_up_plan()
     _ = hand_in(ann, "M9", "2027-01", 1)
-    first = ann.send(Server.filing.hand_in(Details {
+    first = ann.send(handing_in(ann, Details {
       ..missed("m1", "2026-12", 2_000),
       member_name: "Lund, Ida",
     }))
@@ -289,7 +289,7 @@ test "a statement and its file have every figure under its own heading" {
     admin.send(accepting(admin, [first]))
     change_price(admin, "2027-03", 12, 12.5)
     second =
-      ann.send(Server.filing.hand_in(Details { ..missed("M2", "2027-01", 30), member_name: "=Bo" }))
+      ann.send(handing_in(ann, Details { ..missed("M2", "2027-01", 30), member_name: "=Bo" }))
     admin.send(accepting(admin, [second]))
 
     tab = ann.open_tab("/statements")
@@ -329,8 +329,9 @@ test "a long statement prints all of its rows" {
   play(() => {
     (admin, ann) = set_up_plan()
     ann.send(
-      Server.filing.hand_in_batch(
-        List.filled_by(150, i => missed(MemberNumber.of("M{i}") else never, "2027-01", 1))
+      importing(
+        ann,
+        List.filled_by(150, i => missed(MemberNumber.of("M{i}") else never, "2027-01", 1)),
       )
     )
     waiting = admin.send(Server.ledger.list(:waiting, Query { page_size: 150 })).page.rows

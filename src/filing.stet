@@ -12,28 +12,45 @@ import ./correction { Correction, Id, Stamp }
 import ./corrections { Version }
 import ./state { State, stamp }
 
-export mutation hand_in(user: User, edit db: State, edit tx: Tx, details: Details) -> Id {
+export mutation hand_in(
+  user: User,
+  edit db: State,
+  edit tx: Tx,
+  employer_id: Text,
+  details: Details,
+) -> Id {
   claim if succeeds {
-    state.saved_at(db, result) == Correction(details, stamp(tx))
+    result.employer_id == employer_id
+      and state.saved_at(db, result) == Correction(details, stamp(tx))
       and db.corrections.differs_only_at((old db).corrections, result)
   }
 
   // The rules would hold if everything were refused, so this says that what's in order isn't.
   claim if (old db).is_valid()
+      and access.viewer(old db, user).employer_id == employer_id
       and is_in_order(old db, access.viewer(old db, user), details, tx.now) {
     succeeds
   }
 
-  add(edit db, access.viewer(db, user), details, stamp(tx))
+  viewer = access.viewer(db, user)
+  viewer.check_works_for(employer_id)
+  add(edit db, viewer, details, stamp(tx))
 }
 
 // Hands in all of them, or else none.
-export mutation hand_in_batch(user: User, edit db: State, edit tx: Tx, batch: List<Details>) {
+export mutation hand_in_batch(
+  user: User,
+  edit db: State,
+  edit tx: Tx,
+  employer_id: Text,
+  batch: List<Details>,
+) {
   claim if succeeds and next_id(old db, access.viewer(old db, user)) returns next {
-    has_added(old db, db, next, batch, stamp(tx))
+    next.employer_id == employer_id and has_added(old db, db, next, batch, stamp(tx))
   }
 
   viewer = access.viewer(db, user)
+  viewer.check_works_for(employer_id)
   first = next_id(db, viewer)
   fail_at_first(refusals(db, viewer, first, batch, tx.now))
   add_all(edit db, viewer, first, batch, stamp(tx))

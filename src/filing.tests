@@ -2,7 +2,8 @@ import test_tabs { BrowserTab, css }
 import server/scenarios { anonymous, wait }
 import ./account { joined, signed_in }
 import ./helpers {
-  accepting, case_file, hand_in, missed, open_correction, preview, returning, set_up_plan,
+  accepting, case_file, hand_in, handing_in, missed, open_correction, preview, returning,
+  set_up_plan,
 }
 import ./main { play }
 import ./employers
@@ -10,12 +11,14 @@ import ./people { Position, clerk_of, invited }
 
 test "only a clerk with an employer can hand in a correction" with scenarios {
   play(() => {
-    handing_in = Server.filing.hand_in(missed("M1", "2027-02", 100))
-    expect anonymous().send(handing_in) fails e and e.kind is :signed_out
-    expect joined("cy").send(handing_in) fails e and e.kind is :forbidden
-    expect signed_in("admin").send(handing_in) fails e and e.kind is :forbidden
-    expect clerk_of("Mill", "ann").send(handing_in).number == 1
-    expect clerk_of("Bakery", "bo").send(handing_in).number == 1
+    (ann, bo) = (clerk_of("Mill", "ann"), clerk_of("Bakery", "bo"))
+    for_mill = handing_in(ann, missed("M1", "2027-02", 100))
+    expect anonymous().send(for_mill) fails e and e.kind is :signed_out
+    expect joined("cy").send(for_mill) fails e and e.kind is :forbidden
+    expect signed_in("admin").send(for_mill) fails e and e.kind is :forbidden
+    expect bo.send(for_mill) fails e and e.kind is :forbidden
+    expect ann.send(for_mill).number == 1
+    expect hand_in(bo, "M1", "2027-02", 100).number == 1
   })
 }
 
@@ -23,7 +26,7 @@ test "a correction is for a month that has ended" with scenarios {
   play(() => {
     ann = clerk_of("Mill", "ann")
     for when in ["2027-03", "2028-01", "9999-12"] {
-      expect ann.send(Server.filing.hand_in(missed("M1", when, 100))) fails e
+      expect ann.send(handing_in(ann, missed("M1", when, 100))) fails e
         and e.message.ends_with("hasn't ended yet.")
     }
   })
@@ -32,11 +35,11 @@ test "a correction is for a month that has ended" with scenarios {
 test "a member has one open correction for a month, however their number is typed" with scenarios {
   play(() => {
     ann = clerk_of("Mill", "ann")
-    _ = ann.send(Server.filing.hand_in(missed("M1", "2027-01", 100)))
-    expect ann.send(Server.filing.hand_in(missed("m1", "2027-01", 5))) fails e
+    _ = ann.send(handing_in(ann, missed("M1", "2027-01", 100)))
+    expect ann.send(handing_in(ann, missed("m1", "2027-01", 5))) fails e
       and e.message.starts_with("Correction 1 for member M1 and January 2027 is still open.")
-    expect ann.send(Server.filing.hand_in(missed("M1", "2027-02", 5))).number == 2
-    expect ann.send(Server.filing.hand_in(missed("M2", "2027-01", 5))).number == 3
+    expect ann.send(handing_in(ann, missed("M1", "2027-02", 5))).number == 2
+    expect ann.send(handing_in(ann, missed("M2", "2027-01", 5))).number == 3
   })
 }
 
@@ -52,9 +55,9 @@ test "an accepted correction can't be amended or withdrawn, or handed in again b
       and e.message == "Correction 1 has already been accepted."
     expect ann.send(Server.filing.withdraw(Seen.of(preview(ann, id).version))) fails e
       and e.message == "Correction 1 has already been accepted."
-    expect ann.send(Server.filing.hand_in(details)) fails e
+    expect ann.send(handing_in(ann, details)) fails e
       and e.message.contains("mark this one as a further amount")
-    expect ann.send(Server.filing.hand_in(Details { ..details, is_further: true })).number == 2
+    expect ann.send(handing_in(ann, Details { ..details, is_further: true })).number == 2
   })
 }
 
@@ -176,6 +179,7 @@ test "what a clerk typed for one employer isn't handed in for the one that they'
     fill_in(tab)
     _ = admin.send(Server.people.set_position(ann_id, Edit.of(mill, bakery)))
     wait(20s)
+    expect tab.texts(css("h1")) == ["New correction for Mill"]
     tab.click("Hand in")
     expect ann.send(Server.filing.members()).is_empty()
     expect tab.has_text(css("main"), "This was filled in for an employer that you don't work for.")

@@ -32,8 +32,12 @@ pub fn set_up_plan() -> (TestClient, TestClient) {
   (admin, clerk_of("Mill", "ann"))
 }
 
+pub fn employer_of(clerk: TestClient) -> Text {
+  clerk.send(Server.account.me()).employer_id else panic("they have no employer")
+}
+
 pub fn hand_in(clerk: TestClient, member: MemberNumber, when: Str, amount: Amount) -> Id {
-  clerk.send(Server.filing.hand_in(missed(member, when, amount)))
+  clerk.send(handing_in(clerk, missed(member, when, amount)))
 }
 
 pub fn open_correction(person: TestClient, id: Id) -> BrowserTab {
@@ -54,6 +58,14 @@ pub fn preview(person: TestClient, id: Id) -> Preview {
 }
 
 // These calls are made from what the person sees now, and can be sent later.
+pub fn handing_in(clerk: TestClient, details: Details) -> ExportCall<Id> {
+  Server.filing.hand_in(employer_of(clerk), details)
+}
+
+pub fn importing(clerk: TestClient, batch: [Details]) -> ExportCall<()> {
+  Server.filing.hand_in_batch(employer_of(clerk), batch)
+}
+
 pub fn accepting(person: TestClient, ids: [Id]) -> ExportCall<()> {
   Server.review.accept(Seen.of(ids.map(id => preview(person, id))))
 }

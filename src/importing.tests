@@ -3,7 +3,7 @@ import server/scenarios { TestClient, wait }
 import ../share/entries { MemberNumber, MonthlyPrice }
 import ./account { signed_in }
 import ./filing
-import ./helpers { hand_in, missed, month, set_up_plan }
+import ./helpers { hand_in, importing, missed, month, set_up_plan }
 import ./main { play }
 import ./prices
 
@@ -60,13 +60,12 @@ test "a batch of up to 500 is saved whole, or not at all" with scenarios {
   play(() => {
     (_, ann) = set_up_plan()
     rows = List.filled_by(501, i => missed(MemberNumber.of("M{i}") else never, "2027-01", 1))
-    expect ann.send(Server.filing.hand_in_batch(rows)) fails e and e.message.contains("up to 500")
-    expect ann.send(Server.filing.hand_in_batch([rows[0], rows[1], rows[0]])) fails e
+    expect ann.send(importing(ann, rows)) fails e and e.message.contains("up to 500")
+    expect ann.send(importing(ann, [rows[0], rows[1], rows[0]])) fails e
       and e.message.contains("listed twice")
     expect count_members(ann) == 0
-    ann.send(Server.filing.hand_in_batch(rows[..500]))
-    expect ann.send(Server.filing.hand_in_batch(rows[499..])) fails e
-      and e.message.contains("still open")
+    ann.send(importing(ann, rows[..500]))
+    expect ann.send(importing(ann, rows[499..])) fails e and e.message.contains("still open")
     expect count_members(ann) == 500
   })
 }

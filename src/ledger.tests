@@ -1,10 +1,11 @@
 import test_tabs { BrowserTab, css }
 import server/scenarios { TestClient, wait }
 import ./account { joined, signed_in }
-import ./helpers { accepting, change_price, hand_in, missed, returning, set_up_plan, skip_to_april }
+import ./helpers {
+  accepting, change_price, hand_in, handing_in, missed, returning, set_up_plan, skip_to_april,
+}
 import ./main { play }
 import ./people { clerk_of }
-import ./filing
 
 // The mill has three corrections waiting, one accepted and one returned. The bakery has one
 // waiting.
@@ -104,7 +105,7 @@ test "a further amount is marked in the list from which it may be accepted"
     (admin, ann) = set_up_ledger()
     var further = missed("M4", "2027-01", 1_000)
     further.is_further = true
-    _ = ann.send(Server.filing.hand_in(further))
+    _ = ann.send(handing_in(ann, further))
     expect members(admin.open_tab("/?search=M4")) == ["M4 · further amount"]
   })
 }
@@ -125,7 +126,7 @@ test "a search needs all of its words, from any column, and narrows the counts t
     (_, ann) = set_up_ledger()
     var named = missed("X-Y", "2027-01", 1)
     named.member_name = "Ida Lund"
-    _ = ann.send(Server.filing.hand_in(named))
+    _ = ann.send(handing_in(ann, named))
 
     // The counts are of those that are waiting, returned, accepted and withdrawn.
     searches: List<(Text, List<Int>)> = [

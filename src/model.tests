@@ -124,9 +124,9 @@ fn hand_some_in(edit rng: Rng, edit model: Model, people: People) {
   (clerk, employer_id) = people.clerks[rng.below(2)]
   batch = List.filled_by(1 + rng.below(2), _ => any_details(edit rng, model))
   was_taken = if batch is [only] {
-    is_taken(clerk, Server.filing.hand_in(only))
+    is_taken(clerk, Server.filing.hand_in(employer_id, only))
   } else {
-    is_taken(clerk, Server.filing.hand_in_batch(batch))
+    is_taken(clerk, Server.filing.hand_in_batch(employer_id, batch))
   }
 
   expect was_taken == model.hand_in(employer_id, batch)

@@ -190,13 +190,14 @@ pub fn handing_in(
   edit b: State,
   edit tx: Tx,
   user: User,
+  employer_id: Text,
   details: Details,
 ) -> ProofOnly<Bool> fails nothing {
   proved require look_alike(a, b, user)
   claim result
 
-  from_a = outcome(() => filing.hand_in(user, edit a, edit tx, details))
-  from_b = outcome(() => filing.hand_in(user, edit b, edit tx, details))
+  from_a = outcome(() => filing.hand_in(user, edit a, edit tx, employer_id, details))
+  from_b = outcome(() => filing.hand_in(user, edit b, edit tx, employer_id, details))
   if a.clerks.get(user.id) is some(own) {
     proof counts_agree(old a, old b, user, own)
     proof members_agree(old a, old b, user, own, details.member())
@@ -210,6 +211,7 @@ pub fn importing(
   edit b: State,
   edit tx: Tx,
   user: User,
+  employer_id: Text,
   batch: List<Details>,
 ) -> ProofOnly<Bool> fails nothing {
   proved require look_alike(a, b, user)
@@ -229,8 +231,8 @@ pub fn importing(
     }
   }
 
-  from_a = outcome(() => filing.hand_in_batch(user, edit a, edit tx, batch))
-  from_b = outcome(() => filing.hand_in_batch(user, edit b, edit tx, batch))
+  from_a = outcome(() => filing.hand_in_batch(user, edit a, edit tx, employer_id, batch))
+  from_b = outcome(() => filing.hand_in_batch(user, edit b, edit tx, employer_id, batch))
   proof_only(identical(from_a, from_b) and look_alike(a, b, user))
 }
 

@@ -5,7 +5,10 @@ import tasks
 import server/scenarios { Call, Reply }
 import ../share/stages { Stage }
 import ./filing
-import ./helpers { accepting, case_file, hand_in, missed, month, preview, returning, set_up_plan }
+import ./helpers {
+  accepting, case_file, hand_in, handing_in, importing, missed, month, preview, returning,
+  set_up_plan,
+}
 import ./main { play }
 import ./people { clerk_of }
 import ./prices
@@ -26,9 +29,9 @@ test "of several copies that are handed in at once, one is saved" with scenarios
     (ann, details) = (clerk_of("Mill", "ann"), missed("M1", "2027-01", 9))
     id = hand_in(ann, "M2", "2027-01", 9)
     replies = race([
-      ann.new_call(Server.filing.hand_in(details)),
-      ann.new_call(Server.filing.hand_in(details)),
-      ann.new_call(Server.filing.hand_in_batch([details])),
+      ann.new_call(handing_in(ann, details)),
+      ann.new_call(handing_in(ann, details)),
+      ann.new_call(importing(ann, [details])),
       ann.new_call(
         Server.filing.amend(id.employer_id, 1, Edit.of(missed("M2", "2027-01", 9), details))
       ),
@@ -94,8 +97,8 @@ test "a repeat that races its original's acceptance is refused either way" with 
     (id, repeat) = (hand_in(ann, "M1", "2027-01", 100), missed("M1", "2027-01", 100))
     replies = race([
       admin.new_call(accepting(admin, [id])),
-      ann.new_call(Server.filing.hand_in(repeat)),
-      ann.new_call(Server.filing.hand_in_batch([repeat])),
+      ann.new_call(handing_in(ann, repeat)),
+      ann.new_call(importing(ann, [repeat])),
     ])
 
     expect replies.map(reply => reply.status()) == [200, 400, 400]

@@ -92,7 +92,9 @@ export mutation send_back(
 
 fn quote_to_fix(db: State, saved: Correction, preview: Preview, this_month: YearMonth) -> Quote {
   claim succeeds == is_current(db, saved, preview, this_month)
-  claim if succeeds { result == preview.quote and quotes.newest_month(db) == result.now.month }
+  claim if succeeds {
+    result == preview.quote and quotes.newest_month(db) == result.now.month
+  }
 
   check_waiting(saved, preview.version)
   if quotes.newest_month(db) is some(newest) and newest > this_month {

@@ -74,8 +74,9 @@ def check_totals(admin, clerk):
     ]
     for row in rows[:500]:
         row.update(member_name="𠮷" * 100, note="𠮷" * 500, missed="1000000.00")
+    employer_id = clerk.call("account/me")["employer_id"]
     for start in range(0, len(rows), 500):
-        clerk.call("filing/hand_in_batch", batch=rows[start : start + 500])
+        clerk.call("filing/hand_in_batch", employer_id=employer_id, batch=rows[start : start + 500])
 
     waiting = admin.call("ledger/list", stage="waiting", query={"page_size": 1000})
     assert waiting["page"]["total"] == len(rows)

@@ -6,6 +6,7 @@ import widgets/toasts
 import ../../share/entries { Details }
 import ../../share/months
 import ../../share/spreadsheet { Problem, Sheet }
+import ../../src/account
 import ../../src/filing
 import ./figures { dollars }
 import ./layout { Shell }
@@ -15,6 +16,8 @@ const example =
   "member,name,month,amount,note\nM-1040,Ida Lund,2026-03,184.50,Overtime was left out"
 
 view ImportCorrections() at "/corrections/import" in Shell {
+  live me = await Server.account.me()
+  var opened_by = @me  // This keeps the employer that the screen was opened for.
   var text = ""
   live sheet = spreadsheet.corrections(@text)
   live batch = @sheet.rows.map(row => row.value)
@@ -24,7 +27,7 @@ view ImportCorrections() at "/corrections/import" in Shell {
   <title>"Import corrections"</title>
   <header>
     <hgroup>
-      <h1>"Import corrections"</h1>
+      <h1>"Import corrections for {@opened_by.employer else "no employer"}"</h1>
       <p>"The first line names the columns: member, name, month, amount and, if you like, note."</p>
     </hgroup>
   </header>
@@ -39,7 +42,7 @@ view ImportCorrections() at "/corrections/import" in Shell {
         disabled={not @problems.is_empty()}
         on.click={
           notice = "Handed in {how_many}."
-          await Server.filing.hand_in_batch(@batch)
+          await Server.filing.hand_in_batch(@opened_by.employer_id else "", @batch)
           @text = ""
           toasts.show(notice, kind: :success)
           router.push("/")

@@ -4,6 +4,7 @@ import editing { Draft }
 import router
 import widgets/dialog
 import ../../share/entries { Details }
+import ../../src/account
 import ../../src/corrections { Row }
 import ../../src/filing
 import ../../src/prices
@@ -13,12 +14,14 @@ import ./layout { FormButtons, Shell }
 
 view NewCorrection() at "/corrections/new" in Shell {
   live list = await Server.prices.list()
+  live me = await Server.account.me()
+  var opened_by = @me  // This keeps the employer that the form was opened for.
   var draft = Draft<Details>.blank()
 
   <title>"New correction"</title>
   <header>
     <hgroup>
-      <h1>"New correction"</h1>
+      <h1>"New correction for {@opened_by.employer else "no employer"}"</h1>
       <p>"One member, one month, and what should have been paid in but wasn't."</p>
     </hgroup>
   </header>
@@ -27,7 +30,7 @@ view NewCorrection() at "/corrections/new" in Shell {
     edits={edit @draft}
     key="new"
     on.submit={
-      id = await Server.filing.hand_in(form)
+      id = await Server.filing.hand_in(@opened_by.employer_id else "", form)
       router.push(address_of(id))
     }
   >
