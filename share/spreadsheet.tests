@@ -41,6 +41,18 @@ test "an amount is never rounded or guessed at" {
   ) is none
 }
 
+test "a number that could mean a thousand times more or less is refused" {
+  expect corrections("member;name;month;amount\nM1;Ida;2026-03;12.500").problems
+      .map(it => it.message)
+    == ["“12.500” could be thousands or decimals. Write it as 12500 or 12.50."]
+  expect prices("month\tprice\n2026-03\t9,125").problems.map(it => it.message)
+    == ["“9,125” could be thousands or decimals. Write it as 9125 or 9.125."]
+}
+
+test "a number that a narrow column has rounded is refused" {
+  expect read_amount("1.23E+05") is none and read_price("1E+03") is none
+}
+
 test "any amount reads back, with or without its commas" (amount: Amount) {
   written = "${(amount.units / 100).with_commas()}.{(amount.units % 100).zero_pad(2)}"
   expect read_amount(written) == amount and read_amount("{amount}") == amount
