@@ -58,6 +58,50 @@ test "any amount reads back, with or without its commas" (amount: Amount) {
   expect read_amount(written) == amount and read_amount("{amount}") == amount
 }
 
+type Style = plain | american | european | european_plain
+
+// Writes a number as a spreadsheet would show it, with the zeros after `places` left off.
+fn written(exact: Str, style: Style, places: Int) -> Text {
+  (digits, decimals) = exact.cut('.')
+  var fraction = Text(decimals else never)
+  while fraction.size > places and fraction.ends_with("0") { fraction.truncate(fraction.size - 1) }
+
+  grouped = (digits.to_int() else never).with_commas()
+  (whole, mark): (Text, Str) = match style {
+    :plain => (Text(digits), ".")
+    :american => (grouped, ".")
+    :european => (grouped.replace(",", "."), ",")
+    :european_plain => (Text(digits), ",")
+  }
+
+  if fraction.is_empty() { whole } else { "{whole}{mark}{fraction}" }
+}
+
+test "however an amount is written, it's read rightly or refused" (
+  drawn: Amount,
+  step: u8,
+  style: Style,
+) {
+  cents = max(drawn.units - drawn.units % Int(10).pow(step % 6), 1)  // Round ones are the risk.
+  amount = Usd.units(cents)
+  sheet =
+    corrections("member;name;month;amount\nM1;Ida;2026-03;{written("{amount}", style, each(0, 2))}")
+  expect sheet.rows.all(row => row.value.missed == amount)
+  expect sheet.rows.size == 1 or style is :european | :european_plain
+}
+
+// A price that's shown with no decimals is left out, since 1.250 has to mean $1.25.
+test "however a price is written, it's read rightly or refused" (
+  drawn: Price,
+  step: u8,
+  style: Style,
+) {
+  price = UsdPerUnit.units(max(drawn.units - drawn.units % Int(10).pow(step % 6), 100))
+  sheet = prices("month;price\n2026-03;{written("{price}", style, each(1..=4))}")
+  expect sheet.rows.all(row => row.value.price == price)
+  expect sheet.rows.size == 1 or style is :european | :european_plain
+}
+
 test "whatever is pasted, no line has two outcomes" (body: Text) {
   sheet = corrections("member,name,month,amount\n{body}")
   lines = sheet.rows.map(it => it.line) + sheet.problems.map(it => it.line)
