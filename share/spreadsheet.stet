@@ -21,7 +21,7 @@ pub fn corrections(text: Str) -> Sheet<Details> {
     ),
     member_name: cell(reader, "name", "a name of up to 100 characters", it => Name.of(it)),
     month: cell(reader, "month", "a month, such as 2026-03", read_month),
-    missed: cell(reader, "amount", "an amount from $0.01 to $1,000,000", read_amount),
+    missed: number_cell(reader, "amount", '.', "an amount from $0.01 to $1,000,000", read_amount),
     note: cell(reader, "note", "a note of up to 500 characters", it => Note.of(it)),
   })
 }
@@ -29,9 +29,10 @@ pub fn corrections(text: Str) -> Sheet<Details> {
 pub fn prices(text: Str) -> Sheet<MonthlyPrice> {
   read(text, ["month", "price"], reader => MonthlyPrice {
     month: cell(reader, "month", "a month, such as 2026-03", read_month),
-    price: cell(
+    price: number_cell(
       reader,
       "price",
+      ',',
       "a price from $0.01 to $10,000, with up to four decimals",
       read_price,
     ),
@@ -93,6 +94,29 @@ fn cell<T: Owned>(reader: csv.Reader, column: Str, wanted: Str, parse: fn(Str) -
     else fail Problem { line: reader.line, message: "“{text.first_bytes(40)}” isn't {wanted}." }
 }
 
+// Some countries swap the point and the comma. Before the last three digits, a point in an amount
+// may then mark thousands, and a comma in a price may mark decimals. That's the `doubtful` mark.
+fn number_cell<T: Owned>(
+  reader: csv.Reader,
+  column: Str,
+  doubtful: u8,
+  wanted: Str,
+  parse: fn(Str) -> T?,
+) -> T fails Problem {
+  value = cell(reader, column, wanted, parse)
+  text = unicode.trim(reader.get(column) else "")
+  (whole, some(last)) = (text.strip_prefix("$") else text).cut(doubtful) else return value
+  if 1 <= whole.size <= 3 and last.size == 3 {
+    decimals = last.strip_suffix("0") else last
+    fail Problem {
+      line: reader.line,
+      message: "“{text}” could be thousands or decimals. Write it as {whole}{last} or {whole}.{decimals}.",
+    }
+  }
+
+  value
+}
+
 // A spreadsheet often turns a month into a date, or into its name.
 fn read_month(text: Str) -> YearMonth? {
   if YearMonth.parse(text) is some(month) { return month }
@@ -109,9 +133,10 @@ fn read_amount(text: Str) -> Amount? { Amount.of(try Usd.read(try plain_number(t
 fn read_price(text: Str) -> Price? { Price.of(try UsdPerUnit.read(try plain_number(text))) }
 
 // Takes out a dollar sign and the commas between thousands. Any other comma may have been meant as
-// a decimal point, so it's refused.
+// a decimal point, so it's refused. So is an exponent, which a narrow column shows after rounding.
 fn plain_number(text: Str) -> Text? {
   number = text.strip_prefix("$") else text
+  if number.has('e') or number.has('E') { return none }
   if not number.has(',') { return Text(number) }
 
   (whole, fraction) = number.cut('.')
