@@ -92,6 +92,26 @@ test "a price that's far from the nearest month's gets a warning" with scenarios
   })
 }
 
+test "a far price gets its warning in every spelling that the form would save"
+    with scenarios, test_tabs {
+  play(() => {
+    admin = set_up_plan().0
+    tab = admin.open_tab("/prices")
+    when = each("November 2026", "December 2026")
+    if when == "December 2026" {
+      tab.click("Change the price for {when}")
+    } else {
+      tab.click("Enter a price")
+      tab.type("Month", when)
+    }
+
+    tab.type("Unit price", each("120 ", " 120", "１２０", "+120"))
+    expect tab.has_text(css("dialog"), "over 25% away")
+    tab.click("Save price")
+    expect admin.send(Server.prices.list()).rows[0].price == 120
+  })
+}
+
 test "a move of just 25% gets no warning, and a price isn't compared with itself"
     with scenarios, test_tabs {
   play(() => {
