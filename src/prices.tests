@@ -40,6 +40,20 @@ test "a price that's changed shows what it was" with scenarios, test_tabs {
   })
 }
 
+test "a new price that doesn't fit is explained, and an earlier one isn't saved in its place"
+    with scenarios, test_tabs {
+  play(() => {
+    admin = signed_in("admin")
+    tab = admin.open_tab("/prices")
+    tab.click("Enter a price")
+    tab.type("Unit price", "12")
+    tab.type("Unit price", "12000")
+    tab.click("Save price")
+    expect tab.is_visible("Enter a price from $0.01 to $10,000.")
+    expect admin.send(Server.prices.list()).rows.is_empty()
+  })
+}
+
 test "a price can't be for a month to come, or overwrite one that wasn't seen" with scenarios {
   play(() => {
     (admin, march) = (signed_in("admin"), month("2027-03"))

@@ -2,7 +2,7 @@
 import editing { Draft }
 import time { YearMonth }
 import widgets/dialog
-import ../../share/money { UsdPerUnit }
+import ../../share/money { Price }
 import ../../share/months
 import ../../src/prices { PriceRow }
 import ./figures { unit_price }
@@ -11,7 +11,7 @@ import ./month_options { MonthOptions }
 
 pub view NewPriceDialog(month: YearMonth?, this_month: YearMonth, on.close) {
   var chosen = month
-  var typed = ""
+  var price: Price? = none
 
   <dialog.Dialog aria-label="New price" on.close={on.close()}>
     <h2>"Enter a price"</h2>
@@ -32,13 +32,13 @@ pub view NewPriceDialog(month: YearMonth?, this_month: YearMonth, on.close) {
       <Field
         label="Unit price"
         name="price"
+        value={edit @price}
         inputmode="decimal"
         placeholder="0.0000"
         required
         autofocus={month is not none}
-        on.input={@typed = value}
       />
-      <JumpWarning month={@chosen} typed={@typed}/>
+      <JumpWarning month={@chosen} price={@price}/>
       <FormButtons label="Save price" on.cancel={on.close()}/>
     </form>
   </dialog.Dialog>
@@ -58,7 +58,7 @@ pub view ChangePriceDialog(row: PriceRow, on.close) {
       }
     >
       <Field label="Unit price" inputmode="decimal" value={edit @draft} required autofocus/>
-      <JumpWarning month={row.month} typed={@draft.text()}/>
+      <JumpWarning month={row.month} price={@draft.value()}/>
       <p class="muted">
         "Open corrections will use the new price. Accepted sums stay as they are."
       </p>
@@ -68,16 +68,16 @@ pub view ChangePriceDialog(row: PriceRow, on.close) {
 }
 
 // An acceptance can't be undone, so this points out a likely slip before it's saved.
-view JumpWarning(month: YearMonth?, typed: Text) {
+view JumpWarning(month: YearMonth?, price: Price?) {
   live list = Server.prices.list()
 
   when = month else return
-  price = UsdPerUnit.read(typed) else return
+  typed = price else return
   others = (@list?.rows else return).filter(row => row.month != when)
   nearest = others.min_by(row => row.month.months_until(when).abs()) else return
   (usual, quarter) = (nearest.price.units, nearest.price.units / 4)
 
-  if not (usual - quarter <= price.units <= usual + quarter) {
+  if not (usual - quarter <= typed.units <= usual + quarter) {
     <p class="alert warning">
       "That's over 25% away from {unit_price(nearest.price)}, the price for {months.name(nearest.month)}. Check it before you save."
     </p>
