@@ -115,6 +115,29 @@ test "an amendment that changes nothing adds no history, and doesn't stop an acc
   })
 }
 
+test "a correction can't be amended without end, but can always be closed" with scenarios {
+  play(() => {
+    (admin, ann) = set_up_plan()
+    id = hand_in(ann, "M1", "2027-01", 100)
+    versions = [missed("M1", "2027-01", 100), missed("M1", "2027-01", 50)]
+    amendments = [Edit.of(versions[0], versions[1]), Edit.of(versions[1], versions[0])].map(
+      change => Server.filing.amend(id.employer_id, 1, change)
+    )
+    for i in 0..49 { _ = ann.send(amendments[i % 2]) }
+    expect ann.send(amendments[1]) fails e
+      and e.message
+        == "Correction 1 has been changed too often. Withdraw it, and hand in a new one."
+
+    if each(false, true) {
+      admin.send(accepting(admin, [id]))
+    } else {
+      admin.send(returning(admin, id))
+      ann.send(Server.filing.withdraw(Seen.of(preview(ann, id).version)))
+      expect hand_in(ann, "M1", "2027-01", 100).number == 2
+    }
+  })
+}
+
 test "each member is suggested once, by their newest correction that wasn't withdrawn"
     with scenarios {
   play(() => {
