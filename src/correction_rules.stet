@@ -77,6 +77,14 @@ fn keep_correction_rules(before: State, after: State, edit tx: saved_state.Tx) {
     all_edits(before, after, (_, was, now) => is_told_truly(was, now)),
   )
   proved require kept_truth
+
+  // Each change saves the whole history again. One that's waiting can only be returned and closed
+  // before it's waiting again, so this bounds the others too.
+  kept_short = tx.keeps_rule(
+    "a correction isn't handed in again with over 50 lines of history",
+    all_edits(before, after, (_, _, now) => now.status is not :waiting or now.history.size <= 50),
+  )
+  proved require kept_short
 }
 
 // Tests each correction that was added or edited.

@@ -251,6 +251,18 @@ test "a history's newest line says what happened, and nothing else will do" {
   expect broken is none or broken == "a history's newest line says what happened"
 }
 
+test "a history can't grow without end" {
+  var before = sample_state(), saved = opened(before.corrections.get(mill(1))) else never
+  size = each(50, 51)
+  for _ in 2..size { saved.move_to(:waiting, stamp_by("ann")) }
+  before.save(mill(1), saved)
+  var after = copy before, tx = saved_state.fake_tx("ann", march_first, Role.clerk.rank())
+  saved.move_to(:waiting, stamp_by("ann"))
+  after.save(mill(1), saved)
+  saved_state.run_rules(before, after, edit tx)
+  expect (tx.broken_rule is none) == (size == 50)
+}
+
 test "a withdrawal can't hide an amendment" {
   expect broken_by("ann", 1, it => {
     it.status = :withdrawn
