@@ -39,6 +39,7 @@ The brief leaves these open. Each has the answer that the app gives today.
 - A returned correction has a reason. The clerk amends it and hands it in again, or withdraws it for good.
 - Each employer's corrections are numbered from 1.
 - A clerk can also amend or withdraw a correction while it's waiting.
+- A correction with 50 lines of history can't be amended again. The clerk withdraws it, and hands in a new one.
 - A member's number has up to 20 letters, digits or hyphens. Case doesn't matter, but leading zeros do.
 - An import has up to 500 rows, and is saved whole or not at all. So is an acceptance of several corrections.
 - An import can't hand in a further amount, or change a saved price. Those are done one at a time.

@@ -26,7 +26,7 @@ Open http://127.0.0.1:8081 and sign in. Enter some prices, including this month'
 - An employer never has two open corrections for a member and month. Once one is accepted, a repeat can't be handed in or accepted unless it's marked as a further amount. A release won't start on saved rows that break this.
 - Only an employer's own clerks write its corrections, and only for months that have ended.
 - Only an administrator accepts or returns one, only while it's waiting, and without altering what was handed in.
-- Each change to a correction adds a line to its history, which truly says what happened, who did it and when. Earlier lines never change.
+- Each change to a correction adds a line to its history, which truly says what happened, who did it and when. Earlier lines never change, and one with 50 lines isn't amended again.
 - No price is removed. Each change keeps the old price and is counted, even one that's undone.
 - Only an administrator enters prices, adds employers, says whom a clerk works for, or sets someone else's name. No month gets a price before it has begun.
 

@@ -35,6 +35,9 @@ pub Step is Json
 pub data Stamp { user_id: Text, at: Moment }
 pub data Event { step: Step, stamp: Stamp }
 
+// A correction whose history has this many lines can still be closed, but not amended.
+pub const max_history = 50
+
 // The history is in order, oldest first.
 pub data Correction { details: Details, status: Status, history: List<Event> }
 

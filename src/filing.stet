@@ -8,7 +8,7 @@ import server/private_rows { Private }
 import ../share/entries { Details, MemberNumber, Name, max_batch }
 import ../share/months
 import ./access { Viewer }
-import ./correction { Correction, Id, Stamp }
+import ./correction { Correction, Id, Stamp, max_history }
 import ./corrections { Version }
 import ./state { State, stamp }
 
@@ -88,6 +88,11 @@ export mutation amend(
   corrections.check_open(id, saved)
   details = change.over(saved.details)
   if details == saved.details and saved.status is :waiting { return details }
+  if saved.history.size >= max_history {
+    fail calls.invalid(
+      "Correction {number} has been changed too often. Withdraw it, and hand in a new one."
+    )
+  }
 
   check_details(db, viewer, id, details, tx.now)
   saved.details = details
