@@ -1,0 +1,78 @@
+"""Starts the built server, and calls it as the page would."""
+import contextlib, json, os, re, subprocess, tempfile, time, urllib.error, urllib.request, uuid
+from pathlib import Path
+
+URL = os.environ["URL"]
+PASSWORD = "a-long-test-password"
+
+
+class Refusal(Exception):
+    def __init__(self, export, status, body):
+        super().__init__(f"{export}: {status} {body}")
+        self.status = status
+
+
+class Person:
+    def __init__(self):
+        self.cookie = ""
+
+    def call(self, export, **arguments):
+        body = json.dumps(arguments, ensure_ascii=False).encode()
+        headers = {
+            "content-type": "application/json",
+            "cookie": self.cookie,
+            "idempotency-key": str(uuid.uuid4()),
+            "origin": URL,
+        }
+        request = urllib.request.Request(f"{URL}/_calls/{export}", body, headers)
+        try:
+            reply = urllib.request.urlopen(request, timeout=60)
+        except urllib.error.HTTPError as refusal:
+            raise Refusal(export, refusal.code, refusal.read().decode()) from None
+        if cookies := reply.headers.get_all("set-cookie"):
+            self.cookie = "; ".join(cookie.split(";")[0] for cookie in cookies)
+        return json.loads(reply.read() or "null", parse_float=str)
+
+
+def wait_for(log, pattern):
+    for _ in range(600):
+        if found := re.search(pattern, log.read_text()):
+            return found
+        time.sleep(0.1)
+    raise SystemExit(f"The server never logged {pattern}:\n{log.read_text()}")
+
+
+class Clerk(Person):
+    def hand_in(self, rows):
+        for start in range(0, len(rows), 500):
+            batch = rows[start : start + 500]
+            self.call("filing/hand_in_batch", employer_id=self.employer_id, batch=batch)
+
+
+def set_up_people(log):
+    admin, clerk = Person(), Clerk()
+    admin.call("account/sign_in", email="admin@example.com", password=PASSWORD)
+    clerk.employer_id = admin.call("employers/add", name="Mill")
+    invitation = {"name": "Ann", "email": "ann@example.com", "position": {"clerk": clerk.employer_id}}
+    admin.call("people/invite", invitation=invitation)
+    clerk.call("reset/set_password", code=wait_for(log, r"/reset#([\w.-]+)")[1], password=PASSWORD)
+    clerk.call("account/sign_in", email="ann@example.com", password=PASSWORD)
+    return admin, clerk
+
+
+@contextlib.contextmanager
+def new_plan():
+    """Gives the administrator, and the clerk of the only employer."""
+    with tempfile.TemporaryDirectory() as folder:
+        log = Path(folder, "log")
+        settings = dict(os.environ, ADMIN_EMAIL="admin@example.com", ADMIN_PASSWORD=PASSWORD, SMTP="log")
+        with log.open("w") as out:
+            server = subprocess.Popen(
+                [os.environ["PROGRAM"]], cwd=folder, env=settings, stdout=out, stderr=out
+            )
+        try:
+            wait_for(log, "listening")
+            yield set_up_people(log)
+        finally:
+            server.terminate()
+            server.wait()
