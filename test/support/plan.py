@@ -76,3 +76,18 @@ def new_plan():
         finally:
             server.terminate()
             server.wait()
+
+
+def check_quick(what, request):
+    """Fails unless the request is answered or refused within a second. It should take a small part
+    of that, and gets three tries, so that a busy machine doesn't fail it."""
+    for _ in range(3):
+        start = time.monotonic()
+        try:
+            request()
+        except Refusal as refusal:
+            if refusal.status != 400:
+                raise
+        if (taken := time.monotonic() - start) < 1:
+            return
+    raise SystemExit(f"{what} took {taken:.1f} s")
