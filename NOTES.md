@@ -44,6 +44,7 @@ The brief leaves these open. Each has the answer that the app gives today.
 - An import has up to 500 rows, and is saved whole or not at all. So is an acceptance of several corrections.
 - An import can't hand in a further amount, or change a saved price. Those are done one at a time.
 - An import refuses what could be misread, such as 12,50, 1.2E+05 or 03/04/2026, an amount of 12.500 or a price of 9,125. An amount of 12,500 is in thousands, and a price of 9.125 has decimals.
+- A search has up to 200 characters.
 - The forms offer the last 30 years of months. An import can name older ones.
 - A typed price that's over 25% from the nearest month's gets a warning, and can still be saved.
 - A correction is on the statement for the month in which it was accepted.

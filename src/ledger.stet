@@ -1,4 +1,5 @@
 // The list of corrections, which the server searches, sorts and sends a page at a time.
+import calls
 import text_search
 import time { YearMonth }
 import extra/data_table { Query, ServerPage }
@@ -25,7 +26,15 @@ pub data Ledger {
 }
 
 export query list(user: User, db: State, now: Now, stage: Stage, query: Query) -> Ledger {
+  check_size(query)
   ledger_of(db, access.viewer(db, user).corrections(db), now, stage, query)
+}
+
+// The time that it takes to read a query grows with the square of its size. A filter has room for
+// over 400 employers.
+fn check_size(query: Query) {
+  if query.search.char_count() > 200 { fail calls.invalid("Search for up to 200 characters.") }
+  if query.filter.size + query.sort.size > 20_000 { fail calls.invalid("Choose fewer filters.") }
 }
 
 fn ledger_of(
@@ -36,7 +45,7 @@ fn ledger_of(
   query: Query,
 ) -> Ledger {
   visible = found.map(((id, saved)) => corrections.row(db, id, saved))
-  (words, employer_ids) = (query.search_words(), query.filter_values("employer"))
+  (words, employer_ids) = (query.search_words(), Set.of(query.filter_values("employer")))
   matching = visible.filter(row => matches(row, words, employer_ids))
   var rows = matching.filter(row => row.stage == stage)
   sort(edit rows, query.order("details.month"))
@@ -55,9 +64,13 @@ fn ledger_of(
   }
 }
 
-fn matches(row: Row, words: [Text], employer_ids: [Text]) -> Bool {
-  (employer_ids.is_empty() or employer_ids.has(row.id.employer_id))
-    and words.all(word => text_search.contains(searched_text(row), word))
+// The words have been folded already.
+fn matches(row: Row, words: [Text], employer_ids: Set<Text>) -> Bool {
+  if not (employer_ids.is_empty() or employer_ids.has(row.id.employer_id)) { return false }
+  if words.is_empty() { return true }
+
+  text = text_search.fold(searched_text(row))
+  words.all(word => text.contains(word))
 }
 
 fn searched_text(row: Row) -> Text {

@@ -139,3 +139,20 @@ test "a search needs all of its words, from any column, and narrows the counts t
     }
   })
 }
+
+test "a search ignores case and accents, and has room for any name" with scenarios {
+  play(() => {
+    (_, ann) = set_up_plan()
+    var named = missed("M1", "2027-01", 1)
+    named.member_name = "Zoë Strauß"
+    _ = ann.send(handing_in(ann, named))
+    for search in ["ZOE", "zoë", "zoe\u{308}", "STRAUSS", "zoë ".repeat(50)] {
+      expect ann.send(Server.ledger.list(:waiting, Query { search })).page.total == 1
+    }
+
+    expect ann.send(Server.ledger.list(:waiting, Query { search: "z".repeat(201) })) fails e
+      and e.message == "Search for up to 200 characters."
+    filter = List.filled_by(400, i => "employer:{i.zero_pad(32)}").join(",")
+    expect ann.send(Server.ledger.list(:waiting, Query { filter })).page.total == 0
+  })
+}

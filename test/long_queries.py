@@ -20,7 +20,7 @@ with new_plan() as (_, clerk):
 
     # The reply has the whole query, so a field that's added to it is tried too.
     usual = clerk.call("ledger/list", stage="waiting", query={})["page"]["query"]
-    for size in [500, 5_000, 20_000, 100_000, 600_000]:
+    for size in [200, 500, 5_000, 20_000, 100_000, 600_000]:
         for field in [field for field, value in usual.items() if isinstance(value, str)]:
             for kind, text in TEXTS.items():
                 check_quick(
