@@ -1,5 +1,6 @@
 // Who may see and do what. Queries and mutations ask a Viewer, and don't test the user themselves.
 import calls
+import time { YearMonth }
 import server/backend { User }
 import server/private_rows { Private }
 import ./correction { Correction, Id }
@@ -127,6 +128,43 @@ pub fn Viewer.corrections_of_member(
   prove rows.strictly_sorted((a, b) => a.0.number < b.0.number)
   prove every id: Id {
     if state.is_for_member(db, id, employer_id, member) { indexed.has(id) }
+  }
+
+  prove every id: Id {
+    if indexed.has(id) { rows.map(row => row.0).has(id) }
+  }
+
+  prove every id: Id {
+    if indexed.has(id) {
+      any row in rows { row.0 == id }
+    }
+  }
+
+  @open_all(rows)
+}
+
+// Returns those that a correction for this member and month could clash with. A clerk can't pile
+// them up, since all but one have been accepted.
+pub fn Viewer.rivals(
+  self,
+  db: State,
+  employer_id: Str,
+  member: Str,
+  month: YearMonth,
+) -> List<(Id, Correction)> {
+  claim if not @may_see(employer_id) { result.is_empty() }
+  claim if @may_see(employer_id) and db.has_known_employers() {
+    lists_just(db, result, id => state.stands_for(db, id, employer_id, member, month))
+  }
+
+  if not @may_see(employer_id) { return [] }
+
+  rows = db.corrections.all_with_key(it => it.month, (employer_id, member, month)).to_list()
+  spec indexed = db.corrections.rows_with(it => it.month, (employer_id, member, month))
+  prove every (id, _) in rows { state.stands_for(db, id, employer_id, member, month) }
+  prove rows.strictly_sorted((a, b) => a.0.number < b.0.number)
+  prove every id: Id {
+    if state.stands_for(db, id, employer_id, member, month) { indexed.has(id) }
   }
 
   prove every id: Id {

@@ -258,19 +258,18 @@ fn check_details(db: State, viewer: Viewer, id: Id, details: Details, now: Momen
     fail calls.invalid("{months.name(details.month)} hasn't ended yet.", field: "month")
   }
 
-  check_beside(viewer.corrections_of_member(db, id.employer_id, details.member()), id, details)
+  check_beside(viewer.rivals(db, id.employer_id, details.member(), details.month), id, details)
 }
 
-fn check_beside(same_member: [(Id, Correction)], id: Id, details: Details) {
-  claim succeeds == every (other_id, other) in same_member {
+fn check_beside(rivals: [(Id, Correction)], id: Id, details: Details) {
+  claim succeeds == every (other_id, other) in rivals {
     other_id == id
-      or other.details.month != details.month
       or other.status is :withdrawn
       or (other.status is :accepted(_) and details.is_further)
   }
 
-  for (other_id, other) in same_member {
-    if other_id == id or other.details.month != details.month { continue }
+  for (other_id, other) in rivals {
+    if other_id == id { continue }
     clash =
       "Correction {other_id.number} for member {details.member()} and {months.name(details.month)}"
     if other.is_open() {

@@ -72,10 +72,7 @@ fn stands_beside_others(db: State, id: Id, saved: Correction) -> Bool {
   ids = db.corrections.all_with_key(it => it.month, (id.employer_id, copy member, month)).keys()
   spec indexed = db.corrections.rows_with(it => it.month, (id.employer_id, member, month))
   prove every other_id: Id {
-    if is_for_member(db, other_id, id.employer_id, member)
-        and saved_at(db, other_id)?.details.month == month {
-      indexed.has(other_id)
-    }
+    if stands_for(db, other_id, id.employer_id, member, month) { indexed.has(other_id) }
   }
 
   prove every other_id: Id {
@@ -92,4 +89,12 @@ pub spec fn is_for_member(db: State, id: Id, employer_id: Str, member: Str) -> B
   id.employer_id == employer_id
     and saved_at(db, id) is some(saved)
     and saved.details.member() == member
+}
+
+// It's for that member and month, and hasn't been withdrawn.
+pub spec fn stands_for(db: State, id: Id, employer_id: Str, member: Str, month: YearMonth) -> Bool {
+  is_for_member(db, id, employer_id, member)
+    and saved_at(db, id) is some(saved)
+    and saved.details.month == month
+    and saved.status is not :withdrawn
 }

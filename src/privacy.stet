@@ -176,7 +176,7 @@ pub fn checking_an_import(
         filing.refusal_for(b, viewer, id, details, now),
       )
     } by {
-      members_agree(a, b, user, id.employer_id, details.member())
+      rivals_agree(a, b, user, id.employer_id, details)
     }
   }
 
@@ -200,7 +200,7 @@ pub fn handing_in(
   from_b = outcome(() => filing.hand_in(user, edit b, edit tx, employer_id, details))
   if a.clerks.get(user.id) is some(own) {
     proof counts_agree(old a, old b, user, own)
-    proof members_agree(old a, old b, user, own, details.member())
+    proof rivals_agree(old a, old b, user, own, details)
   }
 
   proof_only(identical(from_a, from_b) and look_alike(a, b, user))
@@ -227,7 +227,7 @@ pub fn importing(
         filing.refusal_for(b, viewer, id, details, tx.now),
       )
     } by {
-      members_agree(a, b, user, own, details.member())
+      rivals_agree(a, b, user, own, details)
     }
   }
 
@@ -249,13 +249,13 @@ pub fn amending(
 
   from_a = outcome(() => filing.amend(user, edit a, edit tx, id.employer_id, id.number, change))
   from_b = outcome(() => filing.amend(user, edit b, edit tx, id.employer_id, id.number, change))
-  prove every member: Text {
+  prove every details: Details {
     identical(
-      access.viewer(old a, user).corrections_of_member(old a, id.employer_id, member),
-      access.viewer(old a, user).corrections_of_member(old b, id.employer_id, member),
+      access.viewer(old a, user).rivals(old a, id.employer_id, details.member(), details.month),
+      access.viewer(old a, user).rivals(old b, id.employer_id, details.member(), details.month),
     )
   } by {
-    members_agree(old a, old b, user, id.employer_id, member)
+    rivals_agree(old a, old b, user, id.employer_id, details)
   }
 
   proof_only(identical(from_a, from_b) and look_alike(a, b, user))
@@ -308,6 +308,19 @@ proof fn members_agree(a: State, b: State, user: User, employer_id: Text, member
       viewer.corrections_of_member(b, employer_id, member),
       (x, y) => x.0.number < y.0.number,
     )
+  }
+}
+
+proof fn rivals_agree(a: State, b: State, user: User, employer_id: Text, details: Details) {
+  require look_alike(a, b, user)
+
+  spec viewer = access.viewer(a, user)
+  spec in_a = viewer.rivals(a, employer_id, details.member(), details.month)
+  spec in_b = viewer.rivals(b, employer_id, details.member(), details.month)
+  claim identical(in_a, in_b)
+
+  if viewer.may_see(employer_id) {
+    same_members_sorted(in_a, in_b, (x, y) => x.0.number < y.0.number)
   }
 }
 

@@ -26,7 +26,7 @@ pub data PriceRecord { current: PriceEntry, replaced: List<PriceEntry> = [] }
 pub data CorrectionIndexes {
   employer: store.Index<Text>,
   member: store.Index<(Text, Text)>,            // by employer and member
-  month: store.Index<(Text, Text, YearMonth)>,  // by employer, member and month
+  month: store.Index<(Text, Text, YearMonth)>,  // by employer, member and month, unless withdrawn
   open: store.Index<(Text, Text, YearMonth)>,   // the same, for those that are open
 }
 
@@ -35,7 +35,10 @@ pub CorrectionIndexes is store.Indexes<Id, Private<Correction>> {
     saved = stored.read_for_index(@member)
     @employer.add(id.employer_id)
     @member.add((id.employer_id, saved.details.member()))
-    @month.add((id.employer_id, saved.details.member(), saved.details.month))
+    if saved.status is not :withdrawn {
+      @month.add((id.employer_id, saved.details.member(), saved.details.month))
+    }
+
     if saved.is_open() {
       @open.add_unique((id.employer_id, saved.details.member(), saved.details.month))
     }
