@@ -47,15 +47,13 @@ pub fn Viewer.open(self, stored: Private<Correction>) -> Correction? {
   if @may_see(stored.owner) { stored.read(private_rows.read_as(stored.owner)) } else { none }
 }
 
-// Another employer's correction gets the same refusal as one that doesn't exist.
-pub fn Viewer.correction(self, db: State, id: Id) -> Correction {
-  if @may_see(id.employer_id)
-      and db.corrections.get(id) is some(stored)
-      and @open(stored) is some(saved) {
-    return saved
-  }
+// Another employer's correction is as good as one that doesn't exist.
+pub fn Viewer.find(self, db: State, id: Id) -> Correction? {
+  if @may_see(id.employer_id) { @open(try db.corrections.get(id)) } else { none }
+}
 
-  fail calls.not_found("There's no such correction.")
+pub fn Viewer.correction(self, db: State, id: Id) -> Correction {
+  @find(db, id) else fail calls.not_found("There's no such correction.")
 }
 
 pub fn Viewer.correction_to_write(self, db: State, id: Id) -> Correction {
@@ -75,38 +73,61 @@ pub fn Viewer.employer_ids(self, db: State) -> List<Text> {
   db.employers.all().keys().filter(id => @may_see(id))
 }
 
-pub fn Viewer.corrections(self, db: State) -> List<(Id, Correction)> {
-  @employer_ids(db).flat_map(id => @corrections_of(db, id))
-}
+// A plan's corrections may not fit in a request's memory together, so open these one at a time.
+pub fn Viewer.ids(self, db: State) -> List<Id> { @employer_ids(db).flat_map(id => @ids_of(db, id)) }
 
-pub fn Viewer.corrections_of(self, db: State, employer_id: Str) -> List<(Id, Correction)> {
-  claim if not @may_see(employer_id) { result.is_empty() }
-  claim if @may_see(employer_id) and db.has_known_employers() {
-    lists_just(db, result, id => id.employer_id == employer_id)
+pub fn Viewer.ids_of(self, db: State, employer_id: Str) -> List<Id> {
+  claim result.strictly_sorted((a, b) => a.number < b.number)
+  claim every id: Id {
+    result.has(id)
+      == (@may_see(employer_id)
+        and id.employer_id == employer_id
+        and db.corrections.row(id) is not none)
   }
 
   // Walking another employer's rows would take a time that tells how many there are.
   if not @may_see(employer_id) { return [] }
 
-  rows = db.corrections.all_with_key(it => it.employer, employer_id).to_list()
+  ids = db.corrections.all_with_key(it => it.employer, employer_id).keys()
   spec indexed = db.corrections.rows_with(it => it.employer, employer_id)
-  prove every (id, _) in rows { id.employer_id == employer_id }
-  prove rows.strictly_sorted((a, b) => a.0.number < b.0.number)
+  prove every id in ids { id.employer_id == employer_id }
   prove every id: Id {
     if id.employer_id == employer_id and db.corrections.row(id) is not none { indexed.has(id) }
   }
 
   prove every id: Id {
-    if indexed.has(id) { rows.map(row => row.0).has(id) }
+    if indexed.has(id) { ids.has(id) }
   }
 
-  prove every id: Id {
-    if indexed.has(id) {
-      any row in rows { row.0 == id }
-    }
+  ids
+}
+
+pub fn Viewer.accepted_from(self, db: State, employer_id: Str) -> List<(Id, Correction)> {
+  claim if not @may_see(employer_id) { result.is_empty() }
+  claim if @may_see(employer_id) and db.has_known_employers() {
+    lists_just(db, result, id => state.was_accepted_from(db, id, employer_id))
   }
 
-  @open_all(rows)
+  @accepted_among(db, @ids_of(db, employer_id))
+}
+
+fn Viewer.accepted_among(self, db: State, ids: [Id]) -> List<(Id, Correction)> {
+  claim every id in ids {
+    if @find(db, id) is some(saved) and saved.status is :accepted(_) { result.has((id, saved)) }
+  }
+
+  claim every (id, saved) in result {
+    ids.has(id) and identical(@find(db, id), some(saved)) and saved.status is :accepted(_)
+  }
+
+  claim if ids.strictly_sorted((a, b) => a.number < b.number) {
+    result.strictly_sorted((a, b) => a.0.number < b.0.number)
+  }
+
+  ids.filter_map(id => {
+    saved = try @find(db, id)
+    if saved.status is :accepted(_) { some((id, saved)) } else { none }
+  })
 }
 
 pub fn Viewer.corrections_of_member(

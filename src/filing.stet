@@ -117,17 +117,20 @@ pub data Member { number: MemberNumber, name: Name }
 // The members whom the clerk's employer has named, each by the name in their newest correction.
 export query members(user: User, db: State) -> List<Member> {
   viewer = access.viewer(db, user)
-  members_named_in(viewer.corrections_of(db, viewer.own_employer()))
+  ids = viewer.ids_of(db, viewer.own_employer())
+  newest_of_each(ids.map(id => member_named_in(try viewer.find(db, id))))
 }
 
-fn members_named_in(own: [(Id, Correction)]) -> List<Member> {
+fn member_named_in(saved: Correction) -> (Text, Member)? {
+  if saved.status is :withdrawn { return none }
+  member = Member { number: saved.details.member_number, name: saved.details.member_name }
+  (saved.details.member(), member)
+}
+
+fn newest_of_each(named: [(Text, Member)?]) -> List<Member> {
   var known = Map<Text, Member>()
-  for (_, saved) in own {
-    if saved.status is :withdrawn { continue }
-    known[saved.details.member()] = Member {
-      number: saved.details.member_number,
-      name: saved.details.member_name,
-    }
+  for found in named {
+    if found is some((key, member)) { known[key] = member }
   }
 
   known.values()

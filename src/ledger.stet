@@ -8,8 +8,8 @@ import server/backend { Now, User }
 import ../share/costing { Cost }
 import ../share/months
 import ../share/stages { Stage }
-import ./access
-import ./correction { Correction, Id }
+import ./access { Viewer }
+import ./correction { Id }
 import ./corrections { Row }
 import ./state { State }
 
@@ -25,47 +25,81 @@ pub data Ledger {
   this_month: YearMonth,
 }
 
-export query list(user: User, db: State, now: Now, stage: Stage, query: Query) -> Ledger {
-  check_size(query)
-  ledger_of(db, access.viewer(db, user).corrections(db), now, stage, query)
-}
-
-// The time that it takes to read a query grows with the square of its size. A filter has room for
-// over 400 employers.
-fn check_size(query: Query) {
-  if query.search.char_count() > 200 { fail calls.invalid("Search for up to 200 characters.") }
-  if query.filter.size + query.sort.size > 20_000 { fail calls.invalid("Choose fewer filters.") }
-}
-
-fn ledger_of(
-  db: State,
-  found: [(Id, Correction)],
-  now: Moment,
+// All that's kept of a correction while they're counted and sorted, since whole rows wouldn't fit
+// in a request's memory. `sorted_text` is blank unless the order is by a name.
+data Entry {
+  id: Id,
   stage: Stage,
-  query: Query,
-) -> Ledger {
-  visible = found.map(((id, saved)) => corrections.row(db, id, saved))
-  (words, employer_ids) = (query.search_words(), Set.of(query.filter_values("employer")))
-  matching = visible.filter(row => matches(row, words, employer_ids))
-  var rows = matching.filter(row => row.stage == stage)
-  sort(edit rows, query.order("details.month"))
+  month: YearMonth,
+  cost: Cost,
+  is_costed: Bool,
+  is_match: Bool,
+  sorted_text: Text,
+}
 
-  this_month = months.containing(now)
+// The query, as it's been read. The words are folded.
+data Wanted { words: List<Text>, employer_ids: Set<Text>, order: data_table.Sort }
+
+export query list(user: User, db: State, now: Now, stage: Stage, query: Query) -> Ledger {
+  (viewer, wanted, this_month) =
+    (access.viewer(db, user), read_query(query), months.containing(now))
+  entries = viewer.ids(db).map(id => entry_for(row_at(db, viewer, id), wanted))
+  counts = Stage.all.map(it => StageCount {
+    stage: it,
+    count: entries.count(entry => entry.is_match and entry.stage == it),
+  })
+
+  listed = in_order(entries.filter(entry => entry.is_match and entry.stage == stage), wanted.order)
+  page = query.page_of(listed)
   Ledger {
-    page: query.page_of(rows),
-    counts: Stage.all.map(it => StageCount {
-      stage: it,
-      count: matching.count(row => row.stage == it),
-    }),
-    total: costing.total(rows.map(known_cost)),
-    uncosted: rows.count(row => row.quote is none),
-    prices_needed: prices_needed(db, visible, this_month),
+    page: ServerPage {
+      rows: page.rows.map(entry => row_at(db, viewer, entry.id)),
+      total: page.total,
+      query: page.query,
+    },
+    counts,
+    total: costing.total(listed.map(entry => entry.cost)),
+    uncosted: listed.count(entry => not entry.is_costed),
+    prices_needed: prices_needed(db, entries, this_month),
     this_month,
   }
 }
 
-// The words have been folded already.
-fn matches(row: Row, words: [Text], employer_ids: Set<Text>) -> Bool {
+// The time that it takes to read a query grows with the square of its size. A filter has room for
+// over 400 employers.
+fn read_query(query: Query) -> Wanted {
+  if query.search.char_count() > 200 { fail calls.invalid("Search for up to 200 characters.") }
+  if query.filter.size + query.sort.size > 20_000 { fail calls.invalid("Choose fewer filters.") }
+  Wanted {
+    words: query.search_words(),
+    employer_ids: Set.of(query.filter_values("employer")),
+    order: query.order("details.month"),
+  }
+}
+
+fn row_at(db: State, viewer: Viewer, id: Id) -> Row {
+  corrections.row(db, id, viewer.find(db, id) else panic("the viewer has just listed it"))
+}
+
+fn entry_for(row: Row, wanted: Wanted) -> Entry {
+  Entry {
+    id: row.id,
+    stage: row.stage,
+    month: row.details.month,
+    // Until a correction's month has a price, only its shortfall is known.
+    cost: row.quote?.cost else Cost { shortfall: row.details.missed },
+    is_costed: row.quote is not none,
+    is_match: matches(row, wanted),
+    sorted_text: match wanted.order.field {
+      "details.member_name" => row.details.member_name
+      "employer" => row.employer
+      else => ""
+    },
+  }
+}
+
+fn matches(row: Row, wanted: Wanted) -> Bool {
+  Wanted { words, employer_ids, .. } = wanted
   if not (employer_ids.is_empty() or employer_ids.has(row.id.employer_id)) { return false }
   if words.is_empty() { return true }
 
@@ -77,29 +111,26 @@ fn searched_text(row: Row) -> Text {
   "{row.id.number} {row.details.member_name} {row.details.member_number} {months.name(row.details.month)}"
 }
 
-// Until a correction's month has a price, only its shortfall is known.
-fn known_cost(row: Row) -> Cost { row.quote?.cost else Cost { shortfall: row.details.missed } }
-
-fn sort(edit rows: List<Row>, order: data_table.Sort) {
+fn in_order(take entries: List<Entry>, order: data_table.Sort) -> List<Entry> {
   match order.field {
-    "details.member_name" => text_order.sort_by(edit rows, row => row.details.member_name)
-    "employer" => text_order.sort_by(edit rows, row => row.employer)
-    "id.number" => rows.sort_by(row => row.id.number)
-    "details.missed" => rows.sort_by(row => row.details.missed)
-    "quote.cost.growth" => rows.sort_by(row => known_cost(row).growth)
-    "owed" => rows.sort_by(row => known_cost(row).owed())
-    else => rows.sort_by(row => row.details.month)
+    "details.member_name" | "employer" => text_order.sort_by(edit entries, it => it.sorted_text)
+    "id.number" => entries.sort_by(it => it.id.number)
+    "details.missed" => entries.sort_by(it => it.cost.shortfall)
+    "quote.cost.growth" => entries.sort_by(it => it.cost.growth)
+    "owed" => entries.sort_by(it => it.cost.owed())
+    else => entries.sort_by(it => it.month)
   }
 
-  if order.is_descending { rows.reverse() }
+  if order.is_descending { entries.reverse() }
+  entries
 }
 
 // Returns the months whose missing prices keep a waiting correction from being accepted.
-fn prices_needed(db: State, rows: [Row], this_month: YearMonth) -> List<YearMonth> {
+fn prices_needed(db: State, entries: [Entry], this_month: YearMonth) -> List<YearMonth> {
   var wanted = Set<YearMonth>()
-  for row in rows {
-    if row.stage is not :waiting { continue }
-    wanted.add(row.details.month)
+  for entry in entries {
+    if entry.stage is not :waiting { continue }
+    wanted.add(entry.month)
     wanted.add(this_month)
   }
 

@@ -110,7 +110,9 @@ pub fn member_list(a: State, b: State, user: User) -> ProofOnly<Bool> fails noth
   from_a = outcome(() => filing.members(user, a))
   from_b = outcome(() => filing.members(user, b))
   if a.clerks.get(user.id) is some(own) {
-    proof lists_agree(a, b, user, own)
+    proof ids_agree(a, b, user, own)
+    spec viewer = access.viewer(a, user)
+    prove every id: Id { identical(viewer.find(a, id), viewer.find(b, id)) }
   }
 
   proof_only(identical(from_a, from_b))
@@ -128,7 +130,7 @@ pub fn statement_list(a: State, b: State, user: User, now: Now) -> ProofOnly<Boo
   proof has_one_employer(a, b, user)
   if viewer.employer_ids(a) is [own] {
     _ = (statements.summaries_of(a, viewer, own, now), statements.summaries_of(b, viewer, own, now))
-    proof lists_agree(a, b, user, own)
+    proof accepted_agree(a, b, user, own)
   }
 
   proof_only(identical(from_a, from_b))
@@ -147,7 +149,7 @@ pub fn one_statement(
 
   from_a = outcome(() => statements.get(user, a, now, employer_id, month))
   from_b = outcome(() => statements.get(user, b, now, employer_id, month))
-  proof lists_agree(a, b, user, employer_id)
+  proof accepted_agree(a, b, user, employer_id)
   proof_only(identical(from_a, from_b))
 }
 
@@ -278,16 +280,29 @@ pub fn withdrawing(
 
 // ## What the two have in common
 
-proof fn lists_agree(a: State, b: State, user: User, employer_id: Text) {
+proof fn ids_agree(a: State, b: State, user: User, employer_id: Text) {
   require look_alike(a, b, user)
 
   spec viewer = access.viewer(a, user)
-  claim identical(viewer.corrections_of(a, employer_id), viewer.corrections_of(b, employer_id))
+  claim identical(viewer.ids_of(a, employer_id), viewer.ids_of(b, employer_id))
+
+  same_members_sorted(
+    viewer.ids_of(a, employer_id),
+    viewer.ids_of(b, employer_id),
+    (x, y) => x.number < y.number,
+  )
+}
+
+proof fn accepted_agree(a: State, b: State, user: User, employer_id: Text) {
+  require look_alike(a, b, user)
+
+  spec viewer = access.viewer(a, user)
+  claim identical(viewer.accepted_from(a, employer_id), viewer.accepted_from(b, employer_id))
 
   if viewer.may_see(employer_id) {
     same_members_sorted(
-      viewer.corrections_of(a, employer_id),
-      viewer.corrections_of(b, employer_id),
+      viewer.accepted_from(a, employer_id),
+      viewer.accepted_from(b, employer_id),
       (x, y) => x.0.number < y.0.number,
     )
   }
@@ -340,10 +355,10 @@ proof fn all_agree(a: State, b: State, user: User) {
   require look_alike(a, b, user)
 
   spec viewer = access.viewer(a, user)
-  claim identical(viewer.corrections(a), viewer.corrections(b))
+  claim identical(viewer.ids(a), viewer.ids(b))
 
   has_one_employer(a, b, user)
-  if viewer.employer_id is some(own) { lists_agree(a, b, user, own) }
+  if viewer.employer_id is some(own) { ids_agree(a, b, user, own) }
 }
 
 proof fn has_one_employer(a: State, b: State, user: User) {

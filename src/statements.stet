@@ -86,7 +86,7 @@ pub fn summaries_of(db: State, viewer: Viewer, employer_id: Str, now: Moment) ->
     }
   }
 
-  statements_of(db, employer_id, viewer.corrections_of(db, employer_id), now).map(it => it.summary)
+  statements_of(db, employer_id, viewer.accepted_from(db, employer_id), now).map(it => it.summary)
 }
 
 export query get(
@@ -108,7 +108,7 @@ export query get(
       and is_right(db, result, now)
   }
 
-  filed = access.viewer(db, user).corrections_of(db, employer_id)
+  filed = access.viewer(db, user).accepted_from(db, employer_id)
   all = statements_of(db, employer_id, filed, now)
   all.first_where(it => it.summary.month == month)
     else fail calls.not_found("There's no such statement.")
@@ -123,7 +123,7 @@ fn statements_of(
   filed: [(Id, Correction)],
   now: Moment,
 ) -> List<Statement> {
-  spec is_whole = access.lists_just(db, filed, id => id.employer_id == employer_id)
+  spec is_whole = access.lists_just(db, filed, id => state.was_accepted_from(db, id, employer_id))
   claim if filed.is_empty() { result.is_empty() }
   claim every j in 0..result.size {
     every i in 0..j { result[i].summary.month != result[j].summary.month }
@@ -175,7 +175,7 @@ fn statements_of(
 fn lines_of(db: State, filed: [(Id, Correction)]) -> List<Line> {
   claim if filed.is_empty() { result.is_empty() }
   claim every employer_id: Text {
-    if access.lists_just(db, filed, id => id.employer_id == employer_id) {
+    if access.lists_just(db, filed, id => state.was_accepted_from(db, id, employer_id)) {
       are_lines_of(db, employer_id, result)
     }
   }
