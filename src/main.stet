@@ -1,6 +1,7 @@
 // Starts the server, which embeds the built page. Its settings are HOST, PORT, HOSTS, DATA,
 // STET_BEHIND_PROXY, ADMIN_EMAIL, ADMIN_PASSWORD and those in mail_settings.stet.
 
+import calls
 import cores
 import settings
 import system
@@ -10,6 +11,7 @@ import server/compression
 import server/config
 import server/earlier_pages
 import server/http
+import server/members
 import server/private_rows
 import server/saved_state
 import ./access
@@ -28,6 +30,12 @@ claim never uses private_rows.read_as except [
 
 // Only Accept, which is proved to check its preview, can save an acceptance.
 claim never uses state.State.save_accepted except [review.accept]
+
+// A preview comes from the browser, so no route can hand Accept one that it has just worked out.
+claim never uses calls.Seen.of
+
+// The rules go by the caller's role. This function takes a Staff, so only they can change one.
+claim never uses members.set_role except [people.give_position]
 
 fn main() {
   system.private_file_modes()  // so that this machine's other users can't read what it saves
