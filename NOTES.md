@@ -9,7 +9,13 @@ The brief leaves these open. Each has the answer that the app gives today.
 4. **Can a member have two corrections for one month?** Not two open ones from the same employer. Once one is accepted, the clerk may add another by saying that it's a further amount.
 5. **What if a price turns out to be wrong after an acceptance?** The price can be mended, but the sum stays fixed. There's no way to reverse an acceptance.
 6. **Which currency and time zone?** US dollars, and months begin and end in UTC.
-7. **Is there a list of members?** No. A clerk gives a member's number and name, and the administrator checks them.
+7. **Is there a list of members?** No. A clerk gives a member's number and name, and the administrator checks them. So if a spreadsheet turns 007 into 7, that member's month can be charged twice. Ignoring leading zeros would stop that, but would merge two members whose numbers differ only so.
+8. **Should a past statement keep its employer's old name?** It doesn't. An employer that's renamed has the new name on every statement, though the sums stay. Keeping it would mean saving the name with each acceptance.
+9. **When is a statement final?** When the server's clock passes the month's end. If the clock is then set back before a later month has a price, that statement can still grow. Calling it final only once a later month has a price would close that. If the clock runs ahead and a month gets its price early, nothing can be accepted until that month.
+10. **How many corrections may an employer hand in?** Any number, and none is deleted. The administrator's list stops working at about a million, which a hostile clerk could import in minutes. A limit for each employer would stop that.
+11. **Can a correction be a "further amount" when nothing has been accepted for its member and month?** Yes, and its screen still says that it's on top of an accepted one. Refusing it would catch a mistyped member or month, but also a further amount on a sum that was settled outside the app.
+12. **What if an amendment crosses with a return?** The amendment is saved, and the correction is waiting again, though its clerk may not have seen the reason. That's still in its history. The amendment could be refused instead.
+13. **Can someone accept a correction that they handed in?** Yes, if they've since been made an administrator. Refusing that could leave a plan with one administrator unable to accept it.
 
 ## Rules that always hold
 ### Who may see and do what
@@ -44,8 +50,9 @@ The brief leaves these open. Each has the answer that the app gives today.
 - An import has up to 500 rows, and is saved whole or not at all. So is an acceptance of several corrections.
 - An import can't hand in a further amount, or change a saved price. Those are done one at a time.
 - An import refuses what could be misread, such as 12,50, 1.2E+05 or 03/04/2026, an amount of 12.500 or a price of 9,125. An amount of 12,500 is in thousands, and a price of 9.125 has decimals.
+- In a file that's separated by commas, a comma outside quotes always ends a cell. So `1,250.00` before a missing note is read as $1 and a note, as the preview shows.
 - A search has up to 200 characters.
 - The forms offer the last 30 years of months. An import can name older ones.
-- A typed price that's over 25% from the nearest month's gets a warning, and can still be saved.
+- A typed price that's over 25% from the nearest month's gets a warning, and can still be saved. An imported one is only charted.
 - A correction is on the statement for the month in which it was accepted.
-- An employer can be renamed, but not removed. No two have the same name. Its past statements show the new name.
+- An employer can be renamed, but not removed. No two have the same name.

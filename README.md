@@ -29,8 +29,9 @@ Open http://127.0.0.1:8081 and sign in. Enter some prices, including this month'
 - Each change to a correction adds a line to its history, which truly says what happened, who did it and when. Earlier lines never change, and one with 50 lines isn't amended again.
 - No price is removed. Each change keeps the old price and is counted, even one that's undone.
 - Only an administrator enters prices, adds employers, says whom a clerk works for, or sets someone else's name. No month gets a price before it has begun.
+- A role is only ever changed by one function, which needs an administrator to call it (src/main.stet).
 
-**Accept** (src/review.stet), which is the only route that can save an acceptance:
+**Accept** (src/review.stet), which is the only way to save an acceptance that src/state.stet offers. The server never makes up a preview for it.
 - It succeeds exactly when each correction is waiting and listed once, has the sum that was previewed, neither it nor its two prices have changed since, and no later month has a price.
 - It then fixes the previewed sums, and touches no other correction. That the page sends the preview that it showed is only tested.
 
@@ -40,7 +41,7 @@ Open http://127.0.0.1:8081 and sign in. Enter some prices, including this month'
 
 **What's shown** (src/statements.stet and src/quotes.stet):
 - Each accepted sum is on exactly one statement: its employer's, for the month in which it was accepted. A statement has nothing else, and its count and totals are those of its rows.
-- An open correction's estimate is at the newest price.
+- An open correction's estimate is worked out at the newest price. That the list and the correction's screen show that estimate is only tested.
 
 **Employers are kept apart** (src/privacy.stet):
 - Whatever other employers' corrections there are, a clerk gets the same reply or refusal. That's proved for the list, a correction, the statements, the members, the prices, the employers and their own account, and for handing in, checking an import, importing, amending and withdrawing.
@@ -52,11 +53,12 @@ The proofs take Stet's store, sign-in and routing on trust, and say nothing of a
 ## What's only tested
 - That a visitor can only sign in or reset a password, and that a clerk is refused the administrators' routes. src/access.tests finds each route by itself. It also plays a scene with and without another employer's corrections, at every stage, and compares the replies.
 - The list's counts, totals, search and order, and the numbering of corrections. src/model.tests takes three months of random steps, and compares the lists and statements with a plain model's.
-- That employers' names differ, and the reading of spreadsheets.
+- That employers' names differ, and the reading of spreadsheets, including numbers that are written with a decimal comma.
 - Everything on the page, including the form's estimate and the downloaded statement. The tests read back its figures, and catch each of 73 mistakes that were planted there.
 - People acting at once. src/races.tests gives each call a turn at setting off first, and then tries a sample of the orders.
 - Screens that are out of date, lost replies, crashes and a new month.
-- test/large_plan.py gives the built server 20,500 corrections, and compares its totals with exact fractions. The list reads all the corrections that its viewer may see, which took about a tenth of a second at that size.
+- That one clerk's requests don't hold up the others, or shut them out of a screen. Scripts in test/ give the built server very long queries, corrections that pile up on one member or month, and 32,000 of the largest size.
+- test/large_plan.py gives the built server 20,500 corrections, and compares its totals with exact fractions. The list reads all the corrections that its viewer may see, which took about a twentieth of a second at that size. It runs out of a request's memory at about a million, or sooner if it's sorted by long names.
 
 ## The code
 src/ is the server, site/ is the page, and share/ is for both. Start with share/costing.stet, src/correction.stet, src/access.stet and src/review.stet.
