@@ -29,7 +29,7 @@ Open http://127.0.0.1:8081 and sign in. Enter some prices, including this month'
 - Each change to a correction adds a line to its history, which truly says what happened, who did it and when. Earlier lines never change, and one with 50 lines isn't amended again.
 - No price is removed. Each change keeps the old price and is counted, even one that's undone.
 - Only an administrator enters prices, adds employers, says whom a clerk works for, or sets someone else's name. No month gets a price before it has begun.
-- A role is only ever changed by one function, which needs an administrator to call it (src/main.stet).
+- No route changes a role except through one function, which needs an administrator to call it (src/main.stet).
 
 **Accept** (src/review.stet), which is the only way to save an acceptance that src/state.stet offers. The server never makes up a preview for it.
 - It succeeds exactly when each correction is waiting and listed once, has the sum that was previewed, neither it nor its two prices have changed since, and no later month has a price.
@@ -57,7 +57,7 @@ The proofs take Stet's store, sign-in and routing on trust, and say nothing of a
 - Everything on the page, including the form's estimate and the downloaded statement. The tests read back its figures, and catch each of 73 mistakes that were planted there.
 - People acting at once. src/races.tests gives each call a turn at setting off first, and then tries a sample of the orders.
 - Screens that are out of date, lost replies, crashes and a new month.
-- That one clerk's requests don't hold up the others, or shut them out of a screen. Scripts in test/ give the built server very long queries, corrections that pile up on one member or month, and 32,000 of the largest size.
+- That the built server still answers after a clerk's very long queries, corrections that pile up on one member or month, or 32,000 of the largest size. The scripts in test/ try each. Nothing limits how many requests a clerk sends.
 - test/large_plan.py gives the built server 20,500 corrections, and compares its totals with exact fractions. The list reads all the corrections that its viewer may see, which took about a twentieth of a second at that size. It runs out of a request's memory at about a million, or sooner if it's sorted by long names.
 
 ## The code
