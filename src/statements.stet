@@ -110,6 +110,12 @@ export query get(
 
   filed = access.viewer(db, user).accepted_from(db, employer_id)
   all = statements_of(db, employer_id, filed, now)
+  prove every it in all {
+    if db.has_known_employers() {
+      it.rows.size > 0 and is_line(db, it.rows[0], employer_id, it.summary.month)
+    }
+  }
+
   all.first_where(it => it.summary.month == month)
     else fail calls.not_found("There's no such statement.")
 }
