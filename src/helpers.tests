@@ -2,7 +2,7 @@
 import calls { Edit, ExportCall, Seen }
 import test_tabs { BrowserTab }
 import time { YearMonth }
-import server/scenarios { TestClient, kill, start, wait }
+import server/scenarios { TestClient, kill, move_clock, start, wait }
 import ../share/entries { Details, MemberNumber }
 import ../share/money { Amount, Price }
 import ./account { signed_in }
@@ -29,6 +29,15 @@ pub fn set_up_plan() -> (TestClient, TestClient) {
   admin = signed_in("admin")
   history: List<(Text, Price)> = [("2026-12", 9), ("2027-01", 10), ("2027-02", 15), ("2027-03", 12)]
   for (when, price) in history { admin.send(Server.prices.add(month(when), price)) }
+  (admin, clerk_of("Mill", "ann"))
+}
+
+// The same on January 8, 2027. The price is $12, and was $10 in March 2026.
+pub fn set_up_january() -> (TestClient, TestClient) {
+  move_clock(24h * -52)
+  admin = signed_in("admin")
+  admin.send(Server.prices.add(month("2026-03"), 10))
+  admin.send(Server.prices.add(month("2027-01"), 12))
   (admin, clerk_of("Mill", "ann"))
 }
 
