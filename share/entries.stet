@@ -32,8 +32,20 @@ pub data Details {
 pub fn Details.member(self) -> Text { @member_number.upper_ascii() }
 
 // The rule against charging twice relies on this.
-pub proof fn only_case_is_ignored(a: Details, b: Details) {
-  claim (a.member() == b.member()) == a.member_number.equals_no_case_ascii(b.member_number)
+pub proof fn only_case_and_leading_zeros_are_ignored(a: Details, b: Details) {
+  claim (a.member() == b.member()) == are_one_member(a.member_number, b.member_number)
+}
+
+spec fn are_one_member(a: Str, b: Str) -> Bool {
+  if a.bytes.all(byte => byte is '0'..='9') and b.bytes.all(byte => byte is '0'..='9') {
+    adds_zeros(a.bytes, b.bytes) or adds_zeros(b.bytes, a.bytes)
+  } else {
+    a.equals_no_case_ascii(b)
+  }
+}
+
+spec fn adds_zeros(long: [u8], short: [u8]) -> Bool {
+  long.ends_with(short) and every i in 0..long.size - short.size { long[i] == '0' }
 }
 
 pub data MonthlyPrice { month: YearMonth, price: Price }

@@ -1,12 +1,14 @@
 // Which numbers name the same member.
 import calls { Edit }
 import test_tabs { css }
+import extra/data_table { Query }
 import server/scenarios
 import ../share/entries { Details, MemberNumber }
 import ./filing
 import ./helpers {
-  accepting, hand_in, handing_in, importing, missed, open_correction, set_up_january,
+  accepting, case_file, hand_in, handing_in, importing, missed, open_correction, set_up_january,
 }
+import ./ledger
 import ./main { play }
 import ./people { clerk_of }
 
@@ -56,5 +58,42 @@ test "leading zeros are ignored only in a number that's all digits, and only wit
     ann.send(importing(ann, for_march(["M007", "M7", "0A", "A", "007"])))
     expect ann.send(Server.filing.members()).size == 5
     expect hand_in(bo, "7", "2026-03", 100).number == 1
+  })
+}
+
+test "however a member's number is typed, each screen finds them and shows it as it was typed" {
+  set_time_limit(3m)
+  play(() => {
+    (admin, ann) = set_up_january()
+    spellings: List<MemberNumber> = each(
+      ["93", "093", "00000000000000000093"],
+      ["0", "00000", "000000"],
+      ["9999999999999999999", "09999999999999999999"],
+      ["xy-4", "Xy-4", "XY-4"],
+    )
+
+    (older, newer) = (spellings[each(0, spellings.size - 1)], spellings[1])
+    ids = [(older, "2026-02"), (newer, "2026-03")].map(((number, when)) => {
+      ann.send(handing_in(ann, Details { ..missed(number, when, 100), member_name: "Ida" }))
+    })
+
+    _ = hand_in(ann, "M", "2026-03", 100)
+    expect case_file(ann, ids[0]).others.map(row => row.id) == [ids[1]]
+    form = ann.open_tab("/corrections/new")
+    for typed in spellings {
+      found = ann.send(Server.ledger.list(:waiting, Query { search: "{typed} ida" }))
+      expect found.page.rows.map(row => row.id) == ids
+      form.type("Member number", typed)
+      expect form.texts(css("[role=option]")) == ["{newer} · Ida"]
+    }
+
+    expect ann.open_tab("/?search=ida").texts(css(".member small")) == [Text(older), Text(newer)]
+    admin.send(accepting(admin, [ids[1]]))
+    tab = open_correction(ann, ids[1])
+    expect tab.texts(css("hgroup p")) == ["Correction 2 · Mill · Member {newer}"]
+    expect tab.texts(css(".history p"))[0] == "Handed in: $100.00 for Ida ({newer}), March 2026"
+    tab.visit("/statements/{ids[1].employer_id}/2027-01")
+    tab.click("Download CSV")
+    expect tab.downloads()[0].text().lines()[1].replace("\"", "").starts_with("Mill,{newer},Ida,")
   })
 }

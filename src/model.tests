@@ -38,12 +38,16 @@ fn Model.cents_owed(self, filed: Filed) -> Int? {
   max(filed.details.missed.units, (filed.details.missed.units * now + then - 1) / then)
 }
 
+fn is_same_member(a: Str, b: Str) -> Bool {
+  a.equals_no_case_ascii(b) or (a.parse_digits(10) is some(value) and b.parse_digits(10) == value)
+}
+
 fn Model.allows(self, id: Id, details: Details) -> Bool {
   rivals = @filed.filter(other => {
     other.id.employer_id == id.employer_id
       and other.id != id
       and other.details.month == details.month
-      and other.details.member_number.equals_no_case_ascii(details.member_number)
+      and is_same_member(other.details.member_number, details.member_number)
   })
 
   details.month < @this_month
@@ -102,9 +106,9 @@ fn any_month(edit rng: Rng, model: Model) -> YearMonth {
 }
 
 fn any_details(edit rng: Rng, model: Model) -> Details {
-  numbers: List<MemberNumber> = ["M1", "m1", "M01", "M2"]
+  numbers: List<MemberNumber> = ["M1", "m1", "M01", "M2", "7", "007"]
   amount = Amount.of(Usd.units(1 + rng.below(50_000))) else never
-  plain = missed(numbers[rng.below(4)], "{any_month(edit rng, model)}", amount)
+  plain = missed(numbers[rng.below(numbers.size)], "{any_month(edit rng, model)}", amount)
   Details { ..plain, is_further: rng.below(4) == 0 }
 }
 
