@@ -9,7 +9,6 @@ The brief leaves these open. Each has the answer that the app gives today.
 4. **Can a member have two corrections for one month?** Not two open ones from the same employer. Once one is accepted, the clerk may add another by saying that it's a further amount.
 5. **What if a price turns out to be wrong after an acceptance?** The price can be mended, but the sum stays fixed. There's no way to reverse an acceptance.
 6. **Which currency and time zone?** US dollars, and months begin and end in UTC.
-7. **Is there a list of members?** No. A clerk gives a member's number and name, and the administrator checks them. So if a spreadsheet turns 007 into 7, that member's month can be charged twice. Ignoring leading zeros would stop that, but would merge two members whose numbers differ only so.
 8. **Should a past statement keep its employer's old name?** It doesn't. An employer that's renamed has the new name on every statement, though the sums stay. Keeping it would mean saving the name with each acceptance.
 9. **When is a statement final?** When the server's clock passes the month's end. If the clock is then set back before a later month has a price, that statement can still grow. Calling it final only once a later month has a price would close that. If the clock runs ahead and a month gets its price early, nothing can be accepted until that month.
 10. **How many corrections may an employer hand in?** Any number, and none is deleted. The administrator's list stops working at about a million, which a hostile clerk could import in minutes. A limit for each employer would stop that.
@@ -35,7 +34,8 @@ The brief leaves these open. Each has the answer that the app gives today.
 - Acceptance is refused if a price, or the correction, has changed since the preview.
 - An accepted sum never changes. It's on exactly one statement, and no sum is added to a past month's.
 - No correction is ever deleted, and each change adds a line to its history that says what happened.
-- An employer never has two open corrections for the same member and month. A repeat of an accepted one is marked as a further amount.
+- An employer never has two open corrections for the same member and month.
+- An employer is never charged twice for one member's month, in whatever case or with whatever leading zeros the number is typed, unless the second is marked as a further amount.
 - No price is ever removed, and each change to one is counted.
 - No month gets a price before it has begun.
 
@@ -46,7 +46,7 @@ The brief leaves these open. Each has the answer that the app gives today.
 - Each employer's corrections are numbered from 1.
 - A clerk can also amend or withdraw a correction while it's waiting.
 - A correction with 50 lines of history can't be amended again. The clerk withdraws it, and hands in a new one.
-- A member's number has up to 20 letters, digits or hyphens. Case doesn't matter, but leading zeros do.
+- A member's number has up to 20 letters, digits or hyphens. Case doesn't matter, and nor do leading zeros if it's all digits. That goes for searches and the form's suggestions too. Each correction shows its number as it was typed.
 - An import has up to 500 rows, and is saved whole or not at all. So is an acceptance of several corrections.
 - An import can't hand in a further amount, or change a saved price. Those are done one at a time.
 - An import refuses what could be misread, such as 12,50, 1.2E+05 or 03/04/2026, an amount of 12.500 or a price of 9,125. An amount of 12,500 is in thousands, and a price of 9.125 has decimals.

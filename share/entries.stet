@@ -28,8 +28,18 @@ pub data Details {
   is_further: Bool = false,
 }
 
-// Members are told apart by their numbers, in either case.
-pub fn Details.member(self) -> Text { @member_number.upper_ascii() }
+// This is for telling members apart. A correction shows `member_number`, as it was typed.
+pub fn Details.member(self) -> Text { member_key(@member_number) }
+
+// Case doesn't matter. Nor do the leading zeros of a number that's all digits, which a spreadsheet
+// drops.
+pub fn member_key(number: Str) -> Text {
+  if not number.bytes.all(byte => byte.is_digit()) { return number.upper_ascii() }
+
+  var start = 0
+  while start < number.size - 1 and number[start] == '0' { start += 1 }
+  number[start..]
+}
 
 // The rule against charging twice relies on this.
 pub proof fn only_case_and_leading_zeros_are_ignored(a: Details, b: Details) {

@@ -46,7 +46,7 @@ test "an accepted correction shows the month, prices and times of its acceptance
     tab = open_correction(signed_in("ann"), id)
     expect tab.title() == "Correction 2, Ida Lund"
     expect tab.texts(css("hgroup > *"))
-      == ["Ida Lund, December 2026", "Correction 2 · Mill · Member M1"]
+      == ["Ida Lund, December 2026", "Correction 2 · Mill · Member m1"]
     expect tab.texts(css(".working li > *")) == [
       "Left unpaid", "$1,250.50", "for December 2026",
       "Would have bought", "138.9444 units", "at $9.0000 each",
@@ -59,7 +59,7 @@ test "an accepted correction shows the month, prices and times of its acceptance
     expect tab.attribute(css(".chart polyline"), "points")
       == "0.0,100.0 33.3,83.3 66.7,0.0 100.0,50.0"
     expect tab.texts(css(".history li > *")) == [
-      "Handed in: $1,250.50 for Ida Lund (M1), December 2026",
+      "Handed in: $1,250.50 for Ida Lund (m1), December 2026",
       "ann · Mar 1, 2027, 9:00 AM",
       "Accepted",
       "Administrator · Mar 1, 2027, 11:00 AM",
@@ -186,7 +186,7 @@ test "an administrator's list has each employer's rows, and says what's left out
     expect tab.texts(css("thead th"))[1..]
       == ["Member", "Employer", "No.", "Month", "Units", "Shortfall", "Lost growth", "Owed"]
     expect table_rows(tab) == [
-      "|Member m1 M1|Mill|1|Jun 2026|–|$1.00|–|No price yet",
+      "|Member m1 m1|Mill|1|Jun 2026|–|$1.00|–|No price yet",
       "|Member M3 M3|Mill|3|Aug 2026|–|$3.00|–|No price yet",
       "|Member M2 M2|Mill|2|Dec 2026|222.2222|$2,000.00|$666.67|$2,666.67",
       "|Member B1 B1|Bakery|1|Feb 2027|3.0000|$45.00|$0.00|$45.00",
@@ -206,7 +206,7 @@ test "an administrator's list has each employer's rows, and says what's left out
     tab.click("Enter the price for Aug 2026")
     expect tab.value("Month") == "2026-08"
 
-    for (order, expected) in [("employer", "B1 M1 M2 M3"), ("-id.number", "M3 M2 B1 M1")] {
+    for (order, expected) in [("employer", "B1 m1 M2 M3"), ("-id.number", "M3 M2 B1 m1")] {
       tab.visit("/?sort={order}")
       expect tab.texts(css("tbody .member small")).join(" ") == expected
     }
@@ -304,7 +304,7 @@ test "a statement and its file have every figure under its own heading" {
       == "Member 1|No.|Month 2|Price then|Units|Price fixed|Shortfall|Lost growth|Owed"
     expect table_rows(tab) == [
       "=Bo M2|3|Jan 2027|$10.0000|3.0000|$12.5000|$30.00|$7.50|$37.50",
-      "Lund, Ida M1|2|Dec 2026|$9.0000|222.2222|$12.0000|$2,000.00|$666.67|$2,666.67",
+      "Lund, Ida m1|2|Dec 2026|$9.0000|222.2222|$12.0000|$2,000.00|$666.67|$2,666.67",
     ]
 
     tab.click("Download CSV")
@@ -312,7 +312,7 @@ test "a statement and its file have every figure under its own heading" {
     expect file.name == "Mill 2027-03.csv" and file.body.starts_with("\u{feff}")
     expect file.text().lines() == [
       "Employer,Member number,Member name,Correction,Month,Price then,Units,Price fixed,Shortfall,Lost growth,Owed",
-      `Mill,M1,"Lund, Ida",2,2026-12,9.0000,222.2222,12.0000,2000.00,666.67,2666.67`,
+      `Mill,m1,"Lund, Ida",2,2026-12,9.0000,222.2222,12.0000,2000.00,666.67,2666.67`,
       // A name that a spreadsheet would run as a formula gets a mark, and its row is quoted.
       `"Mill","M2","'=Bo","3","2027-01","10.0000","3.0000","12.5000","30.00","7.50","37.50"`,
     ]

@@ -273,8 +273,7 @@ fn check_beside(rivals: [(Id, Correction)], id: Id, details: Details) {
 
   for (other_id, other) in rivals {
     if other_id == id { continue }
-    clash =
-      "Correction {other_id.number} for member {details.member()} and {months.name(details.month)}"
+    clash = "Correction {other_id.number} for member {other.details.member_number} and {months.name(details.month)}"
     if other.is_open() {
       fail calls.invalid("{clash} is still open. Amend that one instead.")
     }

@@ -6,6 +6,7 @@ import extra/data_table { Query, ServerPage }
 import extra/text_order
 import server/backend { Now, User }
 import ../share/costing { Cost }
+import ../share/entries { member_key }
 import ../share/months
 import ../share/stages { Stage }
 import ./access { Viewer }
@@ -104,7 +105,7 @@ fn matches(row: Row, wanted: Wanted) -> Bool {
   if words.is_empty() { return true }
 
   text = text_search.fold(searched_text(row))
-  words.all(word => text.contains(word))
+  words.all(word => text.contains(word) or member_key(word) == row.details.member())
 }
 
 fn searched_text(row: Row) -> Text {

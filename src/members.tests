@@ -1,5 +1,6 @@
 // Which numbers name the same member.
 import calls { Edit }
+import csv
 import test_tabs { css }
 import extra/data_table { Query }
 import server/scenarios
@@ -94,6 +95,9 @@ test "however a member's number is typed, each screen finds them and shows it as
     expect tab.texts(css(".history p"))[0] == "Handed in: $100.00 for Ida ({newer}), March 2026"
     tab.visit("/statements/{ids[1].employer_id}/2027-01")
     tab.click("Download CSV")
-    expect tab.downloads()[0].text().lines()[1].replace("\"", "").starts_with("Mill,{newer},Ida,")
+
+    // The file puts a mark before a number that a spreadsheet would rewrite.
+    mark = if newer.starts_with("0") { "'" } else { "" }
+    expect csv.rows(tab.downloads()[0].text(), ',')[1][1] == "{mark}{newer}"
   })
 }

@@ -306,6 +306,15 @@ test "saved rows are refused if they charge twice for one member and month" {
   expect all_stand_together(db) == is_further
 }
 
+test "saved rows are refused if leading zeros hide a repeat, or a second open correction" {
+  var db = sample_state(), first = Correction(missed("007", "2027-01", 100), stamp_by("ann"))
+  (is_accepted, is_further) = (each(false, true), each(false, true))
+  if is_accepted { first.move_to(accepted(12, 20), stamp_by("admin")) }
+  db.save_accepted(mill(4), first)
+  db.add(mill(5), Correction(Details { ..missed("7", "2027-01", 5), is_further }, stamp_by("ann")))
+  expect all_stand_together(db) == (is_accepted and is_further)
+}
+
 test "a clerk works for an employer that's in the plan" {
   expect broken_rule("admin", db => db.clerks.put("ann", "nowhere"))
     == "each clerk and each correction has an employer in the plan"

@@ -19,7 +19,7 @@ view MemberCell(row: Row) {
   <div class="member">
     <a class="row-link" href={address_of(row.id)}>{row.details.member_name}</a>
     <small class="muted">
-      {row.details.member()}
+      {row.details.member_number}
       if row.details.is_further { " · further amount" }
     </small>
   </div>

@@ -3,7 +3,7 @@ import editing { Draft }
 import text_search
 import widgets/combobox
 import ../../share/costing
-import ../../share/entries { Details }
+import ../../share/entries { Details, member_key }
 import ../../share/months
 import ../../src/filing { Member }
 import ../../src/prices { PriceList }
@@ -58,8 +58,10 @@ pub view CorrectionFields(edit draft: Draft<Details>, list: PriceList, children:
 view MemberField(edit draft: Draft<Details>) {
   live known = Server.filing.members()
   live typed = @draft.member_number.text()
-  live matches =
-    (@known else []).filter(it => text_search.contains("{it.number} {it.name}", @typed))
+  live matches = (@known else []).filter(it => {
+    text_search.contains("{it.number} {it.name}", @typed)
+      or member_key(it.number) == member_key(@typed)
+  })
 
   <div>
     <label>

@@ -27,7 +27,7 @@ view CorrectionScreen(
   <header>
     <hgroup>
       <h1>"{@details.member_name}, {months.name(@details.month)}"</h1>
-      <p>"Correction {number} · {@file.row.employer} · Member {@details.member()}"</p>
+      <p>"Correction {number} · {@file.row.employer} · Member {@details.member_number}"</p>
     </hgroup>
   </header>
   <div class="with-aside">
@@ -153,5 +153,5 @@ view History(lines: List<HistoryLine>) {
 }
 
 fn summary(details: Details) -> Text {
-  "{dollars(details.missed)} for {details.member_name} ({details.member()}), {months.name(details.month)}"
+  "{dollars(details.missed)} for {details.member_name} ({details.member_number}), {months.name(details.month)}"
 }

@@ -24,7 +24,7 @@ fn text(rows: [Row]) -> Text {
     quote = row.quote else panic("an accepted correction has a quote")
     sheet.write_row([
       row.employer,
-      row.details.member(),
+      row.details.member_number,
       row.details.member_name,
       "{row.id.number}",
       "{row.details.month}",
