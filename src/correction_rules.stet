@@ -85,6 +85,15 @@ fn keep_correction_rules(before: State, after: State, edit tx: saved_state.Tx) {
     all_edits(before, after, (_, _, now) => now.status is not :waiting or now.history.size <= 50),
   )
   proved require kept_short
+
+  // This isn't an invariant, since an earlier release may have saved more.
+  kept_allowance = tx.keeps_rule(
+    "an employer hands in no more than 50,000 corrections in a month",
+    all_edits(before, after, (id, was, _) => {
+      was is not none or after.count_handed_in(id.employer_id, this_month) <= 50_000
+    }),
+  )
+  proved require kept_allowance
 }
 
 // Tests each correction that was added or edited.

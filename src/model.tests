@@ -26,6 +26,7 @@ data Model {
   this_month: YearMonth = month("2027-03"),
   prices: Map<YearMonth, Price> = Map(),
   filed: List<Filed> = [],
+  handed_in: List<(Text, YearMonth)> = [],  // the employer and the month, for each one
 }
 
 fn Filed.is_open(self) -> Bool { @stage is :waiting | :returned }
@@ -62,6 +63,8 @@ fn Model.hand_in(edit self, employer_id: Text, batch: [Details]) -> Bool {
     id = Id { employer_id, number: after.filed.count(it => it.id.employer_id == employer_id) + 1 }
     if not after.allows(id, details) { return false }
     after.filed.push(Filed { id, details })
+    after.handed_in.push((employer_id, @this_month))
+    if after.handed_in.count(it => it == (employer_id, @this_month)) > 50_000 { return false }
   }
 
   self = after

@@ -28,6 +28,7 @@ pub data CorrectionIndexes {
   member: store.Index<(Text, Text)>,            // by employer and member
   month: store.Index<(Text, Text, YearMonth)>,  // by employer, member and month, unless withdrawn
   open: store.Index<(Text, Text, YearMonth)>,   // the same, for those that are open
+  handed_in: store.Index<(Text, YearMonth)>,    // by employer, and when it was first handed in
 }
 
 pub CorrectionIndexes is store.Indexes<Id, Private<Correction>> {
@@ -35,6 +36,10 @@ pub CorrectionIndexes is store.Indexes<Id, Private<Correction>> {
     saved = stored.read_for_index(@member)
     @employer.add(id.employer_id)
     @member.add((id.employer_id, saved.details.member()))
+    if saved.history.first() is some(first) {
+      @handed_in.add((id.employer_id, months.containing(first.stamp.at)))
+    }
+
     if saved.status is not :withdrawn {
       @month.add((id.employer_id, saved.details.member(), saved.details.month))
     }
@@ -74,6 +79,21 @@ pub fn State.save(edit self, id: Id, take saved: Correction) {
 // This is apart from `save` so that main.stet can say who may call it.
 pub fn State.save_accepted(edit self, id: Id, take saved: Correction) {
   @corrections.put(id, Private(id.employer_id, saved))
+}
+
+pub fn State.count_handed_in(self, employer_id: Str, month: YearMonth) -> Int {
+  // It counts the employer's corrections that were first handed in then, whatever became of them.
+  spec counted = @corrections.rows_with(it => it.handed_in, (employer_id, month))
+  claim result == min(counted.size(), 1 << 50)
+  claim every id: Id {
+    counted.has(id) == (id.employer_id == employer_id and was_handed_in_during(self, id, month))
+  }
+
+  @corrections.count_by(it => it.handed_in, (employer_id, month))
+}
+
+spec fn was_handed_in_during(db: State, id: Id, month: YearMonth) -> Bool {
+  saved_at(db, id)?.history.first() is some(first) and months.containing(first.stamp.at) == month
 }
 
 pub fn stamp(tx: saved_state.Tx) -> Stamp { Stamp { user_id: tx.user_id, at: tx.now } }

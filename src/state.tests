@@ -263,6 +263,28 @@ test "a history can't grow without end" {
   expect (tx.broken_rule is none) == (size == 50)
 }
 
+test "an employer can't hand in over 50,000 in a month, but can change those that it has" {
+  set_time_limit(3m)
+  var before = sample_state(), withdrawn = Correction(missed("M9", "2027-01", 1), stamp_by("ann"))
+  withdrawn.move_to(:withdrawn, stamp_by("ann"))
+  for number in 4..=49_999 { before.save(mill(number), withdrawn) }
+  for number in 50_000..=50_001 {
+    var after = copy before, tx = saved_state.fake_tx("ann", march_first, Role.clerk.rank())
+    after.add(mill(number), Correction(missed("M{number}", "2027-01", 1), stamp_by("ann")))
+    saved_state.run_rules(before, after, edit tx)
+    expect (tx.broken_rule is none) == (number == 50_000)
+    before = after
+  }
+
+  // An earlier release may have saved as many as there now are.
+  var after = copy before, tx = saved_state.fake_tx("ann", march_first, Role.clerk.rank())
+  var saved = opened(before.corrections.get(mill(1))) else never
+  saved.move_to(:withdrawn, stamp_by("ann"))
+  after.save(mill(1), saved)
+  saved_state.run_rules(before, after, edit tx)
+  expect tx.broken_rule is none
+}
+
 test "a withdrawal can't hide an amendment" {
   expect broken_by("ann", 1, it => {
     it.status = :withdrawn
