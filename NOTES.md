@@ -11,7 +11,6 @@ The brief leaves these open. Each has the answer that the app gives today.
 6. **Which currency and time zone?** US dollars, and months begin and end in UTC.
 8. **Should a past statement keep its employer's old name?** It doesn't. An employer that's renamed has the new name on every statement, though the sums stay. Keeping it would mean saving the name with each acceptance.
 9. **When is a statement final?** When the server's clock passes the month's end. If the clock is then set back before a later month has a price, that statement can still grow. Calling it final only once a later month has a price would close that. If the clock runs ahead and a month gets its price early, nothing can be accepted until that month.
-10. **How many corrections may an employer hand in?** Any number, and none is deleted. The administrator's list stops working at about a million, which a hostile clerk could import in minutes. A limit for each employer would stop that.
 11. **Can a correction be a "further amount" when nothing has been accepted for its member and month?** Yes, and its screen still says that it's on top of an accepted one. Refusing it would catch a mistyped member or month, but also a further amount on a sum that was settled outside the app.
 12. **What if an amendment crosses with a return?** The amendment is saved, and the correction is waiting again, though its clerk may not have seen the reason. That's still in its history. The amendment could be refused instead.
 13. **Can someone accept a correction that they handed in?** Yes, if they've since been made an administrator. Refusing that could leave a plan with one administrator unable to accept it.
@@ -19,7 +18,7 @@ The brief leaves these open. Each has the answer that the app gives today.
 ## Rules that always hold
 ### Who may see and do what
 - A visitor can only sign in or reset a password. Nobody joins without an administrator's invitation.
-- A clerk works for at most one employer. They see the prices and that employer's corrections, and can't find out anything about another employer's.
+- A clerk works for at most one employer. They see the prices and that employer's corrections, and can't find out anything about another employer's. What one employer hands in never changes what another is allowed or told.
 - Only an employer's own clerks hand in, amend or withdraw its corrections. A form that was opened for one employer is never filed under another, even if its clerk is moved.
 - An administrator sees everything. Only they enter prices, add employers, say whom a clerk works for, and accept or return a correction. They can't alter what a clerk handed in.
 
@@ -36,6 +35,7 @@ The brief leaves these open. Each has the answer that the app gives today.
 - No correction is ever deleted, and each change adds a line to its history that says what happened.
 - An employer never has two open corrections for the same member and month.
 - An employer is never charged twice for one member's month, in whatever case or with whatever leading zeros the number is typed, unless the second is marked as a further amount.
+- No employer hands in more than 50,000 corrections in a calendar month. Each counts in the month in which it was first handed in, whatever became of it.
 - No price is ever removed, and each change to one is counted.
 - No month gets a price before it has begun.
 
@@ -48,6 +48,7 @@ The brief leaves these open. Each has the answer that the app gives today.
 - A correction with 50 lines of history can't be amended again. The clerk withdraws it, and hands in a new one.
 - A member's number has up to 20 letters, digits or hyphens. Case doesn't matter, and nor do leading zeros if it's all digits. That goes for searches and the form's suggestions too. Each correction shows its number as it was typed.
 - An import has up to 500 rows, and is saved whole or not at all. So is an acceptance of several corrections.
+- A form or import that would pass the month's limit is refused whole, and told how many are left. The import's preview says so at the first line that doesn't fit. Amending, withdrawing, returning and accepting go on at the limit.
 - An import can't hand in a further amount, or change a saved price. Those are done one at a time.
 - An import refuses what could be misread, such as 12,50, 1.2E+05 or 03/04/2026, an amount of 12.500 or a price of 9,125. An amount of 12,500 is in thousands, and a price of 9.125 has decimals.
 - In a file that's separated by commas, a comma outside quotes always ends a cell. So `1,250.00` before a missing note is read as $1 and a note, as the preview shows.

@@ -38,6 +38,9 @@ pub data Event { step: Step, stamp: Stamp }
 // A correction whose history has this many lines can still be closed, but not amended.
 pub const max_history = 50
 
+// The most corrections that an employer may hand in during one calendar month.
+pub const max_per_month = 50_000
+
 // The history is in order, oldest first.
 pub data Correction { details: Details, status: Status, history: List<Event> }
 

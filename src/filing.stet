@@ -8,7 +8,7 @@ import server/private_rows { Private }
 import ../share/entries { Details, MemberNumber, Name, max_batch }
 import ../share/months
 import ./access { Viewer }
-import ./correction { Correction, Id, Stamp, max_history }
+import ./correction { Correction, Id, Stamp, max_history, max_per_month }
 import ./corrections { Version }
 import ./state { State, stamp }
 
@@ -28,12 +28,15 @@ export mutation hand_in(
   // The rules would hold if everything were refused, so this says that what's in order isn't.
   claim if (old db).is_valid()
       and access.viewer(old db, user).employer_id == employer_id
-      and is_in_order(old db, access.viewer(old db, user), details, tx.now) {
+      and is_in_order(old db, access.viewer(old db, user), details, tx.now)
+      and (old db).count_handed_in(employer_id, months.containing(tx.now)) < 50_000 {
     succeeds
   }
 
   viewer = access.viewer(db, user)
   viewer.check_works_for(employer_id)
+  left = left_to_hand_in(db, employer_id, tx.now)
+  if left == 0 { fail calls.invalid(over_the_limit(left, tx.now)) }
   add(edit db, viewer, details, stamp(tx))
 }
 
@@ -47,6 +50,10 @@ export mutation hand_in_batch(
 ) {
   claim if succeeds and next_id(old db, access.viewer(old db, user)) returns next {
     next.employer_id == employer_id and has_added(old db, db, next, batch, stamp(tx))
+  }
+
+  claim if succeeds and not batch.is_empty() {
+    db.count_handed_in(employer_id, months.containing(tx.now)) <= 50_000
   }
 
   viewer = access.viewer(db, user)
@@ -177,11 +184,13 @@ fn add_all(edit db: State, viewer: Viewer, first: Id, batch: [Details], handed_i
   claim has_added(old db, db, first, batch, handed_in)
   claim state.has_only_handed_in(old db, db, viewer.employer_id, handed_in)
   claim if is_safe { db.is_valid() }
+  claim adds_at_most(old db, db, first.employer_id, handed_in.at, batch.size)
 
   for done, details in batch {
     invariant has_added(old db, db, first, batch[..done], handed_in)
     invariant state.has_only_handed_in(old db, db, viewer.employer_id, handed_in)
     invariant if is_safe { db.is_valid() }
+    invariant adds_at_most(old db, db, first.employer_id, handed_in.at, done)
 
     id = Id { ..first, number: first.number + done }
     spec before = db
@@ -202,6 +211,7 @@ fn refusals(db: State, viewer: Viewer, id: Id, batch: [Details], now: Moment) ->
   proved require viewer.employer_id == id.employer_id
   claim if succeeds and (every refusal in result { refusal is none }) {
     (every details in batch { details.month < months.containing(now) })
+      and batch.size <= left_to_hand_in(db, id.employer_id, now)
       and if db.is_valid() and db.corrections.row(id) is none {
         are_in_order(db, viewer, batch, now)
       }
@@ -211,7 +221,21 @@ fn refusals(db: State, viewer: Viewer, id: Id, batch: [Details], now: Moment) ->
     fail calls.invalid("Import up to {max_batch} rows at a time.")
   }
 
-  with_repeats(batch, batch.map(details => refusal_for(db, viewer, id, details, now)))
+  var found = with_repeats(batch, batch.map(details => refusal_for(db, viewer, id, details, now)))
+
+  // The first row that would pass the limit is told so, whatever else is wrong with it.
+  left = left_to_hand_in(db, id.employer_id, now)
+  if left < found.size { found[left] = over_the_limit(left, now) }
+  found
+}
+
+// An earlier release may have saved more than the limit.
+fn left_to_hand_in(db: State, employer_id: Str, now: Moment) -> Int {
+  max(max_per_month - db.count_handed_in(employer_id, months.containing(now)), 0)
+}
+
+fn over_the_limit(left: Int, now: Moment) -> Text {
+  "An employer may hand in up to {max_per_month.with_commas()} corrections in a month. Yours has {left.with_commas()} left for {months.name(months.containing(now))}."
 }
 
 pub fn refusal_for(db: State, viewer: Viewer, id: Id, details: Details, now: Moment) -> Text? {
@@ -222,6 +246,7 @@ pub fn refusal_for(db: State, viewer: Viewer, id: Id, details: Details, now: Mom
 // Adds a refusal for each row that repeats an earlier one, unless it has one already.
 fn with_repeats(batch: [Details], take found: List<Text?>) -> List<Text?> {
   proved require found.size == batch.size
+  claim result.size == batch.size
   claim if every refusal in result { refusal is none } {
     (every refusal in old found { refusal is none }) and every j, details in batch {
       every i in 0..j { not is_repeat(batch[i], details) }

@@ -31,6 +31,19 @@ spec fn has_added(
   }
 }
 
+// The employer's count for this month has grown by no more than `count`.
+spec fn adds_at_most(
+  before: State,
+  after: State,
+  employer_id: Text,
+  now: Moment,
+  count: Int,
+) -> Bool {
+  key = (employer_id, months.containing(now))
+  after.corrections.rows_with(it => it.handed_in, key).size()
+    <= before.corrections.rows_with(it => it.handed_in, key).size() + count
+}
+
 spec fn are_in_order(db: State, viewer: Viewer, batch: [Details], now: Moment) -> Bool {
   (every details in batch { is_in_order(db, viewer, details, now) }) and every j, details in batch {
     every i in 0..j { not is_repeat(batch[i], details) }

@@ -6,6 +6,7 @@ import time { YearMonth }
 import extra/data_table { Query }
 import server/backend { Now, Tx, User }
 import ../share/entries { Details }
+import ../share/months
 import ../share/stages { Stage }
 import ./access
 import ./account
@@ -168,6 +169,7 @@ pub fn checking_an_import(
   spec viewer = access.viewer(a, user)
   if a.clerks.get(user.id) is some(own) {
     proof counts_agree(a, b, user, own)
+    proof allowances_agree(a, b, user, own, now)
   }
 
   if from_a is :replied(_) {
@@ -202,6 +204,7 @@ pub fn handing_in(
   from_b = outcome(() => filing.hand_in(user, edit b, edit tx, employer_id, details))
   if a.clerks.get(user.id) is some(own) {
     proof counts_agree(old a, old b, user, own)
+    proof allowances_agree(old a, old b, user, own, tx.now)
     proof rivals_agree(old a, old b, user, own, details)
   }
 
@@ -222,6 +225,7 @@ pub fn importing(
   viewer = access.viewer(a, user)
   if viewer.employer_id is some(own) {
     proof counts_agree(a, b, user, own)
+    proof allowances_agree(a, b, user, own, tx.now)
     spec id = filing.next_id(a, viewer)
     prove every details in batch {
       identical(
@@ -346,6 +350,19 @@ proof fn counts_agree(a: State, b: State, user: User, own: Text) {
 
   spec in_a = a.corrections.rows_with(it => it.employer, own)
   spec in_b = b.corrections.rows_with(it => it.employer, own)
+  prove every id: Id { identical(in_a.get(id), in_b.get(id)) }
+  prove in_a == in_b
+  prove in_a.size() == in_b.size()
+}
+
+proof fn allowances_agree(a: State, b: State, user: User, own: Text, now: Moment) {
+  require look_alike(a, b, user) and a.clerks.row(user.id) == own
+
+  spec month = months.containing(now)
+  claim a.count_handed_in(own, month) == b.count_handed_in(own, month)
+
+  spec in_a = a.corrections.rows_with(it => it.handed_in, (own, month))
+  spec in_b = b.corrections.rows_with(it => it.handed_in, (own, month))
   prove every id: Id { identical(in_a.get(id), in_b.get(id)) }
   prove in_a == in_b
   prove in_a.size() == in_b.size()
