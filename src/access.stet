@@ -3,7 +3,7 @@ import calls
 import time { YearMonth }
 import server/backend { User }
 import server/private_rows { Private }
-import ./correction { Correction, Id }
+import ./correction { Correction, Id, Settlement }
 import ./roles
 import ./state { State }
 
@@ -102,32 +102,45 @@ pub fn Viewer.ids_of(self, db: State, employer_id: Str) -> List<Id> {
   ids
 }
 
-pub fn Viewer.accepted_from(self, db: State, employer_id: Str) -> List<(Id, Correction)> {
+pub fn Viewer.accepted_from(self, db: State, employer_id: Str) -> List<(Id, Settlement)> {
   claim if not @may_see(employer_id) { result.is_empty() }
   claim if @may_see(employer_id) and db.has_known_employers() {
-    lists_just(db, result, id => state.was_accepted_from(db, id, employer_id))
+    lists_accepted(db, result, employer_id)
   }
 
   @accepted_among(db, @ids_of(db, employer_id))
 }
 
-fn Viewer.accepted_among(self, db: State, ids: [Id]) -> List<(Id, Correction)> {
+// The list has each of the employer's acceptances once, in the order of their numbers, and no
+// others.
+pub spec fn lists_accepted(db: State, list: [(Id, Settlement)], employer_id: Str) -> Bool {
+  list.strictly_sorted((a, b) => a.0.number < b.0.number)
+    and (every (id, settlement) in list {
+      id.employer_id == employer_id
+        and identical(state.saved_at(db, id)?.settlement(), some(settlement))
+    })
+    and (every id: Id {
+      if id.employer_id == employer_id
+          and state.saved_at(db, id)?.settlement() is some(settlement) {
+        list.has((id, settlement))
+      }
+    })
+}
+
+fn Viewer.accepted_among(self, db: State, ids: [Id]) -> List<(Id, Settlement)> {
   claim every id in ids {
-    if @find(db, id) is some(saved) and saved.status is :accepted(_) { result.has((id, saved)) }
+    if @find(db, id)?.settlement() is some(settlement) { result.has((id, settlement)) }
   }
 
-  claim every (id, saved) in result {
-    ids.has(id) and identical(@find(db, id), some(saved)) and saved.status is :accepted(_)
+  claim every (id, settlement) in result {
+    ids.has(id) and identical(@find(db, id)?.settlement(), some(settlement))
   }
 
   claim if ids.strictly_sorted((a, b) => a.number < b.number) {
     result.strictly_sorted((a, b) => a.0.number < b.0.number)
   }
 
-  ids.filter_map(id => {
-    saved = try @find(db, id)
-    if saved.status is :accepted(_) { some((id, saved)) } else { none }
-  })
+  ids.filter_map(id => some((id, try @find(db, id)?.settlement())))
 }
 
 pub fn Viewer.corrections_of_member(

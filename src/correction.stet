@@ -52,6 +52,10 @@ pub fn Correction.new(details: Details, stamp: Stamp) -> Correction {
 
 pub fn Correction.is_open(self) -> Bool { @status is :waiting | :returned(_) }
 
+pub fn Correction.settlement(self) -> Settlement? {
+  if @status is :accepted(settlement) { settlement } else { none }
+}
+
 // A correction only goes back to waiting by being amended.
 pub fn Correction.move_to(edit self, status: Status, stamp: Stamp) {
   step: Step = match status {

@@ -98,7 +98,3 @@ pub spec fn stands_for(db: State, id: Id, employer_id: Str, member: Str, month: 
     and saved.details.month == month
     and saved.status is not :withdrawn
 }
-
-pub spec fn was_accepted_from(db: State, id: Id, employer_id: Str) -> Bool {
-  id.employer_id == employer_id and saved_at(db, id)?.status is some(:accepted(_))
-}

@@ -151,6 +151,8 @@ pub fn one_statement(
   from_a = outcome(() => statements.get(user, a, now, employer_id, month))
   from_b = outcome(() => statements.get(user, b, now, employer_id, month))
   proof accepted_agree(a, b, user, employer_id)
+  spec viewer = access.viewer(a, user)
+  prove every id: Id { identical(viewer.find(a, id), viewer.find(b, id)) }
   proof_only(identical(from_a, from_b))
 }
 

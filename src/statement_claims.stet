@@ -7,33 +7,40 @@ spec fn billed_in(db: State, id: Id) -> YearMonth? {
 }
 
 // It has each correction that was accepted from its employer in its month, once, and nothing else.
-spec fn is_right(db: State, statement: Statement, now: Moment) -> Bool {
-  Statement { summary, rows } = statement
-  not rows.is_empty()
-    and adds_up(statement, now)
-    and rows.strictly_sorted((a, b) => a.id.number < b.id.number)
-    and (every row in rows { is_line(db, row, summary.employer_id, summary.month) })
+spec fn is_right(db: State, tally: Tally, now: Moment) -> Bool {
+  Tally { summary, charges } = tally
+  not charges.is_empty()
+    and adds_up(tally, now)
+    and charges.strictly_sorted((a, b) => a.id.number < b.id.number)
+    and (every charge in charges { is_line(db, charge, summary.employer_id, summary.month) })
     and (every id: Id {
       if id.employer_id == summary.employer_id and billed_in(db, id) == summary.month {
-        any row in rows { row.id == id }
+        any charge in charges { charge.id == id }
       }
     })
 }
 
-spec fn is_line(db: State, row: Row, employer_id: Str, month: YearMonth) -> Bool {
-  row.id.employer_id == employer_id
-    and billed_in(db, row.id) == month
-    and state.saved_at(db, row.id)
-      is some(Correction { details, status: :accepted(settlement), .. })
-    and row.details == details
-    and row.quote == settlement.quote
+spec fn is_line(db: State, charge: Charge, employer_id: Str, month: YearMonth) -> Bool {
+  charge.id.employer_id == employer_id
+    and billed_in(db, charge.id) == month
+    and state.saved_at(db, charge.id)?.status is some(:accepted(settlement))
+    and charge.quote == settlement.quote
 }
 
-spec fn adds_up(statement: Statement, now: Moment) -> Bool {
-  Statement { summary, rows } = statement
-  summary.count == rows.size
-    and summary.total.shortfall.units == rows.sum(row => row.quote?.cost.shortfall.units else 0)
-    and summary.total.growth.units == rows.sum(row => row.quote?.cost.growth.units else 0)
+spec fn charges_on(rows: [Row]) -> [Charge] {
+  rows.map(row => Charge { id: row.id, quote: row.quote })
+}
+
+spec fn has_saved_details(db: State, row: Row) -> Bool {
+  state.saved_at(db, row.id) is some(saved) and row.details == Details { ..saved.details, note: "" }
+}
+
+spec fn adds_up(tally: Tally, now: Moment) -> Bool {
+  Tally { summary, charges } = tally
+  summary.count == charges.size
+    and summary.total.shortfall.units
+      == charges.sum(charge => charge.quote?.cost.shortfall.units else 0)
+    and summary.total.growth.units == charges.sum(charge => charge.quote?.cost.growth.units else 0)
     and summary.is_final == (summary.month < months.containing(now))
 }
 
@@ -46,9 +53,7 @@ spec fn are_distinct(summaries: [Summary]) -> Bool {
 }
 
 spec fn is_summary(db: State, summary: Summary, now: Moment) -> Bool {
-  any statement: Statement {
-    statement.summary == summary and is_right(db, statement, now)
-  }
+  any tally: Tally { tally.summary == summary and is_right(db, tally, now) }
 }
 
 spec fn is_listed(db: State, id: Id, summaries: [Summary]) -> Bool {
@@ -58,33 +63,33 @@ spec fn is_listed(db: State, id: Id, summaries: [Summary]) -> Bool {
   }
 }
 
-// ## For the proof of `statements_of`
+// ## For the proof of `tallies_of`
 
-spec fn rows_in(lines: [Line], month: YearMonth) -> [Row] {
-  lines.filter(line => line.month == month).map(line => line.row)
+spec fn charges_in(lines: [Line], month: YearMonth) -> [Charge] {
+  lines.filter(line => line.month == month).map(line => line.charge)
 }
 
-proof fn month_is_right(db: State, lines: [Line], statement: Statement, now: Moment) {
-  require are_lines_of(db, statement.summary.employer_id, lines)
-  require adds_up(statement, now) and not statement.rows.is_empty()
-  require identical(statement.rows, rows_in(lines, statement.summary.month))
-  claim is_right(db, statement, now)
+proof fn month_is_right(db: State, lines: [Line], tally: Tally, now: Moment) {
+  require are_lines_of(db, tally.summary.employer_id, lines)
+  require adds_up(tally, now) and not tally.charges.is_empty()
+  require identical(tally.charges, charges_in(lines, tally.summary.month))
+  claim is_right(db, tally, now)
 
-  spec kept = lines.filter(line => line.month == statement.summary.month)
-  prove kept.strictly_sorted((a, b) => a.row.id.number < b.row.id.number)
+  spec kept = lines.filter(line => line.month == tally.summary.month)
+  prove kept.strictly_sorted((a, b) => a.charge.id.number < b.charge.id.number)
   prove every line in lines {
-    if line.month == statement.summary.month {
-      any row in statement.rows { row.id == line.row.id }
+    if line.month == tally.summary.month {
+      any charge in tally.charges { charge.id == line.charge.id }
     }
   }
 }
 
 spec fn are_lines_of(db: State, employer_id: Str, lines: [Line]) -> Bool {
-  lines.strictly_sorted((a, b) => a.row.id.number < b.row.id.number)
-    and (every line in lines { is_line(db, line.row, employer_id, line.month) })
+  lines.strictly_sorted((a, b) => a.charge.id.number < b.charge.id.number)
+    and (every line in lines { is_line(db, line.charge, employer_id, line.month) })
     and (every id: Id {
       if id.employer_id == employer_id and billed_in(db, id) is not none {
-        any line in lines { line.row.id == id }
+        any line in lines { line.charge.id == id }
       }
     })
 }

@@ -6,9 +6,10 @@ import fields
 import time { YearMonth }
 import server/backend { Now, User }
 import ../share/costing { Cost }
+import ../share/entries { Details }
 import ../share/months
 import ./access { Viewer }
-import ./correction { Correction, Id }
+import ./correction { Id, Quote, Settlement }
 import ./corrections { Row }
 import ./employers
 import ./state { State }
@@ -25,6 +26,7 @@ pub data Summary {
 
 pub Summary is fields.Fields
 
+// Its rows have no notes, which a statement doesn't show and wouldn't have room for.
 pub data Statement { summary: Summary, rows: List<Row> }
 
 export query list(user: User, db: State, now: Now) -> List<Summary> {
@@ -86,7 +88,7 @@ pub fn summaries_of(db: State, viewer: Viewer, employer_id: Str, now: Moment) ->
     }
   }
 
-  statements_of(db, employer_id, viewer.accepted_from(db, employer_id), now).map(it => it.summary)
+  tallies_of(db, employer_id, viewer.accepted_from(db, employer_id), now).map(it => it.summary)
 }
 
 export query get(
@@ -105,101 +107,106 @@ export query get(
   claim if db.has_known_employers() and succeeds {
     result.summary.employer_id == employer_id
       and result.summary.month == month
-      and is_right(db, result, now)
+      and is_right(db, Tally { summary: result.summary, charges: charges_on(result.rows) }, now)
+      and every row in result.rows { has_saved_details(db, row) }
   }
 
-  filed = access.viewer(db, user).accepted_from(db, employer_id)
-  all = statements_of(db, employer_id, filed, now)
+  viewer = access.viewer(db, user)
+  all = tallies_of(db, employer_id, viewer.accepted_from(db, employer_id), now)
   prove every it in all {
     if db.has_known_employers() {
-      it.rows.size > 0 and is_line(db, it.rows[0], employer_id, it.summary.month)
+      it.charges.size > 0 and is_line(db, it.charges[0], employer_id, it.summary.month)
     }
   }
 
-  all.first_where(it => it.summary.month == month)
+  tally = all.first_where(it => it.summary.month == month)
     else fail calls.not_found("There's no such statement.")
+  rows = tally.charges.map(charge => row_for(db, viewer, charge.id))
+  prove if db.has_known_employers() { identical(charges_on(rows), tally.charges) }
+  Statement { summary: tally.summary, rows }
 }
 
-// `month` is the one in which the correction was accepted.
-data Line { month: YearMonth, row: Row }
+fn row_for(db: State, viewer: Viewer, id: Id) -> Row {
+  var saved = viewer.find(db, id) else panic("the viewer has just listed it")
+  saved.details.note = ""
+  corrections.row(db, id, saved)
+}
 
-fn statements_of(
-  db: State,
-  employer_id: Str,
-  filed: [(Id, Correction)],
-  now: Moment,
-) -> List<Statement> {
-  spec is_whole = access.lists_just(db, filed, id => state.was_accepted_from(db, id, employer_id))
+// All that's kept of a correction while they're added up, since whole rows wouldn't fit in a
+// request's memory.
+data Charge { id: Id, quote: Quote? }
+
+data Tally { summary: Summary, charges: List<Charge> }
+
+// `month` is the one in which the correction was accepted.
+data Line { month: YearMonth, charge: Charge }
+
+fn tallies_of(db: State, employer_id: Str, filed: [(Id, Settlement)], now: Moment) -> List<Tally> {
+  spec is_whole = access.lists_accepted(db, filed, employer_id)
   claim if filed.is_empty() { result.is_empty() }
   claim every j in 0..result.size {
     every i in 0..j { result[i].summary.month != result[j].summary.month }
   }
 
-  claim every statement in result { statement.summary.employer_id == employer_id }
+  claim every tally in result { tally.summary.employer_id == employer_id }
   claim if is_whole {
-    every statement in result { is_right(db, statement, now) }
+    every tally in result { is_right(db, tally, now) }
   }
 
   claim if is_whole {
     every id: Id {
       if id.employer_id == employer_id and billed_in(db, id) is some(month) {
-        any statement in result { statement.summary.month == month }
+        any tally in result { tally.summary.month == month }
       }
     }
   }
 
-  lines = lines_of(db, filed)
+  lines = lines_of(filed)
+  prove if is_whole { are_lines_of(db, employer_id, lines) }
   by_month = lines.group_by(line => line.month)
-  statements = by_month.map(
-    (month, group) => statement_for(db, employer_id, month, group.map(line => line.row), now)
+  tallies = by_month.map(
+    (month, group) => tally_for(db, employer_id, month, group.map(line => line.charge), now)
   )
 
-  prove every statement in statements {
-    statement.summary.employer_id == employer_id
-      and adds_up(statement, now)
-      and not statement.rows.is_empty()
-      and identical(statement.rows, rows_in(lines, statement.summary.month))
+  prove every tally in tallies {
+    tally.summary.employer_id == employer_id
+      and adds_up(tally, now)
+      and not tally.charges.is_empty()
+      and identical(tally.charges, charges_in(lines, tally.summary.month))
   }
 
-  prove every statement in statements {
-    if are_lines_of(db, employer_id, lines) { is_right(db, statement, now) }
+  prove every tally in tallies {
+    if are_lines_of(db, employer_id, lines) { is_right(db, tally, now) }
   } by {
-    month_is_right(db, lines, statement, now)
+    month_is_right(db, lines, tally, now)
   }
 
   prove every month, _ in by_month {
-    any statement in statements { statement.summary.month == month }
+    any tally in tallies { tally.summary.month == month }
   }
 
   prove every line in lines {
-    any statement in statements { statement.summary.month == line.month }
+    any tally in tallies { tally.summary.month == line.month }
   }
 
-  statements
+  tallies
 }
 
-fn lines_of(db: State, filed: [(Id, Correction)]) -> List<Line> {
-  claim if filed.is_empty() { result.is_empty() }
-  claim every employer_id: Text {
-    if access.lists_just(db, filed, id => state.was_accepted_from(db, id, employer_id)) {
-      are_lines_of(db, employer_id, result)
-    }
-  }
-
-  filed.filter_map(((id, saved)) => {
-    :accepted(settlement) = saved.status else return none
-    Line { month: months.containing(settlement.accepted_at), row: corrections.row(db, id, saved) }
+fn lines_of(filed: [(Id, Settlement)]) -> List<Line> {
+  filed.map(((id, settlement)) => Line {
+    month: months.containing(settlement.accepted_at),
+    charge: Charge { id, quote: settlement.quote },
   })
 }
 
-fn statement_for(
+fn tally_for(
   db: State,
   employer_id: Str,
   month: YearMonth,
-  take rows: List<Row>,
+  take charges: List<Charge>,
   now: Moment,
-) -> Statement {
-  claim identical(result.rows, rows)
+) -> Tally {
+  claim identical(result.charges, charges)
     and result.summary.employer_id == employer_id
     and result.summary.month == month
   claim adds_up(result, now)
@@ -209,9 +216,9 @@ fn statement_for(
     employer: employers.name_of(db, employer_id),
     month,
     is_final: month < months.containing(now),
-    count: rows.size,
-    total: costing.total(rows.filter_map(row => row.quote?.cost)),
+    count: charges.size,
+    total: costing.total(charges.filter_map(charge => charge.quote?.cost)),
   }
 
-  Statement { summary, rows }
+  Tally { summary, charges }
 }
