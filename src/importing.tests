@@ -95,6 +95,23 @@ test "prices to import are charted in the order of their months" with scenarios,
   })
 }
 
+test "each imported price that's far from the nearest month's is warned of, and can be saved"
+    with scenarios, test_tabs {
+  play(() => {
+    admin = signed_in("admin")
+    admin.send(Server.prices.add(month("2026-09"), 20))
+    tab = admin.open_tab("/prices/import")
+    tab.type("Rows to import", "month,price\n2026-10,25\n2026-11,20.50\n2026-12,2.10\n2027-01,21")
+    expect tab.texts(css(".alert.warning li")) == [
+      "$2.1000 for December 2026 is over 25% away from $20.5000, the price for November 2026.",
+      "$21.0000 for January 2027 is over 25% away from $2.1000, the price for December 2026.",
+    ]
+
+    tab.click("Import 4 prices")
+    expect admin.send(Server.prices.list()).rows.map(row => row.price) == [20, 25, 20.5, 2.1, 21]
+  })
+}
+
 test "a row that's listed twice is first told of what else is wrong with it" with scenarios {
   play(() => {
     early = missed("M1", "2027-03", 1)
