@@ -1,3 +1,4 @@
+import random
 import test_tabs { css }
 import server/scenarios { wait }
 import ./account { joined, signed_in }
@@ -181,4 +182,66 @@ test "the chart shades what's above the first price, and its dot follows the poi
     tab.hover(css(".dot + .strip + .strip"))
     expect tab.attribute(css(".dot"), "style") == "left: 25%; top: 100%;"
   })
+}
+
+// The month that this price should be warned of against. It steps outward, earlier month first.
+fn far_neighbor(prices: Map<YearMonth, Price>, when: YearMonth, price: Price) -> MonthlyPrice? {
+  for step in List.filled_by(11, i => i + 1).flat_map(distance => [-distance, distance]) {
+    other = when.plus_months(step) else never
+    usual = prices.get(other) else continue
+    is_far = price * 100 > usual * 125 or price * 100 < usual * 75
+    return if is_far { MonthlyPrice { month: other, price: usual } } else { none }
+  }
+
+  none
+}
+
+test "however a price is entered, it's warned of just when it's far from the nearest month's" (
+  seed: u16,
+) with scenarios, test_tabs {
+  set_time_limit(5m)
+  play(() => {
+    admin = signed_in("admin")
+    choices: List<Price> = [5.9999, 6, 8, 10, 10.0001, 12.5]
+    var rng = random.new(seed), saved = Map<YearMonth, Price>(), all = Map<YearMonth, Price>()
+    var lines = List<Text>()
+    for when in month("2026-01").through(month("2026-12")) {
+      (price, place) = (choices[rng.below(choices.size)], rng.below(7))
+      if place > 3 { continue }
+
+      // It's saved, or in the file, or both, or in the file twice.
+      all[when] = price
+      if place is 0 | 2 { saved[when] = price }
+      for _ in 0..[0, 1, 1, 2][place] { lines.push("{when},{price}") }
+    }
+
+    admin.send(Server.prices.add_batch(saved.map((when, price) => MonthlyPrice {
+      month: when,
+      price,
+    })))
+
+    added = all.keys().filter(when => not saved.has(when))
+    rng.shuffle(edit lines)
+    tab = admin.open_tab("/prices/import")
+    tab.type("Rows to import", "month,price\n{lines.join("\n")}")
+    expect tab.texts(css(".alert.warning li")) == added.filter_map(when => {
+      price = all.get(when) else never
+      "${price} for {months.name(when)} is {away_from(try far_neighbor(all, when, price))}"
+    })
+
+    tab.visit("/prices")
+    tab.click("Enter a price")
+    for when in added {
+      price = all.get(when) else never
+      tab.type("Month", "{when}")
+      tab.type("Unit price", "{price}")
+      expect tab.texts(css("dialog .alert.warning")).first()
+        == far_neighbor(saved, when, price)
+          .map(it => "That's {away_from(it)} Check it before you save.")
+    }
+  })
+}
+
+fn away_from(usual: MonthlyPrice) -> Text {
+  "over 25% away from ${usual.price}, the price for {months.name(usual.month)}."
 }
