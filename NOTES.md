@@ -54,6 +54,6 @@ The brief leaves these open. Each has the answer that the app gives today.
 - In a file that's separated by commas, a comma outside quotes always ends a cell. So `1,250.00` before a missing note is read as $1 and a note, as the preview shows.
 - A search has up to 200 characters.
 - The forms offer the last 30 years of months. An import can name older ones.
-- A typed price that's over 25% from the nearest month's gets a warning, and can still be saved. An imported one is only charted.
+- A price that's over 25% from the nearest other month's gets a warning, and can still be saved. Of two months that are as near, the earlier counts. An import's preview lists each such price that it would add, and its nearest month may be saved or in the file.
 - A correction is on the statement for the month in which it was accepted.
 - An employer can be renamed, but not removed. No two have the same name.

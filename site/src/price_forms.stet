@@ -2,8 +2,10 @@
 import editing { Draft }
 import time { YearMonth }
 import widgets/dialog
+import ../../share/entries { MonthlyPrice }
 import ../../share/money { Price }
 import ../../share/months
+import ../../share/price_jumps
 import ../../src/prices { PriceRow }
 import ./figures { unit_price }
 import ./layout { Field, FormButtons }
@@ -67,21 +69,19 @@ pub view ChangePriceDialog(row: PriceRow, on.close) {
   </dialog.Dialog>
 }
 
-// An acceptance can't be undone, so this points out a likely slip before it's saved.
 view JumpWarning(month: YearMonth?, price: Price?) {
   live list = Server.prices.list()
 
-  when = month else return
-  typed = price else return
-  others = (@list?.rows else return).filter(row => row.month != when)
-  nearest = others.min_by(row => row.month.months_until(when).abs()) else return
-  (usual, quarter) = (nearest.price.units, nearest.price.units / 4)
+  typed = MonthlyPrice { month: month else return, price: price else return }
+  saved = (@list?.rows else return).map(row => MonthlyPrice { month: row.month, price: row.price })
 
-  if not (usual - quarter <= typed.units <= usual + quarter) {
-    <p class="alert warning">
-      "That's over 25% away from {unit_price(nearest.price)}, the price for {months.name(nearest.month)}. Check it before you save."
-    </p>
+  if price_jumps.far_neighbor(typed, saved) is some(neighbor) {
+    <p class="alert warning">"That's {away_from(neighbor)}. Check it before you save."</p>
   }
+}
+
+pub fn away_from(neighbor: MonthlyPrice) -> Text {
+  "over 25% away from {unit_price(neighbor.price)}, the price for {months.name(neighbor.month)}"
 }
 
 // Enters a missing price from the screen that needs it.
