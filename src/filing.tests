@@ -2,8 +2,8 @@ import test_tabs { BrowserTab, css }
 import server/scenarios { anonymous, wait }
 import ./account { joined, signed_in }
 import ./helpers {
-  accepting, case_file, hand_in, handing_in, missed, open_correction, preview, returning,
-  set_up_plan,
+  accepting, case_file, hand_in, handing_in, importing, missed, open_correction, preview, returning,
+  set_up_january, set_up_plan,
 }
 import ./main { play }
 import ./employers
@@ -58,6 +58,32 @@ test "an accepted correction can't be amended or withdrawn, or handed in again b
     expect ann.send(handing_in(ann, details)) fails e
       and e.message.contains("mark this one as a further amount")
     expect ann.send(handing_in(ann, Details { ..details, is_further: true })).number == 2
+  })
+}
+
+test "a further amount needs an accepted correction for that employer, member and month"
+    with scenarios {
+  play(() => {
+    ((admin, ann), bo) = (set_up_january(), clerk_of("Bakery", "bo"))
+    further = Details { ..missed("M1", "2026-03", 50), is_further: true }
+    refusal =
+      "Member M1 has no accepted correction for March 2026, so this can't be a further amount."
+    expect ann.send(handing_in(ann, further)) fails e and e.message == refusal
+    withdrawn = hand_in(ann, "M1", "2026-03", 100)
+    ann.send(Server.filing.withdraw(Seen.of(preview(ann, withdrawn).version)))
+    expect ann.send(handing_in(ann, further)) fails e and e.message == refusal
+    admin.send(accepting(admin, [hand_in(bo, "M1", "2026-03", 100)]))
+    expect ann.send(handing_in(ann, further)) fails e and e.message == refusal
+    expect ann.send(importing(ann, [further])) fails e and e.message == refusal
+
+    admin.send(accepting(admin, [hand_in(ann, "M1", "2026-03", 100)]))
+    id = ann.send(handing_in(ann, further))
+    unmarked = missed("M1", "2026-02", 50)
+    still_marked = Edit.of(further, Details { ..unmarked, is_further: true })
+    expect ann.send(Server.filing.amend(id.employer_id, id.number, still_marked)) fails e
+      and e.message == refusal.replace("March", "February")
+    expect ann.send(Server.filing.amend(id.employer_id, id.number, Edit.of(further, unmarked)))
+      == unmarked
   })
 }
 
