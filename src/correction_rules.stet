@@ -94,6 +94,17 @@ fn keep_correction_rules(before: State, after: State, edit tx: saved_state.Tx) {
     }),
   )
   proved require kept_allowance
+
+  // Nor is this, so that one which an earlier release saved can still be closed or returned.
+  kept_further = tx.keeps_rule(
+    "a further amount is only handed in on top of an accepted correction",
+    all_edits(before, after, (id, _, now) => {
+      now.status is not :waiting
+        or not now.details.is_further
+        or has_accepted(before, id.employer_id, now.details)
+    }),
+  )
+  proved require kept_further
 }
 
 // Tests each correction that was added or edited.
@@ -133,6 +144,32 @@ fn is_saved_price(db: State, quoted: QuotedPrice, month: YearMonth) -> Bool {
 fn is_at_newest_price(db: State, saved: Correction) -> Bool {
   :accepted(settlement) = saved.status else return true
   db.prices.all().reversed().limit(1).keys().first() == settlement.quote.now.month
+}
+
+fn has_accepted(db: State, employer_id: Str, details: Details) -> Bool {
+  claim result == db.has_charged_for(employer_id, details)
+
+  (member, month) = (details.member(), details.month)
+  ids = db.corrections.all_with_key(it => it.month, (employer_id, copy member, month)).keys()
+  spec indexed = db.corrections.rows_with(it => it.month, (employer_id, member, month))
+  prove every id in ids { stands_for(db, id, employer_id, member, month) }
+  prove every id: Id {
+    if stands_for(db, id, employer_id, member, month) { indexed.has(id) }
+  }
+
+  prove every id: Id {
+    if indexed.has(id) { ids.has(id) }
+  }
+
+  ids.any(id => opened(db.corrections.get(id))?.status is some(:accepted(_)))
+}
+
+// The employer has an accepted correction for that member and month.
+pub spec fn State.has_charged_for(self, employer_id: Str, details: Details) -> Bool {
+  any id: Id {
+    stands_for(self, id, employer_id, details.member(), details.month)
+      and saved_at(self, id)?.status is some(:accepted(_))
+  }
 }
 
 fn is_billed_before(saved: Correction?, month: YearMonth) -> Bool {

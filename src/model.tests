@@ -53,7 +53,7 @@ fn Model.allows(self, id: Id, details: Details) -> Bool {
 
   details.month < @this_month
     and not rivals.any(other => other.is_open())
-    and (details.is_further or not rivals.any(other => other.stage is :accepted))
+    and details.is_further == rivals.any(other => other.stage is :accepted)
 }
 
 // This and `accept` return whether they did it.
@@ -112,7 +112,12 @@ fn any_details(edit rng: Rng, model: Model) -> Details {
   numbers: List<MemberNumber> = ["M1", "m1", "M01", "M2", "7", "007"]
   amount = Amount.of(Usd.units(1 + rng.below(50_000))) else never
   plain = missed(numbers[rng.below(numbers.size)], "{any_month(edit rng, model)}", amount)
-  Details { ..plain, is_further: rng.below(4) == 0 }
+  if model.filed.is_empty() or rng.below(4) > 0 {
+    return Details { ..plain, is_further: rng.below(6) == 0 }
+  }
+
+  // This is a further amount for one that either employer has, at any stage.
+  Details { ..model.filed[rng.below(model.filed.size)].details, missed: amount, is_further: true }
 }
 
 fn set_a_price(edit rng: Rng, edit model: Model, admin: TestClient) {

@@ -10,7 +10,7 @@ import server/private_rows { Private }
 import server/saved_state
 import server/store
 import ../share/costing
-import ../share/entries { Name }
+import ../share/entries { Details, Name }
 import ../share/money { Price }
 import ../share/months
 import ./correction { Correction, Id, QuotedPrice, Settlement, Stamp }

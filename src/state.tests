@@ -1,6 +1,5 @@
 // These tests break each rule in `State.rules` on purpose. The mutations never do, so nothing else
 // would notice if a rule were weakened or removed.
-import ../share/entries { Details }
 import ../share/money { Usd }
 import ./correction { Event, Quote, QuotedPrice, Status, Step }
 import ./helpers { missed, month }
@@ -313,9 +312,46 @@ test "a repeat of an accepted correction has to be marked as a further amount" {
   }) is none
 }
 
+test "a further amount is only handed in on top of an accepted correction" {
+  rule = "a further amount is only handed in on top of an accepted correction"
+  baseless =
+    each(missed("M9", "2027-01", 5), missed("M1", "2027-02", 5), missed("M0", "2027-01", 5))
+  expect broken_by("ann", each(1, 4), it => {
+    it.details = Details { ..baseless, is_further: true }
+  }) == rule
+
+  further = Correction(Details { ..missed("M1", "2027-01", 5), is_further: true }, stamp_by("bo"))
+  expect broken_rule("bo", db => db.add(Id { employer_id: "bakery", number: 1 }, further)) == rule
+}
+
 test "not even a further amount can be open beside a correction that's been returned" {
-  further = Details { ..missed("M2", "2027-01", 5), is_further: true }
-  expect broken_by("ann", 4, it => { it.details = further }) == repeat_rule
+  further = Correction(Details { ..missed("M1", "2027-01", 5), is_further: true }, stamp_by("ann"))
+  var before = sample_state(), returned = copy further
+  returned.move_to(:returned("Why?"), stamp_by("admin"))
+  before.save(mill(3), returned)
+  var after = copy before, tx = saved_state.fake_tx("ann", march_first, Role.clerk.rank())
+  after.add(mill(4), further)
+  saved_state.run_rules(before, after, edit tx)
+  expect tx.broken_rule?.text() == repeat_rule
+}
+
+test "a further amount that was saved with nothing before it can be accepted, returned or withdrawn" {
+  var before = sample_state()
+  var saved =
+    Correction(Details { ..missed("M9", "2027-01", 100), is_further: true }, stamp_by("ann"))
+  before.add(mill(4), saved)
+  status: Status = each(accepted(12, 20), :returned("Why?"), :withdrawn)
+  (user_id, role) = if status is :withdrawn {
+    ("ann", Role.clerk)
+  } else {
+    ("admin", Role.administrator)
+  }
+
+  var after = copy before, tx = saved_state.fake_tx(user_id, march_first, role.rank())
+  saved.move_to(status, stamp_by(user_id))
+  after.save_accepted(mill(4), saved)
+  saved_state.run_rules(before, after, edit tx)
+  expect all_stand_together(before) and tx.broken_rule is none
 }
 
 test "saved rows are refused if they charge twice for one member and month" {
