@@ -6,7 +6,11 @@ import ./entries { MonthlyPrice }
 pub fn far_neighbor(new: MonthlyPrice, prices: [MonthlyPrice]) -> MonthlyPrice? {
   others = prices.filter(it => it.month != new.month)
   nearest = try others.min_by(it => (it.month.months_until(new.month).abs(), it.month))
-  if 4 * (new.price.units - nearest.price.units).abs() > nearest.price.units { nearest } else { none }
+  if 4 * (new.price.units - nearest.price.units).abs() > nearest.price.units {
+    nearest
+  } else {
+    none
+  }
 }
 
 pub data Jump { new: MonthlyPrice, neighbor: MonthlyPrice }

@@ -55,7 +55,9 @@ view JumpWarnings(jumps: List<Jump>) {
       <strong>"Check these prices before you import them."</strong>
       <ul>
         for jump in jumps key "{jump.new.month}" {
-          <li>"{unit_price(jump.new.price)} for {months.name(jump.new.month)} is {away_from(jump.neighbor)}."</li>
+          <li>
+            "{unit_price(jump.new.price)} for {months.name(jump.new.month)} is {away_from(jump.neighbor)}."
+          </li>
         }
       </ul>
     </div>
