@@ -11,7 +11,6 @@ The brief leaves these open. Each has the answer that the app gives today.
 6. **Which currency and time zone?** US dollars, and months begin and end in UTC.
 8. **Should a past statement keep its employer's old name?** It doesn't. An employer that's renamed has the new name on every statement, though the sums stay. Keeping it would mean saving the name with each acceptance.
 9. **When is a statement final?** When the server's clock passes the month's end. If the clock is then set back before a later month has a price, that statement can still grow. Calling it final only once a later month has a price would close that. If the clock runs ahead and a month gets its price early, nothing can be accepted until that month.
-11. **Can a correction be a "further amount" when nothing has been accepted for its member and month?** Yes, and its screen still says that it's on top of an accepted one. Refusing it would catch a mistyped member or month, but also a further amount on a sum that was settled outside the app.
 12. **What if an amendment crosses with a return?** The amendment is saved, and the correction is waiting again, though its clerk may not have seen the reason. That's still in its history. The amendment could be refused instead.
 13. **Can someone accept a correction that they handed in?** Yes, if they've since been made an administrator. Refusing that could leave a plan with one administrator unable to accept it.
 
@@ -35,6 +34,7 @@ The brief leaves these open. Each has the answer that the app gives today.
 - No correction is ever deleted, and each change adds a line to its history that says what happened.
 - An employer never has two open corrections for the same member and month.
 - An employer is never charged twice for one member's month, in whatever case or with whatever leading zeros the number is typed, unless the second is marked as a further amount.
+- A correction is only handed in or amended as a further amount if its employer has an accepted one for that member and month.
 - No employer hands in more than 50,000 corrections in a calendar month. Each counts in the month in which it was first handed in, whatever became of it.
 - No price is ever removed, and each change to one is counted.
 - No month gets a price before it has begun.
@@ -49,6 +49,7 @@ The brief leaves these open. Each has the answer that the app gives today.
 - A member's number has up to 20 letters, digits or hyphens. Case doesn't matter, and nor do leading zeros if it's all digits. That goes for searches and the form's suggestions too. Each correction shows its number as it was typed.
 - An import has up to 500 rows, and is saved whole or not at all. So is an acceptance of several corrections.
 - A form or import that would pass the month's limit is refused whole, and told how many are left. The import's preview says so at the first line that doesn't fit. Amending, withdrawing, returning and accepting go on at the limit.
+- A further amount that was saved with no accepted correction before it can still be accepted, returned or withdrawn. Amending it is refused while it's so marked, even if nothing changes.
 - An import can't hand in a further amount, or change a saved price. Those are done one at a time.
 - An import refuses what could be misread, such as 12,50, 1.2E+05 or 03/04/2026, an amount of 12.500 or a price of 9,125. An amount of 12,500 is in thousands, and a price of 9.125 has decimals.
 - In a file that's separated by commas, a comma outside quotes always ends a cell. So `1,250.00` before a missing note is read as $1 and a note, as the preview shows.

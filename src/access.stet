@@ -191,6 +191,11 @@ pub fn Viewer.rivals(
     lists_just(db, result, id => state.stands_for(db, id, employer_id, member, month))
   }
 
+  claim every (id, saved) in result {
+    state.stands_for(db, id, employer_id, member, month)
+      and identical(state.saved_at(db, id), some(saved))
+  }
+
   if not @may_see(employer_id) { return [] }
 
   rows = db.corrections.all_with_key(it => it.month, (employer_id, member, month)).to_list()

@@ -225,6 +225,7 @@ pub spec fn has_handed_in(
     and employer_id == id.employer_id
     and now.status is :waiting
     and now.details.month < months.containing(by_whom.at)
+    and (not now.details.is_further or before.has_charged_for(id.employer_id, now.details))
     and is_recorded(none, now, by_whom)
     and is_told_truly(none, now)
 }

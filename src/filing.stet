@@ -88,13 +88,19 @@ export mutation amend(
       and db.corrections.differs_only_at((old db).corrections, target)
   }
 
+  claim if succeeds { is_founded(old db, employer_id, result) }
   claim if succeeds and (old db).is_valid() { db.is_valid() }
 
   (viewer, id) = (access.viewer(db, user), Id { employer_id, number })
   var saved = viewer.correction_to_write(db, id)
   corrections.check_open(id, saved)
   details = change.over(saved.details)
-  if details == saved.details and saved.status is :waiting { return details }
+  if details == saved.details and saved.status is :waiting {
+    // There's nothing to save, but an earlier release may have let its mark through.
+    check_further(viewer.rivals(db, employer_id, details.member(), details.month), details)
+    return details
+  }
+
   if saved.history.size >= max_history {
     fail calls.invalid(
       "Correction {number} has been changed too often. Withdraw it, and hand in a new one."
@@ -147,6 +153,7 @@ fn add(edit db: State, viewer: Viewer, details: Details, handed_in: Stamp) -> Id
   claim if succeeds {
     viewer.employer_id == result.employer_id
       and details.month < months.containing(handed_in.at)
+      and is_founded(old db, result.employer_id, details)
       and (old db).corrections.row(result) is none
       and state.saved_at(db, result) == Correction(details, handed_in)
       and db.corrections.differs_only_at((old db).corrections, result)
@@ -177,6 +184,7 @@ fn fail_at_first(found: [Text?]) {
 fn add_all(edit db: State, viewer: Viewer, first: Id, batch: [Details], handed_in: Stamp) {
   proved require viewer.employer_id == first.employer_id
   proved require every details in batch { details.month < months.containing(handed_in.at) }
+  proved require every details in batch { is_founded(db, first.employer_id, details) }
   spec is_safe = (old db).is_valid()
     and (old db).employers.row(first.employer_id) is not none
     and ((old db).corrections.row(first) is not none
@@ -198,6 +206,11 @@ fn add_all(edit db: State, viewer: Viewer, first: Id, batch: [Details], handed_i
     prove state.has_handed_in(old db, db, id, viewer.employer_id, handed_in)
     prove (old db).corrections.row(first) is none
     prove if is_safe { is_in_order(old db, viewer, details, handed_in.at) }
+    prove if is_safe {
+      every earlier in batch[..done] { not is_repeat(earlier, details) }
+    }
+
+    prove if is_safe { (old db).has_room_for(id, Correction(details, handed_in)) }
     prove if is_safe { before.has_room_for(id, Correction(details, handed_in)) }
   }
 }
@@ -211,6 +224,7 @@ fn refusals(db: State, viewer: Viewer, id: Id, batch: [Details], now: Moment) ->
   proved require viewer.employer_id == id.employer_id
   claim if succeeds and (every refusal in result { refusal is none }) {
     (every details in batch { details.month < months.containing(now) })
+      and (every details in batch { is_founded(db, id.employer_id, details) })
       and batch.size <= left_to_hand_in(db, id.employer_id, now)
       and if db.is_valid() and db.corrections.row(id) is none {
         are_in_order(db, viewer, batch, now)
@@ -221,16 +235,22 @@ fn refusals(db: State, viewer: Viewer, id: Id, batch: [Details], now: Moment) ->
     fail calls.invalid("Import up to {max_batch} rows at a time.")
   }
 
-  var found = with_repeats(batch, batch.map(details => refusal_for(db, viewer, id, details, now)))
+  found = with_repeats(batch, batch.map(details => refusal_for(db, viewer, id, details, now)))
+  with_limit(found, left_to_hand_in(db, id.employer_id, now), now)
+}
 
-  // The first row that would pass the limit is told so, whatever else is wrong with it.
-  left = left_to_hand_in(db, id.employer_id, now)
+// The first row that would pass the limit is told so, whatever else is wrong with it.
+fn with_limit(take found: List<Text?>, left: Size, now: Moment) -> List<Text?> {
+  claim if every refusal in result { refusal is none } {
+    (old found).size <= left and every refusal in old found { refusal is none }
+  }
+
   if left < found.size { found[left] = over_the_limit(left, now) }
   found
 }
 
 // An earlier release may have saved more than the limit.
-fn left_to_hand_in(db: State, employer_id: Str, now: Moment) -> Int {
+fn left_to_hand_in(db: State, employer_id: Str, now: Moment) -> Size {
   max(max_per_month - db.count_handed_in(employer_id, months.containing(now)), 0)
 }
 
@@ -277,16 +297,32 @@ fn with_repeats(batch: [Details], take found: List<Text?>) -> List<Text?> {
 
 fn check_details(db: State, viewer: Viewer, id: Id, details: Details, now: Moment) {
   spec waiting = Correction { details, status: :waiting, history: [] }
-  claim if succeeds { details.month < months.containing(now) }
+  claim if succeeds {
+    details.month < months.containing(now) and is_founded(db, id.employer_id, details)
+  }
+
   claim if db.is_valid() and viewer.employer_id == id.employer_id {
-    succeeds == (details.month < months.containing(now) and db.has_room_for(id, waiting))
+    succeeds
+      == (details.month < months.containing(now)
+        and db.has_room_for(id, waiting)
+        and is_founded(db, id.employer_id, details))
   }
 
   if details.month >= months.containing(now) {
     fail calls.invalid("{months.name(details.month)} hasn't ended yet.", field: "month")
   }
 
-  check_beside(viewer.rivals(db, id.employer_id, details.member(), details.month), id, details)
+  rivals = viewer.rivals(db, id.employer_id, details.member(), details.month)
+  check_beside(rivals, id, details)
+  check_further(rivals, details)
+}
+
+fn check_further(rivals: [(Id, Correction)], details: Details) {
+  if details.is_further and not rivals.any(((_, other)) => other.status is :accepted(_)) {
+    fail calls.invalid(
+      "Member {details.member_number} has no accepted correction for {months.name(details.month)}, so this can't be a further amount."
+    )
+  }
 }
 
 fn check_beside(rivals: [(Id, Correction)], id: Id, details: Details) {

@@ -1,13 +1,21 @@
 // What the claims about handing in mean.
 part of filing
 
-// It's for a month that has ended, and clashes with none of its employer's saved corrections.
+// It's for a month that has ended, clashes with none of its employer's saved corrections, and is
+// only marked as a further amount if one of them bears that out.
 spec fn is_in_order(db: State, viewer: Viewer, details: Details, now: Moment) -> Bool {
-  viewer.employer_id is not none and details.month < months.containing(now) and every id: Id {
-    if viewer.employer_id == id.employer_id and state.saved_at(db, id) is some(other) {
-      state.can_both_stand(Correction { details, status: :waiting, history: [] }, other)
+  viewer.employer_id is some(own)
+    and is_founded(db, own, details)
+    and details.month < months.containing(now)
+    and every id: Id {
+      if viewer.employer_id == id.employer_id and state.saved_at(db, id) is some(other) {
+        state.can_both_stand(Correction { details, status: :waiting, history: [] }, other)
+      }
     }
-  }
+}
+
+spec fn is_founded(db: State, employer_id: Str, details: Details) -> Bool {
+  not details.is_further or db.has_charged_for(employer_id, details)
 }
 
 // The batch's rows are saved under the numbers from `first` on, and nothing else has changed.

@@ -210,6 +210,8 @@ pub fn handing_in(
     proof rivals_agree(old a, old b, user, own, details)
   }
 
+  prove identical(from_a, from_b)
+  prove a.is_valid() and b.is_valid()
   proof_only(identical(from_a, from_b) and look_alike(a, b, user))
 }
 
