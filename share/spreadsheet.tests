@@ -49,6 +49,29 @@ test "a number that could mean a thousand times more or less is refused" {
     == ["“9,125” could be thousands or decimals. Write it as 9125 or 9.125."]
 }
 
+test "an amount that a comma may have split into the note is refused" {
+  sheet =
+    corrections("member,name,month,amount,note\nM1,Ida,2026-03,1,250.00\nM1,Ida,2026-03,12,50")
+  advice = "may be one amount. Write the amount with its cents and no comma, as in 1250.00."
+  expect sheet == Sheet {
+    problems: [
+      Problem { line: 2, message: "“1” and the note “250.00” {advice}" },
+      Problem { line: 3, message: "“12” and the note “50” {advice}" },
+    ],
+  }
+}
+
+test "a note is kept apart from the amount where there's no such doubt" {
+  (text, amount, note): (Text, Usd, Text) = each(
+    ("member,name,month,amount,note\nM1,Ida,2026-03,\"1,250.00\",", 1_250, ""),
+    ("member,name,month,amount,note\nM1,Ida,2026-03,100.00,250", 100, "250"),
+    ("member,name,month,amount,note\nM1,Ida,2026-03,100,3 weeks late", 100, "3 weeks late"),
+    ("member;name;month;amount;note\nM1;Ida;2026-03;12;50", 12, "50"),
+  )
+
+  expect corrections(text).rows.map(row => (row.value.missed, row.value.note)) == [(amount, note)]
+}
+
 test "a number that a narrow column has rounded is refused" {
   expect read_amount("1.23E+05") is none and read_price("1E+03") is none
 }
