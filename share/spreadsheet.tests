@@ -113,6 +113,54 @@ test "however an amount is written, it's read rightly or refused" (
   expect sheet.rows.size == 1 or style is :european | :european_plain
 }
 
+test "however an amount is written before a note that's left off, it's read rightly or refused" (
+  drawn: Amount,
+  step: u8,
+  style: Style,
+) {
+  cents = max(drawn.units / Int(10).pow(step % 6), 1)
+  amount = Usd.units(cents - if step >= 128 and cents >= 100 { cents % 100 } else { 0 })
+  cells = "{each("", "$")}{written("{amount}", style, each(0, 2))}"
+  sheet = corrections(
+    each(
+      "member,name,month,amount,note\nM1,Ida,2026-03,{cells}",
+      "Month, Amount, Note, Member, Name\n2026-03, {cells} , M1, Ida",
+    )
+  )
+
+  expect sheet.rows.all(row => row.value.missed == amount)
+  expect sheet.rows.size + sheet.problems.size == 1
+}
+
+test "a note that's a number is only refused after a comma and an amount with no point" {
+  (note, is_number) = each(
+    ("7", true),
+    ("007", true),
+    ("2.5", true),
+    ("250.", true),
+    (".5", true),
+    (" 50 ", true),
+    ("", false),
+    (".", false),
+    ("1.2.3", false),
+    ("-5", false),
+    ("$5", false),
+    ("5 6", false),
+  )
+
+  (amount, separator) = (each("100", "$100", "100.0"), each(",", ";", "\t"))
+  (columns, cells, is_next) = each(
+    ("amount,note,team", "{amount},{note},A", true),
+    ("amount,team,note", "{amount},A,{note}", false),
+    ("note,amount,team", "{note},{amount},A", false),
+  )
+
+  sheet = corrections("member,name,month,{columns}\nM1,Ida,2026-03,{cells}".replace(",", separator))
+  is_refused = is_number and is_next and separator == "," and amount != "100.0"
+  expect sheet.problems.map(it => it.line) == if is_refused { [2] } else { [] }
+  expect sheet.rows.size + sheet.problems.size == 1
+}
+
 // A price that's shown with no decimals is left out, since 1.250 has to mean $1.25.
 test "however a price is written, it's read rightly or refused" (
   drawn: Price,
