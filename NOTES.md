@@ -52,7 +52,7 @@ The brief leaves these open. Each has the answer that the app gives today.
 - A further amount that was saved with no accepted correction before it can still be accepted, returned or withdrawn. Amending it is refused while it's so marked, even if nothing changes.
 - An import can't hand in a further amount, or change a saved price. Those are done one at a time.
 - An import refuses what could be misread, such as 12,50, 1.2E+05 or 03/04/2026, an amount of 12.500 or a price of 9,125. An amount of 12,500 is in thousands, and a price of 9.125 has decimals.
-- In a file that's separated by commas, a comma outside quotes always ends a cell. So `1,250.00` before a missing note is read as $1 and a note, as the preview shows.
+- In a file that's separated by commas, a comma outside quotes always ends a cell. So where the note comes straight after the amount, a row is refused if its amount has no decimal point and its note is only digits, with or without one point. README.md gives the limit of that rule.
 - A search has up to 200 characters.
 - The forms offer the last 30 years of months. An import can name older ones.
 - A price that's over 25% from the nearest other month's gets a warning, and can still be saved. Of two months that are as near, the earlier counts. An import's preview lists each such price that it would add, and its nearest month may be saved or in the file.

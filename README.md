@@ -4,6 +4,11 @@ A web app for late pension contributions, written in Stet. An employer's payroll
 
 NOTES.md has the rules, and the questions that the brief left open. The app doesn't record payments.
 
+## Amounts with commas
+In a file that's separated by commas, `1,250.00` without quotes is two cells. If the note comes straight after the amount, an import refuses a row whose amount has no decimal point and whose note is only digits, with or without one point. Write the amount with its cents and no comma, as in `1250.00`.
+
+That rule has a limit. It also refuses a real $100 with the note "250", until that's written as `100.00`. And it doesn't catch a split into any other column, or into a note with more in it, such as `1,250.00 late`. Those are still read as $1, so check the preview. Nor does it apply to a file of prices, or to one with another separator.
+
 ## Starting it
 
     ADMIN_EMAIL=you@example.com ADMIN_PASSWORD=… stet run --watch

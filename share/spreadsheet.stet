@@ -12,7 +12,7 @@ pub data Problem { key line: Int, message: Text }
 pub data Sheet<T: Owned> { rows: List<Row<T>> = [], problems: List<Problem> = [] }
 
 pub fn corrections(text: Str) -> Sheet<Details> {
-  read(text, ["member", "name", "month", "amount"], reader => Details {
+  read(text, ["member", "name", "month", "amount"], (reader, separator) => Details {
     member_number: cell(
       reader,
       "member",
@@ -21,13 +21,13 @@ pub fn corrections(text: Str) -> Sheet<Details> {
     ),
     member_name: cell(reader, "name", "a name of up to 100 characters", it => Name.of(it)),
     month: cell(reader, "month", "a month, such as 2026-03", read_month),
-    missed: number_cell(reader, "amount", '.', "an amount from $0.01 to $1,000,000", read_amount),
+    missed: amount_cell(reader, separator),
     note: cell(reader, "note", "a note of up to 500 characters", it => Note.of(it)),
   })
 }
 
 pub fn prices(text: Str) -> Sheet<MonthlyPrice> {
-  read(text, ["month", "price"], reader => MonthlyPrice {
+  read(text, ["month", "price"], (reader, _) => MonthlyPrice {
     month: cell(reader, "month", "a month, such as 2026-03", read_month),
     price: number_cell(
       reader,
@@ -42,7 +42,7 @@ pub fn prices(text: Str) -> Sheet<MonthlyPrice> {
 fn read<T: Owned>(
   text: Str,
   columns: [Str],
-  read_row: fn(csv.Reader) -> T fails Problem,
+  read_row: fn(csv.Reader, csv.Separator) -> T fails Problem,
 ) -> Sheet<T> {
   if text.is_blank() { return Sheet {} }
   read_rows(text, columns, read_row) catch e {
@@ -53,9 +53,10 @@ fn read<T: Owned>(
 fn read_rows<T: Owned>(
   text: Str,
   columns: [Str],
-  read_row: fn(csv.Reader) -> T fails Problem,
+  read_row: fn(csv.Reader, csv.Separator) -> T fails Problem,
 ) -> Sheet<T> {
-  var reader = csv.named_reader(text, csv.guess_separator(text))
+  separator = csv.guess_separator(text)
+  var reader = csv.named_reader(text, separator)
   reader.rename_columns(name => name.trim().lower_ascii())
   if not columns.all(column => reader.names.any(name => name == column)) {
     return Sheet {
@@ -76,7 +77,7 @@ fn read_rows<T: Owned>(
       }
     }
 
-    value = read_row(reader) catch problem {
+    value = read_row(reader, separator) catch problem {
       sheet.problems.push(problem)
       continue
     }
@@ -87,9 +88,11 @@ fn read_rows<T: Owned>(
   sheet
 }
 
+fn text_in(reader: csv.Reader, column: Str) -> Text { unicode.trim(reader.get(column) else "") }
+
 fn cell<T: Owned>(reader: csv.Reader, column: Str, wanted: Str, parse: fn(Str) -> T?) -> T
     fails Problem {
-  text = unicode.trim(reader.get(column) else "")
+  text = text_in(reader, column)
   parse(text)
     else fail Problem { line: reader.line, message: "“{text.first_bytes(40)}” isn't {wanted}." }
 }
@@ -104,7 +107,7 @@ fn number_cell<T: Owned>(
   parse: fn(Str) -> T?,
 ) -> T fails Problem {
   value = cell(reader, column, wanted, parse)
-  text = unicode.trim(reader.get(column) else "")
+  text = text_in(reader, column)
   (whole, some(last)) = (text.strip_prefix("$") else text).cut(doubtful) else return value
   if 1 <= whole.size <= 3 and last.size == 3 {
     decimals = last.strip_suffix("0") else last
@@ -115,6 +118,28 @@ fn number_cell<T: Owned>(
   }
 
   value
+}
+
+// In a row that leaves off its note, the comma in 1,250.00 makes an amount of 1 and a note of
+// 250.00.
+fn amount_cell(reader: csv.Reader, separator: csv.Separator) -> Amount fails Problem {
+  (amount, note) = (text_in(reader, "amount"), text_in(reader, "note"))
+  is_note_next = reader.names.find("note") == reader.names.find("amount").map(at => at + 1)
+  if separator == ',' and is_note_next and not amount.has('.') and is_bare_number(note) {
+    fail Problem {
+      line: reader.line,
+      message: "“{amount.first_bytes(40)}” and the note “{note.first_bytes(40)}” may be one amount. Write the amount with its cents and no comma, as in 1250.00.",
+    }
+  }
+
+  number_cell(reader, "amount", '.', "an amount from $0.01 to $1,000,000", read_amount)
+}
+
+// It's only digits, with or without one point.
+fn is_bare_number(text: Str) -> Bool {
+  (whole, fraction) = text.cut('.')
+  digits = "{whole}{fraction else ""}"
+  not digits.is_empty() and digits.bytes.all(byte => byte.is_digit())
 }
 
 // A spreadsheet often turns a month into a date, or into its name.
