@@ -1,18 +1,24 @@
 # Notes
 
 ## Open questions
-The brief leaves these open. Each has the answer that the app gives today.
+Each has the answer that the app gives today.
 
-1. **Which price is "today's"?** This calendar month's. Until that has been entered, estimates use the newest price there is, and nothing can be accepted, since an old price could cost a member their growth for good.
-2. **Are the missed units rounded?** No. They're shown to four places, but the cost comes from the exact fraction, and only that cost is rounded, upward, for each correction.
-3. **Which price mustn't change after the preview?** Neither today's nor the missed month's. One that's changed and then changed back counts as changed.
-4. **Can a member have two corrections for one month?** Not two open ones from the same employer. Once one is accepted, the clerk may add another by saying that it's a further amount.
-5. **What if a price turns out to be wrong after an acceptance?** The price can be mended, but the sum stays fixed. There's no way to reverse an acceptance.
-6. **Which currency and time zone?** US dollars, and months begin and end in UTC.
-8. **Should a past statement keep its employer's old name?** It doesn't. An employer that's renamed has the new name on every statement, though the sums stay. Keeping it would mean saving the name with each acceptance.
-9. **When is a statement final?** When the server's clock passes the month's end. If the clock is then set back before a later month has a price, that statement can still grow. Calling it final only once a later month has a price would close that. If the clock runs ahead and a month gets its price early, nothing can be accepted until that month.
-12. **What if an amendment crosses with a return?** The amendment is saved, and the correction is waiting again, though its clerk may not have seen the reason. That's still in its history. The amendment could be refused instead.
-13. **Can someone accept a correction that they handed in?** Yes, if they've since been made an administrator. Refusing that could leave a plan with one administrator unable to accept it.
+1. **Should an employer's corrections be limited over all time too?** They aren't. A clerk who used the whole limit each month could stop the administrator's list from sorting by name in two months, and from opening at all in about a year and a half.
+2. **Should saved data open if 007 and 7 are both open for one month, and one is marked as a further amount?** It doesn't, since a member never has two open corrections for a month. One has to be withdrawn first, as README.md says.
+
+### Decided by the owner
+- Today's price is this calendar month's. Until that has been entered, estimates use the newest price there is, and nothing can be accepted, since an old price could cost a member their growth for good.
+- The missed units aren't rounded. They're shown to four places, but the cost comes from the exact fraction, and only that cost is rounded, upward, for each correction.
+- Neither today's price nor the missed month's may change after the preview. One that's changed and then changed back counts as changed.
+- Once a member's correction for a month is accepted, the clerk may add another by saying that it's a further amount.
+- A wrong price can be mended, but an accepted sum is never changed or reversed.
+- Sums are in US dollars, and months begin and end in UTC.
+- There's no list of members. A clerk gives a member's number and name, and the administrator checks them.
+- An employer that's renamed has the new name on every statement, though the sums stay.
+- A statement is final when the server's clock passes the month's end. If the clock is then set back before a later month has a price, that statement can still grow. If the clock runs ahead and a month gets its price early, nothing can be accepted until that month.
+- An amendment that crosses with a return is saved, and the correction is waiting again, though its clerk may not have seen the reason. That's still in its history.
+- Someone who has since been made an administrator can accept a correction that they handed in.
+- The privacy proof may list its routes by hand.
 
 ## Rules that always hold
 ### Who may see and do what

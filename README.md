@@ -2,7 +2,7 @@
 
 A web app for late pension contributions, written in Stet. An employer's payroll clerk hands in corrections, by a form or from a spreadsheet. The app works out the fund units that each missed amount would have bought, and what those cost now. The plan's administrator enters the monthly prices, and accepts or returns each correction. Each employer gets a monthly statement, with the shortfall and the lost growth apart.
 
-NOTES.md has the rules, and the questions that the brief left open. The app doesn't record payments.
+NOTES.md has the rules, and the answers to what the brief left open. The app doesn't record payments.
 
 ## Amounts with commas
 In a file that's separated by commas, `1,250.00` without quotes is two cells. If the note comes straight after the amount, an import refuses a row whose amount has no decimal point and whose note is only digits, with or without one point. Write the amount with its cents and no comma, as in `1250.00`.
@@ -28,7 +28,9 @@ Open http://127.0.0.1:8081 and sign in. Enter some prices, including this month'
 - Acceptance fixes just that sum, at the prices that are saved for the missed month and for this one. It records those months, and the time at which it's made. Whatever the clock says, it's never at an older month's price than the newest there is.
 - A correction that's accepted or withdrawn never changes. None is deleted or moved to another employer.
 - No correction is added to a past month's statement, or changed on one. That goes by the server's clock, so it doesn't hold if the clock is set back into that month before a later one has a price.
-- An employer never has two open corrections for a member and month. Once one is accepted, a repeat can't be handed in or accepted unless it's marked as a further amount. A release won't start on saved rows that break this.
+- An employer never has two open corrections for a member and month. Once one is accepted, a repeat can't be handed in or accepted unless it's marked as a further amount. Two numbers name one member just when they differ only in case, or are all digits and differ only in leading zeros (share/entries.stet). A release won't start on saved rows that break this.
+- A correction is only handed in or amended as a further amount if its employer has an accepted one for that member and month.
+- No employer hands in more than 50,000 corrections in a month. Each counts in the month in which it was first handed in, whatever became of it.
 - Only an employer's own clerks write its corrections, and only for months that have ended.
 - Only an administrator accepts or returns one, only while it's waiting, and without altering what was handed in.
 - Each change to a correction adds a line to its history, which truly says what happened, who did it and when. Earlier lines never change, and one with 50 lines isn't amended again.
@@ -42,14 +44,14 @@ Open http://127.0.0.1:8081 and sign in. Enter some prices, including this month'
 
 **The other changes** (src/filing.stet, src/review.stet and src/prices.stet):
 - Handing in, importing, amending, withdrawing, returning and entering a price each save what was asked for. A correction is filed under the employer that the call names. That the page names the one that its form was opened for is only tested.
-- A single correction that's in order isn't refused, and nor is a month's first price. That the others aren't refused is only tested.
+- A single correction that's in order isn't refused while its employer is under the month's limit, and nor is a month's first price. That the others aren't refused is only tested.
 
 **What's shown** (src/statements.stet and src/quotes.stet):
 - Each accepted sum is on exactly one statement: its employer's, for the month in which it was accepted. A statement has nothing else, and its count and totals are those of its rows.
 - An open correction's estimate is worked out at the newest price. That the list and the correction's screen show that estimate is only tested.
 
 **Employers are kept apart** (src/privacy.stet):
-- Whatever other employers' corrections there are, a clerk gets the same reply or refusal. That's proved for the list, a correction, the statements, the members, the prices, the employers and their own account, and for handing in, checking an import, importing, amending and withdrawing.
+- Whatever other employers' corrections there are, a clerk gets the same reply or refusal, including how many they have left to hand in. That's proved for the list, a correction, the statements, the members, the prices, the employers and their own account, and for handing in, checking an import, importing, amending and withdrawing.
 - A change to a correction leaves the names, employers, clerks and prices alone, so it can't be seen through those.
 - It doesn't cover signing in, passwords or the administrators' routes, which are only tested, or a new route until it's added there. Nor does it cover how long a reply takes.
 
@@ -58,12 +60,13 @@ The proofs take Stet's store, sign-in and routing on trust, and say nothing of a
 ## What's only tested
 - That a visitor can only sign in or reset a password, and that a clerk is refused the administrators' routes. src/access.tests finds each route by itself. It also plays a scene with and without another employer's corrections, at every stage, and compares the replies.
 - The list's counts, totals, search and order, and the numbering of corrections. src/model.tests takes three months of random steps, and compares the lists and statements with a plain model's.
-- That employers' names differ, and the reading of spreadsheets, including numbers that are written with a decimal comma.
-- Everything on the page, including the form's estimate and the downloaded statement. The tests read back its figures, and catch each of 73 mistakes that were planted there.
+- That employers' names differ, and the reading of spreadsheets, including numbers that are written with a decimal comma or split by one.
+- That the search and the form's suggestions find a member however their number is typed, and that a refusal gives the right number left.
+- Everything on the page, including the form's estimate, the warnings of a far price and the downloaded statement. The tests read back its figures, and catch each of 73 mistakes that were planted there.
 - People acting at once. src/races.tests gives each call a turn at setting off first, and then tries a sample of the orders.
 - Screens that are out of date, lost replies, crashes and a new month.
-- That the built server still answers after a clerk's very long queries, corrections that pile up on one member or month, or 32,000 of the largest size. The scripts in test/ try each. Nothing limits how many requests a clerk sends.
-- test/large_plan.py gives the built server 20,500 corrections, and compares its totals with exact fractions. The list reads all the corrections that its viewer may see, which took about a twentieth of a second at that size. It runs out of a request's memory at about a million, or sooner if it's sorted by long names.
+- That the built server still answers after a clerk's very long queries, corrections that pile up on one member or month, or a month's 50,000 of the largest size, whether they're waiting or accepted. The scripts in test/ try each. Nothing limits how many requests a clerk sends.
+- test/large_plan.py gives the built server 20,500 corrections, and compares its totals with exact fractions. The list reads all the corrections that its viewer may see, which took about a twentieth of a second at that size. It runs out of a request's memory at about a million, or before 100,000 if it's sorted by the longest names. So does a correction's own screen, if its member has 24,000 others of the largest size.
 
 ## The code
 src/ is the server, site/ is the page, and share/ is for both. Start with share/costing.stet, src/correction.stet, src/access.stet and src/review.stet.
@@ -79,3 +82,5 @@ For a hosting service, run `stet release --verify --target x86_64-linux-gnu` and
 - DATA is the folder that it saves in, which has to be on a disk that lasts. After the first start, set DATA_THERE=1, so that it won't start empty if that disk is missing. Back it up with `out/backup --from FOLDER --to NEW_FOLDER`, and never with cp.
 - ADMIN_EMAIL and ADMIN_PASSWORD add an administrator. Use an address that's yours, since its mail can reset the password. If no administrator can sign in, a new address adds another.
 - SMTP is the mail relay's HOST:PORT, and SMTP_LOGIN is user:password@HOST if it needs a login. MAIL_FROM is the sender's address, and SITE_URL is where a mail's links lead. Nobody can be invited without these. To try a built server, set only SMTP=log, which prints each mail.
+
+A release won't start on older data in which numbers such as 007 and 7 make a repeat, and its log says why. If either correction is open, withdraw it in the release that saved it. If both were accepted, the sums stand, so settle the double charge outside the app, and add the log's `skip-invariants` line to state.through in DATA.

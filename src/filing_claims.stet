@@ -1,8 +1,7 @@
 // What the claims about handing in mean.
 part of filing
 
-// It's for a month that has ended, clashes with none of its employer's saved corrections, and is
-// only marked as a further amount if one of them bears that out.
+// It's founded, is for a month that has ended, and clashes with none of its employer's corrections.
 spec fn is_in_order(db: State, viewer: Viewer, details: Details, now: Moment) -> Bool {
   viewer.employer_id is some(own)
     and is_founded(db, own, details)
@@ -14,6 +13,7 @@ spec fn is_in_order(db: State, viewer: Viewer, details: Details, now: Moment) ->
     }
 }
 
+// If it's marked as a further amount, there's an accepted correction for it to be on top of.
 spec fn is_founded(db: State, employer_id: Str, details: Details) -> Bool {
   not details.is_further or db.has_charged_for(employer_id, details)
 }
