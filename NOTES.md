@@ -3,8 +3,7 @@
 ## Open questions
 Each has the answer that the app gives today.
 
-1. **Should an employer's corrections be limited over all time too?** They aren't. A clerk who used the whole limit each month could stop the administrator's list from sorting by name in two months, and from opening at all in about a year and a half.
-2. **Should saved data open if 007 and 7 are both open for one month, and one is marked as a further amount?** It doesn't, since a member never has two open corrections for a month. One has to be withdrawn first, as README.md says.
+1. **May a payment have arrived before the corrections that it pays were accepted?** It may, since the only limits that were given are today and a month with a price. So a mistyped month buys units at that month's price, and can only be mended by reversing the payment. The preview names the month and its price.
 
 ### Decided by the owner
 - Today's price is this calendar month's. Until that has been entered, estimates use the newest price there is, and nothing can be accepted, since an old price could cost a member their growth for good.
@@ -19,13 +18,15 @@ Each has the answer that the app gives today.
 - An amendment that crosses with a return is saved, and the correction is waiting again, though its clerk may not have seen the reason. That's still in its history.
 - Someone who has since been made an administrator can accept a correction that they handed in.
 - The privacy proof may list its routes by hand.
+- An employer's corrections aren't limited over all time. A clerk who used the whole limit each month could stop the administrator's list from sorting by name in two months, and from opening at all in about a year and a half.
+- Saved data doesn't open if 007 and 7 are both open for one month, even if one is marked as a further amount. One has to be withdrawn first, as README.md says.
 
 ## Rules that always hold
 ### Who may see and do what
 - A visitor can only sign in or reset a password. Nobody joins without an administrator's invitation.
-- A clerk works for at most one employer. They see the prices and that employer's corrections, and can't find out anything about another employer's. What one employer hands in never changes what another is allowed or told.
+- A clerk works for at most one employer. They see the prices and that employer's corrections, payments and balance, and can't find out anything about another employer's. What one employer hands in or pays never changes what another is allowed or told.
 - Only an employer's own clerks hand in, amend or withdraw its corrections. A form that was opened for one employer is never filed under another, even if its clerk is moved.
-- An administrator sees everything. Only they enter prices, add employers, say whom a clerk works for, and accept or return a correction. They can't alter what a clerk handed in.
+- An administrator sees everything. Only they enter prices, add employers, say whom a clerk works for, accept or return a correction, and record or reverse a payment. They can't alter what a clerk handed in.
 
 ### Money
 - The employer owes the greater of the missed amount and today's cost of the missed units, rounded up to a cent.
@@ -44,6 +45,16 @@ Each has the answer that the app gives today.
 - No employer hands in more than 50,000 corrections in a calendar month. Each counts in the month in which it was first handed in, whatever became of it.
 - No price is ever removed, and each change to one is counted.
 - No month gets a price before it has begun.
+
+### Payments
+- Every cent of a standing payment goes to exactly one of that employer's accepted corrections, and no correction's shortfall or lost growth is ever overpaid.
+- A payment fills the corrections that have something outstanding in the order of their acceptance, and by number among those accepted together. Each is filled before the next, its shortfall before its lost growth.
+- Each correction's share buys units at the price for the month of arrival, rounded half up to four places. A sum owed stays fixed however late it's paid.
+- A payment arrived no later than today, in a month that has a price.
+- Saving a payment is refused if that price, or that employer's payments, have changed since the preview.
+- No two of an employer's standing payments have the same reference, ignoring case and spaces at either end.
+- A payment is never edited or deleted, so its shares, price and units never change. It stands until it's reversed, which happens at most once, and records who did it, when and why.
+- What a reversed payment paid is outstanding again. Other payments' shares don't move.
 
 ## Other things that a user would notice
 - An amount is from $0.01 to $1,000,000. A unit price is from $0.01 to $10,000, with up to four decimals.
@@ -64,3 +75,12 @@ Each has the answer that the app gives today.
 - A price that's over 25% from the nearest other month's gets a warning, and can still be saved. Of two months that are as near, the earlier counts. An import's preview lists each such price that it would add, and its nearest month may be saved or in the file.
 - A correction is on the statement for the month in which it was accepted.
 - An employer can be renamed, but not removed. No two have the same name.
+- A payment is from $0.01 to $1,000,000,000. More than the employer has outstanding is refused, giving that figure.
+- A reference has 1 to 100 characters, and is shown as it was typed. A reversal's reason has up to 500, and the employer's clerks see it.
+- Each employer's payments are numbered from 1, and listed with the highest number first. A reversed one keeps its number and frees its reference.
+- A preview still stands after more corrections are accepted, since those are paid last. It doesn't after a payment is recorded and reversed again.
+- The order of acceptance doesn't go by the clock. Corrections that were accepted before the app recorded payments come first, and those do go by their times.
+- A payment has one credit for each member that it pays, added up from their shares, units included. Its number and name come from their last share's correction.
+- A reversed payment keeps its credits, with the same figures. Its file says "Reversed" on each row and in its name.
+- A statement is due by the last day of the following month. Whatever is outstanding on it after that is overdue. Days, like months, begin and end in UTC.
+- The Payments screen lists every employer, even one that's been charged nothing, with the largest overdue first and then by name.
