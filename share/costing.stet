@@ -9,6 +9,14 @@ pub data Cost { shortfall: Usd = 0, growth: Usd = 0 }
 
 pub fn Cost.owed(self) -> Usd { @shortfall + @growth }
 
+pub fn Cost.plus(self, other: Cost) -> Cost {
+  Cost { shortfall: @shortfall + other.shortfall, growth: @growth + other.growth }
+}
+
+pub fn Cost.minus(self, other: Cost) -> Cost {
+  Cost { shortfall: @shortfall - other.shortfall, growth: @growth - other.growth }
+}
+
 pub fn cost(missed: Amount, then: Price, now: Price) -> Cost {
   spec cents = result.shortfall.units + result.growth.units
   claim result.shortfall == missed and result.owed().units == cents
@@ -46,6 +54,17 @@ pub fn missed_units(missed: Amount, then: Price) -> Units {
   // An amount counts in hundredths of a dollar, and a price in ten-thousandths.
   Units.from_ratio(missed.units * 100, then.units, :half_up)
     else panic("the limits on amounts and prices keep this small")
+}
+
+// What a share of a payment buys. Unlike the missed units, this is credited as it's rounded.
+pub fn bought_units(paid: Usd, price: Price) -> Units {
+  // It's the nearest ten-thousandth of a unit, and a half goes up.
+  claim if paid >= 0 {
+    -price.units < 2 * (result.units * price.units - paid.units * 1_000_000) <= price.units
+  }
+
+  Units.from_ratio(paid.units * 100, price.units, :half_up)
+    else panic("the limits on payments and prices keep this small")
 }
 
 pub fn total(costs: [Cost]) -> Cost {

@@ -29,3 +29,10 @@ test "one member's fall isn't set against another's rise" {
   expect total([cost(100, 10, 12), cost(100, 15, 12)]) == Cost { shortfall: 200, growth: 20 }
   expect total([]) == Cost {}
 }
+
+test "the units that are bought are rounded to four places, and a half goes up" {
+  expect bought_units(110, 12) == 9.1667 and bought_units(10, 12) == 0.8333
+  expect bought_units(0.01, 200) == 0.0001 and bought_units(0.01, 200.0001) == 0
+  expect bought_units(0.05, 200) == 0.0003
+  expect bought_units(1_000_000_000, 0.01) == 100_000_000_000
+}

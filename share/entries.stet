@@ -1,6 +1,6 @@
 // What people type in. A form shows the message that follows each `where`.
-import time { YearMonth }
-import ./money { Amount, Price }
+import time { Date, YearMonth }
+import ./money { Amount, PaymentAmount, Price }
 
 pub type Name = Text
   where not it.is_blank() and it.char_count() <= 100, "Enter a name of up to 100 characters."
@@ -59,6 +59,12 @@ spec fn adds_zeros(long: [u8], short: [u8]) -> Bool {
 }
 
 pub data MonthlyPrice { month: YearMonth, price: Price }
+
+pub type Reference = Text
+  where not it.is_blank() and it.char_count() <= 100, "Enter a reference of up to 100 characters."
+
+// A payment as the bank reports it.
+pub data Transfer { amount: PaymentAmount, arrived: Date, reference: Reference }
 
 // The most rows that one import may have.
 pub const max_batch = 500

@@ -4,7 +4,9 @@ import time { YearMonth }
 import server/backend { User }
 import server/private_rows { Private }
 import ./correction { Correction, Id, Settlement }
+import ./payment { Payment, PaymentId }
 import ./roles
+import ./sharing { Share }
 import ./state { State }
 
 // Who is asking. Only this module can make one, so a query can't ask as someone else.
@@ -40,8 +42,8 @@ pub fn Viewer.check_works_for(self, employer_id: Str) {
   }
 }
 
-// Returns none if the correction is another employer's.
-pub fn Viewer.open(self, stored: Private<Correction>) -> Correction? {
+// Returns none if the correction or payment is another employer's.
+pub fn Viewer.open<T: Copy + Owned>(self, stored: Private<T>) -> T? {
   claim (result is not none) == (@is_administrator or @employer_id == stored.owner)
 
   if @may_see(stored.owner) { stored.read(private_rows.read_as(stored.owner)) } else { none }
@@ -244,4 +246,27 @@ fn Viewer.open_all(self, rows: [(Id, Private<Correction>)]) -> List<(Id, Correct
   }
 
   rows.filter_map(((id, stored)) => some((id, try @open(stored))))
+}
+
+// Another employer's payment is as good as one that doesn't exist.
+pub fn Viewer.find_payment(self, db: State, id: PaymentId) -> Payment? {
+  if @may_see(id.employer_id) { @open(try db.payments.get(id)) } else { none }
+}
+
+// A payment may have tens of thousands of shares, so open these one at a time.
+pub fn Viewer.payment_ids(self, db: State, employer_id: Str) -> List<PaymentId> {
+  if not @may_see(employer_id) { return [] }
+  List.filled_by(db.count_payments(employer_id), i => PaymentId { employer_id, number: i + 1 })
+}
+
+pub fn Viewer.listed_payment(self, db: State, id: PaymentId) -> Payment {
+  @find_payment(db, id) else panic("payments are numbered in turn, and never deleted")
+}
+
+// Returns each payment's shares, or none of them if it's been reversed.
+pub fn Viewer.standing_shares(self, db: State, employer_id: Str) -> List<List<Share>> {
+  @payment_ids(db, employer_id).map(id => {
+    saved = @listed_payment(db, id)
+    if saved.stands() { saved.shares } else { [] }
+  })
 }

@@ -6,7 +6,7 @@ import server/two_worlds
 import ../share/entries { Details, MemberNumber, MonthlyPrice }
 import ./account { signed_in }
 import ./helpers {
-  accepting, hand_in, handing_in, importing, missed, month, preview, returning, set_up_plan,
+  accepting, hand_in, handing_in, importing, missed, month, pay, preview, returning, set_up_plan,
 }
 import ./main { play }
 import ./people { Invitation, clerk_of, invited }
@@ -195,6 +195,7 @@ fn set_up_employer(name: Str) -> Customer {
       "/_calls/prices/add",
       "/_calls/prices/add_batch",
       "/_calls/prices/change",
+      "/_calls/recording/*",
       "/_calls/review/*",
     ],
     refused: [(signed_out, "/_calls/account/me")],
@@ -209,6 +210,7 @@ fn add_corrections(admin: TestClient, clerk: TestClient, member: MemberNumber) {
   first = hand_in(clerk, member, "2027-01", 100)
   admin.send(accepting(admin, [first]))
   _ = clerk.send(Server.statements.get(first.employer_id, month("2027-03")))
+  _ = pay(admin, first.employer_id, 30, "First")
 
   further = Details { ..missed(member, "2027-01", 5), is_further: true }
   admin.send(returning(admin, clerk.send(handing_in(clerk, further))))

@@ -3,14 +3,16 @@ import calls { Edit, ExportCall, Seen }
 import test_tabs { BrowserTab }
 import time { YearMonth }
 import server/scenarios { TestClient, kill, move_clock, start, wait }
-import ../share/entries { Details, MemberNumber }
-import ../share/money { Amount, Price }
+import ../share/entries { Details, MemberNumber, Reference, Transfer }
+import ../share/money { Amount, PaymentAmount, Price }
 import ./account { signed_in }
 import ./correction { Id }
 import ./corrections { CaseFile }
 import ./filing
+import ./payment { PaymentId }
 import ./people { clerk_of }
 import ./prices
+import ./recording
 import ./review { Preview }
 
 pub fn month(text: Str) -> YearMonth { YearMonth.parse(text) else panic("that isn't a month") }
@@ -39,6 +41,49 @@ pub fn set_up_january() -> (TestClient, TestClient) {
   admin.send(Server.prices.add(month("2026-03"), 10))
   admin.send(Server.prices.add(month("2027-01"), 12))
   (admin, clerk_of("Mill", "ann"))
+}
+
+// The same, with $8 for April 2026. The mill has handed in three corrections, which come to
+// $100 + $20, $50 + $10 and $40 + $20. The first and the last are for one member.
+pub fn hand_in_three() -> (TestClient, TestClient, List<Id>) {
+  (admin, ann) = set_up_january()
+  admin.send(Server.prices.add(month("2026-04"), 8))
+  ids = [
+    Details { ..missed("007", "2026-03", 100), member_name: "Ida Lund" },
+    Details { ..missed("M2", "2026-03", 50), member_name: "Max Ek" },
+    Details { ..missed("7", "2026-04", 40), member_name: "Ida Berg" },
+  ].map(details => ann.send(handing_in(ann, details)))
+
+  (admin, ann, ids)
+}
+
+// The same once they've been accepted together, for $240. It also returns the mill's id.
+pub fn set_up_bill() -> (TestClient, TestClient, Text) {
+  (admin, ann, ids) = hand_in_three()
+  admin.send(accepting(admin, ids.reversed()))
+  (admin, ann, ids[0].employer_id)
+}
+
+pub fn transfer(
+  amount: PaymentAmount,
+  reference: Reference,
+  arrived: Str = "2027-01-08",
+) -> Transfer {
+  Transfer { amount, arrived: time.Date.parse(arrived) else panic("that isn't a day"), reference }
+}
+
+// Previews and saves a payment that arrived today.
+pub fn pay(
+  admin: TestClient,
+  employer_id: Str,
+  amount: PaymentAmount,
+  reference: Reference,
+) -> PaymentId {
+  admin.send(paying(admin, employer_id, Transfer {
+    amount,
+    arrived: time.date(Clock.now()),
+    reference,
+  }))
 }
 
 pub fn employer_of(clerk: TestClient) -> Text {
@@ -81,6 +126,10 @@ pub fn accepting(person: TestClient, ids: [Id]) -> ExportCall<()> {
 
 pub fn returning(person: TestClient, id: Id) -> ExportCall<()> {
   Server.review.send_back(Seen.of(preview(person, id).version), "Check the amount.")
+}
+
+pub fn paying(admin: TestClient, employer_id: Str, sent: Transfer) -> ExportCall<PaymentId> {
+  Server.recording.record(Seen.of(admin.send(Server.recording.preview(employer_id, sent))))
 }
 
 // The server is stopped meanwhile, so that its timers needn't run for a month.

@@ -21,7 +21,7 @@ import ./review
 import ./routes
 import ./state { database }
 
-// Apart from the rules, only Viewer.open can look inside a saved correction.
+// Apart from the rules, only Viewer.open can look inside a saved correction or payment.
 claim never uses private_rows.read_as except [
   access.Viewer.open,
   state.State.rules,

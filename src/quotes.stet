@@ -41,7 +41,7 @@ spec fn is_estimate(db: State, details: Details, quote: Quote) -> Bool {
 
 pub fn newest_month(db: State) -> YearMonth? { db.prices.all().reversed().limit(1).keys().first() }
 
-fn price_in(db: State, month: YearMonth) -> QuotedPrice? {
+pub fn price_in(db: State, month: YearMonth) -> QuotedPrice? {
   saved = try db.prices.get(month)
   QuotedPrice { month, price: saved.current.price, revision: saved.replaced.size }
 }

@@ -9,6 +9,7 @@ import ./filing
 import ./ledger
 import ./people
 import ./prices
+import ./recording
 import ./reset
 import ./review
 import ./state { database }
@@ -30,6 +31,7 @@ pub fn add(edit router: backend.Router) {
   ledger.add_routes(edit router)
   people.add_routes(edit router)
   prices.add_routes(edit router)
+  recording.add_routes(edit router)
   reset.add_routes(edit router)
   review.add_routes(edit router)
   statements.add_routes(edit router)

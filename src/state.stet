@@ -14,6 +14,7 @@ import ../share/entries { Details, Name }
 import ../share/money { Price }
 import ../share/months
 import ./correction { Correction, Id, QuotedPrice, Settlement, Stamp }
+import ./payment { Payment, PaymentId }
 import ./roles { Role }
 
 pub data Employer { name: Name }
@@ -50,6 +51,12 @@ pub CorrectionIndexes is store.Indexes<Id, Private<Correction>> {
   }
 }
 
+pub data PaymentIndexes { employer: store.Index<Text> }
+
+pub PaymentIndexes is store.Indexes<PaymentId, Private<Payment>> {
+  fn add_keys(edit self, id: PaymentId, _stored: Private<Payment>) { @employer.add(id.employer_id) }
+}
+
 pub type State {
   // By user id. Show these to others, and not email addresses.
   pub names: store.Table<Text, Name> = store.Table(),
@@ -61,6 +68,10 @@ pub type State {
 
   // Each one's owner is its employer. Other modules write them through the methods below.
   pub readonly corrections: store.Table<Id, Private<Correction>, store.InMemory, CorrectionIndexes> =
+    store.Table(),
+
+  // The same goes for these.
+  pub readonly payments: store.Table<PaymentId, Private<Payment>, store.InMemory, PaymentIndexes> =
     store.Table(),
 }
 
@@ -96,6 +107,14 @@ spec fn was_handed_in_during(db: State, id: Id, month: YearMonth) -> Bool {
   saved_at(db, id)?.history.first() is some(first) and months.containing(first.stamp.at) == month
 }
 
+pub fn State.add_payment(edit self, id: PaymentId, take new: Payment) {
+  @payments.insert(id, Private(id.employer_id, new))
+}
+
+pub fn State.count_payments(self, employer_id: Str) -> Int {
+  @payments.count_by(it => it.employer, employer_id)
+}
+
 pub fn stamp(tx: saved_state.Tx) -> Stamp { Stamp { user_id: tx.user_id, at: tx.now } }
 
 pub const database = saved_state.Database<State>.new()
@@ -119,7 +138,7 @@ pub State is saved_state.Stored {
   // This runs after every change, whichever mutation, job or sign-up made it. If a rule is broken,
   // nothing is saved. state.tests breaks each rule on purpose.
   fn rules(before: State, after: State, edit tx: saved_state.Tx) {
-    State { names, employers, clerks, prices, corrections } = after
+    State { names, employers, clerks, prices, corrections, payments } = after
     is_administrator = tx.role >= Role.administrator.rank()
 
     only_own_name = names.all_changes(before.names, (member_id, _, _) => member_id == tx.user_id)
@@ -150,7 +169,8 @@ pub State is saved_state.Stored {
         or (names.all_changes(before.names, (_, _, _) => false)
           and employers.all_changes(before.employers, (_, _, _) => false)
           and clerks.all_changes(before.clerks, (_, _, _) => false)
-          and prices.all_changes(before.prices, (_, _, _) => false)),
+          and prices.all_changes(before.prices, (_, _, _) => false)
+          and payments.all_changes(before.payments, (_, _, _) => false)),
     )
     proved require kept_apart
 
