@@ -253,6 +253,10 @@ pub fn Viewer.find_payment(self, db: State, id: PaymentId) -> Payment? {
   if @may_see(id.employer_id) { @open(try db.payments.get(id)) } else { none }
 }
 
+pub fn Viewer.payment(self, db: State, id: PaymentId) -> Payment {
+  @find_payment(db, id) else fail calls.not_found("There's no such payment.")
+}
+
 // A payment may have tens of thousands of shares, so open these one at a time.
 pub fn Viewer.payment_ids(self, db: State, employer_id: Str) -> List<PaymentId> {
   if not @may_see(employer_id) { return [] }

@@ -6,7 +6,8 @@ import server/two_worlds
 import ../share/entries { Details, MemberNumber, MonthlyPrice }
 import ./account { signed_in }
 import ./helpers {
-  accepting, hand_in, handing_in, importing, missed, month, pay, preview, returning, set_up_plan,
+  accepting, credited, hand_in, handing_in, importing, missed, month, pay, preview, returning,
+  set_up_plan,
 }
 import ./main { play }
 import ./people { Invitation, clerk_of, invited }
@@ -210,7 +211,7 @@ fn add_corrections(admin: TestClient, clerk: TestClient, member: MemberNumber) {
   first = hand_in(clerk, member, "2027-01", 100)
   admin.send(accepting(admin, [first]))
   _ = clerk.send(Server.statements.get(first.employer_id, month("2027-03")))
-  _ = pay(admin, first.employer_id, 30, "First")
+  _ = credited(clerk, pay(admin, first.employer_id, 30, "First"))
 
   further = Details { ..missed(member, "2027-01", 5), is_further: true }
   admin.send(returning(admin, clerk.send(handing_in(clerk, further))))

@@ -10,6 +10,7 @@ import ./correction { Id }
 import ./corrections { CaseFile }
 import ./filing
 import ./payment { PaymentId }
+import ./payments
 import ./people { clerk_of }
 import ./prices
 import ./recording
@@ -84,6 +85,13 @@ pub fn pay(
     arrived: time.date(Clock.now()),
     reference,
   }))
+}
+
+// Gives a line for each of a payment's credits.
+pub fn credited(person: TestClient, id: PaymentId) -> List<Text> {
+  person.send(Server.payments.get(id.employer_id, id.number)).credits.map(it => {
+    "{it.member_number}, {it.member_name}, {it.paid.shortfall} + {it.paid.growth} = {it.paid.owed()}, {it.units}"
+  })
 }
 
 pub fn employer_of(clerk: TestClient) -> Text {

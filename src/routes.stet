@@ -7,6 +7,7 @@ import ./corrections
 import ./employers
 import ./filing
 import ./ledger
+import ./payments
 import ./people
 import ./prices
 import ./recording
@@ -29,6 +30,7 @@ pub fn add(edit router: backend.Router) {
   employers.add_routes(edit router)
   filing.add_routes(edit router)
   ledger.add_routes(edit router)
+  payments.add_routes(edit router)
   people.add_routes(edit router)
   prices.add_routes(edit router)
   recording.add_routes(edit router)
