@@ -18,7 +18,10 @@ pub data Quote { then: QuotedPrice, now: QuotedPrice, cost: Cost }
 
 pub Quote is Json
 
-pub data Settlement { quote: Quote, accepted_at: Moment }
+// Those that were accepted together share a `batch`, and later ones sort after it even if the clock
+// has stood still or gone back. It's blank if it was saved before the app recorded payments.
+pub data Settlement { quote: Quote, accepted_at: Moment, batch: Text = "" }
+
 pub type Status = waiting | returned(Reason) | accepted(Settlement) | withdrawn
 
 pub table Status.stage(self) -> Stage {

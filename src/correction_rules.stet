@@ -129,7 +129,7 @@ fn is_decision(was: Correction?, now: Correction) -> Bool {
 fn is_clerical(now: Correction) -> Bool { now.status is :waiting | :withdrawn }
 
 fn is_settled_rightly(db: State, saved: Correction, now: Moment) -> Bool {
-  :accepted(Settlement { quote, accepted_at }) = saved.status else return true
+  :accepted(Settlement { quote, accepted_at, batch: _ }) = saved.status else return true
   accepted_at == now
     and is_saved_price(db, quote.then, saved.details.month)
     and is_saved_price(db, quote.now, months.containing(now))

@@ -20,7 +20,7 @@ pub fn owed_by(db: State, viewer: Viewer, employer_id: Str) -> List<Debt> {
 
 // The sort is stable, so those that were accepted together stay in the order of their numbers.
 fn in_order_of_acceptance(take accepted: List<(Id, Settlement)>) -> List<(Id, Settlement)> {
-  accepted.sort_by(it => it.1.accepted_at)
+  accepted.sort_by(((_, it)) => (it.batch[..], it.accepted_at))
   accepted
 }
 

@@ -36,7 +36,9 @@ test "corrections are paid in the order of their acceptance, and a waiting one i
   play(() => {
     (admin, ann, ids) = hand_in_three()
     admin.send(accepting(admin, [ids[2]]))
-    move_clock(1m)
+
+    // The second acceptance is later, whatever the clock says.
+    move_clock(each(1m, 0s, -1m))
     admin.send(accepting(admin, [ids[0]]))
     expect credited(ann, pay(admin, ids[0].employer_id, 70, "A"))
       == ["007, Ida Lund, 50.00 + 20.00 = 70.00, 5.8333"]

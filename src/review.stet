@@ -36,6 +36,7 @@ export mutation accept(staff: Staff, edit db: State, edit tx: Tx, seen: Seen<Lis
   claim if succeeds { has_touched_only(old db, db, previews) }
 
   viewer = access.viewer(db, User.of_staff(staff))
+  batch = tx.new_id()
   for done, preview in seen.value {
     invariant state.has_only_decided(old db, db, stamp(tx))
     invariant if (old db).is_valid() { db.is_valid() }
@@ -48,12 +49,12 @@ export mutation accept(staff: Staff, edit db: State, edit tx: Tx, seen: Seen<Lis
       db.corrections.row(id) == (old db).corrections.row(id)
     }
 
-    accept_one(edit db, viewer, preview, stamp(tx))
+    accept_one(edit db, viewer, preview, batch, stamp(tx))
     prove state.has_decided(old db, db, id, stamp(tx))
   }
 }
 
-fn accept_one(edit db: State, viewer: Viewer, preview: Preview, by_whom: Stamp) {
+fn accept_one(edit db: State, viewer: Viewer, preview: Preview, batch: Str, by_whom: Stamp) {
   spec id = preview.version.id
   claim if succeeds {
     state.has_decided(old db, db, id, by_whom)
@@ -65,7 +66,7 @@ fn accept_one(edit db: State, viewer: Viewer, preview: Preview, by_whom: Stamp) 
 
   var saved = viewer.correction(db, preview.version.id)
   quote = quote_to_fix(db, saved, preview, months.containing(by_whom.at))
-  saved.move_to(:accepted(Settlement { quote, accepted_at: by_whom.at }), by_whom)
+  saved.move_to(:accepted(Settlement { quote, accepted_at: by_whom.at, batch }), by_whom)
   db.save_accepted(preview.version.id, saved)
 }
 
