@@ -7,7 +7,7 @@ import ../share/entries { Details, MemberNumber, MonthlyPrice }
 import ./account { signed_in }
 import ./helpers {
   accepting, credited, hand_in, handing_in, importing, missed, month, pay, preview, returning,
-  set_up_plan,
+  reversing, set_up_plan,
 }
 import ./main { play }
 import ./people { Invitation, clerk_of, invited }
@@ -212,6 +212,7 @@ fn add_corrections(admin: TestClient, clerk: TestClient, member: MemberNumber) {
   admin.send(accepting(admin, [first]))
   _ = clerk.send(Server.statements.get(first.employer_id, month("2027-03")))
   _ = credited(clerk, pay(admin, first.employer_id, 30, "First"))
+  admin.send(reversing(pay(admin, first.employer_id, 20, "Second")))
 
   further = Details { ..missed(member, "2027-01", 5), is_further: true }
   admin.send(returning(admin, clerk.send(handing_in(clerk, further))))

@@ -140,6 +140,10 @@ pub fn paying(admin: TestClient, employer_id: Str, sent: Transfer) -> ExportCall
   Server.recording.record(Seen.of(admin.send(Server.recording.preview(employer_id, sent))))
 }
 
+pub fn reversing(id: PaymentId) -> ExportCall<()> {
+  Server.recording.reverse(id.employer_id, id.number, "It bounced.")
+}
+
 // The server is stopped meanwhile, so that its timers needn't run for a month.
 pub fn skip_to_april() {
   kill()

@@ -16,6 +16,8 @@ import ./state { State }
 // Who did something, and when.
 pub data Act { person: Text, at: Moment }
 
+pub data Reversed { act: Act, reason: Text }
+
 pub data PaymentRow {
   key id: PaymentId,
   transfer: Transfer,
@@ -23,6 +25,7 @@ pub data PaymentRow {
   total: Cost,
   units: Units,
   recorded: Act,
+  reversed: Reversed?,
 }
 
 pub PaymentRow is fields.Fields
@@ -47,6 +50,7 @@ fn row(db: State, id: PaymentId, saved: Payment) -> PaymentRow {
     total: costing.total(saved.shares.map(share => share.paid)),
     units: saved.shares.sum(share => share.units),
     recorded: act(db, saved.recorded),
+    reversed: saved.reversal.map(it => Reversed { act: act(db, it.stamp), reason: it.reason }),
   }
 }
 

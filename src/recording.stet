@@ -1,15 +1,15 @@
-// An administrator previews an employer's payment, and saves it.
+// An administrator previews an employer's payment and saves it, or reverses one.
 import calls { Seen }
 import time { YearMonth }
 import server/backend { Now, Staff, Tx, User }
-import ../share/entries { Transfer }
+import ../share/entries { Reason, Transfer }
 import ../share/money { Usd }
 import ../share/months
 import ./access { Viewer }
 import ./correction { QuotedPrice }
 import ./corrections
 import ./debts
-import ./payment { Payment, PaymentId }
+import ./payment { Payment, PaymentId, Reversal }
 import ./quotes
 import ./sharing { Debt, Share }
 import ./state { State, stamp }
@@ -66,6 +66,25 @@ export mutation record(
   id = PaymentId { employer_id, number: db.count_payments(employer_id) + 1 }
   db.add_payment(id, Payment { transfer, price, shares, recorded: stamp(tx) })
   id
+}
+
+// A payment that stands has never changed, so its number says all that was seen of it.
+export mutation reverse(
+  staff: Staff,
+  edit db: State,
+  edit tx: Tx,
+  employer_id: Text,
+  number: Int,
+  reason: Reason,
+) {
+  id = PaymentId { employer_id, number }
+  var saved = access.viewer(db, User.of_staff(staff)).payment(db, id)
+  if not saved.stands() {
+    fail calls.invalid("Payment {number} has already been reversed.")
+  }
+
+  saved.reversal = Reversal { reason, stamp: stamp(tx) }
+  db.save_payment(id, saved)
 }
 
 fn changed(what: Str) -> calls.CallError {

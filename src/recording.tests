@@ -1,9 +1,10 @@
-import server/scenarios
+import server/scenarios { kill, start }
 import ./helpers {
-  accepting, change_price, employer_of, hand_in, hand_in_three, month, pay, paying, set_up_bill,
-  transfer,
+  accepting, change_price, credited, reversing, employer_of, hand_in, hand_in_three, month, pay,
+  paying, set_up_bill, transfer,
 }
 import ./main { play }
+import ./payments
 import ./people { clerk_of }
 import ./recording
 
@@ -123,12 +124,52 @@ test "a preview has the price for the month of arrival, and saves nothing" {
   })
 }
 
-test "a clerk can neither preview nor record a payment" {
+test "a clerk can neither preview, record nor reverse a payment" {
   play(() => {
     (admin, ann, mill) = set_up_bill()
     expect ann.send(Server.recording.preview(mill, transfer(1, "A"))) fails e
       and e.kind is :forbidden
     expect ann.send(paying(admin, mill, transfer(1, "A"))) fails e and e.kind is :forbidden
-    expect pay(admin, mill, 240, "A").number == 1
+    id = pay(admin, mill, 240, "A")
+    expect id.number == 1
+    expect ann.send(reversing(id)) fails e and e.kind is :forbidden
+    expect ann.send(Server.payments.get(mill, 1)).row.reversed is none
+  })
+}
+
+test "what a reversed payment paid is outstanding again, and other shares don't move" {
+  play(() => {
+    (admin, ann, mill) = set_up_bill()
+    (first, second) = (pay(admin, mill, 110, "A"), pay(admin, mill, 100, "B"))
+    earlier_credits = (credited(ann, first), credited(ann, second))
+    admin.send(reversing(first))
+    expect pay(admin, mill, 140.01, "C") fails e and e.message == "Only $140.00 is outstanding."
+
+    third = pay(admin, mill, 115, "a")
+    for _ in 0..2 {
+      expect admin.send(reversing(first)) fails e
+        and e.message == "Payment 1 has already been reversed."
+      expect (credited(ann, first), credited(ann, second)) == earlier_credits
+      expect [1, 2, 3].map(
+        number => ann.send(Server.payments.get(mill, number)).row.reversed?.reason
+      ) == [some("It bounced."), none, none]
+      expect third.number == 3
+        and credited(ann, third) == ["7, Ida Berg, 105.00 + 10.00 = 115.00, 9.5834"]
+      expect pay(admin, mill, 25.01, "C") fails e and e.message == "Only $25.00 is outstanding."
+      kill()
+      start([])
+    }
+
+    expect admin.send(reversing(PaymentId { ..third, number: 4 })) fails e and e.kind is :not_found
+  })
+}
+
+test "a reversal makes a preview out of date, even if it undoes a payment that's newer" {
+  play(() => {
+    (admin, _, mill) = set_up_bill()
+    older = pay(admin, mill, 10, "A")
+    previewed = paying(admin, mill, transfer(100, "B"))
+    admin.send(reversing(if each(false, true) { pay(admin, mill, 5, "C") } else { older }))
+    expect admin.send(previewed) fails e and e.message.starts_with("This employer's payments have")
   })
 }

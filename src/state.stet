@@ -111,6 +111,10 @@ pub fn State.add_payment(edit self, id: PaymentId, take new: Payment) {
   @payments.insert(id, Private(id.employer_id, new))
 }
 
+pub fn State.save_payment(edit self, id: PaymentId, take saved: Payment) {
+  @payments.put(id, Private(id.employer_id, saved))
+}
+
 pub fn State.count_payments(self, employer_id: Str) -> Int {
   @payments.count_by(it => it.employer, employer_id)
 }
