@@ -23,6 +23,15 @@ pub proof fn never_go_back(earlier: Moment, later: Moment) {
   time.epoch_day_is_monotonic(time.date(later), time.date(earlier))
 }
 
+// The last day on which a month's statement may be paid.
+pub fn due_date(month: YearMonth) -> time.Date {
+  (month.plus_months(1) else panic("the calendar has ended")).last_day()
+}
+
+pub fn is_past_due(month: YearMonth, now: Moment) -> Bool {
+  month.months_until(containing(now)) > 1
+}
+
 // Gives text such as "March 2026".
 pub fn name(month: YearMonth) -> Text { zone.format("%B %Y", month.first_day().start_of_day()) }
 

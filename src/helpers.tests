@@ -65,6 +65,15 @@ pub fn set_up_bill() -> (TestClient, TestClient, Text) {
   (admin, ann, ids[0].employer_id)
 }
 
+// Goes on from there to March 1, when the price is $15 and the mill is charged $80 + $70 more.
+pub fn add_march_bill() -> (TestClient, TestClient) {
+  move_clock(24h * 52)
+  (admin, ann) = (signed_in("admin"), signed_in("ann"))
+  admin.send(Server.prices.add(month("2027-03"), 15))
+  admin.send(accepting(admin, [hand_in(ann, "M2", "2026-04", 80)]))
+  (admin, ann)
+}
+
 pub fn transfer(
   amount: PaymentAmount,
   reference: Reference,

@@ -1,11 +1,14 @@
 // A payment as the page is shown it.
+import calls
 import fields
-import server/backend { User }
+import time { Date }
+import server/backend { Now, User }
 import ../share/costing { Cost, Units }
 import ../share/entries { Transfer }
 import ../share/money { Price }
 import ./access { Viewer }
 import ./account
+import ./balances { Balance }
 import ./correction { Id, Stamp }
 import ./credits { Credit }
 import ./employers
@@ -29,6 +32,23 @@ pub data PaymentRow {
 }
 
 pub PaymentRow is fields.Fields
+
+// The rows have the highest number first.
+pub data PaymentList { balance: Balance, rows: List<PaymentRow>, today: Date }
+
+export query list(user: User, db: State, now: Now, employer_id: Text) -> PaymentList {
+  viewer = access.viewer(db, user)
+  if not (viewer.may_see(employer_id) and db.employers.has(employer_id)) {
+    fail calls.not_found("There's no such employer.")
+  }
+
+  rows = viewer.payment_ids(db, employer_id).map(id => row(db, id, viewer.listed_payment(db, id)))
+  PaymentList {
+    balance: balances.of(db, viewer, employer_id, now),
+    rows: rows.reversed(),
+    today: time.date(now),
+  }
+}
 
 pub data Receipt { row: PaymentRow, employer: Text, credits: List<Credit> }
 

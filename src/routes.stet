@@ -3,6 +3,7 @@ import server/backend
 import server/http
 import ./account
 import ./account_mail
+import ./balances
 import ./corrections
 import ./employers
 import ./filing
@@ -26,6 +27,7 @@ pub fn config() -> http.Config {
 // A file's add_routes serves its queries and mutations.
 pub fn add(edit router: backend.Router) {
   account.add_routes(edit router)
+  balances.add_routes(edit router)
   corrections.add_routes(edit router)
   employers.add_routes(edit router)
   filing.add_routes(edit router)

@@ -7,11 +7,14 @@ import time { YearMonth }
 import server/backend { Now, User }
 import ../share/costing { Cost }
 import ../share/entries { Details }
+import ../share/money { Usd }
 import ../share/months
 import ./access { Viewer }
 import ./correction { Id, Quote, Settlement }
 import ./corrections { Row }
+import ./debts
 import ./employers
+import ./sharing { Paid }
 import ./state { State }
 
 // One that isn't final is for this month, so it may still grow.
@@ -22,6 +25,9 @@ pub data Summary {
   is_final: Bool,
   count: Int,
   total: Cost,
+  paid: Usd,
+  outstanding: Usd,
+  overdue: Usd,
 }
 
 pub Summary is fields.Fields
@@ -88,7 +94,9 @@ pub fn summaries_of(db: State, viewer: Viewer, employer_id: Str, now: Moment) ->
     }
   }
 
-  tallies_of(db, employer_id, viewer.accepted_from(db, employer_id), now).map(it => it.summary)
+  paid = debts.paid_by(db, viewer, employer_id)
+  tallies_of(db, employer_id, viewer.accepted_from(db, employer_id), paid, now)
+    .map(it => it.summary)
 }
 
 export query get(
@@ -112,7 +120,8 @@ export query get(
   }
 
   viewer = access.viewer(db, user)
-  all = tallies_of(db, employer_id, viewer.accepted_from(db, employer_id), now)
+  paid = debts.paid_by(db, viewer, employer_id)
+  all = tallies_of(db, employer_id, viewer.accepted_from(db, employer_id), paid, now)
   prove every it in all {
     if db.has_known_employers() {
       it.charges.size > 0 and is_line(db, it.charges[0], employer_id, it.summary.month)
@@ -141,7 +150,13 @@ data Tally { summary: Summary, charges: List<Charge> }
 // `month` is the one in which the correction was accepted.
 data Line { month: YearMonth, charge: Charge }
 
-fn tallies_of(db: State, employer_id: Str, filed: [(Id, Settlement)], now: Moment) -> List<Tally> {
+fn tallies_of(
+  db: State,
+  employer_id: Str,
+  filed: [(Id, Settlement)],
+  paid: Paid,
+  now: Moment,
+) -> List<Tally> {
   spec is_whole = access.lists_accepted(db, filed, employer_id)
   claim if filed.is_empty() { result.is_empty() }
   claim every j in 0..result.size {
@@ -165,7 +180,7 @@ fn tallies_of(db: State, employer_id: Str, filed: [(Id, Settlement)], now: Momen
   prove if is_whole { are_lines_of(db, employer_id, lines) }
   by_month = lines.group_by(line => line.month)
   tallies = by_month.map(
-    (month, group) => tally_for(db, employer_id, month, group.map(line => line.charge), now)
+    (month, group) => tally_for(db, employer_id, month, group.map(line => line.charge), paid, now)
   )
 
   prove every tally in tallies {
@@ -204,6 +219,7 @@ fn tally_for(
   employer_id: Str,
   month: YearMonth,
   take charges: List<Charge>,
+  paid: Paid,
   now: Moment,
 ) -> Tally {
   claim identical(result.charges, charges)
@@ -211,13 +227,19 @@ fn tally_for(
     and result.summary.month == month
   claim adds_up(result, now)
 
+  total = costing.total(charges.filter_map(charge => charge.quote?.cost))
+  received = charges.sum(charge => paid.on(charge.id.number).owed())
+  outstanding = total.owed() - received
   summary = Summary {
     employer_id,
     employer: employers.name_of(db, employer_id),
     month,
     is_final: month < months.containing(now),
     count: charges.size,
-    total: costing.total(charges.filter_map(charge => charge.quote?.cost)),
+    total,
+    paid: received,
+    outstanding,
+    overdue: if months.is_past_due(month, now) { outstanding } else { 0 },
   }
 
   Tally { summary, charges }
