@@ -1,7 +1,7 @@
 // Reads back the figures on the screens for corrections and statements. The answers were worked out
 // by hand, from data in which a likely mistake gives a different one.
 import calls { Edit, Seen }
-import test_tabs { BrowserTab, css }
+import test_tabs { css }
 import extra/data_table { Query }
 import server/scenarios { wait }
 import ../share/entries { Details, MemberNumber }
@@ -9,7 +9,7 @@ import ./account { signed_in }
 import ./filing
 import ./helpers {
   accepting, change_price, hand_in, handing_in, importing, missed, month, open_correction, preview,
-  returning, set_up_plan, skip_to_april,
+  returning, set_up_plan, skip_to_april, table_rows,
 }
 import ./ledger
 import ./main { play }
@@ -18,15 +18,6 @@ import ./prices
 import ./review { Preview }
 
 with scenarios, test_tabs
-
-// A long table has an empty row at each end, for those that are out of view.
-fn table_rows(tab: BrowserTab) -> List<Text> {
-  rows = List.filled_by(
-    tab.count(css("tbody tr")) + 2,
-    i => tab.texts(css("tbody tr:nth-child({i + 1}) td")).join("|"),
-  )
-  rows.filter(row => not row.is_empty())
-}
 
 test "an accepted correction shows the month, prices and times of its acceptance" {
   play(() => {
@@ -295,8 +286,10 @@ test "a statement and its file have every figure under its own heading" {
     tab = ann.open_tab("/statements")
 
     // The table numbers the columns that it's sorted by.
-    expect tab.texts(css("thead th"))
-      == ["Accepted in 1", "Employer 2", "Corrections", "Shortfall", "Lost growth", "Owed"]
+    expect tab.texts(css("thead th")) == [
+      "Accepted in 1", "Employer 2", "Corrections", "Shortfall", "Lost growth", "Owed", "Paid",
+      "Outstanding",
+    ]
     tab.click("March 2027")
     expect tab.texts(css("hgroup > *"))
       == ["Statement for March 2027", "Mill · 2 corrections accepted so far"]
@@ -344,6 +337,7 @@ test "a long statement prints all of its rows" {
     tab.set_printing(true)
     expect tab.count(css("tbody .member")) == 150
     expect tab.texts(css("hgroup p")) == ["Mill · 150 corrections accepted so far"]
-    expect tab.texts(css(".stats dd")) == ["$150.00", "$30.00", "$180.00"]
+    expect tab.texts(css(".stats dd"))
+      == ["$150.00", "$30.00", "$180.00", "$0.00", "$180.00", "$0.00"]
   })
 }

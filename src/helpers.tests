@@ -1,6 +1,6 @@
 // What the tests of several features share.
 import calls { Edit, ExportCall, Seen }
-import test_tabs { BrowserTab }
+import test_tabs { BrowserTab, css }
 import time { YearMonth }
 import server/scenarios { TestClient, kill, move_clock, start, wait }
 import ../share/entries { Details, MemberNumber, Reference, Transfer }
@@ -113,6 +113,15 @@ pub fn hand_in(clerk: TestClient, member: MemberNumber, when: Str, amount: Amoun
 
 pub fn open_correction(person: TestClient, id: Id) -> BrowserTab {
   person.open_tab("/corrections/{id.employer_id}/{id.number}")
+}
+
+// A long table has an empty row at each end, for those that are out of view.
+pub fn table_rows(tab: BrowserTab) -> List<Text> {
+  rows = List.filled_by(
+    tab.count(css("tbody tr")) + 2,
+    i => tab.texts(css("tbody tr:nth-child({i + 1}) td")).join("|"),
+  )
+  rows.filter(row => not row.is_empty())
 }
 
 pub fn change_price(admin: TestClient, when: Str, from: Price, to: Price) {

@@ -25,13 +25,14 @@ test "a statement has what was accepted from one employer in one month" with sce
       and e.kind is :not_found
 
     tab = signed_in("ann").open_tab("/statements")
-    expect tab.texts(css("tbody td")).chunks(6).map(cells => cells.join("|")) == [
-      "April 2027 so far|Mill|1|$10.00|$15.00|$25.00",
-      "March 2027|Mill|2|$130.00|$33.34|$163.34",
+    expect tab.texts(css("tbody td")).chunks(8).map(cells => cells.join("|")) == [
+      "April 2027 so far|Mill|1|$10.00|$15.00|$25.00|$0.00|$25.00",
+      "March 2027|Mill|2|$130.00|$33.34|$163.34|$0.00|$163.34",
     ]
 
     tab.click("March 2027")
-    expect tab.texts(css(".stats dd")) == ["$130.00", "$33.34", "$163.34"]
+    expect tab.texts(css(".stats dd"))
+      == ["$130.00", "$33.34", "$163.34", "$0.00", "$163.34", "$0.00"]
     expect tab.texts(css("tr:has(.member) td"))[1..9].join("|")
       == "1|Dec 2026|$9.0000|11.1111|$12.0000|$100.00|$33.34|$133.34"
     tab.click("Download CSV")

@@ -4,10 +4,12 @@ import calls { CallError }
 import site
 import ./layout { Layout, Lobby }
 import ./account_screen
+import ./balances_screen
 import ./correction_import_screen
 import ./correction_screen
 import ./employers_screen
 import ./ledger_screen
+import ./payment_list_screen
 import ./people_screen
 import ./price_import_screen
 import ./prices_screen

@@ -49,6 +49,9 @@ pub view Shell(children: view()) in Layout {
         <a href="/statements" aria-current={current("statements")}>
           <Icon name={icons.receipt_text}/>"Statements"
         </a>
+        <a href="/payments" aria-current={current("payments")}>
+          <Icon name={icons.banknote}/>"Payments"
+        </a>
         <a href="/prices" aria-current={current("prices")}>
           <Icon name={icons.chart_line}/>"Prices"
         </a>

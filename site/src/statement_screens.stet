@@ -1,10 +1,12 @@
 // The list of monthly statements, and one statement to print or download.
 import icons { Icon }
+import locale
 import time { YearMonth }
 import extra/data_table { column }
 import ../../share/months
 import ../../src/corrections { Row }
 import ../../src/statements { Summary }
+import ./balance_parts { BalanceStats }
 import ./correction_cells { CorrectionCell }
 import ./correction_parts { Totals }
 import ./figures { dollars }
@@ -20,6 +22,8 @@ view StatementList() at "/statements" in Shell {
     column("total.shortfall", "Shortfall"),
     column("total.growth", "Lost growth"),
     column("owed", "Owed", numeric: true, has_data: false),
+    column("paid", "Paid"),
+    column("outstanding", "Outstanding"),
   ]
   live table = data_table.table(
     @summaries,
@@ -54,6 +58,11 @@ view SummaryCell(summary: Summary, field: Text) {
     "count" => "{summary.count}"
     "total.shortfall" => "{dollars(summary.total.shortfall)}"
     "total.growth" => "{dollars(summary.total.growth)}"
+    "paid" => "{dollars(summary.paid)}"
+    "outstanding" => <span>
+      if summary.overdue > 0 { <span class="badge danger">"Overdue"</span> " " }
+      {dollars(summary.outstanding)}
+    </span>
     else => <strong>{dollars(summary.total.owed())}</strong>
   }
 }
@@ -80,9 +89,11 @@ view StatementScreen(
     </button>
   </header>
   <Totals cost={@summary.total} label="Owed"/>
+  <BalanceStats paid={@summary.paid} outstanding={@summary.outstanding} overdue={@summary.overdue}/>
   <StatementTable rows={@statement.rows}/>
   <p class="muted">
     "Each sum is the greater of the shortfall and the missed units' cost when it was accepted, rounded up to a cent."
+    " This statement is due by {locale.date(months.due_date(month))}."
   </p>
 }
 

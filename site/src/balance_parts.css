@@ -1,0 +1,1 @@
+.balance dd { font-family: var(--font-heading) }

@@ -1,0 +1,80 @@
+// Reads back the figures on the screens for payments and balances.
+import test_tabs { css }
+import server/scenarios { move_clock }
+import ./account { signed_in }
+import ./helpers { accepting, add_march_bill, hand_in, pay, reversing, set_up_bill, table_rows }
+import ./main { play }
+import ./people { clerk_of, invited }
+
+with scenarios, test_tabs
+
+test "the Payments screen has each balance, and leads to that employer's payments" {
+  play(() => {
+    ((january, _, mill), bo) = (set_up_bill(), clerk_of("Bakery", "bo"))
+    _ = invited("zoe", :administrator)
+    january.send(accepting(january, [hand_in(bo, "B1", "2026-03", 100)]))
+    bounced = pay(january, mill, 110, "Check 17")
+    (admin, ann) = add_march_bill()
+    _ = pay(admin, mill, 35, "B")
+    move_clock(2h)
+    signed_in("zoe").send(reversing(bounced))
+
+    office = admin.open_tab("/")
+    office.click("Payments")
+    expect office.texts(css("thead th"))
+      == ["Employer", "Charged", "Paid", "Outstanding", "Overdue"]
+    expect table_rows(office)
+      == ["Mill|$390.00|$35.00|$355.00|$205.00", "Bakery|$120.00|$0.00|$120.00|$120.00"]
+    office.click("Bakery")
+    expect office.is_visible("No payments have been recorded yet.")
+
+    payroll = ann.open_tab("/payments")
+    expect table_rows(payroll) == ["Mill|$390.00|$35.00|$355.00|$205.00"]
+    payroll.click("Mill")
+    expect payroll.texts(css(".balance :is(dt, dd)")).join(" ")
+      == "Charged $390.00 Paid $35.00 Outstanding $355.00 Overdue $205.00"
+    expect table_rows(payroll) == [
+      "Payment 2|Mar 1, 2027|B|$35.00|Administrator · Mar 1, 2027, 9:00 AM|Standing",
+      "Payment 1|Jan 8, 2027|Check 17|$110.00|Administrator · Jan 8, 2027, 9:00 AM|Reversed zoe · Mar 1, 2027, 11:00 AM",
+    ]
+  })
+}
+
+test "statements show what's paid and outstanding, and mark what's overdue" {
+  play(() => {
+    (_, _, mill) = set_up_bill()
+    (admin, ann) = add_march_bill()
+    _ = pay(admin, mill, 35, "A")
+    tab = ann.open_tab("/statements")
+    expect table_rows(tab) == [
+      "March 2027 so far|Mill|1|$80.00|$70.00|$150.00|$0.00|$150.00",
+      "January 2027|Mill|3|$190.00|$50.00|$240.00|$35.00|Overdue $205.00",
+    ]
+
+    tab.click("January 2027")
+    expect tab.texts(css(".balance :is(dt, dd)")).join(" ")
+      == "Paid $35.00 Outstanding $205.00 Overdue $205.00"
+    expect tab.has_text(css("main"), "due by Feb 28, 2027") and tab.count(css("dd .danger")) == 1
+    tab.visit("/statements/{mill}/2027-03")
+    expect tab.texts(css(".balance dd")) == ["$0.00", "$150.00", "$0.00"]
+    expect tab.has_text(css("main"), "due by Apr 30, 2027") and tab.count(css("dd .danger")) == 0
+  })
+}
+
+test "paying a statement changes none of its rows, its sums or its file" {
+  play(() => {
+    (admin, ann, mill) = set_up_bill()
+    tab = ann.open_tab("/statements/{mill}/2027-01")
+    unpaid_rows = table_rows(tab)
+    tab.click("Download CSV")
+    _ = pay(admin, mill, 240, "A")
+    tab.reload()
+    expect tab.texts(css(".totals dd")) == ["$190.00", "$50.00", "$240.00"]
+    expect tab.texts(css(".balance dd")) == ["$240.00", "$0.00", "$0.00"]
+    expect unpaid_rows.size == 3 and table_rows(tab) == unpaid_rows
+    tab.click("Download CSV")
+    expect tab.downloads() is [unpaid, paid]
+      and unpaid.name == paid.name
+      and unpaid.body == paid.body
+  })
+}
