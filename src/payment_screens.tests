@@ -2,7 +2,9 @@
 import test_tabs { css }
 import server/scenarios { move_clock }
 import ./account { signed_in }
-import ./helpers { accepting, add_march_bill, hand_in, pay, reversing, set_up_bill, table_rows }
+import ./helpers {
+  accepting, add_march_bill, hand_in, pay, paying, transfer, reversing, set_up_bill, table_rows,
+}
 import ./main { play }
 import ./people { clerk_of, invited }
 
@@ -76,5 +78,64 @@ test "paying a statement changes none of its rows, its sums or its file" {
     expect tab.downloads() is [unpaid, paid]
       and unpaid.name == paid.name
       and unpaid.body == paid.body
+  })
+}
+
+test "a payment's screen and file have a credit for each member" {
+  play(() => {
+    (admin, ann, mill) = set_up_bill()
+    move_clock(24h)
+    _ = admin.send(paying(admin, mill, transfer(240, "Wire 5")))
+    tab = each(admin, ann).open_tab("/payments/{mill}")
+    tab.click("Payment 1")
+    expect tab.texts(css("hgroup > *"))
+      == ["Payment 1", "Mill · Arrived Jan 8, 2027 · Reference Wire 5"]
+    expect tab.texts(css(".stats :is(dt, dd)")).join(" ")
+      == "Shortfall $190.00 Lost growth $50.00 Total $240.00 Units 20.0000"
+    expect tab.texts(css("thead th"))
+      == ["Member number", "Name", "Shortfall", "Lost growth", "Total", "Units"]
+    expect table_rows(tab)
+      == ["7|Ida Berg|$140.00|$40.00|$180.00|15.0000", "M2|Max Ek|$50.00|$10.00|$60.00|5.0000"]
+    expect tab.has_text(css("main"), "at $12.0000, the price for January 2027")
+    expect tab.is_visible("Recorded by Administrator · Jan 9, 2027, 9:00 AM")
+    expect not tab.has_text(css("main"), "eversed")
+
+    tab.click("Download CSV")
+    file = copy tab.downloads()[0]
+    expect file.name == "Mill payment 1.csv" and file.body.starts_with("\u{feff}")
+    expect file.text().lines() == [
+      "Employer,Member number,Member name,Payment,Status,Shortfall,Lost growth,Total,Units",
+      "Mill,7,Ida Berg,1,Standing,140.00,40.00,180.00,15.0000",
+      "Mill,M2,Max Ek,1,Standing,50.00,10.00,60.00,5.0000",
+    ]
+  })
+}
+
+test "a reversed payment's screen and file keep its credits, marked as reversed" {
+  play(() => {
+    (admin, ann, mill) = set_up_bill()
+    (first, _) = (pay(admin, mill, 110, "A"), pay(admin, mill, 100, "B"))
+    move_clock(3h)
+    invited("zoe", :administrator).0.send(reversing(first))
+    tab = ann.open_tab("/payments/{mill}/1")
+    expect tab.texts(css("main :is(h1, h2)")) == ["Payment 1, reversed", "Reversed credits"]
+    expect tab.texts(css(".alert :is(p, small)")) == [
+      "This payment was reversed, so take these credits back.",
+      "It bounced.",
+      "Reversed by zoe · Jan 8, 2027, 12:00 PM",
+    ]
+    expect table_rows(tab) == ["007|Ida Lund|$100.00|$10.00|$110.00|9.1667"]
+    tab.click("Download CSV")
+    file = copy tab.downloads()[0]
+    expect file.name == "Mill payment 1 reversed.csv"
+
+    // The mark keeps a spreadsheet from dropping the zeros, and a marked row is quoted.
+    expect file.text().lines()[1..]
+      == [`"Mill","'007","Ida Lund","1","Reversed","100.00","10.00","110.00","9.1667"`]
+
+    tab.visit("/payments/{mill}/2")
+    expect tab.count(css(".alert")) == 0
+    expect table_rows(tab)
+      == ["7|Ida Berg|$30.00|$10.00|$40.00|3.3333", "M2|Max Ek|$50.00|$10.00|$60.00|5.0000"]
   })
 }

@@ -10,6 +10,7 @@ import ./correction_screen
 import ./employers_screen
 import ./ledger_screen
 import ./payment_list_screen
+import ./payment_screen
 import ./people_screen
 import ./price_import_screen
 import ./prices_screen

@@ -1,1 +1,1 @@
-.balance dd { font-family: var(--font-heading) }
+.balance :global(dd) { font-family: var(--font-heading) }

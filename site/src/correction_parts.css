@@ -23,5 +23,5 @@ dt[class]::before {
 .sum { padding-top: 0.5rem; border-top: 1px solid var(--border) }
 .sum dt { font-weight: 600 }
 .sum dd { font: 600 1.75rem var(--font-heading) }
-.totals dd { font-family: var(--font-heading) }
-.totals .stats > div { padding-top: 0; border-top: 0 }
+.totals :global(dd) { font-family: var(--font-heading) }
+.totals .stats > :global(div) { padding-top: 0; border-top: 0 }

@@ -28,13 +28,14 @@ pub view Bill(cost: Cost, label: Str) {
   </div>
 }
 
-// The same, across the width of the screen.
-pub view Totals(cost: Cost, label: Str) {
+// The same, across the width of the screen. `children` are any figures that go after these.
+pub view Totals(cost: Cost, label: Str, children: view() = view() {}) {
   <div class="totals">
     <dl class="stats">
       <div><dt class="shortfall">"Shortfall"</dt><dd>{dollars(cost.shortfall)}</dd></div>
       <div><dt class="growth">"Lost growth"</dt><dd>{dollars(cost.growth)}</dd></div>
       <div><dt>{label}</dt><dd>{dollars(cost.owed())}</dd></div>
+      children()
     </dl>
     if cost.shortfall > 0 { <SplitBar cost={cost}/> }
   </div>

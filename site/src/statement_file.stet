@@ -10,7 +10,7 @@ const headings: List<Text> = [
 ]
 
 // Excel needs this to read accents.
-const byte_order_mark = "\u{feff}"
+pub const byte_order_mark = "\u{feff}"
 
 pub fn download(statement: Statement) {
   name = "{statement.summary.employer} {statement.summary.month}.csv"
