@@ -1,24 +1,37 @@
 // One employer's balance and payments.
+import icons { Icon }
 import locale
 import extra/data_table { column }
+import ../../src/account
 import ../../src/payments { PaymentRow }
 import ./balance_parts { BalanceStats }
 import ./figures { dollars }
 import ./layout { Shell }
+import ./payment_forms { RecordDialog }
 import ./payment_parts { payment_address, who_and_when }
 
 view PaymentListScreen(employer_id: Text) at "/payments/{employer_id}" in Shell {
   live list = await Server.payments.list(employer_id)
+  live me = await Server.account.me()
   live balance = @list.balance
+  var is_recording = false
 
   <title>"Payments from {@balance.employer}"</title>
   <header>
     <h1>"Payments from {@balance.employer}"</h1>
+    if @me.is_administrator {
+      <button class="primary" on.click={@is_recording = true}>
+        <Icon name={icons.plus}/>"Record a payment"
+      </button>
+    }
   </header>
   <BalanceStats paid={@balance.paid} outstanding={@balance.outstanding} overdue={@balance.overdue}>
     <div><dt>"Charged"</dt><dd>{dollars(@balance.charged)}</dd></div>
   </BalanceStats>
   <PaymentTable rows={@list.rows}/>
+  if @is_recording {
+    <RecordDialog balance={@balance} today={@list.today} on.close={@is_recording = false}/>
+  }
 }
 
 view PaymentTable(rows: List<PaymentRow>) {

@@ -3,16 +3,19 @@ import icons { Icon }
 import locale
 import extra/data_table { column }
 import ../../share/months
+import ../../src/account
 import ../../src/credits { Credit }
 import ../../src/payments { PaymentRow }
 import ./correction_parts { Totals }
 import ./credits_file
 import ./figures { dollars, unit_count, unit_price }
 import ./layout { Shell }
+import ./payment_forms { ReverseButton }
 import ./payment_parts { who_and_when }
 
 view PaymentScreen(employer_id: Text, number: Int) at "/payments/{employer_id}/{number}" in Shell {
   live receipt = await Server.payments.get(employer_id, number)
+  live me = await Server.account.me()
   live row = @receipt.row
   live title = if @row.reversed is none { "Payment {number}" } else { "Payment {number}, reversed" }
 
@@ -25,6 +28,9 @@ view PaymentScreen(employer_id: Text, number: Int) at "/payments/{employer_id}/{
         " · Arrived {locale.date(@row.transfer.arrived)} · Reference {@row.transfer.reference}"
       </p>
     </hgroup>
+    if @me.is_administrator and @row.reversed is none {
+      <ReverseButton id={@row.id} amount={@row.transfer.amount}/>
+    }
     <button on.click={credits_file.download(@receipt)}>
       <Icon name={icons.download}/>"Download CSV"
     </button>
