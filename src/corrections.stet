@@ -1,15 +1,18 @@
 // A correction as the page is shown it.
 import calls
 import fields
-import time { YearMonth }
+import time { Date, YearMonth }
 import server/backend { Now, User }
+import ../share/costing { Cost, Units }
 import ../share/entries { Details }
+import ../share/money { Price }
 import ../share/months
 import ../share/stages { Stage }
-import ./access
+import ./access { Viewer }
 import ./account
 import ./correction { Correction, Id, Quote, Status, Step }
 import ./employers
+import ./payment { Payment, PaymentId }
 import ./quotes
 import ./state { State }
 
@@ -66,20 +69,49 @@ pub fn row(db: State, id: Id, saved: Correction) -> Row {
 
 pub data HistoryLine { step: Step, person: Text, at: Moment }
 
+// What a standing payment gave a correction.
+pub data ShareLine { key payment: PaymentId, arrived: Date, price: Price, paid: Cost, units: Units }
+
 // `others` has the same member's other corrections from that employer.
-pub data CaseFile { row: Row, history: List<HistoryLine>, others: List<Row>, this_month: YearMonth }
+pub data CaseFile {
+  row: Row,
+  history: List<HistoryLine>,
+  shares: List<ShareLine>,
+  others: List<Row>,
+  this_month: YearMonth,
+}
 
 export query get(user: User, db: State, now: Now, employer_id: Text, number: Int) -> CaseFile {
   (viewer, id) = (access.viewer(db, user), Id { employer_id, number })
   saved = viewer.correction(db, id)
   same_member = viewer.corrections_of_member(db, employer_id, saved.details.member())
-  case_file(db, id, saved, same_member, now)
+  shares = if saved.status is :accepted(_) { shares_of(db, viewer, id) } else { [] }
+  case_file(db, id, saved, shares, same_member, now)
+}
+
+fn shares_of(db: State, viewer: Viewer, id: Id) -> List<ShareLine> {
+  viewer.payment_ids(db, id.employer_id)
+    .map(it => share_line(it, viewer.listed_payment(db, it), id.number))
+    .filter_map(line => line)
+}
+
+fn share_line(payment: PaymentId, saved: Payment, correction: Int) -> ShareLine? {
+  if not saved.stands() { return none }
+  share = try saved.shares.first_where(it => it.correction == correction)
+  ShareLine {
+    payment,
+    arrived: saved.transfer.arrived,
+    price: saved.price.price,
+    paid: share.paid,
+    units: share.units,
+  }
 }
 
 fn case_file(
   db: State,
   id: Id,
   saved: Correction,
+  shares: List<ShareLine>,
   same_member: [(Id, Correction)],
   now: Moment,
 ) -> CaseFile {
@@ -94,5 +126,5 @@ fn case_file(
     .filter(other => other.id != id)
     .sorted_by(other => other.details.month)
 
-  CaseFile { row: row(db, id, saved), history, others, this_month: months.containing(now) }
+  CaseFile { row: row(db, id, saved), history, shares, others, this_month: months.containing(now) }
 }

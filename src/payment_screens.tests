@@ -3,7 +3,8 @@ import test_tabs { css }
 import server/scenarios { move_clock }
 import ./account { signed_in }
 import ./helpers {
-  accepting, add_march_bill, hand_in, pay, paying, transfer, reversing, set_up_bill, table_rows,
+  accepting, add_march_bill, change_price, hand_in, pay, paying, transfer, reversing, set_up_bill,
+  table_rows,
 }
 import ./main { play }
 import ./people { clerk_of, invited }
@@ -137,5 +138,43 @@ test "a reversed payment's screen and file keep its credits, marked as reversed"
     expect tab.count(css(".alert")) == 0
     expect table_rows(tab)
       == ["7|Ida Berg|$30.00|$10.00|$40.00|3.3333", "M2|Max Ek|$50.00|$10.00|$60.00|5.0000"]
+  })
+}
+
+test "an accepted correction shows its standing shares, and the units bought beside those missed" {
+  play(() => {
+    (_, _, mill) = set_up_bill()
+    (admin, ann) = add_march_bill()
+    tab = ann.open_tab("/corrections/{mill}/1")
+    history = tab.texts(css(".history li"))
+    expect tab.texts(css(".paid :is(dt, dd)")).join(" ")
+      == "Paid $0.00 Outstanding $120.00 Units bought 0.0000 Units missed 10.0000"
+
+    id = pay(admin, mill, 250, "A")
+    change_price(admin, "2027-03", 15, 16)
+    tab.reload()
+    expect tab.texts(css(".paid dd")) == ["$120.00", "$0.00", "8.0000", "10.0000"]
+
+    admin.send(reversing(id))
+    _ = admin.send(paying(admin, mill, transfer(90, "B", arrived: "2027-01-29")))
+    _ = pay(admin, mill, 14, "C")
+    tab.reload()
+    expect tab.texts(css(".paid dd")) == ["$104.00", "$16.00", "8.3750", "10.0000"]
+    expect tab.texts(css(".shares :is(a, small, strong)")) == [
+      "Payment 2",
+      "Jan 29, 2027 · $90.00 shortfall + $0.00 lost growth · 7.5000 units at $12.0000",
+      "$90.00",
+      "Payment 3",
+      "Mar 1, 2027 · $10.00 shortfall + $4.00 lost growth · 0.8750 units at $16.0000",
+      "$14.00",
+    ]
+    expect history.size == 2 and tab.texts(css(".history li")) == history
+    tab.click("Payment 3")
+    expect tab.title() == "Payment 3"
+
+    tab.visit("/corrections/{mill}/3")
+    expect tab.texts(css(".paid dd")) == ["$0.00", "$60.00", "0.0000", "5.0000"]
+    tab.visit("/corrections/{mill}/{hand_in(ann, "M5", "2026-03", 5).number}")
+    expect tab.count(css(".paid")) == 0
   })
 }

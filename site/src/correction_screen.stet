@@ -7,6 +7,7 @@ import ../../src/correction { Quote }
 import ../../src/corrections { CaseFile, HistoryLine, Row }
 import ../../src/prices { PriceRow }
 import ./correction_parts { Bill, ReturnNotice, StageBadge, address_of }
+import ./correction_shares { Shares }
 import ./figures { dollars }
 import ./filing_screens { ClerkButtons }
 import ./layout { Shell }
@@ -52,6 +53,9 @@ view Facts(file: CaseFile, price_rows: List<PriceRow>) {
   <ReturnNotice file={file}/>
   if file.row.quote is some(quote) {
     <Working missed={details.missed} then={quote.then} now={quote.now}/>
+    if file.row.stage is :accepted {
+      <Shares missed={details.missed} quote={quote} shares={file.shares}/>
+    }
     <PriceChart points={points_for(quote, price_rows)} label="The price since then"/>
   } else if file.row.stage is :withdrawn {
     <p class="empty">"This correction for {dollars(details.missed)} was withdrawn."</p>
