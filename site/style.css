@@ -14,8 +14,9 @@
 .me { --gap: 0.5rem; flex-wrap: nowrap; color: inherit; text-decoration: none; line-height: 1.2 }
 .me .name { max-width: 10rem; overflow: hidden; text-overflow: ellipsis; white-space: nowrap }
 
-@media (width < 70rem) { .me .name { display: none } }
-@media (48rem < width < 62rem) { .shell nav svg { display: none } }
+@media (width < 76rem) { .me .name { display: none } }
+@media (48rem < width < 68rem) { .shell nav svg { display: none } }
+@media (48rem < width < 56rem) { .shell .brand { gap: 0; font-size: 0 } .shell .brand svg { font-size: 1.2rem } }
 
 /* Parts of screens */
 .alert { max-width: none }

@@ -44,7 +44,10 @@ test "a payment is previewed with its price and each statement's part, and then 
     expect becomes_true(20s, () => tab.address() == "/payments/{mill}/1")
     expect amounts(admin, mill) == ["250.00"]
 
-    tab.click("Mill")
+    // Being told that it may not have been saved could make them record it again.
+    if each(false, true) { tab.visit("/payments/{mill}") } else { tab.click("Mill") }
+    wait(2s)
+    expect not tab.has_text(css("body"), "may not have been saved")
     tab.click("Record a payment")
     expect tab.is_visible("$140.00 is outstanding.")
     expect tab.value("Amount") == "" and tab.value("Bank's reference") == ""

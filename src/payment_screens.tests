@@ -51,7 +51,7 @@ test "statements show what's paid and outstanding, and mark what's overdue" {
     tab = ann.open_tab("/statements")
     expect table_rows(tab) == [
       "March 2027 so far|Mill|1|$80.00|$70.00|$150.00|$0.00|$150.00",
-      "January 2027|Mill|3|$190.00|$50.00|$240.00|$35.00|Overdue $205.00",
+      "January 2027 overdue|Mill|3|$190.00|$50.00|$240.00|$35.00|$205.00",
     ]
 
     tab.click("January 2027")

@@ -51,10 +51,16 @@ pub view RecordDialog(balance: Balance, today: Date, on.close) {
       <FormButtons label="Preview" on.cancel={on.close()}/>
     </form>
     if @preview is some(shown) {
-      <form on.submit={await save(shown)}>
+      // The focus isn't on the button, so that a second press of Enter doesn't skip the preview.
+      <form
+        aria-label="Preview of the payment"
+        tabindex="-1"
+        autofocus
+        on.submit={await save(shown)}
+      >
         <Preview shown={shown}/>
         <footer>
-          <button class="primary" autofocus>"Save payment"</button>
+          <button class="primary">"Save payment"</button>
           <button type="button" on.click={@preview = none}>"Back"</button>
         </footer>
       </form>

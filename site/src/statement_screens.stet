@@ -53,16 +53,14 @@ view SummaryCell(summary: Summary, field: Text) {
         {months.name(summary.month)}
       </a>
       if not summary.is_final { " " <span class="badge">"so far"</span> }
+      if summary.overdue > 0 { " " <span class="badge danger">"overdue"</span> }
     </span>
     "employer" => "{summary.employer}"
     "count" => "{summary.count}"
     "total.shortfall" => "{dollars(summary.total.shortfall)}"
     "total.growth" => "{dollars(summary.total.growth)}"
     "paid" => "{dollars(summary.paid)}"
-    "outstanding" => <span>
-      if summary.overdue > 0 { <span class="badge danger">"Overdue"</span> " " }
-      {dollars(summary.outstanding)}
-    </span>
+    "outstanding" => <span class.danger={summary.overdue > 0}>{dollars(summary.outstanding)}</span>
     else => <strong>{dollars(summary.total.owed())}</strong>
   }
 }
