@@ -115,7 +115,7 @@ fn all_edits(before: State, after: State, rule: fn(Id, Correction?, Correction) 
   })
 }
 
-fn opened(row: Private<Correction>?) -> Correction? {
+fn opened<T: Copy + Owned>(row: Private<T>?) -> T? {
   stored = try row
   stored.read(private_rows.read_as(stored.owner))
 }

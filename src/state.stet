@@ -2,6 +2,7 @@
 // synced to a log on disk before the reply is sent.
 part correction_rules
 part invariants
+part payment_rules
 part price_rules
 
 import time { YearMonth }
@@ -16,6 +17,7 @@ import ../share/months
 import ./correction { Correction, Id, QuotedPrice, Settlement, Stamp }
 import ./payment { Payment, PaymentId }
 import ./roles { Role }
+import ./sharing { Share }
 
 pub data Employer { name: Name }
 
@@ -165,8 +167,8 @@ pub State is saved_state.Stored {
     )
     proved require kept_employers
 
-    // privacy.stet shows that another employer's corrections make no difference to a reply, as long
-    // as they make none to these tables.
+    // privacy.stet shows that another employer's corrections and payments make no difference to a
+    // reply, as long as they make none to these tables.
     kept_apart = tx.keeps_rule(
       "a change to a correction changes no other table",
       corrections.all_changes(before.corrections, (_, _, _) => false)
@@ -178,8 +180,19 @@ pub State is saved_state.Stored {
     )
     proved require kept_apart
 
+    kept_payments_apart = tx.keeps_rule(
+      "a change to a payment changes no other table",
+      payments.all_changes(before.payments, (_, _, _) => false)
+        or (names.all_changes(before.names, (_, _, _) => false)
+          and employers.all_changes(before.employers, (_, _, _) => false)
+          and clerks.all_changes(before.clerks, (_, _, _) => false)
+          and prices.all_changes(before.prices, (_, _, _) => false)),
+    )
+    proved require kept_payments_apart
+
     keep_price_rules(before, after, edit tx)
     keep_correction_rules(before, after, edit tx)
+    keep_payment_rules(before, after, edit tx)
 
     // So the guards in `invariants` never have a change of ours to refuse.
     if not tx.skips_proof {

@@ -1,8 +1,10 @@
 // These tests break each rule in `State.rules` on purpose. The mutations never do, so nothing else
 // would notice if a rule were weakened or removed.
-import ../share/money { Usd }
+import ../share/entries { Reference }
+import ../share/money { PaymentAmount, Usd }
 import ./correction { Event, Quote, QuotedPrice, Status, Step }
-import ./helpers { missed, month }
+import ./helpers { missed, month, transfer }
+import ./payment { Reversal }
 
 const march_first = month("2027-03").first_day().start_of_day()
 const april_first = month("2027-04").first_day().start_of_day()
@@ -44,7 +46,10 @@ fn accepted(price_now: Price, growth: Usd) -> Status {
 
 // Returns the name of the rule that this edit breaks. Only "admin" is an administrator.
 fn broken_rule(user_id: Str, make_edit: fn(edit State), now: Moment = march_first) -> Text? {
-  before = sample_state()
+  broken_from(sample_state(), user_id, make_edit, now)
+}
+
+fn broken_from(before: State, user_id: Str, make_edit: fn(edit State), now: Moment) -> Text? {
   role = if user_id == "admin" { Role.administrator } else { Role.clerk }
   var after = copy before, tx = saved_state.fake_tx(user_id, now, role.rank())
   make_edit(edit after)
@@ -376,4 +381,131 @@ test "saved rows are refused if leading zeros hide a repeat, or a second open co
 test "a clerk works for an employer that's in the plan" {
   expect broken_rule("admin", db => db.clerks.put("ann", "nowhere"))
     == "each clerk and each correction has an employer in the plan"
+}
+
+// ## Payments
+
+fn mill_payment(number: Int) -> PaymentId { PaymentId { employer_id: "mill", number } }
+
+// It all goes to the mill's accepted correction.
+fn payment_of(shortfall: Usd, growth: Usd, reference: Reference) -> Payment {
+  paid = costing.Cost { shortfall, growth }
+  Payment {
+    transfer: transfer(PaymentAmount.of(paid.owed()) else never, reference, arrived: "2027-03-01"),
+    price: QuotedPrice { month: month("2027-03"), price: 12, revision: 0 },
+    shares: [Share { correction: 2, paid, units: costing.bought_units(paid.owed(), 12) }],
+    recorded: stamp_by("admin"),
+  }
+}
+
+fn reversal_by(user_id: Str) -> Reversal { Reversal { reason: "Why?", stamp: stamp_by(user_id) } }
+
+// Payment 1 stands, and leaves $40 + $15 of that correction outstanding. Payment 2 was reversed.
+fn broken_once_paid(user_id: Str, make_edit: fn(edit State)) -> Text? {
+  var db = sample_state()
+  db.add_payment(mill_payment(1), payment_of(60, 5, "A"))
+  db.add_payment(mill_payment(2), Payment {
+    ..payment_of(40, 15, "B"),
+    reversal: reversal_by("admin"),
+  })
+
+  broken_from(db, user_id, make_edit, march_first)
+}
+
+// An administrator edits a payment and saves it. Number 3 is a new one, for $36.
+fn broken_by_payment(number: Int, make_edit: fn(edit Payment)) -> Text? {
+  broken_once_paid("admin", db => {
+    var saved = opened(db.payments.get(mill_payment(number))) else payment_of(36, 0, "C")
+    make_edit(edit saved)
+    db.save_payment(mill_payment(number), saved)
+  })
+}
+
+test "only an administrator records or reverses a payment" {
+  (number, saved) = each(
+    (3, Payment { ..payment_of(1, 0, "C"), recorded: stamp_by("ann") }),
+    (1, Payment { ..payment_of(60, 5, "A"), reversal: reversal_by("ann") }),
+  )
+
+  expect broken_once_paid("ann", db => db.save_payment(mill_payment(number), saved))
+    == "only an administrator records or reverses a payment"
+}
+
+test "a payment is never edited or deleted, and is reversed at most once" {
+  rule =
+    "a payment only changes by being reversed, once, and says who recorded and reversed it and when"
+  expect broken_by_payment(1, it => { it.reversal = reversal_by("admin") }) is none
+  expect broken_by_payment(1, it => { it.reversal = reversal_by("ann") }) == rule
+  expect broken_by_payment(2, it => { it.reversal = none }) == rule
+  expect broken_by_payment(2, it => {
+    it.reversal = Reversal { ..reversal_by("admin"), reason: "No" }
+  }) == rule
+
+  expect broken_by_payment(3, it => { it.reversal = reversal_by("admin") }) == rule
+  expect broken_by_payment(3, it => { it.recorded = stamp_by("ann") }) == rule
+  expect broken_once_paid("admin", db => db.payments.remove(mill_payment(2))) == rule
+  expect broken_once_paid("admin", db => {
+    db.payments.put(mill_payment(3), Private("bakery", payment_of(1, 0, "C")))
+  }) == rule
+
+  expect broken_by_payment(1, it => {
+    if each(false, true) { it.reversal = reversal_by("admin") }
+    match each(0..3) {
+      0 => it.shares[0].units += 0.0001
+      1 => it.price.price = 13
+      else => it.transfer.reference = "Z"
+    }
+  }) == rule
+}
+
+test "a payment has the next number, and a reference that no standing one has" {
+  expect broken_by_payment(each(0, 4), _ => {}) == "each employer's payments are numbered from 1"
+  expect broken_by_payment(3, it => { it.transfer.reference = "B" }) is none
+  expect broken_by_payment(3, it => { it.transfer.reference = " a " })
+    == "no two of an employer's standing payments have the same reference"
+}
+
+test "a payment has arrived, and buys units at the price for that month" {
+  expect broken_by_payment(3, it => match each(0..4) {
+    0 => it.transfer = transfer(36, "C", arrived: "2027-03-02")
+    1 => it.transfer = transfer(36, "C", arrived: "2027-01-31")
+    2 => it.price.revision = 1
+    else => it.shares[0].units = 3.0001
+  }) == "a payment has arrived, and buys units at the price for that month"
+}
+
+test "every cent of a payment goes to one of that employer's accepted corrections" {
+  expect broken_by_payment(3, it => { it.transfer.amount = each(35.99, 36.01) })
+    == "a payment's shares add up to its amount"
+  expect broken_by_payment(3, it => { it.shares[0].correction = each(1, 3, 4) }) == share_rule
+  expect broken_once_paid("admin", db => {
+    db.add_payment(PaymentId { employer_id: "bakery", number: 1 }, payment_of(1, 0, "C"))
+  }) == share_rule
+}
+
+const share_rule =
+  "a share is for one of that employer's accepted corrections, and overpays neither part of it"
+
+test "neither a shortfall nor lost growth is overpaid, even by two shares of one payment" {
+  expect broken_by_payment(3, it => { it = payment_of(40, 15, "C") }) is none
+  expect broken_by_payment(3, it => { it = payment_of(40.01, 0, "C") }) == share_rule
+  expect broken_by_payment(3, it => { it = payment_of(0, 15.01, "C") }) == share_rule
+  expect broken_by_payment(3, it => {
+    it.shares.push(copy it.shares[0])
+    it.transfer.amount = 72
+  }) == share_rule
+}
+
+test "a change to a payment changes no other table" {
+  other = each(0..5)
+  expect broken_once_paid("admin", db => {
+    db.add_payment(mill_payment(3), payment_of(1, 0, "C"))
+    match other {
+      0 => db.names.put("admin", "Recorded one")
+      1 => db.employers.put("bakery", Employer { name: "Recorded one" })
+      2 => db.clerks.remove("bo")
+      3 => set_price(edit db, "2027-01", 1)
+      else => db.add(mill(4), Correction(missed("M9", "2027-01", 1), stamp_by("admin")))
+    }
+  }) == "a change to a {if other == 4 { "correction" } else { "payment" }} changes no other table"
 }
