@@ -6,16 +6,19 @@ import server/two_worlds
 import ../share/entries { Details, MemberNumber, MonthlyPrice }
 import ./account { signed_in }
 import ./helpers {
-  accepting, credited, hand_in, handing_in, importing, missed, month, pay, preview, returning,
-  reversing, set_up_plan,
+  accepting, credited, hand_in, handing_in, importing, missed, month, pay, preview, paying,
+  set_up_bill, transfer, returning, reversing, set_up_plan,
 }
 import ./main { play }
 import ./people { Invitation, clerk_of, invited }
 import ./employers
 import ./filing
-import ./correction { Id }
+import ./correction { Id, QuotedPrice }
 import ./corrections { Version }
+import ./payment { PaymentId }
+import ./payments
 import ./prices
+import ./recording { PaymentPreview }
 import ./statements
 
 // This finds each export by itself. It fails if one lets an employer's clerk see or change what's
@@ -37,7 +40,7 @@ test "only an administrator can tell what someone's email address is" with scena
     (admin, (bo, _)) = (signed_in("admin"), invited("bo"))
     _ = worlds.secretly_either(
       owner: admin,
-      outsiders: [bo, anonymous()],
+      outsiders: [copy bo, anonymous()],
       () => admin.post_call(Server.people.invite(Invitation {
         name: "Ann",
         email: "ann@example.com",
@@ -49,6 +52,20 @@ test "only an administrator can tell what someone's email address is" with scena
         position: :unassigned,
       })),
     )
+
+    // The test can't make up a preview by itself.
+    price = QuotedPrice { month: month("2027-01"), price: 12, revision: 0 }
+    made_up = PaymentPreview {
+      employer_id: "mill",
+      transfer: transfer(1, "A"),
+      price,
+      revision: 0,
+      portions: [],
+    }
+
+    for outsider in [bo, anonymous()] {
+      _ = outsider.post_call(Server.recording.record(Seen.of(made_up)))
+    }
   })
 }
 
@@ -73,6 +90,29 @@ test "an employer can't tell that another has corrections, even for the same mem
       ["M2", "M3", "M4"].map(member => missed(MemberNumber.of(member) else never, "2027-01", 5))
     _ = bo.send(Server.filing.check_batch(batch))
     bo.send(importing(bo, batch))
+  })
+}
+
+test "an employer can't tell that another has paid, even with the same reference" with scenarios {
+  set_time_limit(5m)
+  two_worlds.run(play, worlds => {
+    ((admin, ann, mill), bo, (cy, _)) = (set_up_bill(), clerk_of("Bakery", "bo"), invited("cy"))
+    own = hand_in(bo, "7", "2026-03", 100)
+    admin.send(accepting(admin, [own]))
+    _ = worlds.secretly(owner: ann, outsiders: [copy bo, copy cy], () => {
+      admin.send(reversing(pay(admin, mill, 110, "A")))
+      admin.post_call(paying(admin, mill, transfer(100, "B")))
+    })
+
+    for outsider in [copy bo, cy] {
+      meddle(outsider, mill)
+      _ = outsider.post_call(Server.payments.list(mill))
+      _ = outsider.post_call(Server.payments.get(mill, 1))
+      _ = outsider.post_call(reversing(PaymentId { employer_id: mill, number: 2 }))
+      _ = outsider.post_call(Server.recording.preview(mill, transfer(200, "B")))
+    }
+
+    _ = credited(bo, pay(admin, own.employer_id, 120, "B"))
   })
 }
 

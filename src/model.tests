@@ -5,28 +5,41 @@ import random { Rng }
 import time { YearMonth }
 import extra/data_table { Query }
 import server/scenarios { TestClient, kill, start, wait }
-import ../share/entries { Details, MemberNumber }
-import ../share/money { Amount, Price, Usd, UsdPerUnit }
+import ../share/entries { Details, MemberNumber, Reference, Transfer }
+import ../share/money { Amount, PaymentAmount, Price, Usd, UsdPerUnit }
 import ../share/stages { Stage }
 import ./account { signed_in }
+import ./balances
 import ./correction { Id }
 import ./filing
-import ./helpers { accepting, change_price, missed, month, preview, returning }
+import ./helpers {
+  accepting, case_file, change_price, missed, month, paying, preview, returning, reversing,
+}
 import ./ledger
 import ./main { play }
+import ./payment { PaymentId }
+import ./payments
 import ./people { clerk_of }
 import ./prices
+import ./recording
 import ./employers
 import ./statements
 
 // `fixed` is the month of its acceptance, and the cents that were owed then.
 data Filed { id: Id, details: Details, stage: Stage = :waiting, fixed: (YearMonth, Int)? = none }
 
+// These are in cents, and in ten-thousandths of a unit.
+data Part { id: Id, shortfall: Int, growth: Int, units: Int }
+
+data Received { id: PaymentId, reference: Text, parts: List<Part>, is_reversed: Bool = false }
+
 data Model {
   this_month: YearMonth = month("2027-03"),
   prices: Map<YearMonth, Price> = Map(),
   filed: List<Filed> = [],
   handed_in: List<(Text, YearMonth)> = [],  // the employer and the month, for each one
+  queue: List<Int> = [],  // the accepted ones' places in `filed`, in the order that they're paid
+  received: List<Received> = [],
 }
 
 fn Filed.is_open(self) -> Bool { @stage is :waiting | :returned }
@@ -79,9 +92,44 @@ fn Model.accept(edit self, places: [Int]) -> Bool {
     after.filed[i].stage = :accepted
   }
 
+  after.queue.append(places.sorted_by(i => @filed[i].id.number))
   self = after
   true
 }
+
+fn Model.parts_for(self, id: Id) -> List<Part> {
+  @received.filter(it => not it.is_reversed).flat_map(it => it.parts.filter(part => part.id == id))
+}
+
+fn Model.cents_left(self, filed: Filed) -> Int {
+  (filed.fixed?.1 else 0) - @parts_for(filed.id).sum(part => part.shortfall + part.growth)
+}
+
+// Returns the new payment's parts, or none if it's refused.
+fn Model.share(self, employer_id: Text, sent: Transfer, today: time.Date) -> List<Part>? {
+  price = (try @prices.get(sent.arrived.year_month())).units
+  is_repeat = @received.any(it => {
+    it.id.employer_id == employer_id
+      and not it.is_reversed
+      and it.reference.trim().equals_no_case_ascii(sent.reference.trim())
+  })
+
+  if is_repeat or sent.arrived > today { return none }
+  var rest = sent.amount.units, parts = List<Part>()
+  for filed in @queue.map(i => @filed[i]) {
+    cents = min(rest, @cents_left(filed))
+    if filed.id.employer_id != employer_id or cents == 0 { continue }
+    shortfall =
+      min(cents, filed.details.missed.units - @parts_for(filed.id).sum(it => it.shortfall))
+    units = (2 * cents * 1_000_000 + price) / (2 * price)
+    parts.push(Part { id: filed.id, shortfall, growth: cents - shortfall, units })
+    rest -= cents
+  }
+
+  if rest == 0 { parts } else { none }
+}
+
+fn Model.filed_as(self, id: Id) -> Filed { @filed.first_where(it => it.id == id) else never }
 
 // ## The steps
 
@@ -174,6 +222,43 @@ fn move_one_on(edit rng: Rng, edit model: Model, people: People) {
   }
 }
 
+fn record_a_payment(edit rng: Rng, edit model: Model, people: People) {
+  (_, employer_id) = people.clerks[rng.below(2)]
+  left = model.filed.filter(it => it.id.employer_id == employer_id).sum(it => model.cents_left(it))
+  cents = [left, left + 1, rng.below(left + 1), rng.below(left + 1) / 3][rng.below(4)]
+  references: List<Reference> = ["A", "a ", "B", "C", " c", "D", "E", "F", "G"]
+  today = time.date(Clock.now())
+  sent = Transfer {
+    amount: PaymentAmount.of(Usd.units(max(cents, 1))) else never,
+    arrived: today.plus_days([0, 0, 0, 1, -10, -40][rng.below(6)]) else never,
+    reference: references[rng.below(references.size)],
+  }
+
+  previewing = Server.recording.preview(employer_id, sent)
+  parts = model.share(employer_id, sent, today) else {
+    expect not is_taken(people.admin, previewing)
+    return
+  }
+
+  portions = people.admin.send(previewing).portions
+  expect portions.sum(it => it.amount) == sent.amount
+  for portion in portions {
+    billed = parts.filter(part => model.filed_as(part.id).fixed?.0 == portion.month)
+    expect portion.amount.units == billed.sum(part => part.shortfall + part.growth)
+  }
+
+  id = people.admin.send(paying(people.admin, employer_id, sent))
+  expect id.number == model.received.count(it => it.id.employer_id == employer_id) + 1
+  model.received.push(Received { id, reference: sent.reference, parts })
+}
+
+fn reverse_a_payment(edit rng: Rng, edit model: Model, admin: TestClient) {
+  if model.received.is_empty() { return }
+  edit chosen = model.received[rng.below(model.received.size)]
+  expect is_taken(admin, reversing(chosen.id)) == not chosen.is_reversed
+  chosen.is_reversed = true
+}
+
 // ## What's shown
 
 fn check_lists(model: Model, person: TestClient, visible: [Filed]) {
@@ -207,9 +292,64 @@ fn check_statements(model: Model, person: TestClient, visible: [Filed]) {
     )
     expect summary.total.owed().units == billed.sum(it => model.cents_owed(it) else 0)
     expect summary.is_final == (summary.month < model.this_month)
+    expect summary.outstanding.units == billed.sum(it => model.cents_left(it))
+    expect summary.paid == summary.total.owed() - summary.outstanding
+    expect summary.overdue.units == billed.sum(it => cents_overdue(model, it))
     statement = person.send(Server.statements.get(summary.employer_id, summary.month))
     expect statement.rows.map(row => row.id) == billed.map(it => it.id)
+    expect statement.summary == summary
   }
+}
+
+fn cents_overdue(model: Model, filed: Filed) -> Int {
+  (billed_in, _) = filed.fixed else return 0
+  due = (billed_in.plus_months(1) else never).last_day()
+  if time.date(Clock.now()) > due { model.cents_left(filed) } else { 0 }
+}
+
+fn check_payments(model: Model, person: TestClient, visible: [Filed]) {
+  shown = person.send(Server.balances.list())
+  expect shown.map(it => -it.overdue) == shown.map(it => -it.overdue).sorted()
+  for balance in shown {
+    own = visible.filter(it => it.id.employer_id == balance.employer_id)
+    expect balance.charged.units == own.sum(it => it.fixed?.1 else 0)
+    expect balance.outstanding.units == own.sum(it => model.cents_left(it))
+    expect balance.overdue.units == own.sum(it => cents_overdue(model, it))
+
+    rows = person.send(Server.payments.list(balance.employer_id)).rows
+    received = model.received.filter(it => it.id.employer_id == balance.employer_id)
+    expect rows.reversed().map(row => (row.id, row.reversed is not none))
+      == received.map(it => (it.id, it.is_reversed))
+    expect balance.paid == rows.filter(row => row.reversed is none).sum(row => row.transfer.amount)
+    for payment in received { check_credits(model, person, payment) }
+  }
+
+  for filed in visible.filter(it => it.stage is :accepted) {
+    expect case_file(person, filed.id).shares.map(it => Part {
+      id: filed.id,
+      shortfall: it.paid.shortfall.units,
+      growth: it.paid.growth.units,
+      units: it.units.units,
+    }) == model.parts_for(filed.id)
+  }
+}
+
+fn check_credits(model: Model, person: TestClient, payment: Received) {
+  credits = person.send(Server.payments.get(payment.id.employer_id, payment.id.number)).credits
+  var parts_found = 0
+  for credit in credits {
+    theirs = payment.parts.filter(part => {
+      is_same_member(model.filed_as(part.id).details.member_number, credit.member_number)
+    })
+
+    last = model.filed_as((theirs.last() else panic("it has no share")).id).details
+    expect (credit.member_number, credit.member_name) == (last.member_number, last.member_name)
+    expect (credit.paid.shortfall.units, credit.paid.growth.units, credit.units.units)
+      == (theirs.sum(it => it.shortfall), theirs.sum(it => it.growth), theirs.sum(it => it.units))
+    parts_found += theirs.size
+  }
+
+  expect parts_found == payment.parts.size
 }
 
 test "over three months, the server agrees with a plain model" (seed: u16) with scenarios {
@@ -219,20 +359,24 @@ test "over three months, the server agrees with a plain model" (seed: u16) with 
     var rng = random.new(seed), model = Model {}
     for _ in 0..3 {
       people = sign_in_everyone()
-      for step in 0..60 {
-        match rng.below(6) {
-          0 => set_a_price(edit rng, edit model, people.admin)
-          1 | 2 => hand_some_in(edit rng, edit model, people)
-          else => move_one_on(edit rng, edit model, people)
+      for step in 0..90 {
+        match rng.below(18) {
+          0 | 1 => set_a_price(edit rng, edit model, people.admin)
+          2..=5 => hand_some_in(edit rng, edit model, people)
+          6..=11 => move_one_on(edit rng, edit model, people)
+          12 => reverse_a_payment(edit rng, edit model, people.admin)
+          else => record_a_payment(edit rng, edit model, people)
         }
 
-        if step % 29 != 1 { continue }
+        if step % 44 != 1 { continue }
         check_lists(model, people.admin, model.filed)
         check_statements(model, people.admin, model.filed)
+        check_payments(model, people.admin, model.filed)
         for (clerk, employer_id) in people.clerks {
           own = model.filed.filter(it => it.id.employer_id == employer_id)
           check_lists(model, clerk, own)
           check_statements(model, clerk, own)
+          check_payments(model, clerk, own)
         }
       }
 

@@ -7,10 +7,11 @@ import ../share/stages { Stage }
 import ./filing
 import ./helpers {
   accepting, case_file, hand_in, handing_in, importing, missed, month, preview, returning,
-  set_up_plan,
+  set_up_plan, pay, paying, reversing, set_up_bill, transfer,
 }
 import ./main { play }
-import ./people { clerk_of }
+import ./payments
+import ./people { clerk_of, invited }
 import ./prices
 
 // Returns the replies in the order of the calls.
@@ -103,5 +104,46 @@ test "a repeat that races its original's acceptance is refused either way" with 
 
     expect replies.map(reply => reply.status()) == [200, 400, 400]
     expect case_file(ann, id).others.is_empty()
+  })
+}
+
+test "of two payments that were previewed together, one is saved" with scenarios {
+  set_time_limit(3m)
+  play(() => {
+    ((admin, ann, mill), (zoe, _)) = (set_up_bill(), invited("zoe", :administrator))
+    replies = race([
+      admin.new_call(paying(admin, mill, transfer(100, "A"))),
+      zoe.new_call(paying(zoe, mill, transfer(100, "B"))),
+    ])
+
+    listed = ann.send(Server.payments.list(mill))
+    expect replies.count(was_saved) == 1
+    expect replies.count(reply => reply.contains("changed since your preview")) == 1
+    expect listed.rows.map(row => row.transfer.reference)
+      == [if was_saved(replies[0]) { "A" } else { "B" }]
+    expect listed.balance.outstanding == 140
+  })
+}
+
+test "a payment that races two reversals gets the shares that were previewed, or isn't saved"
+    with scenarios {
+  set_time_limit(3m)
+  play(() => {
+    (admin, ann, mill) = set_up_bill()
+    first = pay(admin, mill, 120, "A")
+    [payment, reversal, repeat] = race([
+      admin.new_call(paying(admin, mill, transfer(60, "B"))),
+      admin.new_call(reversing(first)),
+      admin.new_call(reversing(first)),
+    ]) else never
+
+    expect was_saved(reversal) != was_saved(repeat)
+    expect ann.send(Server.payments.list(mill)).balance.paid
+      == if was_saved(payment) { 60 } else { 0 }
+    if was_saved(payment) {
+      expect ann.send(Server.payments.get(mill, 2)).credits.map(it => it.member_number) == ["M2"]
+    } else {
+      expect payment.contains("changed since your preview")
+    }
   })
 }
