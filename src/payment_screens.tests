@@ -1,7 +1,10 @@
 // Reads back the figures on the screens for payments and balances.
+import calls { Edit }
 import test_tabs { css }
 import server/scenarios { move_clock }
+import ../share/entries { Name }
 import ./account { signed_in }
+import ./employers
 import ./helpers {
   accepting, add_march_bill, change_price, hand_in, pay, paying, transfer, reversing, set_up_bill,
   table_rows,
@@ -138,6 +141,18 @@ test "a reversed payment's screen and file keep its credits, marked as reversed"
     expect tab.count(css(".alert")) == 0
     expect table_rows(tab)
       == ["7|Ida Berg|$30.00|$10.00|$40.00|3.3333", "M2|Max Ek|$50.00|$10.00|$60.00|5.0000"]
+  })
+}
+
+test "a payment's file has a name that fits on a disk, however long its employer's is" {
+  play(() => {
+    (admin, ann, mill) = set_up_bill()
+    longest = Name.of("𠮷".repeat(100)) else never
+    _ = admin.send(Server.employers.rename(mill, Edit.of("Mill", longest)))
+    admin.send(reversing(pay(admin, mill, 1, "A")))
+    tab = ann.open_tab("/payments/{mill}/1")
+    tab.click("Download CSV")
+    expect tab.downloads()[0].name == "{"𠮷".repeat(45)} payment 1 reversed.csv"
   })
 }
 

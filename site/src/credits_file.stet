@@ -10,7 +10,9 @@ const headings: List<Text> = [
 
 pub fn download(receipt: Receipt) {
   mark = if receipt.row.reversed is none { "" } else { " reversed" }
-  name = "{receipt.employer} payment {receipt.row.id.number}{mark}.csv"
+
+  // A browser may silently drop a file whose name is too long for the disk.
+  name = "{receipt.employer.first_bytes(180)} payment {receipt.row.id.number}{mark}.csv"
   Files.download(Files.from_bytes(name, "text/csv", text(receipt)))
 }
 
