@@ -58,13 +58,15 @@ pub fn missed_units(missed: Amount, then: Price) -> Units {
 
 // What a share of a payment buys. Unlike the missed units, this is credited as it's rounded.
 pub fn bought_units(paid: Usd, price: Price) -> Units {
-  // It's the nearest ten-thousandth of a unit, and a half goes up.
-  claim if paid >= 0 {
-    -price.units < 2 * (result.units * price.units - paid.units * 1_000_000) <= price.units
-  }
+  claim if paid >= 0 { is_nearest(result, paid.units, price) }
 
   Units.from_ratio(paid.units * 100, price.units, :half_up)
     else panic("the limits on payments and prices keep this small")
+}
+
+// It's what the cents buy, to the nearest ten-thousandth of a unit. A half goes up.
+pub spec fn is_nearest(bought: Units, cents: Int, price: Price) -> Bool {
+  -price.units < 2 * (bought.units * price.units - cents * 1_000_000) <= price.units
 }
 
 pub fn total(costs: [Cost]) -> Cost {

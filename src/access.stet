@@ -110,6 +110,12 @@ pub fn Viewer.accepted_from(self, db: State, employer_id: Str) -> List<(Id, Sett
     lists_accepted(db, result, employer_id)
   }
 
+  claim result.strictly_sorted((a, b) => a.0.number < b.0.number)
+  claim every (id, settlement) in result {
+    id.employer_id == employer_id
+      and identical(state.saved_at(db, id)?.settlement(), some(settlement))
+  }
+
   @accepted_among(db, @ids_of(db, employer_id))
 }
 
@@ -250,7 +256,7 @@ fn Viewer.open_all(self, rows: [(Id, Private<Correction>)]) -> List<(Id, Correct
 
 // Another employer's payment is as good as one that doesn't exist.
 pub fn Viewer.find_payment(self, db: State, id: PaymentId) -> Payment? {
-  if @may_see(id.employer_id) { @open(try db.payments.get(id)) } else { none }
+  if @may_see(id.employer_id) { @open(try db.payments.get(id.key())) } else { none }
 }
 
 pub fn Viewer.payment(self, db: State, id: PaymentId) -> Payment {
@@ -259,6 +265,11 @@ pub fn Viewer.payment(self, db: State, id: PaymentId) -> Payment {
 
 // A payment may have tens of thousands of shares, so open these one at a time.
 pub fn Viewer.payment_ids(self, db: State, employer_id: Str) -> List<PaymentId> {
+  claim result.size
+    == if @may_see(employer_id) { state.count_of(db.payments, employer_id) } else { 0 }
+  claim every i, id in result { id == PaymentId { employer_id, number: i + 1 } }
+  claim every number in 1..=result.size { result.has(PaymentId { employer_id, number }) }
+
   if not @may_see(employer_id) { return [] }
   List.filled_by(db.count_payments(employer_id), i => PaymentId { employer_id, number: i + 1 })
 }
@@ -269,6 +280,12 @@ pub fn Viewer.listed_payment(self, db: State, id: PaymentId) -> Payment {
 
 // Returns each payment's shares, or none of them if it's been reversed.
 pub fn Viewer.standing_shares(self, db: State, employer_id: Str) -> List<List<Share>> {
+  claim if @may_see(employer_id) {
+    identical(result, state.standing_shares(db.payments, employer_id))
+  } else {
+    result.is_empty()
+  }
+
   @payment_ids(db, employer_id).map(id => {
     saved = @listed_payment(db, id)
     if saved.stands() { saved.shares } else { [] }

@@ -8,7 +8,9 @@ import ./sharing { Share }
 // Each employer's numbers start from 1, so they give away nothing about another's.
 pub data PaymentId { employer_id: Text, number: Int }
 
-pub PaymentId is Ordered, Json
+pub PaymentId is Json
+
+pub fn PaymentId.key(self) -> (Text, Int) { (@employer_id, @number) }
 
 pub data Reversal { reason: Reason, stamp: Stamp }
 

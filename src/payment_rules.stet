@@ -12,8 +12,8 @@ fn keep_payment_rules(before: State, after: State, edit tx: saved_state.Tx) {
   stamp = Stamp { user_id: tx.user_id, at: tx.now }
   kept_fixed = tx.keeps_rule(
     "a payment only changes by being reversed, once, and says who recorded and reversed it and when",
-    after.payments.all_changes(before.payments, (id, old_row, new_row) => {
-      new_row?.owner == id.employer_id
+    after.payments.all_changes(before.payments, ((employer_id, _), old_row, new_row) => {
+      new_row?.owner == employer_id
         and opened(new_row) is some(now)
         and is_recorded_or_reversed(opened(old_row), now, stamp)
     }),
@@ -58,9 +58,9 @@ fn keep_payment_rules(before: State, after: State, edit tx: saved_state.Tx) {
 }
 
 fn all_new_payments(before: State, after: State, rule: fn(PaymentId, Payment) -> Bool) -> Bool {
-  after.payments.all_changes(before.payments, (id, old_row, new_row) => {
+  after.payments.all_changes(before.payments, ((employer_id, number), old_row, new_row) => {
     new = opened(new_row) else return true
-    old_row is not none or rule(id, new)
+    old_row is not none or rule(PaymentId { employer_id, number }, new)
   })
 }
 
@@ -70,32 +70,50 @@ fn is_recorded_or_reversed(was: Payment?, now: Payment, stamp: Stamp) -> Bool {
 }
 
 fn has_reference(db: State, employer_id: Str, reference: Str) -> Bool {
+  claim result == db.has_standing(employer_id, reference)
+
   payment_ids(db, employer_id).any(id => {
-    opened(db.payments.get(id)) is some(saved) and saved.holds_reference(reference)
+    opened(db.payments.get(id.key())) is some(saved) and saved.holds_reference(reference)
   })
 }
 
 fn payment_ids(db: State, employer_id: Str) -> List<PaymentId> {
+  claim every number in 1..=count_of(db.payments, employer_id) {
+    result.has(PaymentId { employer_id, number })
+  }
+
   List.filled_by(db.count_payments(employer_id), i => PaymentId { employer_id, number: i + 1 })
 }
 
 fn is_priced_rightly(db: State, new: Payment, now: Moment) -> Bool {
   new.transfer.arrived <= time.date(now)
     and is_saved_price(db, new.price, new.transfer.arrived.year_month())
-    and new.shares.all(it => it.units == costing.bought_units(it.paid.owed(), new.price.price))
+    and has_right_units(new.shares, new.price.price)
+}
+
+fn has_right_units(shares: [Share], price: Price) -> Bool {
+  claim result == sharing.are_bought_at(shares, price)
+
+  shares.all(share => share.units == costing.bought_units(share.paid.owed(), price))
 }
 
 fn is_all_shared(new: Payment) -> Bool {
+  claim result == (new.shares.sum(it => sharing.total_cents(it.paid)) == new.transfer.amount.units)
+
   new.shares.sum(share => share.paid.owed()) == new.transfer.amount
 }
 
 // `db` has these shares already, along with those of the employer's other standing payments.
 fn are_owed(db: State, employer_id: Str, shares: [Share]) -> Bool {
-  paid = sharing.add_up(payment_ids(db, employer_id).map(id => {
-    saved = opened(db.payments.get(id)) else return []
-    if saved.reversal is none { saved.shares } else { [] }
-  }))
+  claim result == db.owes_for(employer_id, shares)
 
+  standing = payment_ids(db, employer_id).map(id => {
+    saved = opened(db.payments.get(id.key())) else return []
+    if saved.reversal is none { saved.shares } else { [] }
+  })
+
+  prove identical(standing, standing_shares(db.payments, employer_id))
+  paid = sharing.add_up(standing)
   shares.all(share => {
     id = Id { employer_id, number: share.correction }
     cost = opened(db.corrections.get(id))?.settlement()?.quote.cost else return false

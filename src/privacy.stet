@@ -1,6 +1,6 @@
-// Proves that an employer can't find out anything about another's corrections. Nothing calls this
-// code. Each proof asks the same thing of two servers whose data differ only in what's hidden, so
-// add one for each new export that a clerk can call.
+// Proves that an employer can't find out anything about another's corrections or payments. Nothing
+// calls this code. Each proof asks the same thing of two servers whose data differ only in what's
+// hidden, so add one for each new export that a clerk can call.
 import calls { Edit, Seen }
 import time { YearMonth }
 import extra/data_table { Query }
@@ -10,31 +10,40 @@ import ../share/months
 import ../share/stages { Stage }
 import ./access
 import ./account
+import ./balances
 import ./correction { Id }
 import ./corrections { Version }
 import ./employers
 import ./filing
 import ./ledger
+import ./payment { PaymentId }
+import ./payments
 import ./prices
 import ./roles { Role }
 import ./state { State }
 import ./statements
 
-// The user isn't an administrator, and the two differ only in other employers' corrections. This
-// doesn't use src/access.stet, or a mistake there would change the rule along with the code.
+// The user isn't an administrator, and the two differ only in other employers' corrections and
+// payments. This doesn't use src/access.stet, or a mistake there would change the rule along with
+// the code.
 spec fn look_alike(a: State, b: State, user: User) -> Bool {
   user.role < Role.administrator.rank()
     and a.is_valid()
     and b.is_valid()
+    and state.are_numbered(a.payments)
+    and state.are_numbered(b.payments)
     and identical(
       (a.names, a.employers, a.clerks, a.prices),
       (b.names, b.employers, b.clerks, b.prices),
     )
-    and every id: Id {
+    and (every id: Id {
       if a.clerks.row(user.id) == id.employer_id {
         identical(a.corrections.row(id), b.corrections.row(id))
       }
-    }
+    })
+    and (every key: (Text, Int) {
+      if a.clerks.row(user.id) == key.0 { identical(a.payments.row(key), b.payments.row(key)) }
+    })
 }
 
 type Outcome<T, E> = replied(T) | refused(E)
@@ -99,6 +108,7 @@ pub fn one_correction(a: State, b: State, user: User, now: Now, id: Id) -> Proof
   if from_a is :replied(_) {
     spec saved = access.viewer(a, user).correction(a, id)
     proof members_agree(a, b, user, id.employer_id, saved.details.member())
+    proof payments_agree(a, b, user, id.employer_id)
   }
 
   proof_only(identical(from_a, from_b))
@@ -132,6 +142,7 @@ pub fn statement_list(a: State, b: State, user: User, now: Now) -> ProofOnly<Boo
   if viewer.employer_ids(a) is [own] {
     _ = (statements.summaries_of(a, viewer, own, now), statements.summaries_of(b, viewer, own, now))
     proof accepted_agree(a, b, user, own)
+    proof payments_agree(a, b, user, own)
   }
 
   proof_only(identical(from_a, from_b))
@@ -151,8 +162,50 @@ pub fn one_statement(
   from_a = outcome(() => statements.get(user, a, now, employer_id, month))
   from_b = outcome(() => statements.get(user, b, now, employer_id, month))
   proof accepted_agree(a, b, user, employer_id)
+  proof payments_agree(a, b, user, employer_id)
   spec viewer = access.viewer(a, user)
   prove every id: Id { identical(viewer.find(a, id), viewer.find(b, id)) }
+  proof_only(identical(from_a, from_b))
+}
+
+pub fn balance_list(a: State, b: State, user: User, now: Now) -> ProofOnly<Bool> fails nothing {
+  proved require look_alike(a, b, user)
+  claim result
+
+  from_a = outcome(() => balances.list(user, a, now))
+  from_b = outcome(() => balances.list(user, b, now))
+  viewer = access.viewer(a, user)
+  proof has_one_employer(a, b, user)
+  if viewer.employer_ids(a) is [own] {
+    (in_a, in_b) = (balances.of(a, viewer, own, now), balances.of(b, viewer, own, now))
+    proof accepted_agree(a, b, user, own)
+    proof payments_agree(a, b, user, own)
+    prove identical(in_a, in_b)
+  }
+
+  proof_only(identical(from_a, from_b))
+}
+
+pub fn payment_list(a: State, b: State, user: User, now: Now, employer_id: Text) -> ProofOnly<Bool>
+    fails nothing {
+  proved require look_alike(a, b, user)
+  claim result
+
+  from_a = outcome(() => payments.list(user, a, now, employer_id))
+  from_b = outcome(() => payments.list(user, b, now, employer_id))
+  proof accepted_agree(a, b, user, employer_id)
+  proof payments_agree(a, b, user, employer_id)
+  proof_only(identical(from_a, from_b))
+}
+
+pub fn one_payment(a: State, b: State, user: User, id: PaymentId) -> ProofOnly<Bool> fails nothing {
+  proved require look_alike(a, b, user)
+  claim result
+
+  from_a = outcome(() => payments.get(user, a, id.employer_id, id.number))
+  from_b = outcome(() => payments.get(user, b, id.employer_id, id.number))
+  spec viewer = access.viewer(a, user)
+  prove every other: Id { identical(viewer.find(a, other), viewer.find(b, other)) }
   proof_only(identical(from_a, from_b))
 }
 
@@ -313,6 +366,31 @@ proof fn accepted_agree(a: State, b: State, user: User, employer_id: Text) {
       viewer.accepted_from(b, employer_id),
       (x, y) => x.0.number < y.0.number,
     )
+  }
+}
+
+proof fn payments_agree(a: State, b: State, user: User, employer_id: Text) {
+  require look_alike(a, b, user)
+
+  spec viewer = access.viewer(a, user)
+  claim identical(viewer.payment_ids(a, employer_id), viewer.payment_ids(b, employer_id))
+  claim if viewer.may_see(employer_id) {
+    identical(
+      state.standing_shares(a.payments, employer_id),
+      state.standing_shares(b.payments, employer_id),
+    )
+  }
+
+  claim every id: PaymentId {
+    identical(viewer.find_payment(a, id), viewer.find_payment(b, id))
+  }
+
+  if viewer.may_see(employer_id) {
+    spec (in_a, in_b) =
+      (state.count_of(a.payments, employer_id), state.count_of(b.payments, employer_id))
+    spec last = PaymentId { employer_id, number: max(in_a, in_b) }
+    prove (a.payments.row(last.key()) is none) == (b.payments.row(last.key()) is none)
+    prove in_a == in_b
   }
 }
 

@@ -1,4 +1,6 @@
 // An administrator previews an employer's payment and saves it, or reverses one.
+part recording_claims
+
 import calls { Seen }
 import time { YearMonth }
 import server/backend { Now, Staff, Tx, User }
@@ -6,12 +8,13 @@ import ../share/entries { Reason, Transfer }
 import ../share/money { Usd }
 import ../share/months
 import ./access { Viewer }
-import ./correction { QuotedPrice }
+import ./correction { Id, QuotedPrice }
 import ./corrections
 import ./debts
 import ./payment { Payment, PaymentId, Reversal }
 import ./quotes
-import ./sharing { Debt, Share }
+import ./roles { Role }
+import ./sharing { Debt, Part, Share }
 import ./state { State, stamp }
 
 // How much of a payment goes to one month's statement.
@@ -35,7 +38,8 @@ export query preview(
 ) -> PaymentPreview {
   viewer = access.viewer(db, User.of_staff(staff))
   price = price_for(db, transfer, now)
-  owed = debts_to_pay(db, viewer, employer_id, transfer)
+  owed = debts.owed_by(db, viewer, employer_id)
+  check_payable(db, viewer, employer_id, transfer, owed)
   PaymentPreview {
     employer_id,
     transfer,
@@ -53,6 +57,35 @@ export mutation record(
   edit tx: Tx,
   seen: Seen<PaymentPreview>,
 ) -> PaymentId {
+  spec shown = seen.value
+  spec owed_before =
+    debts.owed_by(old db, access.viewer(old db, User.of_staff(staff)), shown.employer_id)
+
+  // It's refused if the price or that employer's payments have changed since the preview, or if
+  // it's from the future, a repeat, or more than is outstanding. Nothing else is refused.
+  claim if staff.role >= Role.administrator.rank() {
+    succeeds
+      == (is_current(old db, shown)
+        and shown.transfer.arrived <= time.date(tx.now)
+        and is_payable(old db, shown.employer_id, shown.transfer, owed_before))
+  }
+
+  // It saves what was previewed, shared among the debts in their order, and touches no other
+  // payment.
+  claim if succeeds {
+    result.employer_id == shown.employer_id
+      and db.payments.differs_only_at((old db).payments, result.key())
+      and state.payment_at(db, result) is some(saved)
+      and saved.transfer == shown.transfer
+      and saved.price == shown.price
+      and sharing.fills_in_turn(saved.shares, owed_before)
+      and saved.shares.sum(it => sharing.total_cents(it.paid)) == saved.transfer.amount.units
+      and sharing.are_bought_at(saved.shares, saved.price.price)
+      and db.owes_for(shown.employer_id, saved.shares)
+  }
+
+  claim if succeeds and (old db).is_paid_rightly() { db.is_paid_rightly() }
+
   PaymentPreview { employer_id, transfer, .. } = seen.value
   viewer = access.viewer(db, User.of_staff(staff))
   price = price_for(db, transfer, tx.now)
@@ -61,10 +94,14 @@ export mutation record(
     fail changed("This employer's payments have")
   }
 
-  owed = debts_to_pay(db, viewer, employer_id, transfer)
+  owed = debts.owed_by(db, viewer, employer_id)
+  check_payable(db, viewer, employer_id, transfer, owed)
+  prove identical(owed, owed_before)
   shares = sharing.share_out(transfer.amount, owed, price.price)
   id = PaymentId { employer_id, number: db.count_payments(employer_id) + 1 }
+  spec saved_shares = shares
   db.add_payment(id, Payment { transfer, price, shares, recorded: stamp(tx) })
+  proof shares_fit(old db, db, employer_id, saved_shares, owed)
   id
 }
 
@@ -77,6 +114,19 @@ export mutation reverse(
   number: Int,
   reason: Reason,
 ) {
+  spec target = PaymentId { employer_id, number }
+  spec was = state.payment_at(old db, target)
+  claim if staff.role >= Role.administrator.rank() { succeeds == (was?.stands() == true) }
+  claim if succeeds {
+    state.payment_at(db, target)?.reversal == Reversal { reason, stamp: stamp(tx) }
+      and db.payments.differs_only_at((old db).payments, target.key())
+  }
+
+  // Just what it paid is outstanding again.
+  claim if succeeds and (old db).is_paid_rightly() and was is some(paid) {
+    state.has_more_paid(db, old db, employer_id, paid.shares) and db.is_paid_rightly()
+  }
+
   id = PaymentId { employer_id, number }
   var saved = access.viewer(db, User.of_staff(staff)).payment(db, id)
   if not saved.stands() {
@@ -84,7 +134,9 @@ export mutation reverse(
   }
 
   saved.reversal = Reversal { reason, stamp: stamp(tx) }
+  spec shares = saved.shares
   db.save_payment(id, saved)
+  proof less_still_fits(old db, db, employer_id, shares)
 }
 
 fn changed(what: Str) -> calls.CallError {
@@ -104,7 +156,9 @@ fn price_for(db: State, transfer: Transfer, now: Moment) -> QuotedPrice {
 }
 
 // Refuses a payment that's a repeat, or is more than the debts come to.
-fn debts_to_pay(db: State, viewer: Viewer, employer_id: Str, transfer: Transfer) -> List<Debt> {
+fn check_payable(db: State, viewer: Viewer, employer_id: Str, transfer: Transfer, owed: [Debt]) {
+  claim if viewer.may_see(employer_id) { succeeds == is_payable(db, employer_id, transfer, owed) }
+
   if not db.employers.has(employer_id) { fail calls.not_found("There's no such employer.") }
   repeated = viewer.payment_ids(db, employer_id).first_where(id => {
     viewer.listed_payment(db, id).holds_reference(transfer.reference)
@@ -114,13 +168,11 @@ fn debts_to_pay(db: State, viewer: Viewer, employer_id: Str, transfer: Transfer)
     fail calls.invalid("Payment {id.number} already has that reference.", field: "reference")
   }
 
-  owed = debts.owed_by(db, viewer, employer_id)
   outstanding = owed.sum(debt => debt.left.owed())
+  prove outstanding.units == owed.sum(debt => sharing.total_cents(debt.left))
   if transfer.amount > outstanding {
     fail calls.invalid("Only {in_dollars(outstanding)} is outstanding.", field: "amount")
   }
-
-  owed
 }
 
 fn in_dollars(amount: Usd) -> Text {
@@ -129,8 +181,12 @@ fn in_dollars(amount: Usd) -> Text {
 
 // Each payment is recorded once, and reversed at most once.
 fn revision_of(db: State, viewer: Viewer, employer_id: Str) -> Int {
+  claim if viewer.may_see(employer_id) { result == changes_to(db, employer_id) }
+
   ids = viewer.payment_ids(db, employer_id)
-  ids.size + ids.count(id => not viewer.listed_payment(db, id).stands())
+  stand = ids.map(id => viewer.listed_payment(db, id).stands())
+  prove if viewer.may_see(employer_id) { identical(stand, which_stand(db, employer_id)) }
+  stand.size + stand.count(it => not it)
 }
 
 // Each share is for the debt at the same place.

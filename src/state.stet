@@ -2,6 +2,8 @@
 // synced to a log on disk before the reply is sent.
 part correction_rules
 part invariants
+part payment_claims
+part payment_lemmas
 part payment_rules
 part price_rules
 
@@ -17,7 +19,7 @@ import ../share/months
 import ./correction { Correction, Id, QuotedPrice, Settlement, Stamp }
 import ./payment { Payment, PaymentId }
 import ./roles { Role }
-import ./sharing { Share }
+import ./sharing { Paid, Part, Share }
 
 pub data Employer { name: Name }
 
@@ -53,11 +55,8 @@ pub CorrectionIndexes is store.Indexes<Id, Private<Correction>> {
   }
 }
 
-pub data PaymentIndexes { employer: store.Index<Text> }
-
-pub PaymentIndexes is store.Indexes<PaymentId, Private<Payment>> {
-  fn add_keys(edit self, id: PaymentId, _stored: Private<Payment>) { @employer.add(id.employer_id) }
-}
+// By employer and number.
+pub type Payments = store.Table<(Text, Int), Private<Payment>>
 
 pub type State {
   // By user id. Show these to others, and not email addresses.
@@ -73,8 +72,7 @@ pub type State {
     store.Table(),
 
   // The same goes for these.
-  pub readonly payments: store.Table<PaymentId, Private<Payment>, store.InMemory, PaymentIndexes> =
-    store.Table(),
+  pub readonly payments: Payments = store.Table(),
 }
 
 pub State is store.Tables
@@ -110,16 +108,35 @@ spec fn was_handed_in_during(db: State, id: Id, month: YearMonth) -> Bool {
 }
 
 pub fn State.add_payment(edit self, id: PaymentId, take new: Payment) {
-  @payments.insert(id, Private(id.employer_id, new))
+  claim (old self).payments.row(id.key()) is none
+    and identical(@payments.row(id.key()), some(Private(id.employer_id, old new)))
+    and @payments.differs_only_at((old self).payments, id.key())
+
+  spec is_next = id.number == count_of((old self).payments, id.employer_id) + 1
+  claim if is_next and (old new).reversal is none {
+    has_more_paid(old self, self, id.employer_id, (old new).shares)
+  }
+
+  claim if is_next and are_numbered((old self).payments) { are_numbered(@payments) }
+
+  @payments.insert(id.key(), Private(id.employer_id, new))
+  proof only_its_shares_change((old self).payments, @payments, id)
 }
 
 pub fn State.save_payment(edit self, id: PaymentId, take saved: Payment) {
-  @payments.put(id, Private(id.employer_id, saved))
+  spec was = payment_at(old self, id)
+  spec is_reversal =
+    are_numbered((old self).payments) and was?.stands() == true and (old saved).reversal is not none
+  claim if is_reversal and was is some(paid) {
+    are_numbered(@payments) and has_more_paid(self, old self, id.employer_id, paid.shares)
+  }
+
+  @payments.put(id.key(), Private(id.employer_id, saved))
+  proof only_its_shares_change((old self).payments, @payments, id)
+  proof takes_its_shares_back(old self, self, id)
 }
 
-pub fn State.count_payments(self, employer_id: Str) -> Int {
-  @payments.count_by(it => it.employer, employer_id)
-}
+pub fn State.count_payments(self, employer_id: Str) -> Int { @payments.count_under(employer_id) }
 
 pub fn stamp(tx: saved_state.Tx) -> Stamp { Stamp { user_id: tx.user_id, at: tx.now } }
 
@@ -194,9 +211,13 @@ pub State is saved_state.Stored {
     keep_correction_rules(before, after, edit tx)
     keep_payment_rules(before, after, edit tx)
 
-    // So the guards in `invariants` never have a change of ours to refuse.
     if not tx.skips_proof {
+      // So the guards in `invariants` never have a change of ours to refuse.
       proved require if before.is_valid() { after.is_valid() }
+
+      // So no correction is ever overpaid, whatever is recorded and reversed, and in whatever
+      // order.
+      proved require if before.is_paid_rightly() { after.is_paid_rightly() }
     }
   }
 
@@ -216,14 +237,17 @@ pub State is saved_state.Stored {
     checks.guard_rule("each clerk and each correction has an employer in the plan", has_employers)
 
     // A start has no rows before it, and a proof can only follow it through a walk of the table.
+    stand_together = if before.corrections.size() == 0 {
+      all_stand_together(after)
+    } else {
+      all_edits(before, after, (id, _, now) => stands_beside_others(after, id, now))
+    }
+
     checks.guard_rule(
       "a member has one open correction for a month, and a repeat is marked as a further amount",
-      if before.corrections.size() == 0 {
-        all_stand_together(after)
-      } else {
-        all_edits(before, after, (id, _, now) => stands_beside_others(after, id, now))
-      },
+      stand_together,
     )
+    proved require if checks.have_passed() { has_employers and stand_together }
     proved require if before.is_valid() and checks.have_passed() { after.is_valid() }
   }
 }

@@ -415,7 +415,7 @@ fn broken_once_paid(user_id: Str, make_edit: fn(edit State)) -> Text? {
 // An administrator edits a payment and saves it. Number 3 is a new one, for $36.
 fn broken_by_payment(number: Int, make_edit: fn(edit Payment)) -> Text? {
   broken_once_paid("admin", db => {
-    var saved = opened(db.payments.get(mill_payment(number))) else payment_of(36, 0, "C")
+    var saved = opened(db.payments.get(mill_payment(number).key())) else payment_of(36, 0, "C")
     make_edit(edit saved)
     db.save_payment(mill_payment(number), saved)
   })
@@ -443,9 +443,9 @@ test "a payment is never edited or deleted, and is reversed at most once" {
 
   expect broken_by_payment(3, it => { it.reversal = reversal_by("admin") }) == rule
   expect broken_by_payment(3, it => { it.recorded = stamp_by("ann") }) == rule
-  expect broken_once_paid("admin", db => db.payments.remove(mill_payment(2))) == rule
+  expect broken_once_paid("admin", db => db.payments.remove(mill_payment(2).key())) == rule
   expect broken_once_paid("admin", db => {
-    db.payments.put(mill_payment(3), Private("bakery", payment_of(1, 0, "C")))
+    db.payments.put(mill_payment(3).key(), Private("bakery", payment_of(1, 0, "C")))
   }) == rule
 
   expect broken_by_payment(1, it => {

@@ -11,6 +11,7 @@ spec fn is_right(db: State, tally: Tally, now: Moment) -> Bool {
   Tally { summary, charges } = tally
   not charges.is_empty()
     and adds_up(tally, now)
+    and is_balanced(db, tally, now)
     and charges.strictly_sorted((a, b) => a.id.number < b.id.number)
     and (every charge in charges { is_line(db, charge, summary.employer_id, summary.month) })
     and (every id: Id {
@@ -44,6 +45,23 @@ spec fn adds_up(tally: Tally, now: Moment) -> Bool {
     and summary.is_final == (summary.month < months.containing(now))
 }
 
+// It's been paid what standing payments have given its corrections. The rest is outstanding, and is
+// overdue once the following month has ended.
+spec fn is_balanced(db: State, tally: Tally, now: Moment) -> Bool {
+  Tally { summary, charges } = tally
+  today = time.date(now)
+  months_on = (today.year - summary.month.year) * 12 + today.month - summary.month.month
+  summary.paid.units == charges.sum(it => cents_paid(db, summary.employer_id, it.id.number))
+    and summary.outstanding.units
+      == summary.total.shortfall.units + summary.total.growth.units - summary.paid.units
+    and summary.overdue == if months_on >= 2 { summary.outstanding } else { 0 }
+}
+
+spec fn cents_paid(db: State, employer_id: Str, number: Int) -> Int {
+  id = Id { employer_id, number }
+  db.paid_on(id, :shortfall) + db.paid_on(id, :growth)
+}
+
 spec fn are_distinct(summaries: [Summary]) -> Bool {
   every j, b in summaries {
     every i, a in summaries {
@@ -71,7 +89,7 @@ spec fn charges_in(lines: [Line], month: YearMonth) -> [Charge] {
 
 proof fn month_is_right(db: State, lines: [Line], tally: Tally, now: Moment) {
   require are_lines_of(db, tally.summary.employer_id, lines)
-  require adds_up(tally, now) and not tally.charges.is_empty()
+  require adds_up(tally, now) and is_balanced(db, tally, now) and not tally.charges.is_empty()
   require identical(tally.charges, charges_in(lines, tally.summary.month))
   claim is_right(db, tally, now)
 

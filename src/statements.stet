@@ -157,7 +157,7 @@ fn tallies_of(
   paid: Paid,
   now: Moment,
 ) -> List<Tally> {
-  spec is_whole = access.lists_accepted(db, filed, employer_id)
+  spec is_whole = access.lists_accepted(db, filed, employer_id) and db.has_paid(employer_id, paid)
   claim if filed.is_empty() { result.is_empty() }
   claim every j in 0..result.size {
     every i in 0..j { result[i].summary.month != result[j].summary.month }
@@ -186,12 +186,13 @@ fn tallies_of(
   prove every tally in tallies {
     tally.summary.employer_id == employer_id
       and adds_up(tally, now)
+      and (not is_whole or is_balanced(db, tally, now))
       and not tally.charges.is_empty()
       and identical(tally.charges, charges_in(lines, tally.summary.month))
   }
 
   prove every tally in tallies {
-    if are_lines_of(db, employer_id, lines) { is_right(db, tally, now) }
+    if is_whole { is_right(db, tally, now) }
   } by {
     month_is_right(db, lines, tally, now)
   }
@@ -226,6 +227,7 @@ fn tally_for(
     and result.summary.employer_id == employer_id
     and result.summary.month == month
   claim adds_up(result, now)
+  claim if db.has_paid(employer_id, paid) { is_balanced(db, result, now) }
 
   total = costing.total(charges.filter_map(charge => charge.quote?.cost))
   received = charges.sum(charge => paid.on(charge.id.number).owed())
