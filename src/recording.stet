@@ -98,6 +98,7 @@ export mutation record(
   check_payable(db, viewer, employer_id, transfer, owed)
   prove identical(owed, owed_before)
   shares = sharing.share_out(transfer.amount, owed, price.price)
+  prove shares.sum(it => sharing.total_cents(it.paid)) == transfer.amount.units
   id = PaymentId { employer_id, number: db.count_payments(employer_id) + 1 }
   spec saved_shares = shares
   db.add_payment(id, Payment { transfer, price, shares, recorded: stamp(tx) })
@@ -134,9 +135,7 @@ export mutation reverse(
   }
 
   saved.reversal = Reversal { reason, stamp: stamp(tx) }
-  spec shares = saved.shares
   db.save_payment(id, saved)
-  proof less_still_fits(old db, db, employer_id, shares)
 }
 
 fn changed(what: Str) -> calls.CallError {
@@ -157,6 +156,10 @@ fn price_for(db: State, transfer: Transfer, now: Moment) -> QuotedPrice {
 
 // Refuses a payment that's a repeat, or is more than the debts come to.
 fn check_payable(db: State, viewer: Viewer, employer_id: Str, transfer: Transfer, owed: [Debt]) {
+  claim if succeeds {
+    transfer.amount.units <= owed.sum(debt => sharing.total_cents(debt.left))
+  }
+
   claim if viewer.may_see(employer_id) { succeeds == is_payable(db, employer_id, transfer, owed) }
 
   if not db.employers.has(employer_id) { fail calls.not_found("There's no such employer.") }

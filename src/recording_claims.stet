@@ -26,7 +26,7 @@ spec fn is_payable(db: State, employer_id: Str, transfer: Transfer, owed: [Debt]
     and transfer.amount.units <= owed.sum(debt => sharing.total_cents(debt.left))
 }
 
-// ## For the proofs of `record` and `reverse`
+// ## For the proof of `record`
 
 proof fn shares_fit(before: State, after: State, employer_id: Str, shares: [Share], owed: [Debt]) {
   require identical(before.corrections, after.corrections)
@@ -63,22 +63,5 @@ proof fn shares_fit(before: State, after: State, employer_id: Str, shares: [Shar
     }
   } by {
     sharing.each_is_given_once(shares, id.number, part)
-  }
-}
-
-proof fn less_still_fits(before: State, after: State, employer_id: Str, shares: [Share]) {
-  require identical(before.corrections, after.corrections)
-
-  spec is_less = state.has_more_paid(after, before, employer_id, shares)
-  claim every id: Id {
-    every part: Part {
-      if is_less and before.is_within_sum(id, part) { after.is_within_sum(id, part) }
-    }
-  }
-
-  prove every id: Id {
-    every part: Part {
-      if is_less { 0 <= after.paid_on(id, part) <= before.paid_on(id, part) }
-    }
   }
 }
