@@ -1,8 +1,8 @@
 # Made Whole
 
-A web app for late pension contributions, written in Stet. An employer's payroll clerk hands in corrections, by a form or from a spreadsheet. The app works out the fund units that each missed amount would have bought, and what those cost now. The plan's administrator enters the monthly prices, and accepts or returns each correction. Each employer gets a monthly statement, with the shortfall and the lost growth apart.
+A web app for late pension contributions, written in Stet. An employer's payroll clerk hands in corrections, by a form or from a spreadsheet. The app works out the fund units that each missed amount would have bought, and what those cost now. The plan's administrator enters the monthly prices, and accepts or returns each correction. Each employer gets a monthly statement, with the shortfall and the lost growth apart. The administrator records each payment, and the app shares it among the accepted corrections, says what to credit to each member, and shows what's outstanding and overdue.
 
-NOTES.md has the rules, and the answers to what the brief left open. The app doesn't record payments.
+NOTES.md has the rules, and the answers to what the brief left open.
 
 ## Amounts with commas
 In a file that's separated by commas, `1,250.00` without quotes is two cells. If the note comes straight after the amount, an import refuses a row whose amount has no decimal point and whose note is only digits, with or without one point. Write the amount with its cents and no comma, as in `1250.00`.
@@ -24,7 +24,7 @@ Open http://127.0.0.1:8081 and sign in. Enter some prices, including this month'
 - It's never less than was missed, always buys the missed units, and is the fewest cents that do both.
 - The shortfall is the missed amount, and the lost growth is the rest.
 
-**Every change that the server can make,** including those of routes that are added later (src/state.stet, src/correction_rules.stet, src/price_rules.stet and src/invariants.stet). These are also checked as each change is saved.
+**Every change that the server can make,** including those of routes that are added later (src/state.stet, src/correction_rules.stet, src/price_rules.stet, src/payment_rules.stet and src/invariants.stet). These are also checked as each change is saved.
 - Acceptance fixes just that sum, at the prices that are saved for the missed month and for this one. It records those months, and the time at which it's made. Whatever the clock says, it's never at an older month's price than the newest there is.
 - A correction that's accepted or withdrawn never changes. None is deleted or moved to another employer.
 - No correction is added to a past month's statement, or changed on one. That goes by the server's clock, so it doesn't hold if the clock is set back into that month before a later one has a price.
@@ -36,40 +36,54 @@ Open http://127.0.0.1:8081 and sign in. Enter some prices, including this month'
 - Each change to a correction adds a line to its history, which truly says what happened, who did it and when. Earlier lines never change, and one with 50 lines isn't amended again.
 - No price is removed. Each change keeps the old price and is counted, even one that's undone.
 - Only an administrator enters prices, adds employers, says whom a clerk works for, or sets someone else's name. No month gets a price before it has begun.
+- Every cent of a payment goes to just one of that employer's accepted corrections. A correction's standing shares never come to more than its shortfall, or more than its lost growth, whatever is recorded and reversed. Data with no payments has nothing paid.
+- A payment arrived no later than today. Each of its shares buys units at the saved price for that month, rounded half up to four places.
+- Only an administrator records or reverses a payment, and it truly says who did and when. Its only change is to be reversed, once, so its shares, price and units never change. None is deleted, and each employer's are numbered from 1 with no gaps.
+- A payment isn't saved with a reference that one of its employer's standing payments has. That two references match whatever their case and outer spaces is only tested.
 - No route changes a role except through one function, which needs an administrator to call it (src/main.stet).
 
 **Accept** (src/review.stet), which is the only way to save an acceptance that src/state.stet offers. The server never makes up a preview for it.
 - It succeeds exactly when each correction is waiting and listed once, has the sum that was previewed, neither it nor its two prices have changed since, and no later month has a price.
 - It then fixes the previewed sums, and touches no other correction. That the page sends the preview that it showed is only tested.
 
+**Recording and reversing a payment** (src/recording.stet, src/debts.stet and src/sharing.stet). The server never makes up a preview for these either.
+- Saving succeeds exactly when the employer exists, the day isn't after today, neither that month's price nor the employer's payments have changed since the preview, the reference is free, and the amount isn't more than is outstanding.
+- It then saves the amount, day, reference and price that it was sent. What the preview shows, and that the page sends it back, are only tested.
+- It fills each correction that has something outstanding before the next, and its shortfall before its lost growth. They go by the mark that each acceptance saves, and then by time and number. That a later acceptance gets a later mark, and those accepted together get the same one, is only tested.
+- Reversing succeeds exactly when the payment stands. Just what it paid is outstanding again, and no other payment changes.
+
 **The other changes** (src/filing.stet, src/review.stet and src/prices.stet):
 - Handing in, importing, amending, withdrawing, returning and entering a price each save what was asked for. A correction is filed under the employer that the call names. That the page names the one that its form was opened for is only tested.
 - A single correction that's in order isn't refused while its employer is under the month's limit, and nor is a month's first price. That the others aren't refused is only tested.
 
-**What's shown** (src/statements.stet and src/quotes.stet):
+**What's shown** (src/statements.stet, src/credits.stet and src/quotes.stet):
 - Each accepted sum is on exactly one statement: its employer's, for the month in which it was accepted. A statement has nothing else, and its count and totals are those of its rows.
+- A statement has been paid just what standing payments have given its corrections. The rest is outstanding, and is overdue once the following month has ended.
+- Adding a payment's shares up by member makes or loses no cent or unit. Looking up each share's member, and which credit it goes to under which name, are only tested.
 - An open correction's estimate is worked out at the newest price. That the list and the correction's screen show that estimate is only tested.
 
 **Employers are kept apart** (src/privacy.stet):
-- Whatever other employers' corrections there are, a clerk gets the same reply or refusal, including how many they have left to hand in. That's proved for the list, a correction, the statements, the members, the prices, the employers and their own account, and for handing in, checking an import, importing, amending and withdrawing.
-- A change to a correction leaves the names, employers, clerks and prices alone, so it can't be seen through those.
+- Whatever other employers' corrections and payments there are, a clerk gets the same reply or refusal, including how many they have left to hand in. That's proved for the list, a correction, the statements, the balances, an employer's payments, a payment, the members, the prices, the employers and their own account, and for handing in, checking an import, importing, amending and withdrawing.
+- A change to a correction or a payment leaves the names, employers, clerks and prices alone, so it can't be seen through those.
 - It doesn't cover signing in, passwords or the administrators' routes, which are only tested, or a new route until it's added there. Nor does it cover how long a reply takes.
 
 The proofs take Stet's store, sign-in and routing on trust, and say nothing of a call that panics. They don't cover the page. The rules about changes don't cover rows that an earlier release saved, or that a migration converts.
 
 ## What's only tested
-- That a visitor can only sign in or reset a password, and that a clerk is refused the administrators' routes. src/access.tests finds each route by itself. It also plays a scene with and without another employer's corrections, at every stage, and compares the replies.
-- The list's counts, totals, search and order, and the numbering of corrections. src/model.tests takes three months of random steps, and compares the lists and statements with a plain model's.
+- That a visitor can only sign in or reset a password, and that a clerk is refused the administrators' routes. src/access.tests finds each route by itself. It also plays a scene with and without another employer's corrections, at every stage, and another with and without its payments, and compares the replies.
+- The list's counts, totals, search and order, and the numbering of corrections. src/model.tests takes three months of random steps, and compares the lists, statements, previews, credits and balances with a plain model's.
+- The Payments screen's totals and order, an employer's list of payments, and the shares on a correction's screen.
 - That employers' names differ, and the reading of spreadsheets, including numbers that are written with a decimal comma or split by one.
 - That the search and the form's suggestions find a member however their number is typed, and that a refusal gives the right number left.
-- Everything on the page, including the form's estimate, the warnings of a far price and the downloaded statement. The tests read back its figures, and catch each of 73 mistakes that were planted there.
+- Everything on the page, including the form's estimate, the warnings of a far price and the downloaded statements and credits. The tests read back its figures. Before it had payments, they caught each of 73 mistakes that were planted there.
 - People acting at once. src/races.tests gives each call a turn at setting off first, and then tries a sample of the orders.
 - Screens that are out of date, lost replies, crashes and a new month.
 - That the built server still answers after a clerk's very long queries, corrections that pile up on one member or month, or a month's 50,000 of the largest size, whether they're waiting or accepted. The scripts in test/ try each. Nothing limits how many requests a clerk sends.
 - test/large_plan.py gives the built server 20,500 corrections, and compares its totals with exact fractions. The list reads all the corrections that its viewer may see, which took about a twentieth of a second at that size. It runs out of a request's memory at about a million, or before 100,000 if it's sorted by the longest names. So does a correction's own screen, if its member has 24,000 others of the largest size.
+- test/largest_payment.py has the built server pay 50,000 corrections of the largest size at once, and reverse that. Those screens and the file were also tried by hand in Chromium. So were larger payments on the server: one for 300,000 members was saved in under a second. With the longest names, a payment's own screen opens at 100,000 members, but runs out of a request's memory at 150,000. Its file and its Reverse button are on that screen, so record one that large in parts.
 
 ## The code
-src/ is the server, site/ is the page, and share/ is for both. Start with share/costing.stet, src/correction.stet, src/access.stet and src/review.stet.
+src/ is the server, site/ is the page, and share/ is for both. Start with share/costing.stet, src/correction.stet, src/access.stet and src/review.stet, and for payments src/sharing.stet and src/recording.stet.
 
 The page uses Stet's look, data_table, tabs, dialog, toasts, menus, combobox and uploads. It leaves out the queue in uploads, since a spreadsheet is read in the browser and only its rows are sent. It leaves out data_table's grid, since a line that can't be read has no row to edit. Stet has no part for charts, so the price chart is our own.
 
@@ -84,3 +98,5 @@ For a hosting service, run `stet release --verify --target x86_64-linux-gnu` and
 - SMTP is the mail relay's HOST:PORT, and SMTP_LOGIN is user:password@HOST if it needs a login. MAIL_FROM is the sender's address, and SITE_URL is where a mail's links lead. Nobody can be invited without these. To try a built server, set only SMTP=log, which prints each mail.
 
 A release won't start on older data in which numbers such as 007 and 7 make a repeat, and its log says why. If either correction is open, withdraw it in the release that saved it. If both were accepted, the sums stand, so settle the double charge outside the app, and add the log's `skip-invariants` line to state.through in DATA.
+
+Data from before the app recorded payments opens with nothing paid, so its older statements show as overdue until their payments are entered. Once a correction has been accepted or a payment recorded, that earlier release won't open the data.
