@@ -1,9 +1,7 @@
 # Notes
 
 ## Open questions
-Each has the answer that the app gives today.
-
-1. **May a payment have arrived before the corrections that it pays were accepted?** It may, since the only limits that were given are today and a month with a price. So a mistyped month buys units at that month's price, and can only be mended by reversing the payment. The preview names the month and its price.
+There are none.
 
 ### Decided by the owner
 - Today's price is this calendar month's. Until that has been entered, estimates use the newest price there is, and nothing can be accepted, since an old price could cost a member their growth for good.
@@ -20,6 +18,7 @@ Each has the answer that the app gives today.
 - The privacy proof may list its routes by hand.
 - An employer's corrections aren't limited over all time. A clerk who used the whole limit each month could stop the administrator's list from sorting by name in two months, and from opening at all in about a year and a half.
 - Saved data doesn't open if 007 and 7 are both open for one month, even if one is marked as a further amount. One has to be withdrawn first, as README.md says.
+- A payment may have arrived before the corrections that it pays were accepted, since employers often send the money along with their corrections. So a mistyped month buys units at that month's price, and can only be mended by reversing the payment. The preview names the month and its price.
 
 ## Rules that always hold
 ### Who may see and do what
@@ -37,6 +36,7 @@ Each has the answer that the app gives today.
 - A correction names a member, a month that has ended, and an amount above zero.
 - Only a waiting correction is accepted, and only at the prices that are saved at that moment. None is accepted while a later month has a price, as it would if the clock were set back.
 - Acceptance is refused if a price, or the correction, has changed since the preview.
+- Accept all accepts every correction that it takes, or else none, and changes no other. Only an administrator can use it.
 - An accepted sum never changes. It's on exactly one statement, and no sum is added to a past month's.
 - No correction is ever deleted, and each change adds a line to its history that says what happened.
 - An employer never has two open corrections for the same member and month.
@@ -65,6 +65,10 @@ Each has the answer that the app gives today.
 - A correction with 50 lines of history can't be amended again. The clerk withdraws it, and hands in a new one.
 - A member's number has up to 20 letters, digits or hyphens. Case doesn't matter, and nor do leading zeros if it's all digits. That goes for searches and the form's suggestions too. Each correction shows its number as it was typed.
 - An import has up to 500 rows, and is saved whole or not at all. So is an acceptance of several corrections.
+- Accept all takes every waiting correction that matches the search and the employer filter, on every page and whichever are ticked, apart from those whose missed month has no price. It asks once, giving their number and sums, and how many it leaves.
+- They count as accepted together, and each gets the sum and the line of history that accepting it alone would give.
+- Its question is its preview. So a correction that's handed in, or whose month gets a price, while the question is open stays waiting. If one that it counted has changed, or either of that one's prices, none is accepted.
+- Accept all can't be used when this month has no price, when there's nothing to take, or when there are over 10,000 to take, and the page says which. Those that it leaves don't count toward the 10,000. For too many, or if they're too large to save at once, it says to narrow the list.
 - A form or import that would pass the month's limit is refused whole, and told how many are left. The import's preview says so at the first line that doesn't fit. Amending, withdrawing, returning and accepting go on at the limit.
 - A further amount that was saved with no accepted correction before it can still be accepted, returned or withdrawn. Amending it is refused while it's so marked, even if nothing changes.
 - An import can't hand in a further amount, or change a saved price. Those are done one at a time.
