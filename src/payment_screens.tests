@@ -46,6 +46,19 @@ test "the Payments screen has each balance, and leads to that employer's payment
   })
 }
 
+test "the Reversed mark is in line with the Standing mark, and has a gap after it" {
+  set_time_limit(2m)
+  play(() => {
+    (admin, ann, mill) = set_up_bill()
+    admin.send(reversing(pay(admin, mill, 110, "A")))
+    _ = pay(admin, mill, 35, "B")
+    tab = ann.open_tab("/payments/{mill}")
+    [standing, reversed] = tab.bounding_boxes(css("tbody .badge")) else never
+    expect reversed.x == standing.x
+    expect tab.bounding_box(css("tbody .badge + span")).x - (reversed.x + reversed.width) >= 8.0
+  })
+}
+
 test "statements show what's paid and outstanding, and mark what's overdue" {
   play(() => {
     (_, _, mill) = set_up_bill()

@@ -59,10 +59,13 @@ view PaymentCell(row: PaymentRow, field: Text) {
     "transfer.reference" => "{row.transfer.reference}"
     "transfer.amount" => "{dollars(row.transfer.amount)}"
     "recorded.at" => "{who_and_when(row.recorded)}"
-    else => if row.reversed is some(reversed) {
-      <span><span class="badge danger">"Reversed"</span> " {who_and_when(reversed.act)}"</span>
-    } else {
-      <span class="badge success">"Standing"</span>
-    }
+    else => <div class="row marked">
+      if row.reversed is some(reversed) {
+        <span class="badge danger">"Reversed"</span>
+        <span>" {who_and_when(reversed.act)}"</span>
+      } else {
+        <span class="badge success">"Standing"</span>
+      }
+    </div>
   }
 }

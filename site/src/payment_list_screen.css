@@ -1,0 +1,1 @@
+.marked { --gap: 0.25rem 0.75rem }
