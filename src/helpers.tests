@@ -2,6 +2,7 @@
 import calls { Edit, ExportCall, Seen }
 import test_tabs { BrowserTab, css }
 import time { YearMonth }
+import extra/data_table { Query }
 import server/scenarios { TestClient, kill, move_clock, start, wait }
 import ../share/entries { Details, MemberNumber, Reference, Transfer }
 import ../share/money { Amount, PaymentAmount, Price }
@@ -148,6 +149,10 @@ pub fn importing(clerk: TestClient, batch: [Details]) -> ExportCall<()> {
 
 pub fn accepting(person: TestClient, ids: [Id]) -> ExportCall<()> {
   Server.review.accept(Seen.of(ids.map(id => preview(person, id))))
+}
+
+pub fn accepting_all(admin: TestClient, query: Query = Query {}) -> ExportCall<()> {
+  Server.review.accept(Seen.of(admin.send(Server.review.preview_all(query)).previews))
 }
 
 pub fn returning(person: TestClient, id: Id) -> ExportCall<()> {

@@ -39,7 +39,7 @@ data Entry {
 }
 
 // The query, as it's been read. The words are folded.
-data Wanted { words: List<Text>, employer_ids: Set<Text>, order: data_table.Sort }
+pub data Wanted { words: List<Text>, employer_ids: Set<Text>, order: data_table.Sort }
 
 export query list(user: User, db: State, now: Now, stage: Stage, query: Query) -> Ledger {
   (viewer, wanted, this_month) =
@@ -68,7 +68,7 @@ export query list(user: User, db: State, now: Now, stage: Stage, query: Query) -
 
 // The time that it takes to read a query grows with the square of its size. A filter has room for
 // over 400 employers.
-fn read_query(query: Query) -> Wanted {
+pub fn read_query(query: Query) -> Wanted {
   if query.search.char_count() > 200 { fail calls.invalid("Search for up to 200 characters.") }
   if query.filter.size + query.sort.size > 20_000 { fail calls.invalid("Choose fewer filters.") }
   Wanted {
@@ -78,7 +78,7 @@ fn read_query(query: Query) -> Wanted {
   }
 }
 
-fn row_at(db: State, viewer: Viewer, id: Id) -> Row {
+pub fn row_at(db: State, viewer: Viewer, id: Id) -> Row {
   corrections.row(db, id, viewer.find(db, id) else panic("the viewer has just listed it"))
 }
 
@@ -99,7 +99,7 @@ fn entry_for(row: Row, wanted: Wanted) -> Entry {
   }
 }
 
-fn matches(row: Row, wanted: Wanted) -> Bool {
+pub fn matches(row: Row, wanted: Wanted) -> Bool {
   Wanted { words, employer_ids, .. } = wanted
   if not (employer_ids.is_empty() or employer_ids.has(row.id.employer_id)) { return false }
   if words.is_empty() { return true }

@@ -22,6 +22,7 @@ import ./payments
 import ./people { clerk_of }
 import ./prices
 import ./recording
+import ./review
 import ./employers
 import ./statements
 
@@ -222,6 +223,37 @@ fn move_one_on(edit rng: Rng, edit model: Model, people: People) {
   }
 }
 
+fn accept_all(edit rng: Rng, edit model: Model, people: People) {
+  (search, only) = (["", "m", "M2", "m01"][rng.below(4)], people.clerks.get(rng.below(4))?.1)
+  query = Query {
+    search,
+    filter: if only is some(id) { "employer:{id}" } else { "" },
+    page_size: 1,
+  }
+
+  matching = List.filled_by(model.filed.size, i => i).filter(i => {
+    filed = model.filed[i]
+    filed.stage is :waiting
+      and (only is none or only == filed.id.employer_id)
+      and "member {filed.details.member_number}".lower_ascii().contains(search.lower_ascii())
+  })
+
+  taken = matching.filter(i => model.prices.has(model.filed[i].details.month))
+  if taken.is_empty() or not model.prices.has(model.this_month) {
+    expect not is_taken(people.admin, Server.review.preview_all(query))
+    return
+  }
+
+  shown = people.admin.send(Server.review.preview_all(query))
+  expect shown.previews
+      .map(it => (it.version.id, it.quote?.cost.owed().units))
+      .sorted_by(it => it.0)
+    == taken.map(i => (model.filed[i].id, model.cents_owed(model.filed[i]))).sorted_by(it => it.0)
+  expect shown.unpriced == matching.size - taken.size
+  people.admin.send(Server.review.accept(Seen.of(shown.previews)))
+  expect model.accept(taken)
+}
+
 fn record_a_payment(edit rng: Rng, edit model: Model, people: People) {
   (_, employer_id) = people.clerks[rng.below(2)]
   left = model.filed.filter(it => it.id.employer_id == employer_id).sum(it => model.cents_left(it))
@@ -360,11 +392,12 @@ test "over three months, the server agrees with a plain model" (seed: u16) with 
     for _ in 0..3 {
       people = sign_in_everyone()
       for step in 0..90 {
-        match rng.below(18) {
+        match rng.below(19) {
           0 | 1 => set_a_price(edit rng, edit model, people.admin)
           2..=5 => hand_some_in(edit rng, edit model, people)
           6..=11 => move_one_on(edit rng, edit model, people)
           12 => reverse_a_payment(edit rng, edit model, people.admin)
+          13 => accept_all(edit rng, edit model, people)
           else => record_a_payment(edit rng, edit model, people)
         }
 

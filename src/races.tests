@@ -6,8 +6,8 @@ import server/scenarios { Call, Reply }
 import ../share/stages { Stage }
 import ./filing
 import ./helpers {
-  accepting, case_file, hand_in, handing_in, importing, missed, month, preview, returning,
-  set_up_plan, pay, paying, reversing, set_up_bill, transfer,
+  accepting, accepting_all, case_file, hand_in_three, hand_in, handing_in, importing, missed, month,
+  preview, returning, set_up_plan, pay, paying, reversing, set_up_bill, transfer,
 }
 import ./main { play }
 import ./payments
@@ -88,6 +88,30 @@ test "an acceptance that races a new price or an amendment fixes the sum that wa
       expect row.stage is :waiting and owed == new_sum and was_saved(change)
       expect acceptance.contains("has changed since")
     }
+  })
+}
+
+test "when Accept all races a change to one that it takes, it accepts all of them or none"
+    with scenarios {
+  set_time_limit(3m)
+  play(() => {
+    ((admin, ann, ids), (zoe, _)) = (hand_in_three(), invited("zoe", :administrator))
+    rivals: List<(Call, List<Stage>)> = [
+      (zoe.new_call(accepting_all(zoe)), [:accepted, :accepted, :accepted]),
+      (zoe.new_call(returning(zoe, ids[2])), [:waiting, :waiting, :returned]),
+      (
+        ann.new_call(Server.filing.withdraw(Seen.of(preview(ann, ids[1]).version))),
+        [:waiting, :withdrawn, :waiting],
+      ),
+    ]
+
+    (rival, if_overtaken) = rivals[each(0..3)]
+    [acceptance, change] = race([admin.new_call(accepting_all(admin)), copy rival]) else never
+    files = ids.map(id => case_file(ann, id))
+    expect was_saved(acceptance) != was_saved(change)
+    expect files.map(it => it.row.stage)
+      == if was_saved(acceptance) { List.filled(3, Stage.accepted) } else { if_overtaken }
+    expect files.all(it => it.history.size == if it.row.stage is :waiting { 1 } else { 2 })
   })
 }
 

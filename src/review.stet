@@ -1,19 +1,50 @@
 // An administrator accepts a correction, or returns it to its employer.
 import calls { Seen }
 import time { YearMonth }
-import server/backend { Staff, Tx, User }
+import extra/data_table { Query }
+import server/backend { Now, Staff, Tx, User }
+import ../share/accepting_all
 import ../share/costing
 import ../share/entries { Reason }
 import ../share/months
 import ./access { Viewer }
 import ./correction { Correction, Id, Quote, QuotedPrice, Settlement, Stamp }
 import ./corrections { Version }
+import ./ledger
 import ./quotes
 import ./roles { Role }
 import ./state { State, stamp }
 
 // A correction and its cost, as the administrator saw them.
 pub data Preview { version: Version, quote: Quote? }
+
+// What Accept all would take, and how many it would leave because their months have no price.
+pub data AllWaiting { previews: List<Preview>, unpriced: Int }
+
+// The page asks about these, and then sends them to `accept`.
+export query preview_all(staff: Staff, db: State, now: Now, query: Query) -> AllWaiting {
+  (viewer, wanted) = (access.viewer(db, User.of_staff(staff)), ledger.read_query(query))
+  var previews = List<Preview>(), unpriced = 0
+  for id in viewer.ids(db) {
+    row = ledger.row_at(db, viewer, id)
+    if row.stage is not :waiting or not ledger.matches(row, wanted) { continue }
+    if row.quote is none {
+      unpriced += 1
+    } else {
+      previews.push(Preview { version: row.version, quote: row.quote })
+    }
+
+    // It's going to be refused, and the rest may not fit in a request's memory.
+    if previews.size > accepting_all.max_taken { break }
+  }
+
+  this_month = months.containing(now)
+  if accepting_all.obstacle(this_month, db.prices.has(this_month), previews.size) is some(why) {
+    fail calls.invalid(why)
+  }
+
+  AllWaiting { previews, unpriced }
+}
 
 // Accepts all of them, or else none.
 // allow(mass-assignment): an id is only looked up, and a quote is only compared.

@@ -37,7 +37,9 @@ pub fn add(edit router: backend.Router) {
   prices.add_routes(edit router)
   recording.add_routes(edit router)
   reset.add_routes(edit router)
-  review.add_routes(edit router)
+
+  // Accept all sends back up to 10,000 previews, of about 300 bytes each.
+  router.with(http.Options { max_body: 4_000_000 }, group => review.add_routes(edit group))
   statements.add_routes(edit router)
   backend.add_sign_out(edit router, database)
   router.background(() => account_mail.send_codes(database))
