@@ -12,7 +12,7 @@ import ./correction_cells { CorrectionCell }
 import ./correction_parts { Totals }
 import ./layout { Shell }
 import ./price_forms { PriceButton }
-import ./review_buttons { AcceptSeveral }
+import ./review_buttons { AcceptAll, AcceptSeveral }
 
 view LedgerScreen(
   edit stage: Stage = :waiting,
@@ -81,6 +81,7 @@ view LedgerScreen(
       view cell(row, field) { <CorrectionCell row={row} field={field}/> }
       view buttons() {
         if @may_accept {
+          <AcceptAll found={@found} query={@query} on.send={@table.clear_selection()}/>
           <AcceptSeveral rows={@table.rows_when_selected()} on.send={@table.clear_selection()}/>
         }
       }

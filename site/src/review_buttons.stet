@@ -1,11 +1,14 @@
 // What an administrator can do with a correction that's waiting.
 import calls
 import time { YearMonth }
+import extra/data_table { Query }
 import widgets/dialog
 import widgets/toasts
+import ../../share/accepting_all
 import ../../share/costing
 import ../../share/months
 import ../../src/corrections { Row }
+import ../../src/ledger { Ledger }
 import ../../src/review { Preview }
 import ./figures { dollars }
 import ./layout { FormButtons }
@@ -61,16 +64,9 @@ view ReturnButton(row: Row) {
 // `rows` are as they were when they were ticked, so a price that has changed since is noticed.
 pub view AcceptSeveral(rows: List<Row>, on.send) {
   fn ask_and_accept(previews: List<Preview>) {
-    how_many = previews.size.with_noun("correction", "corrections")
-    total = costing.total(previews.filter_map(it => it.quote?.cost))
-    detail = "This fixes {dollars(total.owed())} for good: a shortfall of {dollars(total.shortfall)}, and {dollars(total.growth)} of lost growth."
-    if not await dialog.confirm("Accept {how_many}?", detail: detail, accept: "Accept") { return }
-
+    if not await ask(previews, sums_of(previews)) { return }
     await on.send()
-
-    // allow(unchecked-edit): these are the previews that the question added up, and no refresh changes them.
-    await Server.review.accept(calls.Seen.of(previews))
-    toasts.show("Accepted {how_many}.", kind: :success)
+    await accept(previews)
   }
 
   is_uncosted = rows.any(row => row.quote is none)
@@ -83,4 +79,52 @@ pub view AcceptSeveral(rows: List<Row>, on.send) {
   >
     "Accept selected"
   </button>
+}
+
+// `found` is the list of waiting corrections, and `query` is what's been searched for and filtered.
+pub view AcceptAll(found: Ledger, query: Query, on.send) {
+  fn ask_and_accept() {
+    all = await Server.review.preview_all(query)
+    left = if all.unpriced == 0 { "none" } else { all.unpriced.with_commas() }
+    detail = "{sums_of(all.previews)} It leaves {left} waiting for want of a price."
+    if not await ask(all.previews, detail) { return }
+
+    await on.send()
+    await accept(all.previews) catch e {
+      if e.status != 413 { fail e }
+      fail calls.invalid("These are too large to save at once, so none was accepted. {accepting_all.advice}")
+    }
+  }
+
+  obstacle = accepting_all.obstacle(
+    found.this_month,
+    not found.prices_needed.has(found.this_month),
+    found.page.total - found.uncosted,
+  )
+
+  if obstacle is some(why) { <small class="muted" id="accept-all-obstacle">{why}</small> }
+  <button
+    disabled={obstacle is not none}
+    aria-describedby={if obstacle is not none { "accept-all-obstacle" }}
+    on.click={await ask_and_accept()}
+  >
+    "Accept all"
+  </button>
+}
+
+fn how_many(previews: [Preview]) -> Text { previews.size.with_noun("correction", "corrections") }
+
+fn sums_of(previews: [Preview]) -> Text {
+  total = costing.total(previews.filter_map(it => it.quote?.cost))
+  "This fixes {dollars(total.owed())} for good: a shortfall of {dollars(total.shortfall)}, and {dollars(total.growth)} of lost growth."
+}
+
+fn ask(previews: List<Preview>, detail: Text) -> Bool {
+  await dialog.confirm("Accept {how_many(previews)}?", detail: detail, accept: "Accept")
+}
+
+fn accept(previews: List<Preview>) {
+  // allow(unchecked-edit): these are the previews that the question added up, and no refresh changes them.
+  await Server.review.accept(calls.Seen.of(previews))
+  toasts.show("Accepted {how_many(previews)}.", kind: :success)
 }
