@@ -1,16 +1,17 @@
 // The administrator accepts all the waiting corrections that match.
 import test_tabs { BrowserTab, css, role }
 import extra/data_table { Query }
-import server/scenarios { TestClient, move_clock, wait }
-import ../share/entries { Details }
+import server/scenarios { TestClient, kill, move_clock, start, wait }
+import ../share/costing { Cost }
+import ../share/entries { Details, MemberNumber }
 import ../share/stages { Stage }
 import ./account { signed_in }
 import ./correction { Id }
 import ./helpers {
   accepting, case_file, change_price, hand_in, hand_in_three, handing_in, missed, month, pay,
-  returning,
+  importing, returning, set_up_january,
 }
-import ./main { play }
+import ./main { play, play_with_small_changes }
 import ./people { clerk_of }
 import ./prices
 import ./review
@@ -237,5 +238,59 @@ test "a press just after typing goes by what was typed" {
     tab = set_up().admin.open_tab("/")
     tab.type("Search", "tom")
     expect ask(tab)[0] == "Accept 1 correction?"
+  })
+}
+
+fn for_members(count: Int) -> List<Details> {
+  List.filled_by(count, i => missed(MemberNumber.of("M{i}") else never, "2026-03", 100))
+}
+
+test "it takes up to 10,000, not counting those with no price" {
+  set_time_limit(5m)
+  play(() => {
+    ((admin, ann), bo) = (set_up_january(), clerk_of("Bakery", "bo"))
+    for batch in for_members(10_000).chunks(500) { ann.send(importing(ann, batch)) }
+    (unpriced, other) = (hand_in(ann, "M0", "2026-05", 30), hand_in(bo, "B1", "2026-03", 100))
+
+    too_many = "Accept all takes up to 10,000 at once. Narrow the list with the search or the employer filter."
+    expect admin.send(Server.review.preview_all(Query {})) fails e and e.message == too_many
+    tab = admin.open_tab("/")
+    expect tab.is_disabled("Accept all") and tab.is_visible(too_many)
+    tab.visit("/?filter=employer:{unpriced.employer_id}")
+    expect ask(tab) == [
+      "Accept 10,000 corrections?",
+      "This fixes $1,200,000.00 for good: a shortfall of $1,000,000.00, and $200,000.00 of lost growth. It leaves 1 waiting for want of a price.",
+    ]
+
+    tab.click("Accept")
+    expect tab.is_visible("Accepted 10,000 corrections.")
+    tab.close()
+    kill()
+    start([])
+    expect admin.send(Server.statements.list()).map(it => (it.employer, it.count, it.total))
+      == [("Mill", 10_000, Cost { shortfall: 1_000_000, growth: 200_000 })]
+    expect [unpriced, other].all(id => case_file(admin, id).row.stage is :waiting)
+  })
+}
+
+test "if they're too large to save at once, none is accepted, and the page says to narrow the list" {
+  play_with_small_changes(() => {
+    (admin, ann) = set_up_january()
+    for batch in for_members(1_000).chunks(100) { ann.send(importing(ann, batch)) }
+    tab = admin.open_tab("/")
+    tab.click("Accept all")
+    tab.click("Accept")
+    expect tab.has_text(
+      css("body"),
+      "These are too large to save at once, so none was accepted. Narrow the list with the search or the employer filter.",
+    )
+    expect tab.is_visible("Waiting (1000)") and admin.send(Server.statements.list()).is_empty()
+
+    // That's M1, M10 to M19 and M100 to M199.
+    search(tab, "M1")
+    tab.click("Accept all")
+    tab.click("Accept")
+    expect tab.is_visible("Accepted 111 corrections.")
+    expect not tab.has_text(css("body"), "too large")
   })
 }
