@@ -76,7 +76,15 @@ pub fn Viewer.employer_ids(self, db: State) -> List<Text> {
 }
 
 // A plan's corrections may not fit in a request's memory together, so open these one at a time.
-pub fn Viewer.ids(self, db: State) -> List<Id> { @employer_ids(db).flat_map(id => @ids_of(db, id)) }
+pub fn Viewer.ids(self, db: State) -> List<Id> {
+  claim if @is_administrator and db.has_known_employers() {
+    every id: Id {
+      if db.corrections.row(id) is not none { result.has(id) }
+    }
+  }
+
+  @employer_ids(db).flat_map(id => @ids_of(db, id))
+}
 
 pub fn Viewer.ids_of(self, db: State, employer_id: Str) -> List<Id> {
   claim result.strictly_sorted((a, b) => a.number < b.number)

@@ -10,7 +10,7 @@ import ../share/months
 import ./access { Viewer }
 import ./correction { Correction, Id, Quote, QuotedPrice, Settlement, Stamp }
 import ./corrections { Version }
-import ./ledger
+import ./ledger { Wanted }
 import ./quotes
 import ./roles { Role }
 import ./state { State, stamp }
@@ -23,27 +23,54 @@ pub data AllWaiting { previews: List<Preview>, unpriced: Int }
 
 // The page asks about these, and then sends them to `accept`.
 export query preview_all(staff: Staff, db: State, now: Now, query: Query) -> AllWaiting {
-  (viewer, wanted) = (access.viewer(db, User.of_staff(staff)), ledger.read_query(query))
-  var previews = List<Preview>(), unpriced = 0
-  for id in viewer.ids(db) {
-    row = ledger.row_at(db, viewer, id)
-    if row.stage is not :waiting or not ledger.matches(row, wanted) { continue }
-    if row.quote is none {
-      unpriced += 1
-    } else {
-      previews.push(Preview { version: row.version, quote: row.quote })
-    }
+  spec month = months.containing(now)
+  spec is_sound = staff.role >= Role.administrator.rank() and db.has_known_employers()
 
-    // It's going to be refused, and the rest may not fit in a request's memory.
-    if previews.size > accepting_all.max_taken { break }
+  // It takes each one that's waiting, matches and has a price, and no other.
+  claim if succeeds and is_sound {
+    every id: Id {
+      is_taken(db, id, ledger.read_query(query))
+        == any preview in result.previews { preview.version.id == id }
+    }
   }
 
+  claim if succeeds {
+    1 <= result.previews.size <= 10_000 and db.prices.row(month) is not none
+  }
+
+  viewer = access.viewer(db, User.of_staff(staff))
+  found = waiting_among(db, viewer, viewer.ids(db), ledger.read_query(query))
   this_month = months.containing(now)
-  if accepting_all.obstacle(this_month, db.prices.has(this_month), previews.size) is some(why) {
+  if accepting_all.obstacle(this_month, db.prices.has(this_month), found.previews.size)
+      is some(why) {
     fail calls.invalid(why)
   }
 
-  AllWaiting { previews, unpriced }
+  found
+}
+
+// It stops at one too many, since that's refused, and the rest may not fit in a request's memory.
+fn waiting_among(db: State, viewer: Viewer, ids: [Id], wanted: Wanted) -> AllWaiting {
+  claim are_previews_of(db, result.previews, ids, wanted)
+  claim result.previews.size > 10_000 or has_all_of(db, result.previews, ids, wanted)
+
+  var found = AllWaiting { previews: [], unpriced: 0 }
+  for done, id in ids {
+    invariant are_previews_of(db, found.previews, ids[..done], wanted)
+    invariant has_all_of(db, found.previews, ids[..done], wanted)
+
+    row = ledger.row_at(db, viewer, id)
+    if row.stage is not :waiting or not ledger.matches(row, wanted) { continue }
+    if row.quote is none {
+      found.unpriced += 1
+    } else {
+      found.previews.push(Preview { version: row.version, quote: row.quote })
+    }
+
+    if found.previews.size > accepting_all.max_taken { break }
+  }
+
+  found
 }
 
 // Accepts all of them, or else none.
@@ -159,6 +186,34 @@ fn check_waiting(saved: Correction, seen: Version) {
 }
 
 // ## What the claims above mean
+
+spec fn is_taken(db: State, id: Id, wanted: Wanted) -> Bool {
+  is_wanted(db, id, wanted) and has_price(db, id)
+}
+
+spec fn is_wanted(db: State, id: Id, wanted: Wanted) -> Bool {
+  state.saved_at(db, id) is some(saved)
+    and saved.status is :waiting
+    and ledger.matches(corrections.row(db, id, saved), wanted)
+}
+
+spec fn has_price(db: State, id: Id) -> Bool {
+  state.saved_at(db, id) is some(saved) and db.prices.row(saved.details.month) is not none
+}
+
+spec fn are_previews_of(db: State, previews: [Preview], ids: [Id], wanted: Wanted) -> Bool {
+  every preview in previews {
+    ids.has(preview.version.id) and is_taken(db, preview.version.id, wanted)
+  }
+}
+
+spec fn has_all_of(db: State, previews: [Preview], ids: [Id], wanted: Wanted) -> Bool {
+  every id in ids {
+    if is_taken(db, id, wanted) {
+      any preview in previews { preview.version.id == id }
+    }
+  }
+}
 
 spec fn are_current(db: State, previews: [Preview], this_month: YearMonth) -> Bool {
   every i, preview in previews {

@@ -92,7 +92,9 @@ pub view AcceptAll(found: Ledger, query: Query, on.send) {
     await on.send()
     await accept(all.previews) catch e {
       if e.status != 413 { fail e }
-      fail calls.invalid("These are too large to save at once, so none was accepted. {accepting_all.advice}")
+      fail calls.invalid(
+        "These are too large to save at once, so none was accepted. {accepting_all.advice}"
+      )
     }
   }
 
@@ -102,7 +104,9 @@ pub view AcceptAll(found: Ledger, query: Query, on.send) {
     found.page.total - found.uncosted,
   )
 
-  if obstacle is some(why) { <small class="muted" id="accept-all-obstacle">{why}</small> }
+  if obstacle is some(why) {
+    <small class="muted" id="accept-all-obstacle">{why}</small>
+  }
   <button
     disabled={obstacle is not none}
     aria-describedby={if obstacle is not none { "accept-all-obstacle" }}
