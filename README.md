@@ -1,6 +1,6 @@
 # Made Whole
 
-A web app for late pension contributions, written in Stet. An employer's payroll clerk hands in corrections, by a form or from a spreadsheet. The app works out the fund units that each missed amount would have bought, and what those cost now. The plan's administrator enters the monthly prices, and accepts or returns each correction. Each employer gets a monthly statement, with the shortfall and the lost growth apart. The administrator records each payment, and the app shares it among the accepted corrections, says what to credit to each member, and shows what's outstanding and overdue.
+A web app for late pension contributions, written in Stet. An employer's payroll clerk hands in corrections, by a form or from a spreadsheet. The app works out the fund units that each missed amount would have bought, and what those cost now. The plan's administrator enters the monthly prices, and accepts or returns each correction, or accepts all that match a search at once. Each employer gets a monthly statement, with the shortfall and the lost growth apart. The administrator records each payment, and the app shares it among the accepted corrections, says what to credit to each member, and shows what's outstanding and overdue.
 
 NOTES.md has the rules, and the answers to what the brief left open.
 
@@ -46,6 +46,10 @@ Open http://127.0.0.1:8081 and sign in. Enter some prices, including this month'
 - It succeeds exactly when each correction is waiting and listed once, has the sum that was previewed, neither it nor its two prices have changed since, and no later month has a price.
 - It then fixes the previewed sums, and touches no other correction. That the page sends the preview that it showed is only tested.
 
+**Accept all** (src/review.stet) gets its previews from the server and sends them to Accept, so all of that holds for it too. That a refused change saves nothing is the store's job, and is tested.
+- Its previews are of every waiting correction that matches and whose missed month has a price, and of no other. What matches is decided by the list's own code, which is only tested.
+- It only gives them if this month has a price, and there are from 1 to 10,000. That it isn't refused otherwise, how many it says that it leaves, and the question's sums are only tested.
+
 **Recording and reversing a payment** (src/recording.stet, src/debts.stet and src/sharing.stet). The server never makes up a preview for these either.
 - Saving succeeds exactly when the employer exists, the day isn't after today, neither that month's price nor the employer's payments have changed since the preview, the reference is free, and the amount isn't more than is outstanding.
 - It then saves the amount, day, reference and price that it was sent. What the preview shows, and that the page sends it back, are only tested.
@@ -80,6 +84,7 @@ The proofs take Stet's store, sign-in and routing on trust, and say nothing of a
 - Screens that are out of date, lost replies, crashes and a new month.
 - That the built server still answers after a clerk's very long queries, corrections that pile up on one member or month, or a month's 50,000 of the largest size, whether they're waiting or accepted. The scripts in test/ try each. Nothing limits how many requests a clerk sends.
 - test/large_plan.py gives the built server 20,500 corrections, and compares its totals with exact fractions. The list reads all the corrections that its viewer may see, which took about a twentieth of a second at that size. It runs out of a request's memory at about a million, or before 100,000 if it's sorted by the longest names. So does a correction's own screen, if its member has 24,000 others of the largest size.
+- test/largest_acceptance.py has the built server accept all of 10,000 corrections of the largest size, which took under a second. Once each has been amended, they pass the 64 MiB that one change may write, and are refused. A scene tests that refusal with a lower limit, and the real one was tried by hand.
 - test/largest_payment.py has the built server pay 50,000 corrections of the largest size at once, and reverse that. Those screens and the file were also tried by hand in Chromium. So were larger payments on the server: one for 300,000 members was saved in under a second. With the longest names, a payment's own screen opens at 100,000 members, but runs out of a request's memory at 150,000. Its file and its Reverse button are on that screen, so record one that large in parts.
 
 ## The code
@@ -92,7 +97,7 @@ Stet's pages are experimental, and `stet doc KNOWN.pages` lists their known bugs
 
 For a hosting service, run `stet release --verify --target x86_64-linux-gnu` and then `stet deploy docker`, which adds a Dockerfile and out/backup. Ship everything in out/, and give it these settings. `stet doc DEPLOY BACKUPS` has the rest.
 - HOST=0.0.0.0 serves other machines, and PORT is 8080 by default. HOSTS lists the names that people call it by, separated by commas, such as notes.example.com or a router's nas.lan or nas.fritz.box. The server refuses any other, apart from an address or a local name such as localhost.
-- STET_BEHIND_PROXY=https says that a proxy in front of it handles TLS. With no proxy, as on a local network, set it to `none`. Passwords and cookies then travel unencrypted.
+- STET_BEHIND_PROXY=https says that a proxy in front of it handles TLS. With no proxy, as on a local network, set it to `none`. Passwords and cookies then travel unencrypted. A proxy has to let through requests of 4 MB, or Accept all will say to narrow a list of fewer than 10,000.
 - DATA is the folder that it saves in, which has to be on a disk that lasts. After the first start, set DATA_THERE=1, so that it won't start empty if that disk is missing. Back it up with `out/backup --from FOLDER --to NEW_FOLDER`, and never with cp.
 - ADMIN_EMAIL and ADMIN_PASSWORD add an administrator. Use an address that's yours, since its mail can reset the password. If no administrator can sign in, a new address adds another.
 - SMTP is the mail relay's HOST:PORT, and SMTP_LOGIN is user:password@HOST if it needs a login. MAIL_FROM is the sender's address, and SITE_URL is where a mail's links lead. Nobody can be invited without these. To try a built server, set only SMTP=log, which prints each mail.
