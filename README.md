@@ -20,6 +20,11 @@ Open http://127.0.0.1:8081 and sign in. Enter some prices, including this month'
     stet accept                       # records the saved types, after they change
 
 ## What's proved
+The proofs are about the server, and take Stet's store, sign-in and routing on trust. They leave out:
+- The page. That it shows what the server says, and sends what the person saw and chose, is only tested.
+- A call that panics, or is too large for a request or for one save. So where a call is said to succeed, it can still be refused for its size. That a refused change saves nothing is the store's job, and is tested.
+- Rows that an earlier release saved, or that a migration converts, where a rule is about changes.
+
 **The sum that's owed,** for every amount and pair of prices that the app allows (share/costing.stet):
 - It's never less than was missed, always buys the missed units, and is the fewest cents that do both.
 - The shortfall is the missed amount, and the lost growth is the rest.
@@ -28,7 +33,8 @@ Open http://127.0.0.1:8081 and sign in. Enter some prices, including this month'
 - Acceptance fixes just that sum, at the prices that are saved for the missed month and for this one. It records those months, and the time at which it's made. Whatever the clock says, it's never at an older month's price than the newest there is.
 - A correction that's accepted or withdrawn never changes. None is deleted or moved to another employer.
 - No correction is added to a past month's statement, or changed on one. That goes by the server's clock, so it doesn't hold if the clock is set back into that month before a later one has a price.
-- An employer never has two open corrections for a member and month. Once one is accepted, a repeat can't be handed in or accepted unless it's marked as a further amount. Two numbers name one member just when they differ only in case, or are all digits and differ only in leading zeros (share/entries.stet). A release won't start on saved rows that break this.
+- An employer never has two open corrections for a member and month. Once one is accepted, a repeat can't be handed in or accepted unless it's marked as a further amount. A release won't start on saved rows that break this.
+- Two numbers name one member just when they differ only in case, or are all digits and differ only in leading zeros (share/entries.stet).
 - A correction is only handed in or amended as a further amount if its employer has an accepted one for that member and month.
 - No employer hands in more than 50,000 corrections in a month. Each counts in the month in which it was first handed in, whatever became of it.
 - Only an employer's own clerks write its corrections, and only for months that have ended.
@@ -39,39 +45,39 @@ Open http://127.0.0.1:8081 and sign in. Enter some prices, including this month'
 - Every cent of a payment goes to just one of that employer's accepted corrections. A correction's standing shares never come to more than its shortfall, or more than its lost growth, whatever is recorded and reversed. Data with no payments has nothing paid.
 - A payment arrived no later than today. Each of its shares buys units at the saved price for that month, rounded half up to four places.
 - Only an administrator records or reverses a payment, and it truly says who did and when. Its only change is to be reversed, once, so its shares, price and units never change. None is deleted, and each employer's are numbered from 1 with no gaps.
-- A payment isn't saved with a reference that one of its employer's standing payments has. That two references match whatever their case and outer spaces is only tested.
+- No payment is saved until its reference has been checked against all of its employer's other payments. That the check catches a repeat, whatever its case and outer spaces, and lets a reversed payment's be used again, is only tested.
 - No route changes a role except through one function, which needs an administrator to call it (src/main.stet).
 
-**Accept** (src/review.stet), which is the only way to save an acceptance that src/state.stet offers. The server never makes up a preview for it.
-- It succeeds exactly when each correction is waiting and listed once, has the sum that was previewed, neither it nor its two prices have changed since, and no later month has a price.
-- It then fixes the previewed sums, and touches no other correction. That the page sends the preview that it showed is only tested.
+**Accept** (src/review.stet) is the only way to accept a correction. The browser has to send it a preview of each one, with its sum and its two prices.
+- It succeeds exactly when each correction is waiting and listed once, its previewed sum is right for this month, neither it nor its two prices have changed since the preview, and no later month has a price.
+- It then fixes the previewed sums, and touches no other correction.
 
-**Accept all** (src/review.stet) gets its previews from the server and sends them to Accept, so all of that holds for it too. That a refused change saves nothing is the store's job, and is tested.
-- Its previews are of every waiting correction that matches and whose missed month has a price, and of no other. What matches is decided by the list's own code, which is only tested.
-- It only gives them if this month has a price, and there are from 1 to 10,000. That it isn't refused otherwise, how many it says that it leaves, and the question's sums are only tested.
+**Accept all** (src/review.stet) has two steps. The server previews what matches, and then the page sends those previews to Accept.
+- The previews are of every waiting correction that matches and whose missed month has a price, and of no other. What matches a search or a filter is only tested.
+- The server only gives them if this month has a price, and there are from 1 to 10,000. That it isn't refused otherwise is only tested.
+- That the page sends all of them in one call, so that all or none are accepted, is only tested. So are the question's sums, and how many it says that it leaves.
 
-**Recording and reversing a payment** (src/recording.stet, src/debts.stet and src/sharing.stet). The server never makes up a preview for these either.
-- Saving succeeds exactly when the employer exists, the day isn't after today, neither that month's price nor the employer's payments have changed since the preview, the reference is free, and the amount isn't more than is outstanding.
-- It then saves the amount, day, reference and price that it was sent. What the preview shows, and that the page sends it back, are only tested.
-- It fills each correction that has something outstanding before the next, and its shortfall before its lost growth. They go by the mark that each acceptance saves, and then by time and number. That a later acceptance gets a later mark, and those accepted together get the same one, is only tested.
+**Recording and reversing a payment** (src/recording.stet, src/debts.stet and src/sharing.stet). The browser has to send a preview to record one, too.
+- Saving succeeds exactly when the employer exists, the day isn't after today, neither that month's price nor the employer's payments have changed since the preview, the reference passes its check, and the amount isn't more than is outstanding.
+- It then saves the amount, day, reference and price that it was sent. What the preview shows is only tested.
+- It fills each correction that has something outstanding before the next, and its shortfall before its lost growth. It takes them in the order that was noted as they were accepted, and by number among those accepted together. That this order is noted rightly is only tested.
 - Reversing succeeds exactly when the payment stands. Just what it paid is outstanding again, and no other payment changes.
 
 **The other changes** (src/filing.stet, src/review.stet and src/prices.stet):
-- Handing in, importing, amending, withdrawing, returning and entering a price each save what was asked for. A correction is filed under the employer that the call names. That the page names the one that its form was opened for is only tested.
+- Handing in, importing, amending, withdrawing, returning and entering a price each save what the page sent, and a correction is filed under the employer that the page named. Reading a spreadsheet's rows, and naming the employer that a form was opened for, are only tested. A review found a bug in each (REVIEWS.md).
 - A single correction that's in order isn't refused while its employer is under the month's limit, and nor is a month's first price. That the others aren't refused is only tested.
 
-**What's shown** (src/statements.stet, src/credits.stet and src/quotes.stet):
+**The figures that the server gives** (src/statements.stet, src/credits.stet and src/quotes.stet):
 - Each accepted sum is on exactly one statement: its employer's, for the month in which it was accepted. A statement has nothing else, and its count and totals are those of its rows.
 - A statement has been paid just what standing payments have given its corrections. The rest is outstanding, and is overdue once the following month has ended.
-- Adding a payment's shares up by member makes or loses no cent or unit. Looking up each share's member, and which credit it goes to under which name, are only tested.
+- The step that adds shares up into members' credits makes or loses no cent or unit. That it's given the payment's shares as they were saved, and that each goes to the right member under the right name, are only tested. So are a payment's totals.
 - An open correction's estimate is worked out at the newest price. That the list and the correction's screen show that estimate is only tested.
 
 **Employers are kept apart** (src/privacy.stet):
 - Whatever other employers' corrections and payments there are, a clerk gets the same reply or refusal, including how many they have left to hand in. That's proved for the list, a correction, the statements, the balances, an employer's payments, a payment, the members, the prices, the employers and their own account, and for handing in, checking an import, importing, amending and withdrawing.
 - A change to a correction or a payment leaves the names, employers, clerks and prices alone, so it can't be seen through those.
-- It doesn't cover signing in, passwords or the administrators' routes, which are only tested, or a new route until it's added there. Nor does it cover how long a reply takes.
-
-The proofs take Stet's store, sign-in and routing on trust, and say nothing of a call that panics. They don't cover the page. The rules about changes don't cover rows that an earlier release saved, or that a migration converts.
+- The proof is only about corrections and payments. That a clerk can't see other employers' names, or who works for them, is only tested. So are signing in, passwords and the administrators' routes.
+- It doesn't cover how long a reply takes, or a new route until that's added to it.
 
 ## What's only tested
 - That a visitor can only sign in or reset a password, and that a clerk is refused the administrators' routes. src/access.tests finds each route by itself. It also plays a scene with and without another employer's corrections, at every stage, and another with and without its payments, and compares the replies.
