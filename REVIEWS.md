@@ -40,3 +40,31 @@ All of it was on the built server and in Chromium, apart from changes of the clo
 - **Should one member's corrections be limited?** As README.md says, a correction's screen doesn't open once its member has 24,100 of the largest size. It can then be accepted from the list, but not returned or withdrawn on the page. A clerk can only get there on purpose, as by importing months from the year 0.
 
 Two gaps that the owner has already decided are as NOTES.md says: a final statement grows if the clock is set back, and 100,000 of the longest names can't be sorted. I didn't try README.md's payment to 150,000 members, which takes three months of one employer's limit.
+
+## 8 January 2027, again, at b9b7c0f
+I looked where the review above didn't, and found two small bugs, both on the page. Neither loses data or changes a sum that's owed. The code hasn't changed since that review, so its bugs and questions stand.
+
+### What I tried
+It was on the built server and in Chromium, apart from midnight, which was in a scene that ran in Chromium.
+- **Accounts:** odd and repeated addresses, an invitation that's replaced or disabled, two administrators who demote each other at once, and a restart with a clerk's ADMIN_EMAIL. Also being demoted or disabled with a screen open, and two employers' clerks at one browser.
+- **Forms:** two clerks amending one correction, two administrators changing one price, a price typed in five locales, and forms that are open as a month ends. Also double clicks on Preview and Save price, and losing the replies for 45 s to a payment, an import and a further amount.
+- **The list:** ticks through paging, searching and another's acceptance, emptying the last page, and searching on a slow line.
+- **Files:** some 25 chosen files, including other encodings, repeated headers, one that was replaced, and clashing prices. Also formulas and 20-digit numbers in the credits' file.
+- **Saved data:** upgrading from 25db147 and from 4fb0487 and then paying, going back to each, and two servers on one folder. Also cutting, corrupting and removing each of the store's files. Wherever data was lost, the server refused to start or its log said so.
+- **Size:** 1,000 employers and clerks, suggestions from 50,000 members, and 50,000 corrections with 60 reversed payments and then 1,000 standing ones. Each screen that I opened took under 3 s.
+
+I didn't try a real mail relay, a proxy, a backup or a full disk.
+
+### Bugs, worst first
+**1. A payment's day changes by itself at midnight, and its price with it.** January's price is $12, and the mill owes $240. At 23:55 UTC on 31 January, open Record a payment, enter $120 and a reference, and leave the day as 31 January. Preview it. After midnight, once February's price has been entered as $15, press Back, Preview and Save payment.
+- It should still have arrived on 31 January, and buy 10.0000 units at $12. Nobody changed the day, and NOTES.md says that a share buys units at the price for the month of arrival.
+- The day became 1 February, and the member was credited with 8.0000 units. The second preview gave the new day and price, but nothing said that they had changed.
+- The day also moves before any preview. With no price for February, the form then says "Enter the price for February 2027 first." A day that was typed in is kept. Midnight in UTC is 4 pm in California, so this can happen in office hours.
+
+**2. Accept selected stays disabled after the missing price is entered.** The mill has waiting corrections for March 2026, which has a price, and for May 2026, which doesn't. Tick both, press "Enter the price for May 2026" above the list, and save $15.
+- Both now have a price, so the button should work, or the page should say to tick them again.
+- Both rows showed their sums, but the button stayed disabled beside "Untick those with no price." No row was without one. Clearing the selection and ticking them again got past it.
+
+### For the owner to decide
+- **Should the search look at the employer's name?** The administrator's list shows it, but it isn't searched. "Mill" found none of the mill's corrections, and Accept all asked about the bakery's Tom Miller. The employer filter is the only way.
+- **Should the form suggest the member with just that number first?** It offers the first eight whose number or name contains what's typed. With members 1700 to 1999 named before 007, typing 7 offered 1700 to 1707, and not 007. Typing 007 found her, but a member who is saved as 7 has no longer number to type.
