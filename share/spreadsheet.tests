@@ -178,3 +178,33 @@ test "whatever is pasted, no line has two outcomes" (body: Text) {
   lines = sheet.rows.map(it => it.line) + sheet.problems.map(it => it.line)
   expect Set.of(lines).size == lines.size
 }
+
+// ## Quotes
+
+const heading = "member\tname\tmonth\tamount\tnote"
+
+test "a ditto mark doesn't take the next row into its cell" {
+  rows = "A1\tIda Lund\t2026-03\t50.00\tOvertime\nA2\tMax Ek\t2026-03\t60.00\t\"\nA3\tUna Roy\t2026-03\t70.00\t\""
+  sheet = corrections("{heading}\n{rows}".replace("\t", each("\t", ",")))
+  expect sheet.problems.map(it => it.line) == [3]
+}
+
+test "a ditto mark doesn't take the next price into its cell" {
+  expect prices("month,price,source\n2026-04,12,\"\n2026-05,13,\"").problems.map(it => it.line)
+    == [2]
+}
+
+test "between tabs, a quote is plain text in a cell that doesn't begin with one" {
+  sheet = corrections("{heading}\nA1\tIda \"Red\" Lee\t2026-03\t50.00\t5\" pipe")
+  expect sheet.problems.is_empty()
+  expect sheet.rows.map(row => (row.value.member_name, row.value.note))
+    == [("Ida \"Red\" Lee", "5\" pipe")]
+}
+
+test "between commas, a cell in quotes may have a comma or a doubled quote" {
+  sheet = corrections(
+    `member,name,month,amount,note` + "\n" + `A2,"Ek, Max",2026-03,60.00,"the ""late"" run"`
+  )
+  expect sheet.rows.map(row => (row.value.member_name, row.value.note))
+    == [("Ek, Max", `the "late" run`)]
+}
