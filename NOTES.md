@@ -43,6 +43,7 @@ There are none.
 - An employer is never charged twice for one member's month, in whatever case or with whatever leading zeros the number is typed, unless the second is marked as a further amount.
 - A correction is only handed in or amended as a further amount if its employer has an accepted one for that member and month.
 - No employer hands in more than 50,000 corrections in a calendar month. Each counts in the month in which it was first handed in, whatever became of it.
+- An import that's saved has made one correction or price from each of its lines, apart from the heading, blank lines and prices already saved. A line that repeats an earlier line's month and price counts as already saved.
 - No price is ever removed, and each change to one is counted.
 - No month gets a price before it has begun.
 
@@ -74,6 +75,7 @@ There are none.
 - An import can't hand in a further amount, or change a saved price. Those are done one at a time.
 - An import refuses what could be misread, such as 12,50, 1.2E+05 or 03/04/2026, an amount of 12.500 or a price of 9,125. An amount of 12,500 is in thousands, and a price of 9.125 has decimals.
 - In a file that's separated by commas, a comma outside quotes always ends a cell. So where the note comes straight after the amount, a row is refused if its amount has no decimal point and its note is only digits, with or without one point. README.md gives the limit of that rule.
+- In rows separated by tabs, a quote is plain text in a cell that doesn't begin with one. With any other separator, such a cell is refused.
 - A search has up to 200 characters.
 - The forms offer the last 30 years of months. An import can name older ones.
 - A price that's over 25% from the nearest other month's gets a warning, and can still be saved. Of two months that are as near, the earlier counts. An import's preview lists each such price that it would add, and its nearest month may be saved or in the file.

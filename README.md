@@ -9,6 +9,11 @@ In a file that's separated by commas, `1,250.00` without quotes is two cells. If
 
 That rule has a limit. It also refuses a real $100 with the note "250", until that's written as `100.00`. And it doesn't catch a split into any other column, or into a note with more in it, such as `1,250.00 late`. Those are still read as $1, so check the preview. Nor does it apply to a file of prices, or to one with another separator.
 
+## Cells of several lines
+Both imports refuse a cell that runs over more than one line, in any column, and name the line where its row begins. That's because two ditto marks (") look just like such a cell, and would hide the rows between them.
+
+That rule has a limit. A note of several lines can't be imported, and needs the form.
+
 ## Starting it
 
     ADMIN_EMAIL=you@example.com ADMIN_PASSWORD=… stet run --watch
@@ -83,7 +88,7 @@ The proofs are about the server, and take Stet's store, sign-in and routing on t
 - That a visitor can only sign in or reset a password, and that a clerk is refused the administrators' routes. src/access.tests finds each route by itself. It also plays a scene with and without another employer's corrections, at every stage, and another with and without its payments, and compares the replies.
 - The list's counts, totals, search and order, and the numbering of corrections. src/model.tests takes three months of random steps, and compares the lists, statements, previews, credits and balances with a plain model's.
 - The Payments screen's totals and order, an employer's list of payments, and the shares on a correction's screen.
-- That employers' names differ, and the reading of spreadsheets, including numbers that are written with a decimal comma or split by one.
+- That employers' names differ, and the reading of spreadsheets, including numbers that are written with a decimal comma or split by one, and that each line makes a row whatever quotes it has.
 - That the search and the form's suggestions find a member however their number is typed, and that a refusal gives the right number left.
 - Everything on the page, including the form's estimate, the warnings of a far price and the downloaded statements and credits. The tests read back its figures. Before it had payments, they caught each of 73 mistakes that were planted there.
 - People acting at once. src/races.tests gives each call a turn at setting off first, and then tries a sample of the orders.

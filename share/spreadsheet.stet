@@ -45,19 +45,72 @@ fn read<T: Owned>(
   read_row: fn(csv.Reader, csv.Separator) -> T fails Problem,
 ) -> Sheet<T> {
   if text.is_blank() { return Sheet {} }
-  read_rows(text, columns, read_row) catch e {
+  separator = separator_of(text, columns)
+  (strict, problems) = check_quotes(text, separator)
+  if not problems.is_empty() { return Sheet { problems } }
+
+  read_rows(strict, separator, columns, read_row) catch e {
     Sheet { problems: [Problem { line: e.line, message: "It can't be read: {e.kind.message()}." }] }
   }
 }
 
+// A stray quote in the rows can mislead the guess, so another separator wins if it finds more of
+// the columns in the heading.
+fn separator_of(text: Str, columns: [Str]) -> csv.Separator {
+  lines = text.lines()
+  heading = lines.first_where(line => columns.any(it => line.lower_ascii().contains(it))) else ""
+  separators: List<csv.Separator> = [csv.guess_separator(text), '\t', ',', ';', '|']
+  separators.max_by(it => {
+    names = heading.split(it).list().map(cell => column_name(cell).replace(`"`, ""))
+    columns.count(column => names.any(name => name == column))
+  }) else never
+}
+
+fn column_name(cell: Str) -> Text { cell.trim().lower_ascii() }
+
+const runs_over = "A cell that begins with a quote doesn't end on this line. Keep each row to one line, with no ditto marks."
+
+// Returns the text as strict CSV, and a problem for each row that has a cell of several lines. Such
+// a cell may hold whole rows, between two ditto marks.
+fn check_quotes(text: Str, separator: csv.Separator) -> (Text, List<Problem>) {
+  var lines = List<Text>(), problems = List<Problem>(), is_in_quotes = false
+  for index, line in text.lines() {
+    begins_row = not is_in_quotes
+    var pieces = List<Text>(), has_quoted_return = false
+    for piece in (line.strip_suffix("\r") else line).split(separator) {
+      if is_in_quotes or piece.starts_with(`"`) {
+        if piece.bytes.count(byte => byte == '"') % 2 == 1 { is_in_quotes = not is_in_quotes }
+        if piece.has('\r') { has_quoted_return = true }
+        pieces.push(piece)
+      } else {
+        pieces.push(if separator == '\t' { with_plain_quotes(piece) } else { piece })
+      }
+    }
+
+    if begins_row and (is_in_quotes or has_quoted_return) and problems.size < max_batch {
+      problems.push(Problem { line: index + 1, message: runs_over })
+    }
+
+    lines.push(pieces.join("{Char(separator)}"))
+  }
+
+  (lines.join("\n"), problems)
+}
+
+// Writes a cell so that its quotes are read as text. `csv.repair` wouldn't, if one follows a space.
+// A carriage return is left outside quotes, for the reader to refuse.
+fn with_plain_quotes(cell: Str) -> Text {
+  if cell.has('"') and not cell.has('\r') { "\"{cell.replace(`"`, `""`)}\"" } else { cell }
+}
+
 fn read_rows<T: Owned>(
   text: Str,
+  separator: csv.Separator,
   columns: [Str],
   read_row: fn(csv.Reader, csv.Separator) -> T fails Problem,
 ) -> Sheet<T> {
-  separator = csv.guess_separator(text)
   var reader = csv.named_reader(text, separator)
-  reader.rename_columns(name => name.trim().lower_ascii())
+  reader.rename_columns(column_name)
   if not columns.all(column => reader.names.any(name => name == column)) {
     return Sheet {
       problems: [

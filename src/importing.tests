@@ -3,9 +3,10 @@ import server/scenarios { TestClient, wait }
 import ../share/entries { MemberNumber, MonthlyPrice }
 import ./account { signed_in }
 import ./filing
-import ./helpers { hand_in, importing, missed, month, set_up_plan }
+import ./helpers { employer_of, hand_in, importing, missed, month, set_up_january, set_up_plan }
 import ./main { play }
 import ./prices
+import ./corrections
 
 fn count_members(clerk: TestClient) -> Int { clerk.send(Server.filing.members()).size }
 
@@ -53,6 +54,43 @@ test "every line that's wrong is listed before anything is handed in" with scena
       "Line 6: Member M4 is listed twice for January 2027.",
     ]
     expect tab.is_disabled("Hand in 4 corrections")
+  })
+}
+
+test "ditto marks stop either import, and the page names their line" with scenarios, test_tabs {
+  play(() => {
+    (admin, ann) = set_up_january()
+    refusal = "A cell that begins with a quote doesn't end on this line. Keep each row to one line, with no ditto marks."
+    rows = """
+      member,name,month,amount,note
+      A1,Ida Lund,2026-03,50.00,Overtime
+      A2,Max Ek,2026-03,60.00,"
+      A3,Una Roy,2026-03,70.00,"
+      """
+    payroll = ann.open_tab("/corrections/import")
+    payroll.paste("Rows to import", rows.replace(",", each("\t", ",")))
+    expect payroll.texts(css(".problems li")) == ["Line 3: {refusal}"]
+    expect not payroll.has_text(css("main"), "Hand in")
+
+    office = admin.open_tab("/prices/import")
+    office.add_file("prices.csv", "text/csv", "month,price,source\n2026-04,12,\"\n2026-05,13,\"")
+    office.type(css("input[type=file]"), "prices.csv")
+    expect office.texts(css(".problems li")) == ["Line 2: {refusal}"]
+    expect office.count(css("main button.primary")) == 0
+  })
+}
+
+test "pasted cells are handed in with their quotes" with scenarios, test_tabs {
+  play(() => {
+    (_, ann) = set_up_january()
+    tab = ann.open_tab("/corrections/import")
+    tab.paste(
+      "Rows to import",
+      "member\tname\tmonth\tamount\tnote\nA1\tIda \"Red\" Lee\t2026-03\t50.00\t5\" pipe",
+    )
+    tab.click("Hand in 1 correction")
+    saved = ann.send(Server.corrections.get(employer_of(ann), 1)).row.details
+    expect saved.member_name == `Ida "Red" Lee` and saved.note == `5" pipe`
   })
 }
 
