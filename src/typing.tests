@@ -4,7 +4,7 @@ import test_tabs { BrowserTab, css }
 import server/scenarios { TestClient, wait }
 import ../share/entries { Details }
 import ./employers
-import ./helpers { employer_of, handing_in, missed, set_up_january }
+import ./helpers { employer_of, handing_in, missed, set_up_bill, set_up_january }
 import ./main { play }
 import ./people { Position }
 
@@ -60,5 +60,121 @@ test "a reload doesn't put one member's name beside another's number" {
     tab.type("Member's name", "Kay")
     tab.reload()
     expect entries(tab)[..2].join(", ") is "K4, Kay" | "7, Ida Berg"
+  })
+}
+
+// ## Every way back to a form
+
+type Way = reload | back | link | address | new_tab
+
+// Leaves the screen, and comes to `address`. For Back, that has to be the same screen.
+fn come_back(person: TestClient, tab: BrowserTab, way: Way, address: Str) -> BrowserTab {
+  match way {
+    :reload => tab.reload()
+    :back => {
+      tab.click("Prices")
+      tab.back()
+    }
+    :link => {
+      tab.click("Corrections")
+      for link in links_to(address) { tab.click(link) }
+    }
+    :address => tab.visit(address)
+    :new_tab => {
+      tab.close()
+      return person.open_tab(address)
+    }
+  }
+
+  wait(2s)
+  tab
+}
+
+fn links_to(address: Str) -> List<Text> {
+  if address.ends_with("/amend") { return [css("a.row-link"), "Amend"] }
+  [css("a[href='{address}']")]
+}
+
+test "however a clerk who was moved comes back, nothing that they typed is in a field" {
+  set_time_limit(5m)
+  play(() => {
+    (admin, ann) = set_up_january()
+    (address, way, mill) =
+      (each("/corrections/new", "/corrections/import"), each(Way.all), employer_of(ann))
+    tab = ann.open_tab(address)
+    is_import = address.ends_with("import")
+    if is_import {
+      tab.paste("Rows to import", "member,name,month,amount\nZ7,Zoe Ash,2026-03,55")
+    } else {
+      fill_in(tab)
+    }
+
+    // With the old one's name, the new employer's screen looks just the same.
+    bakery = move_to_bakery(admin)
+    if each(false, true) {
+      _ = admin.send(Server.employers.rename(mill, Edit.of("Mill", "Old Mill")))
+      _ = admin.send(Server.employers.rename(bakery, Edit.of("Bakery", "Mill")))
+      wait(20s)
+    }
+
+    again = come_back(ann, tab, way, address)
+    found = if is_import { again.value("Rows to import") } else { entries(again).join("") }
+    expect found == ""
+  })
+}
+
+test "what an administrator typed for one employer's payment isn't in another's" {
+  play(() => {
+    (admin, _, mill) = set_up_bill()
+    bakery = admin.send(Server.employers.add("Bakery"))
+    tab = admin.open_tab("/payments/{bakery}")
+    tab.click("Payments")
+    tab.click("Mill")
+    tab.click("Record a payment")
+    tab.type("Amount", "55")
+    tab.type("Bank's reference", "Wire 5")
+    expect tab.address() == "/payments/{mill}"
+    if each(false, true) {
+      tab.visit("/payments/{bakery}")
+    } else {
+      for _ in 0..2 { tab.back() }
+    }
+
+    tab.click("Record a payment")
+    expect tab.is_visible("Record a payment from Bakery")
+    expect tab.value("Amount") == "" and tab.value("Bank's reference") == ""
+  })
+}
+
+fn whole_form(tab: BrowserTab) -> (List<Text>, Text, Bool) {
+  (entries(tab), tab.value("Note (optional)"), tab.is_checked(css("input[type=checkbox]")))
+}
+
+test "however a clerk comes back to a form, it has all that they entered or none of it" {
+  set_time_limit(5m)
+  play(() => {
+    (_, ann) = set_up_january()
+    _ = ann.send(handing_in(ann, missed("7", "2026-02", 100)))
+    address = each("/corrections/new", "/corrections/{employer_of(ann)}/1/amend")
+    tab = ann.open_tab(address)
+    at_first = whole_form(tab)
+    fill_in(tab)
+    tab.type("Note (optional)", "Overtime")
+    tab.click(css("input[type=checkbox]"))
+
+    // The number is typed first or last, or is one that doesn't fit, or is picked from the list.
+    match each(0..4) {
+      0 => {}
+      1 => tab.type("Member number", "K4")
+      2 => tab.type("Member number", "K 4")
+      else => {
+        tab.type("Member number", "07")
+        tab.click("7 · Member 7")
+      }
+    }
+
+    entered = whole_form(tab)
+    found = whole_form(come_back(ann, tab, each(Way.all), address))
+    expect found == entered or found == at_first
   })
 }
