@@ -25,6 +25,7 @@ There are none.
 - A visitor can only sign in or reset a password. Nobody joins without an administrator's invitation.
 - A clerk works for at most one employer. They see the prices and that employer's corrections, payments and balance, and can't find out anything about another employer's. What one employer hands in or pays never changes what another is allowed or told.
 - Only an employer's own clerks hand in, amend or withdraw its corrections. A form that was opened for one employer is never filed under another, even if its clerk is moved.
+- What was typed for one employer never fills another's form or import, after a reload, Back or a link.
 - An administrator sees everything. Only they enter prices, add employers, say whom a clerk works for, accept or return a correction, and record or reverse a payment. They can't alter what a clerk handed in.
 
 ### Money
@@ -63,6 +64,7 @@ There are none.
 - A returned correction has a reason. The clerk amends it and hands it in again, or withdraws it for good.
 - Each employer's corrections are numbered from 1.
 - A clerk can also amend or withdraw a correction while it's waiting.
+- After a reload, Back or a link, a correction's form has all that was typed or none of it. A reload puts back none if a member was picked from the suggestions, or the correction has changed. Text that isn't put back may be quoted in a notice to whoever typed it, even if they've been moved.
 - A correction with 50 lines of history can't be amended again. The clerk withdraws it, and hands in a new one.
 - A member's number has up to 20 letters, digits or hyphens. Case doesn't matter, and nor do leading zeros if it's all digits. That goes for searches and the form's suggestions too. Each correction shows its number as it was typed.
 - An import has up to 500 rows, and is saved whole or not at all. So is an acceptance of several corrections.

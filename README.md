@@ -69,7 +69,7 @@ The proofs are about the server, and take Stet's store, sign-in and routing on t
 - Reversing succeeds exactly when the payment stands. Just what it paid is outstanding again, and no other payment changes.
 
 **The other changes** (src/filing.stet, src/review.stet and src/prices.stet):
-- Handing in, importing, amending, withdrawing, returning and entering a price each save what the page sent, and a correction is filed under the employer that the page named. Reading a spreadsheet's rows, and naming the employer that a form was opened for, are only tested. A review found a bug in each (REVIEWS.md).
+- Handing in, importing, amending, withdrawing, returning and entering a price each save what the page sent, and a correction is filed under the employer that the page named. Reading a spreadsheet's rows, and naming the employer that a form was opened for, are only tested.
 - A single correction that's in order isn't refused while its employer is under the month's limit, and nor is a month's first price. That the others aren't refused is only tested.
 
 **The figures that the server gives** (src/statements.stet, src/credits.stet and src/quotes.stet):
@@ -91,6 +91,7 @@ The proofs are about the server, and take Stet's store, sign-in and routing on t
 - That employers' names differ, and the reading of spreadsheets, including numbers that are written with a decimal comma or split by one, and that each line makes a row whatever quotes it has.
 - That the search and the form's suggestions find a member however their number is typed, and that a refusal gives the right number left.
 - Everything on the page, including the form's estimate, the warnings of a far price and the downloaded statements and credits. The tests read back its figures. Before it had payments, they caught each of 73 mistakes that were planted there.
+- What a form holds after a reload, Back or a link. src/typing.tests tries each way back, with and without a move to another employer.
 - People acting at once. src/races.tests gives each call a turn at setting off first, and then tries a sample of the orders.
 - Screens that are out of date, lost replies, crashes and a new month.
 - That the built server still answers after a clerk's very long queries, corrections that pile up on one member or month, or a month's 50,000 of the largest size, whether they're waiting or accepted. The scripts in test/ try each. Nothing limits how many requests a clerk sends.
@@ -101,7 +102,7 @@ The proofs are about the server, and take Stet's store, sign-in and routing on t
 ## The code
 src/ is the server, site/ is the page, and share/ is for both. Start with share/costing.stet, src/correction.stet, src/access.stet and src/review.stet, and for payments src/sharing.stet and src/recording.stet.
 
-The page uses Stet's look, data_table, tabs, dialog, toasts, menus, combobox and uploads. It leaves out the queue in uploads, since a spreadsheet is read in the browser and only its rows are sent. It leaves out data_table's grid, since a line that can't be read has no row to edit. Stet has no part for charts, so the price chart is our own.
+The page uses Stet's look, data_table, tabs, dialog, toasts, menus, combobox and uploads. The member's number has combobox's list under an input of our own, since a reload doesn't put back the text of a `Combobox`. The page leaves out the queue in uploads, since a spreadsheet is read in the browser and only its rows are sent. It leaves out data_table's grid, since a line that can't be read has no row to edit. Stet has no part for charts, so the price chart is our own.
 
 ## Putting it online
 Stet's pages are experimental, and `stet doc KNOWN.pages` lists their known bugs.

@@ -244,6 +244,15 @@ test "a member who has been named before can be picked from a list" with scenari
     expect tab.texts(css("[role=option]")) == ["M17 · Member M17"]
     tab.click("M17 · Member M17")
     expect tab.value("Member number") == "M17" and tab.value("Member's name") == "Member M17"
+
+    tab.type("Member number", "zz")
+    expect tab.is_visible("No matches")
+    tab.type("Member number", "")
+    tab.press("escape")
+    expect tab.count(css("[role=option]")) == 0
+    tab.click("Member number")
+    for key in ["down", "down", "enter"] { tab.press(key) }
+    expect tab.value("Member number") == "M2" and tab.value("Member's name") == "Member M2"
   })
 }
 

@@ -1,12 +1,14 @@
 // What the page puts back in a form's fields after a reload, Back or a link.
 import calls { Edit }
 import test_tabs { BrowserTab, css }
-import server/scenarios { TestClient, wait }
+import server/scenarios { TestClient, move_clock, wait }
 import ../share/entries { Details }
+import ./account { signed_in }
 import ./employers
 import ./helpers { employer_of, handing_in, missed, set_up_bill, set_up_january }
 import ./main { play }
 import ./people { Position }
+import ./filing
 
 with scenarios, test_tabs
 
@@ -176,5 +178,44 @@ test "however a clerk comes back to a form, it has all that they entered or none
     entered = whole_form(tab)
     found = whole_form(come_back(ann, tab, each(Way.all), address))
     expect found == entered or found == at_first
+  })
+}
+
+test "a form has all or none of it, even if the correction or the month has changed meanwhile" {
+  set_time_limit(5m)
+  play(() => {
+    (_, ann) = set_up_january()
+    was = missed("7", "2026-02", 100)
+    id = ann.send(handing_in(ann, was))
+    move_clock(24h * 23 + 14h + 55m)
+    clerk = signed_in("ann")
+    address = each("/corrections/new", "/corrections/{id.employer_id}/1/amend")
+    tab = clerk.open_tab(address)
+    fill_in(tab)
+    entered = entries(tab)
+    if each(false, true) {
+      wait(10m)
+    } else {
+      renaming = Edit.of(was, Details { ..was, member_name: "Ida Berg" })
+      _ = clerk.send(Server.filing.amend(id.employer_id, 1, renaming))
+    }
+
+    found = entries(come_back(clerk, tab, each(:reload, :back), address))
+    expect found == entered or found.all(text => not entered.has(text))
+  })
+}
+
+test "a reload puts back what was typed for the same employer" {
+  play(() => {
+    (_, ann) = set_up_january()
+    form = ann.open_tab("/corrections/new")
+    fill_in(form)
+    form.reload()
+    expect entries(form) == ["Z7", "Zoe Ash", "2026-03", "55"]
+
+    sheet = ann.open_tab("/corrections/import")
+    sheet.paste("Rows to import", "member,name,month,amount\nA1,Ida,2026-03,5")
+    sheet.reload()
+    expect sheet.is_visible("Hand in 1 correction")
   })
 }

@@ -54,7 +54,8 @@ pub view CorrectionFields(edit draft: Draft<Details>, list: PriceList, children:
   </div>
 }
 
-// Suggests the members whom this employer has named before.
+// Suggests the members whom this employer has named before. The input is tied to the draft, which a
+// `Combobox` can't be, so that a reload puts its text back with the rest of the form.
 view MemberField(edit draft: Draft<Details>) {
   live known = Server.filing.members()
   live typed = @draft.member_number.text()
@@ -63,21 +64,33 @@ view MemberField(edit draft: Draft<Details>) {
       or member_key(it.number) == member_key(@typed)
   })
 
+  live list = combobox.choices(@matches[..min(@matches.size, 8)], on.pick: pick(value))
+
+  fn pick(member: Member) {
+    @draft.member_number.set(member.number)
+    @draft.member_name.set(member.name)
+  }
+
   <div>
     <label>
       "Member number"
-      <combobox.Combobox
-        text={@typed}
-        options={@matches[..min(@matches.size, 8)]}
-        form-part={edit @draft.member_number}
-        on.input={editing.enter(edit @draft.member_number, value)}
-        on.pick={
-          @draft.member_number.set(value.number)
-          @draft.member_name.set(value.name)
-        }
-      >
+      <input
+        type="text"
+        role="combobox"
+        autocomplete="off"
+        aria-autocomplete="list"
+        aria-expanded={@list.is_showing}
+        aria-controls={@list.id}
+        aria-activedescendant={@list.active_id}
+        value={edit @draft.member_number}
+        on.input={@list.start_over()}
+        on.click={@list.open()}
+        on.keydown={_ = @list.press(event)}
+        on.blur={@list.close()}
+      />
+      <combobox.Listbox list={@list} no_options={if @typed.is_empty() { "" } else { "No matches" }}>
         view row(member) { "{member.number} · {member.name}" }
-      </combobox.Combobox>
+      </combobox.Listbox>
     </label>
   </div>
 }

@@ -25,10 +25,11 @@ view NewCorrection() at "/corrections/new" in Shell {
       <p>"One member, one month, and what should have been paid in but wasn't."</p>
     </hgroup>
   </header>
+  // What was typed only comes back under the same key.
   <form
     class="full-width"
     edits={edit @draft}
-    key="new"
+    key={@opened_by.employer_id else ""}
     on.submit={
       id = await Server.filing.hand_in(@opened_by.employer_id else "", form)
       router.push(address_of(id))
@@ -48,13 +49,16 @@ view AmendCorrection(
   live list = await Server.prices.list()
   var draft = Draft.of(@file.row.details)
 
+  // In the form's key, this keeps a reload from mixing what was typed with a later version.
+  var opened_at = @file.row.version.revision
+
   <title>"Amend correction {number}"</title>
   <h1>"Amend correction {number}"</h1>
   <ReturnNotice file={@file}/>
   <form
     class="full-width"
     edits={edit @draft}
-    key={number}
+    key={"{employer_id}/{number}/{@opened_at}"}
     on.submit={
       await Server.filing.amend(employer_id, number, form)
       router.push(address_of(@file.row.id))
