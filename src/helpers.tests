@@ -173,3 +173,8 @@ pub fn skip_to_april() {
   wait(24h * 31)
   start([])
 }
+
+// Goes on from January 8 to 23:55 UTC on January 31. Everyone has to sign in again.
+pub fn skip_to_end_of_january() {
+  move_clock((time.parse("2027-01-31T23:55:00Z") else never) - Clock.now())
+}

@@ -1,10 +1,15 @@
 // Recording and reversing a payment on the page.
 import test_tabs { BrowserTab, css }
 import server/scenarios { TestClient, becomes_true, wait }
-import ./helpers { add_march_bill, change_price, pay, set_up_bill }
+import ./account { signed_in }
+import ./helpers {
+  accepting, add_march_bill, change_price, hand_in, month, pay, set_up_bill, set_up_january,
+  skip_to_end_of_january,
+}
 import ./main { play }
 import ./payments
 import ./people { invited }
+import ./prices
 
 with scenarios, test_tabs
 
@@ -97,6 +102,28 @@ test "a preview that's out of date isn't saved, however long the screen has had 
     tab.click("Preview")
     tab.click("Save payment")
     expect amounts(admin, mill).size == if is_price { 1 } else { 2 }
+  })
+}
+
+test "a payment's day stays as it was when the form opened" {
+  play(() => {
+    (first_admin, ann) = set_up_january()
+    id = hand_in(ann, "M1", "2026-03", 100)
+    first_admin.send(accepting(first_admin, [id]))
+    skip_to_end_of_january()
+    admin = signed_in("admin")
+    tab = previewing(admin, id.employer_id, "120", "A")
+    wait(10m)
+    admin.send(Server.prices.add(month("2027-02"), 15))
+    wait(5s)
+    for button in ["Back", "Preview", "Save payment"] { tab.click(button) }
+    saved = admin.send(Server.payments.get(id.employer_id, 1)).row
+    expect "{saved.transfer.arrived}: {saved.units} at {saved.price}"
+      == "2027-01-31: 10.0000 at 12.0000"
+
+    tab.click("Mill")
+    tab.click("Record a payment")
+    expect tab.value("Day it arrived") == "2027-02-01"
   })
 }
 

@@ -1,11 +1,11 @@
 // What the page puts back in a form's fields after a reload, Back or a link.
 import calls { Edit }
 import test_tabs { BrowserTab, css }
-import server/scenarios { TestClient, move_clock, wait }
+import server/scenarios { TestClient, wait }
 import ../share/entries { Details }
 import ./account { signed_in }
 import ./employers
-import ./helpers { employer_of, handing_in, missed, set_up_bill, set_up_january }
+import ./helpers { employer_of, handing_in, missed, set_up_bill, set_up_january, skip_to_end_of_january }
 import ./main { play }
 import ./people { Position }
 import ./filing
@@ -187,7 +187,7 @@ test "a form has all or none of it, even if the correction or the month has chan
     (_, ann) = set_up_january()
     was = missed("7", "2026-02", 100)
     id = ann.send(handing_in(ann, was))
-    move_clock(24h * 23 + 14h + 55m)
+    skip_to_end_of_january()
     clerk = signed_in("ann")
     address = each("/corrections/new", "/corrections/{id.employer_id}/1/amend")
     tab = clerk.open_tab(address)
