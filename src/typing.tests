@@ -1,14 +1,18 @@
-// What the page puts back in a form's fields after a reload, Back or a link.
+// What a form's fields hold after a reload, Back or a link, and as time passes.
 import calls { Edit }
 import test_tabs { BrowserTab, css }
 import server/scenarios { TestClient, wait }
 import ../share/entries { Details }
 import ./account { signed_in }
 import ./employers
-import ./helpers { employer_of, handing_in, missed, set_up_bill, set_up_january, skip_to_end_of_january }
+import ./helpers {
+  employer_of, hand_in, handing_in, missed, month, set_up_bill, set_up_january,
+  skip_to_end_of_january,
+}
 import ./main { play }
 import ./people { Position }
 import ./filing
+import ./prices
 
 with scenarios, test_tabs
 
@@ -217,5 +221,33 @@ test "a reload puts back what was typed for the same employer" {
     sheet.paste("Rows to import", "member,name,month,amount\nA1,Ida,2026-03,5")
     sheet.reload()
     expect sheet.is_visible("Hand in 1 correction")
+  })
+}
+
+// ## Forms that stay open
+
+test "no day or month in an open form changes as the month ends and the next gets its price" {
+  set_time_limit(5m)
+  play(() => {
+    (_, ann) = set_up_january()
+    mill = hand_in(ann, "M1", "2026-05", 100).employer_id
+    skip_to_end_of_january()
+    (name, address, button, label) = each(
+      ("admin", "/payments/{mill}", some("Record a payment"), "Day it arrived"),
+      ("admin", "/prices", some("Enter a price"), "Month"),
+      ("admin", "/", some("Enter the price for May 2026"), "Month"),
+      ("admin", "/corrections/{mill}/1", some("Enter the price for May 2026"), "Month"),
+      ("ann", "/corrections/new", none, "Month missed"),
+      ("ann", "/corrections/{mill}/1/amend", none, "Month missed"),
+    )
+
+    tab = signed_in(name).open_tab(address)
+    if button is some(opener) { tab.click(opener) }
+    offered = tab.value(label)
+    wait(6m)
+    expect tab.value(label) == offered
+    signed_in("admin").send(Server.prices.add(month("2027-02"), 15))
+    wait(5s)
+    expect tab.value(label) == offered
   })
 }
