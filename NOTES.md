@@ -84,6 +84,7 @@ There are none.
 - A correction is on the statement for the month in which it was accepted.
 - An employer can be renamed, but not removed. No two have the same name.
 - A payment is from $0.01 to $1,000,000,000. More than the employer has outstanding is refused, giving that figure.
+- Record a payment offers the day on which the form was opened. That stays until the administrator changes it, even past midnight.
 - A reference has 1 to 100 characters, and is shown as it was typed. A reversal's reason has up to 500, and the employer's clerks see it.
 - Each employer's payments are numbered from 1, and listed with the highest number first. A reversed one keeps its number and frees its reference.
 - A preview still stands after more corrections are accepted, since those are paid last. It doesn't after a payment is recorded and reversed again.

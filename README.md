@@ -91,7 +91,7 @@ The proofs are about the server, and take Stet's store, sign-in and routing on t
 - That employers' names differ, and the reading of spreadsheets, including numbers that are written with a decimal comma or split by one, and that each line makes a row whatever quotes it has.
 - That the search and the form's suggestions find a member however their number is typed, and that a refusal gives the right number left.
 - Everything on the page, including the form's estimate, the warnings of a far price and the downloaded statements and credits. The tests read back its figures. Before it had payments, they caught each of 73 mistakes that were planted there.
-- What a form holds after a reload, Back or a link. src/typing.tests tries each way back, with and without a move to another employer.
+- What a form holds after a reload, Back or a link. src/typing.tests tries each way back, with and without a move to another employer, and keeps forms open as a month ends.
 - People acting at once. src/races.tests gives each call a turn at setting off first, and then tries a sample of the orders.
 - Screens that are out of date, lost replies, crashes and a new month.
 - That the built server still answers after a clerk's very long queries, corrections that pile up on one member or month, or a month's 50,000 of the largest size, whether they're waiting or accepted. The scripts in test/ try each. Nothing limits how many requests a clerk sends.

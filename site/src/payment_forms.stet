@@ -16,6 +16,7 @@ import ./payment_parts { payment_address }
 pub view RecordDialog(balance: Balance, today: Date, on.close) {
   var preview: PaymentPreview? = none  // No refresh changes this, so it's saved as it was read.
   var refusal: Text? = none
+  var opened_on = today  // A field that hasn't been typed in would follow `today` past midnight.
 
   fn save(shown: PaymentPreview) {
     // allow(unchecked-edit): the server compares this preview with what's saved.
@@ -46,7 +47,7 @@ pub view RecordDialog(balance: Balance, today: Date, on.close) {
         required
         autofocus
       />
-      <Field label="Day it arrived" name="arrived" type="date" value={today} required/>
+      <Field label="Day it arrived" name="arrived" type="date" value={@opened_on} required/>
       <Field label="Bank's reference" name="reference" autocomplete="off" required/>
       <FormButtons label="Preview" on.cancel={on.close()}/>
     </form>
