@@ -3,7 +3,7 @@ import test_tabs { BrowserTab, css, role }
 import extra/data_table { Query }
 import server/scenarios { TestClient, kill, move_clock, start, wait }
 import ../share/costing { Cost }
-import ../share/entries { Details, MemberNumber }
+import ../share/entries { Details, MemberNumber, MonthlyPrice }
 import ../share/stages { Stage }
 import ./account { signed_in }
 import ./correction { Id }
@@ -16,6 +16,7 @@ import ./people { clerk_of }
 import ./prices
 import ./review
 import ./statements
+import ./ledger
 
 with scenarios, test_tabs
 
@@ -292,5 +293,41 @@ test "if they're too large to save at once, none is accepted, and the page says 
     tab.click("Accept")
     expect tab.is_visible("Accepted 111 corrections.")
     expect not tab.has_text(css("body"), "too large")
+  })
+}
+
+test "a search for a month lists and accepts just that month" {
+  set_time_limit(5m)
+  play(() => {
+    (admin, ann) = set_up_january()
+    two_years = month("2025-01").through(month("2026-12"))
+    admin.send(Server.prices.add_batch(two_years.map(it => MonthlyPrice { month: it, price: 10 })))
+    for when in two_years {
+      ann.send(importing(ann, List.filled_by(400, i => Details {
+        ..missed(MemberNumber.of("{2001 + i}") else never, "{when}", 100),
+        member_name: if i == 99 { "Maya Marchetti" } else { "Ida Lund" },
+      })))
+    }
+
+    searches = [
+      "March 2026",
+      "mar 2026",
+      "marchetti March 2026",
+      "marchetti",
+      "March 2026 April 2026",
+      "2026 march",
+    ]
+    expect searches.map(
+      it => admin.send(Server.ledger.list(:waiting, Query { search: it })).page.total
+    ) == [400, 400, 1, 24, 0, 412]
+
+    tab = admin.open_tab("/")
+    search(tab, "March 2026")
+    expect tab.is_visible("Waiting (400)")
+    expect tab.texts(css(".stats dd")) == ["$40,000.00", "$8,000.00", "$48,000.00"]
+    expect ask(tab)[0] == "Accept 400 corrections?"
+    tab.click("Accept")
+    accepted = admin.send(Server.ledger.list(:accepted, Query { page_size: 1_000 })).page.rows
+    expect accepted.size == 400 and accepted.all(row => row.details.month == month("2026-03"))
   })
 }
