@@ -7,6 +7,7 @@ import extra/data_table { Query }
 import server/scenarios { TestClient, kill, start, wait }
 import ../share/entries { Details, MemberNumber, Reference, Transfer }
 import ../share/money { Amount, PaymentAmount, Price, Usd, UsdPerUnit }
+import ../share/months
 import ../share/stages { Stage }
 import ./account { signed_in }
 import ./balances
@@ -225,8 +226,9 @@ fn move_one_on(edit rng: Rng, edit model: Model, people: People) {
 
 fn accept_all(edit rng: Rng, edit model: Model, people: People) {
   (search, only) = (["", "m", "M2", "m01"][rng.below(4)], people.clerks.get(rng.below(4))?.1)
+  in_month = if rng.below(3) == 0 { some(any_month(edit rng, model)) } else { none }
   query = Query {
-    search,
+    search: if in_month is some(when) { "{search} {months.name(when)}" } else { search },
     filter: if only is some(id) { "employer:{id}" } else { "" },
     page_size: 1,
   }
@@ -235,6 +237,7 @@ fn accept_all(edit rng: Rng, edit model: Model, people: People) {
     filed = model.filed[i]
     filed.stage is :waiting
       and (only is none or only == filed.id.employer_id)
+      and (in_month is none or in_month == filed.details.month)
       and "member {filed.details.member_number}".lower_ascii().contains(search.lower_ascii())
   })
 
