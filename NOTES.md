@@ -38,6 +38,7 @@ There are none.
 - Only a waiting correction is accepted, and only at the prices that are saved at that moment. None is accepted while a later month has a price, as it would if the clock were set back.
 - Acceptance is refused if a price, or the correction, has changed since the preview.
 - Accept all accepts every correction that it takes, or else none, and changes no other. Only an administrator can use it.
+- A search that names a month and year never lists or accepts another month's correction.
 - An accepted sum never changes. It's on exactly one statement, and no sum is added to a past month's.
 - No correction is ever deleted, and each change adds a line to its history that says what happened.
 - An employer never has two open corrections for the same member and month.
@@ -78,7 +79,7 @@ There are none.
 - An import refuses what could be misread, such as 12,50, 1.2E+05 or 03/04/2026, an amount of 12.500 or a price of 9,125. An amount of 12,500 is in thousands, and a price of 9.125 has decimals.
 - In a file that's separated by commas, a comma outside quotes always ends a cell. So where the note comes straight after the amount, a row is refused if its amount has no decimal point and its note is only digits, with or without one point. README.md gives the limit of that rule.
 - In rows separated by tabs, a quote is plain text in a cell that doesn't begin with one. With any other separator, such a cell is refused.
-- A search has up to 200 characters.
+- A search has up to 200 characters, and every part of it has to match. Apart from a month with its year, each word may be anywhere in a correction's number, its member's name or number, or its month.
 - The forms offer the last 30 years of months. An import can name older ones.
 - A price that's over 25% from the nearest other month's gets a warning, and can still be saved. Of two months that are as near, the earlier counts. An import's preview lists each such price that it would add, and its nearest month may be saved or in the file.
 - A correction is on the statement for the month in which it was accepted.

@@ -14,6 +14,11 @@ Both imports refuse a cell that runs over more than one line, in any column, and
 
 That rule has a limit. A note of several lines can't be imported, and needs the form.
 
+## Searching for a month
+A month's name, in full or as its first three letters, with a word of four digits straight after it, means just that missed month, as in `March 2026` or `mar 2026`. That goes for the list, its counts and totals, and Accept all.
+
+That rule has a limit. To find a member May whose number is 2026, put the number first: `2026 May`.
+
 ## Starting it
 
     ADMIN_EMAIL=you@example.com ADMIN_PASSWORD=… stet run --watch
@@ -58,7 +63,7 @@ The proofs are about the server, and take Stet's store, sign-in and routing on t
 - It then fixes the previewed sums, and touches no other correction.
 
 **Accept all** (src/review.stet) has two steps. The server previews what matches, and then the page sends those previews to Accept.
-- The previews are of every waiting correction that matches and whose missed month has a price, and of no other. What matches a search or a filter is only tested.
+- The previews are of every waiting correction that matches and whose missed month has a price, and of no other. If a month was read from the search, they're all for that month. Reading it, and what else matches a search or a filter, are only tested.
 - The server only gives them if this month has a price, and there are from 1 to 10,000. That it isn't refused otherwise is only tested.
 - That the page sends all of them in one call, so that all or none are accepted, is only tested. So are the question's sums, and how many it says that it leaves.
 

@@ -39,3 +39,11 @@ pub fn name(month: YearMonth) -> Text { zone.format("%B %Y", month.first_day().s
 pub fn short_name(month: YearMonth) -> Text {
   zone.format("%b %Y", month.first_day().start_of_day())
 }
+
+// Reads what `name` or `short_name` gives, in any case.
+pub fn from_name(text: Str) -> YearMonth? {
+  january = try YearMonth.parse("{try text.cut(' ').1}-01")
+  january.through(try january.plus_months(11)).first_where(month => {
+    text.equals_no_case_ascii(name(month)) or text.equals_no_case_ascii(short_name(month))
+  })
+}

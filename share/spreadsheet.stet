@@ -199,12 +199,7 @@ fn is_bare_number(text: Str) -> Bool {
 fn read_month(text: Str) -> YearMonth? {
   if YearMonth.parse(text) is some(month) { return month }
   if time.Date.parse(text) is some(date) { return date.year_month() }
-
-  january = try YearMonth.parse("{try text.cut(' ').1}-01")
-  january.through(try january.plus_months(11)).first_where(month => {
-    text.equals_no_case_ascii(months.name(month))
-      or text.equals_no_case_ascii(months.short_name(month))
-  })
+  months.from_name(text)
 }
 
 fn read_amount(text: Str) -> Amount? { Amount.of(try Usd.read(try plain_number(text))) }

@@ -38,8 +38,11 @@ data Entry {
   sorted_text: Text,
 }
 
-// The query, as it's been read. The words are folded.
-pub data Wanted { words: List<Text>, employer_ids: Set<Text>, order: data_table.Sort }
+// The query, as it's been read.
+pub data Wanted { search: Search, employer_ids: Set<Text>, order: data_table.Sort }
+
+// The months that a search names, and its other words, which are folded.
+pub data Search { months: List<YearMonth>, words: List<Text> }
 
 export query list(user: User, db: State, now: Now, stage: Stage, query: Query) -> Ledger {
   (viewer, wanted, this_month) =
@@ -72,10 +75,28 @@ pub fn read_query(query: Query) -> Wanted {
   if query.search.char_count() > 200 { fail calls.invalid("Search for up to 200 characters.") }
   if query.filter.size + query.sort.size > 20_000 { fail calls.invalid("Choose fewer filters.") }
   Wanted {
-    words: query.search_words(),
+    search: read_search(query.search),
     employer_ids: Set.of(query.filter_values("employer")),
     order: query.order("details.month"),
   }
+}
+
+// `Query.search_words` would drop the second 2026 in "March 2026 April 2026".
+pub fn read_search(text: Str) -> Search {
+  folded = text_search.fold(text)
+  typed = folded.words().list()
+  var named = List<YearMonth>(), words = Set<Text>(), at = 0
+  while at < typed.size {
+    if typed.get(at + 1) is some(next) and months.from_name("{typed[at]} {next}") is some(month) {
+      named.push(month)
+      at += 2
+    } else {
+      words.add(typed[at])
+      at += 1
+    }
+  }
+
+  Search { months: named, words: words.into_list() }
 }
 
 pub fn row_at(db: State, viewer: Viewer, id: Id) -> Row {
@@ -100,12 +121,13 @@ fn entry_for(row: Row, wanted: Wanted) -> Entry {
 }
 
 pub fn matches(row: Row, wanted: Wanted) -> Bool {
-  Wanted { words, employer_ids, .. } = wanted
+  Wanted { search, employer_ids, .. } = wanted
   if not (employer_ids.is_empty() or employer_ids.has(row.id.employer_id)) { return false }
-  if words.is_empty() { return true }
+  if search.months.any(month => month != row.details.month) { return false }
+  if search.words.is_empty() { return true }
 
   text = text_search.fold(searched_text(row))
-  words.all(word => text.contains(word) or member_key(word) == row.details.member())
+  search.words.all(word => text.contains(word) or member_key(word) == row.details.member())
 }
 
 fn searched_text(row: Row) -> Text {

@@ -34,6 +34,15 @@ export query preview_all(staff: Staff, db: State, now: Now, query: Query) -> All
     }
   }
 
+  // If the search names a month, it takes no other month's.
+  claim if succeeds {
+    every preview in result.previews {
+      every named in ledger.read_search(query.search).months {
+        state.saved_at(db, preview.version.id)?.details.month == named
+      }
+    }
+  }
+
   claim if succeeds {
     1 <= result.previews.size <= 10_000 and db.prices.row(month) is not none
   }
