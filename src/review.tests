@@ -1,9 +1,10 @@
-import test_tabs { css }
-import server/scenarios { becomes_true, kill, move_clock, start, wait }
+import test_tabs { BrowserTab, css }
+import server/scenarios { TestClient, becomes_true, kill, move_clock, start, wait }
 import ./account { signed_in }
+import ./correction { Id }
 import ./helpers {
   accepting, case_file, change_price, hand_in, month, open_correction, preview, returning,
-  set_up_plan, skip_to_april,
+  set_up_january, set_up_plan, skip_to_april,
 }
 import ./main { play }
 import ./prices
@@ -204,5 +205,40 @@ test "an administrator accepts the ticked corrections together, after seeing the
     } else {
       expect stages == [:accepted, :waiting, :accepted] and tab.is_visible("Accepted (2)")
     }
+  })
+}
+
+// ## A price that's entered after the ticking
+
+// The mill has $100 waiting for March 2026, and $100 for May 2026, which has no price. Both are
+// ticked.
+fn tick_march_and_may() -> (TestClient, TestClient, List<Id>, BrowserTab) {
+  (admin, ann) = set_up_january()
+  ids = [hand_in(ann, "M1", "2026-03", 100), hand_in(ann, "M2", "2026-05", 100)]
+  tab = admin.open_tab("/")
+  for row in [1, 2] { tab.click(css("tbody tr:nth-child({row}) input")) }
+  expect tab.is_disabled("Accept selected") and tab.is_visible("Untick those with no price.")
+  (admin, ann, ids, tab)
+}
+
+fn enter_price_for_may(tab: BrowserTab) {
+  tab.click("Enter the price for May 2026")
+  tab.type("Unit price", "15")
+  tab.click("Save price")
+}
+
+test "Accept selected works once the missing price has been entered" with scenarios, test_tabs {
+  play(() => {
+    (admin, _, ids, tab) = tick_march_and_may()
+    enter_price_for_may(tab)
+    expect not tab.is_visible("Untick those with no price.")
+    tab.click("Accept selected")
+    expect tab.texts(css("dialog :is(h2, p)")) == [
+      "Accept 2 corrections?",
+      "This fixes $220.00 for good: a shortfall of $200.00, and $20.00 of lost growth.",
+    ]
+
+    tab.click("Accept")
+    expect ids.all(id => case_file(admin, id).row.stage is :accepted)
   })
 }
