@@ -1,5 +1,7 @@
+import calls { Edit }
 import test_tabs { BrowserTab, css }
 import server/scenarios { TestClient, becomes_true, kill, move_clock, start, wait }
+import ../share/entries { Details }
 import ./account { signed_in }
 import ./correction { Id }
 import ./helpers {
@@ -8,6 +10,7 @@ import ./helpers {
 }
 import ./main { play }
 import ./prices
+import ./filing
 
 const price_changed = "The price has changed since your preview"
 
@@ -240,5 +243,76 @@ test "Accept selected works once the missing price has been entered" with scenar
 
     tab.click("Accept")
     expect ids.all(id => case_file(admin, id).row.stage is :accepted)
+  })
+}
+
+type Change =
+  | amend_unpriced
+  | amend_priced
+  | missed_price
+  | price_undone
+  | todays_price
+  | other_month
+
+test "a missing price never hides another change since the ticking, and nothing else is refused"
+    with scenarios, test_tabs {
+  set_time_limit(3m)
+  play(() => {
+    (admin, ann, ids, tab) = tick_march_and_may()
+    (change, is_price_first) = (each(Change.all), each(false, true))
+    if is_price_first { enter_price_for_may(tab) }
+    match change {
+      :amend_unpriced => raise_to_900(ann, ids[1])
+      :amend_priced => raise_to_900(ann, ids[0])
+      :missed_price => change_price(admin, "2026-03", 10, 8)
+      :price_undone => {
+        change_price(admin, "2026-03", 10, 8)
+        change_price(admin, "2026-03", 8, 10)
+      }
+      :todays_price => change_price(admin, "2027-01", 12, 13)
+      :other_month => admin.send(Server.prices.add(month("2026-04"), 8))
+    }
+
+    wait(5s)
+    if not is_price_first { enter_price_for_may(tab) }
+    tab.click("Accept selected")
+    tab.click("Accept")
+    stages = ids.map(id => case_file(admin, id).row.stage)
+    if change is :other_month {
+      expect stages == [:accepted, :accepted]
+    } else {
+      expect stages == [:waiting, :waiting] and tab.has_text(css("body"), "has changed since")
+    }
+  })
+}
+
+fn raise_to_900(clerk: TestClient, id: Id) {
+  was = case_file(clerk, id).row.details
+  _ = clerk.send(Server.filing.amend(id.employer_id, id.number, Edit.of(was, Details {
+    ..was,
+    missed: 900,
+  })))
+}
+
+test "a price that came after the ticking is fixed as it was in the question"
+    with scenarios, test_tabs {
+  play(() => {
+    (admin, _, ids, tab) = tick_march_and_may()
+    admin.send(Server.prices.add(month("2026-05"), 15))
+    wait(5s)
+    change_price(admin, "2026-05", 15, 8)
+    wait(5s)
+    tab.click("Accept selected")
+    expect tab.has_text(css("dialog"), "This fixes $270.00 for good")
+    is_overtaken = each(false, true)
+    if is_overtaken { change_price(admin, "2026-05", 8, 6) }
+    wait(5s)
+    tab.click("Accept")
+    may = case_file(admin, ids[1]).row
+    if is_overtaken {
+      expect may.stage is :waiting and tab.has_text(css("body"), price_changed)
+    } else {
+      expect may.stage is :accepted and may.quote?.cost.owed() == 150
+    }
   })
 }
