@@ -69,6 +69,7 @@ There are none.
 - A correction with 50 lines of history can't be amended again. The clerk withdraws it, and hands in a new one.
 - A member's number has up to 20 letters, digits or hyphens. Case doesn't matter, and nor do leading zeros if it's all digits. That goes for searches and the form's suggestions too. Each correction shows its number as it was typed.
 - An import has up to 500 rows, and is saved whole or not at all. So is an acceptance of several corrections.
+- Accept selected is refused if a ticked correction has changed, or a price that it had when ticked. One that showed "No price yet" had none, so it's asked about at the sum that's shown when the button is pressed. One that was estimated at an earlier month's price has to be ticked again once this month's is entered.
 - Accept all takes every waiting correction that matches the search and the employer filter, on every page and whichever are ticked, apart from those whose missed month has no price. It asks once, giving their number and sums, and how many it leaves.
 - They count as accepted together, and each gets the sum and the line of history that accepting it alone would give.
 - Its question is its preview. So a correction that's handed in, or whose month gets a price, while the question is open stays waiting. If one that it counted has changed, or either of that one's prices, none is accepted.

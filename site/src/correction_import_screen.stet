@@ -31,6 +31,7 @@ view ImportCorrections() at "/corrections/import" in Shell {
       <p>"The first line names the columns: member, name, month, amount and, if you like, note."</p>
     </hgroup>
   </header>
+
   // What was typed only comes back under the same key.
   <SheetInput key={@opened_by.employer_id else ""} text={edit @text} example={example}/>
   if not @problems.is_empty() { <Problems problems={@problems}/> }

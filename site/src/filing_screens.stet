@@ -25,6 +25,7 @@ view NewCorrection() at "/corrections/new" in Shell {
       <p>"One member, one month, and what should have been paid in but wasn't."</p>
     </hgroup>
   </header>
+
   // What was typed only comes back under the same key.
   <form
     class="full-width"

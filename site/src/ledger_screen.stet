@@ -82,7 +82,11 @@ view LedgerScreen(
       view buttons() {
         if @may_accept {
           <AcceptAll found={@found} query={@query} on.send={@table.clear_selection()}/>
-          <AcceptSeveral rows={@table.rows_when_selected()} on.send={@table.clear_selection()}/>
+          <AcceptSeveral
+            ticked={@table.rows_when_selected()}
+            shown={@found.page.rows}
+            on.send={@table.clear_selection()}
+          />
         }
       }
     </data_table.DataTable>

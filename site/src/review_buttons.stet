@@ -61,13 +61,19 @@ view ReturnButton(row: Row) {
   }
 }
 
-// `rows` are as they were when they were ticked, so a price that has changed since is noticed.
-pub view AcceptSeveral(rows: List<Row>, on.send) {
+// `ticked` are as they were when they were ticked, so a correction or a price that has changed
+// since is noticed. Only one that had no price then takes its sum from the rows that are `shown`.
+pub view AcceptSeveral(ticked: List<Row>, shown: List<Row>, on.send) {
   fn ask_and_accept(previews: List<Preview>) {
     if not await ask(previews, sums_of(previews)) { return }
     await on.send()
     await accept(previews)
   }
+
+  rows = ticked.map(row => {
+    if row.quote is not none { return row }
+    Row { ..row, quote: shown.first_where(it => it.id == row.id)?.quote }
+  })
 
   is_uncosted = rows.any(row => row.quote is none)
 
