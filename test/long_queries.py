@@ -9,6 +9,8 @@ PIECES = [NAME[at : at + size] for size in range(1, 101) for at in range(101 - s
 TEXTS = {
     "different words": " ".join(map(str, range(100_000))),
     "words that all match": " ".join(PIECES),
+    "months": "jan 2020 " * 100_000,
+    "years after other words": "a 2020 " * 100_000,
     "one word": "é" * 500_000,
     "employers": ",".join(f"employer:{i}" for i in range(100_000)),
     "columns": ",".join(f"{i}:1" for i in range(100_000)),
