@@ -19,6 +19,10 @@ There are none.
 - An employer's corrections aren't limited over all time. A clerk who used the whole limit each month could stop the administrator's list from sorting by name in two months, and from opening at all in about a year and a half.
 - Saved data doesn't open if 007 and 7 are both open for one month, even if one is marked as a further amount. One has to be withdrawn first, as README.md says.
 - A payment may have arrived before the corrections that it pays were accepted, since employers often send the money along with their corrections. So a mistyped month buys units at that month's price, and can only be mended by reversing the payment. The preview names the month and its price.
+- The rule on amounts that a comma has split stays, with the limit that README.md gives. So does the apostrophe before a number such as 007 in the downloaded files.
+- A search ignores the employer's name. The form suggests the first eight members that match, even if that leaves out the one with just the number that was typed.
+- A very long statement is for downloading, and not for printing.
+- One member's corrections aren't limited.
 
 ## Rules that always hold
 ### Who may see and do what

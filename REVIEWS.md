@@ -1,4 +1,5 @@
 # Reviews
+Of the bugs below, only the first review's third is still there: a statement's file with a very long employer's name. The others are fixed, and the questions are decided, as NOTES.md says.
 
 ## 8 January 2027, at ad2cc38
 I found three bugs, none of them in a sum, in Accept all's saving or in the sharing of a payment.
