@@ -8,8 +8,8 @@ import ../share/stages { Stage }
 import ./account { signed_in }
 import ./correction { Id }
 import ./helpers {
-  accepting, case_file, change_price, hand_in, hand_in_three, handing_in, missed, month, pay,
-  importing, returning, set_up_january,
+  accepting, case_file, change_price, for_members, hand_in, hand_in_three, handing_in, importing,
+  missed, month, pay, returning, set_up_january,
 }
 import ./main { play, play_with_small_changes }
 import ./people { clerk_of }
@@ -240,10 +240,6 @@ test "a press just after typing goes by what was typed" {
     tab.type("Search", "tom")
     expect ask(tab)[0] == "Accept 1 correction?"
   })
-}
-
-fn for_members(count: Int) -> List<Details> {
-  List.filled_by(count, i => missed(MemberNumber.of("M{i}") else never, "2026-03", 100))
 }
 
 test "it takes up to 10,000, not counting those with no price" {

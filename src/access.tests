@@ -6,8 +6,8 @@ import server/two_worlds
 import ../share/entries { Details, MemberNumber, MonthlyPrice }
 import ./account { signed_in }
 import ./helpers {
-  accepting, credited, hand_in, handing_in, importing, missed, month, pay, preview, paying,
-  set_up_bill, transfer, returning, reversing, set_up_plan,
+  accepting, credited, for_members, hand_in, handing_in, importing, missed, month, pay, paying,
+  preview, returning, reversing, set_up_bill, set_up_plan, transfer, withdrawing,
 }
 import ./main { play }
 import ./people { Invitation, clerk_of, invited }
@@ -86,8 +86,7 @@ test "an employer can't tell that another has corrections, even for the same mem
 
     admin.send(accepting(admin, [hand_in(bo, "M1", "2027-01", 5)]))
     _ = hand_in(bo, "M1", "2027-02", 5)
-    batch =
-      ["M2", "M3", "M4"].map(member => missed(MemberNumber.of(member) else never, "2027-01", 5))
+    batch = for_members(3, first: 2, when: "2027-01", amount: 5)
     _ = bo.send(Server.filing.check_batch(batch))
     bo.send(importing(bo, batch))
   })
@@ -120,8 +119,7 @@ test "an employer can't tell that another has paid, even with the same reference
 fn take_every_step(admin: TestClient, clerk: TestClient) -> Reply {
   admin.send(accepting(admin, [hand_in(clerk, "M1", "2027-01", 100)]))
   admin.send(returning(admin, hand_in(clerk, "M2", "2027-01", 100)))
-  withdrawn = hand_in(clerk, "M3", "2027-01", 100)
-  clerk.send(Server.filing.withdraw(Seen.of(preview(clerk, withdrawn).version)))
+  clerk.send(withdrawing(clerk, hand_in(clerk, "M3", "2027-01", 100)))
 
   amended = hand_in(clerk, "M4", "2027-01", 1_000)
   admin.send(returning(admin, amended))

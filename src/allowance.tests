@@ -1,23 +1,20 @@
 // How many corrections an employer may hand in each month.
-import calls { Edit, Seen }
+import calls { Edit }
 import tasks
 import test_tabs { css }
 import server/scenarios { TestClient, kill, move_clock, start, wait }
-import ../share/entries { Details, MemberNumber }
+import ../share/entries { Details }
 import ./account { signed_in }
 import ./filing
 import ./helpers {
-  accepting, case_file, hand_in, handing_in, importing, missed, preview, returning, set_up_january,
+  accepting, case_file, for_members, hand_in, handing_in, importing, missed, returning,
+  set_up_january, withdrawing,
 }
 import ./correction { Id }
 import ./main { play }
 import ./people { clerk_of }
 
 with scenarios, test_tabs
-
-fn rows(from: Int, to: Int) -> List<Details> {
-  List.filled_by(to - from, i => missed(MemberNumber.of("M{from + i}") else never, "2026-03", 100))
-}
 
 fn refusal(left: Str) -> Text {
   "An employer may hand in up to 50,000 corrections in a month. Yours has {left} left for January 2027."
@@ -26,12 +23,8 @@ fn refusal(left: Str) -> Text {
 // Hands in that many, and returns the first one's id.
 fn fill_to(clerk: TestClient, count: Int) -> Id {
   first = hand_in(clerk, "M0", "2026-03", 100)
-  for batch in rows(1, count).chunks(500) { clerk.send(importing(clerk, batch)) }
+  for batch in for_members(count - 1, first: 1).chunks(500) { clerk.send(importing(clerk, batch)) }
   first
-}
-
-fn withdraw(clerk: TestClient, id: Id) {
-  clerk.send(Server.filing.withdraw(Seen.of(preview(clerk, id).version)))
 }
 
 test "an employer hands in up to 50,000 in a month, whatever becomes of them" {
@@ -39,8 +32,9 @@ test "an employer hands in up to 50,000 in a month, whatever becomes of them" {
   play(() => {
     ((admin, ann), bo) = (set_up_january(), clerk_of("Bakery", "bo"))
     first = fill_to(ann, 49_999)
-    for number in 2..12 { withdraw(ann, Id { ..first, number }) }
-    expect ann.send(importing(ann, rows(49_999, 50_001))) fails e and e.message == refusal("1")
+    for number in 2..12 { ann.send(withdrawing(ann, Id { ..first, number })) }
+    expect ann.send(importing(ann, for_members(2, first: 49_999))) fails e
+      and e.message == refusal("1")
 
     tab = ann.open_tab("/corrections/import")
     tab.type("Rows to import", "member,name,month,amount\nA,Ida,2026-03,5\nB,Bo,2026-03,5")
@@ -61,7 +55,7 @@ test "an employer hands in up to 50,000 in a month, whatever becomes of them" {
       })))
 
       admin.send(accepting(admin, [id]))
-      withdraw(ann, Id { ..id, number: id.number + 1 })
+      ann.send(withdrawing(ann, Id { ..id, number: id.number + 1 }))
       expect hand_in(bo, "B", "2026-0{round + 1}", 100).number == round + 1
       kill()
       start([])
@@ -80,8 +74,8 @@ test "of several that are handed in at once, only as many as are left get in" {
   play(() => {
     (_, ann) = set_up_january()
     _ = fill_to(ann, 49_998)
-    racers = rows(50_000, 50_002).map(details => ann.new_call(handing_in(ann, details)))
-      + rows(50_002, 50_004).map(details => ann.new_call(importing(ann, [details])))
+    racers = for_members(2, first: 50_000).map(details => ann.new_call(handing_in(ann, details)))
+      + for_members(2, first: 50_002).map(details => ann.new_call(importing(ann, [details])))
     replies = tasks.map_index(racers.size, i => racers[i].send())
     expect replies.count(reply => reply.status() == 200) == 2
     expect replies.count(reply => reply.contains(refusal("0"))) == 2

@@ -8,8 +8,8 @@ import ../share/entries { Details, MemberNumber }
 import ./account { signed_in }
 import ./filing
 import ./helpers {
-  accepting, change_price, hand_in, handing_in, importing, missed, month, open_correction, preview,
-  returning, set_up_plan, skip_to_april, table_rows,
+  accepting, change_price, for_members, hand_in, handing_in, importing, missed, month,
+  open_correction, preview, returning, set_up_plan, skip_to_april, table_rows, withdrawing,
 }
 import ./ledger
 import ./main { play }
@@ -92,7 +92,7 @@ test "a correction with no cost shows its amount, and the month that it's waitin
     expect tab.texts(css(".alert")) == ["It can't be accepted until June 2026 has a price."]
     expect tab.is_visible("It isn't known yet.")
 
-    ann.send(Server.filing.withdraw(Seen.of(preview(ann, id).version)))
+    ann.send(withdrawing(ann, id))
     tab.reload()
     expect tab.is_visible("This correction for $70.25 was withdrawn.")
     expect tab.texts(css(".history p"))[1..] == ["Withdrawn"]
@@ -321,12 +321,7 @@ test "a statement and its file have every figure under its own heading" {
 test "a long statement prints all of its rows" {
   play(() => {
     (admin, ann) = set_up_plan()
-    ann.send(
-      importing(
-        ann,
-        List.filled_by(150, i => missed(MemberNumber.of("M{i}") else never, "2027-01", 1)),
-      )
-    )
+    ann.send(importing(ann, for_members(150, when: "2027-01", amount: 1)))
     waiting = admin.send(Server.ledger.list(:waiting, Query { page_size: 150 })).page.rows
     admin.send(Server.review.accept(Seen.of(waiting.map(row => Preview {
       version: row.version,

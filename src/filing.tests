@@ -2,8 +2,8 @@ import test_tabs { BrowserTab, css }
 import server/scenarios { anonymous, wait }
 import ./account { joined, signed_in }
 import ./helpers {
-  accepting, case_file, hand_in, handing_in, importing, missed, open_correction, preview, returning,
-  set_up_january, set_up_plan,
+  accepting, case_file, hand_in, handing_in, importing, missed, open_correction, returning,
+  set_up_january, set_up_plan, withdrawing,
 }
 import ./main { play }
 import ./employers
@@ -53,7 +53,7 @@ test "an accepted correction can't be amended or withdrawn, or handed in again b
     lowering = Edit.of(details, missed("M1", "2027-01", 1))
     expect ann.send(Server.filing.amend(id.employer_id, 1, lowering)) fails e
       and e.message == "Correction 1 has already been accepted."
-    expect ann.send(Server.filing.withdraw(Seen.of(preview(ann, id).version))) fails e
+    expect ann.send(withdrawing(ann, id)) fails e
       and e.message == "Correction 1 has already been accepted."
     expect ann.send(handing_in(ann, details)) fails e
       and e.message.contains("mark this one as a further amount")
@@ -70,7 +70,7 @@ test "a further amount needs an accepted correction for that employer, member an
       "Member M1 has no accepted correction for March 2026, so this can't be a further amount."
     expect ann.send(handing_in(ann, further)) fails e and e.message == refusal
     withdrawn = hand_in(ann, "M1", "2026-03", 100)
-    ann.send(Server.filing.withdraw(Seen.of(preview(ann, withdrawn).version)))
+    ann.send(withdrawing(ann, withdrawn))
     expect ann.send(handing_in(ann, further)) fails e and e.message == refusal
     admin.send(accepting(admin, [hand_in(bo, "M1", "2026-03", 100)]))
     expect ann.send(handing_in(ann, further)) fails e and e.message == refusal
@@ -121,11 +121,11 @@ test "nobody else can amend or withdraw an employer's correction" with scenarios
       1,
       Edit.of(missed("M1", "2027-01", 100), missed("M1", "2027-01", 1)),
     )
-    withdrawing = Server.filing.withdraw(Seen.of(preview(ann, id).version))
+    withdrawal = withdrawing(ann, id)
     expect admin.send(amending) fails e and e.kind is :forbidden
-    expect admin.send(withdrawing) fails e and e.kind is :forbidden
+    expect admin.send(withdrawal) fails e and e.kind is :forbidden
     expect bo.send(amending) fails e and e.kind is :not_found
-    expect bo.send(withdrawing) fails e and e.kind is :not_found
+    expect bo.send(withdrawal) fails e and e.kind is :not_found
   })
 }
 
@@ -158,7 +158,7 @@ test "a correction can't be amended without end, but can always be closed" with 
       admin.send(accepting(admin, [id]))
     } else {
       admin.send(returning(admin, id))
-      ann.send(Server.filing.withdraw(Seen.of(preview(ann, id).version)))
+      ann.send(withdrawing(ann, id))
       expect hand_in(ann, "M1", "2027-01", 100).number == 2
     }
   })
@@ -169,9 +169,7 @@ test "each member is suggested once, by their newest correction that wasn't with
   play(() => {
     ann = clerk_of("Mill", "ann")
     (_, _) = (hand_in(ann, "M1", "2027-01", 1), hand_in(ann, "m1", "2027-02", 1))
-    ann.send(
-      Server.filing.withdraw(Seen.of(preview(ann, hand_in(ann, "M2", "2027-01", 1)).version))
-    )
+    ann.send(withdrawing(ann, hand_in(ann, "M2", "2027-01", 1)))
     expect ann.send(Server.filing.members()) == [Member { number: "m1", name: "Member m1" }]
   })
 }

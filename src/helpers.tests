@@ -28,6 +28,16 @@ pub fn missed(member_number: MemberNumber, when: Str, amount: Amount) -> Details
   }
 }
 
+// Gives a correction each to that many members, whose numbers run from M0, or from M and `first`.
+pub fn for_members(
+  count: Int,
+  first: Int = 0,
+  when: Str = "2026-03",
+  amount: Amount = 100,
+) -> List<Details> {
+  List.filled_by(count, i => missed(MemberNumber.of("M{first + i}") else never, when, amount))
+}
+
 // Returns the administrator, and Ann, who is the mill's clerk. Today's price is $12.
 pub fn set_up_plan() -> (TestClient, TestClient) {
   admin = signed_in("admin")
@@ -145,6 +155,10 @@ pub fn handing_in(clerk: TestClient, details: Details) -> ExportCall<Id> {
 
 pub fn importing(clerk: TestClient, batch: [Details]) -> ExportCall<()> {
   Server.filing.hand_in_batch(employer_of(clerk), batch)
+}
+
+pub fn withdrawing(clerk: TestClient, id: Id) -> ExportCall<()> {
+  Server.filing.withdraw(Seen.of(preview(clerk, id).version))
 }
 
 pub fn accepting(person: TestClient, ids: [Id]) -> ExportCall<()> {

@@ -1,9 +1,11 @@
 import test_tabs { css }
 import server/scenarios { TestClient, wait }
-import ../share/entries { MemberNumber, MonthlyPrice }
+import ../share/entries { MonthlyPrice }
 import ./account { signed_in }
 import ./filing
-import ./helpers { employer_of, hand_in, importing, missed, month, set_up_january, set_up_plan }
+import ./helpers {
+  employer_of, for_members, hand_in, importing, missed, month, set_up_january, set_up_plan,
+}
 import ./main { play }
 import ./prices
 import ./corrections
@@ -97,7 +99,7 @@ test "pasted cells are handed in with their quotes" with scenarios, test_tabs {
 test "a batch of up to 500 is saved whole, or not at all" with scenarios {
   play(() => {
     (_, ann) = set_up_plan()
-    rows = List.filled_by(501, i => missed(MemberNumber.of("M{i}") else never, "2027-01", 1))
+    rows = for_members(501, when: "2027-01", amount: 1)
     expect ann.send(importing(ann, rows)) fails e and e.message.contains("up to 500")
     expect ann.send(importing(ann, [rows[0], rows[1], rows[0]])) fails e
       and e.message.contains("listed twice")

@@ -15,6 +15,7 @@ import ./correction { Id }
 import ./filing
 import ./helpers {
   accepting, case_file, change_price, missed, month, paying, preview, returning, reversing,
+  withdrawing,
 }
 import ./ledger
 import ./main { play }
@@ -206,8 +207,7 @@ fn move_one_on(edit rng: Rng, edit model: Model, people: People) {
       if was.stage is :waiting { model.filed[i].stage = :returned }
     }
     1 => {
-      withdrawing = Server.filing.withdraw(Seen.of(preview(clerk, was.id).version))
-      expect is_taken(clerk, withdrawing) == was.is_open()
+      expect is_taken(clerk, withdrawing(clerk, was.id)) == was.is_open()
       if was.is_open() { model.filed[i].stage = :withdrawn }
     }
     2 => {

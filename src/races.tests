@@ -1,13 +1,13 @@
 // People who act at once. A scene is too long for `simulate` to try more than about a dozen orders,
 // so each test also gives each of its calls a turn at setting off first.
-import calls { Edit, Seen }
+import calls { Edit }
 import tasks
 import server/scenarios { Call, Reply }
 import ../share/stages { Stage }
 import ./filing
 import ./helpers {
-  accepting, accepting_all, case_file, hand_in_three, hand_in, handing_in, importing, missed, month,
-  preview, returning, set_up_plan, pay, paying, reversing, set_up_bill, transfer,
+  accepting, accepting_all, case_file, hand_in, hand_in_three, handing_in, importing, missed, month,
+  pay, paying, preview, returning, reversing, set_up_bill, set_up_plan, transfer, withdrawing,
 }
 import ./main { play }
 import ./payments
@@ -54,7 +54,7 @@ test "of several decisions at once, just one counts" with scenarios {
       admin.new_call(accepting(admin, [id])),
       admin.new_call(returning(admin, id)),
       admin.new_call(accepting(admin, [id])),
-      ann.new_call(Server.filing.withdraw(Seen.of(preview(ann, id).version))),
+      ann.new_call(withdrawing(ann, id)),
     ])
 
     saved = case_file(admin, id)
@@ -99,10 +99,7 @@ test "when Accept all races a change to one that it takes, it accepts all of the
     rivals: List<(Call, List<Stage>)> = [
       (zoe.new_call(accepting_all(zoe)), [:accepted, :accepted, :accepted]),
       (zoe.new_call(returning(zoe, ids[2])), [:waiting, :waiting, :returned]),
-      (
-        ann.new_call(Server.filing.withdraw(Seen.of(preview(ann, ids[1]).version))),
-        [:waiting, :withdrawn, :waiting],
-      ),
+      (ann.new_call(withdrawing(ann, ids[1])), [:waiting, :withdrawn, :waiting]),
     ]
 
     (rival, if_overtaken) = rivals[each(0..3)]
