@@ -6,11 +6,12 @@ import server/two_worlds
 import ../share/entries { Details, MemberNumber, MonthlyPrice }
 import ./account { signed_in }
 import ./helpers {
-  accepting, credited, for_members, hand_in, handing_in, importing, missed, month, pay, paying,
-  preview, returning, reversing, set_up_bill, set_up_plan, transfer, withdrawing,
+  accepting, credited, fill_in, for_members, hand_in, handing_in, importing, missed, month,
+  move_to_bakery, pay, paying, preview, returning, reversing, set_up_bill, set_up_plan, transfer,
+  withdrawing,
 }
 import ./main { play }
-import ./people { Invitation, clerk_of, invited }
+import ./people { Invitation, clerk_of, invited, move_clerk }
 import ./employers
 import ./filing
 import ./correction { Id, QuotedPrice }
@@ -145,26 +146,16 @@ fn meddle(outsider: TestClient, employer_id: Text) {
 test "a clerk who moves to another employer, or to none, loses the old one's corrections"
     with scenarios {
   play(() => {
-    admin = signed_in("admin")
-    mill = people.Position.clerk(admin.send(Server.employers.add("Mill")))
-    bakery = people.Position.clerk(admin.send(Server.employers.add("Bakery")))
-    (ann, ann_id) = invited("ann", mill)
+    (admin, ann) = (signed_in("admin"), clerk_of("Mill", "ann"))
     id = hand_in(ann, "M1", "2027-01", 100)
-    _ = admin.send(Server.people.set_position(ann_id, Edit.of(mill, bakery)))
+    _ = move_to_bakery(admin)
     expect ann.send(Server.corrections.get(id.employer_id, 1)) fails e and e.kind is :not_found
     expect ann.send(Server.filing.members()).is_empty()
 
     // Nor does a spell as an administrator leave them with their old employer.
-    positions: List<people.Position> = [
-      bakery,
-      mill,
-      each(:unassigned, :administrator),
-      :unassigned,
-    ]
-    for i in 0..3 {
-      _ = admin.send(Server.people.set_position(ann_id, Edit.of(positions[i], positions[i + 1])))
-    }
-
+    move_clerk(admin, "ann", :clerk(id.employer_id))
+    move_clerk(admin, "ann", each(:unassigned, :administrator))
+    move_clerk(admin, "ann", :unassigned)
     expect ann.send(Server.corrections.get(id.employer_id, 1)) fails e and e.kind is :not_found
   })
 }
@@ -173,10 +164,7 @@ test "whenever a clerk is moved, nothing that they'd typed reaches their new emp
     with scenarios, test_tabs {
   set_time_limit(3m)
   play(() => {
-    admin = signed_in("admin")
-    mill = people.Position.clerk(admin.send(Server.employers.add("Mill")))
-    bakery = people.Position.clerk(admin.send(Server.employers.add("Bakery")))
-    ((ann, ann_id), (bo, _)) = (invited("ann", mill), invited("bo", bakery))
+    (admin, ann, bo) = (signed_in("admin"), clerk_of("Mill", "ann"), clerk_of("Bakery", "bo"))
     tab = type_a_member(ann, each(:form, :sheet, :amendment))
     is_on_its_way = each(false, true)
     if is_on_its_way {
@@ -184,7 +172,7 @@ test "whenever a clerk is moved, nothing that they'd typed reaches their new emp
       tab.click(css("main button.primary"))
     }
 
-    _ = admin.send(Server.people.set_position(ann_id, Edit.of(mill, bakery)))
+    _ = move_to_bakery(admin)
     wait(20s)
     if tab.count(css("main button.primary:enabled")) > 0 { tab.click(css("main button.primary")) }
     wait(20s)
@@ -206,10 +194,7 @@ fn type_a_member(clerk: TestClient, way: WayIn) -> BrowserTab {
   if way is :sheet {
     tab.type("Rows to import", "member,name,month,amount\nM2,Ida Lund,2026-12,5")
   } else {
-    tab.type("Member number", "M2")
-    tab.type("Member's name", "Ida Lund")
-    tab.type("Month missed", "December 2026")
-    tab.type("Amount left unpaid", "5")
+    fill_in(tab, ["M2", "Ida Lund", "December 2026", "5"])
   }
 
   expect tab.is_enabled(css("main button.primary"))

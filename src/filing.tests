@@ -1,13 +1,12 @@
-import test_tabs { BrowserTab, css }
+import test_tabs { css }
 import server/scenarios { anonymous, wait }
 import ./account { joined, signed_in }
 import ./helpers {
-  accepting, case_file, hand_in, handing_in, importing, missed, open_correction, returning,
-  set_up_january, set_up_plan, withdrawing,
+  accepting, case_file, fill_in, hand_in, handing_in, importing, missed, move_to_bakery,
+  open_correction, returning, set_up_january, set_up_plan, withdrawing,
 }
 import ./main { play }
-import ./employers
-import ./people { Position, clerk_of, invited }
+import ./people { clerk_of }
 
 test "only a clerk with an employer can hand in a correction" with scenarios {
   play(() => {
@@ -176,19 +175,14 @@ test "each member is suggested once, by their newest correction that wasn't with
 
 // ## Through the page
 
-fn fill_in(tab: BrowserTab) {
-  tab.type("Member number", "M1")
-  tab.type("Member's name", "Ida Lund")
-  tab.type("Month missed", "December 2026")
-  tab.type("Amount left unpaid", "100")
-}
+const for_ida: List<Str> = ["M1", "Ida Lund", "December 2026", "100"]
 
 test "a clerk sees an estimate, and hands in once whatever the network does"
     with scenarios, test_tabs {
   play(() => {
     (_, ann) = set_up_plan()
     tab = ann.open_tab("/corrections/new")
-    fill_in(tab)
+    fill_in(tab, for_ida)
     expect tab.texts(css(".bill dd")) == ["$100.00", "$33.34", "$133.34"]
     expect tab.has_text(
       css("aside"),
@@ -205,7 +199,7 @@ test "a clerk sees an estimate, and hands in once whatever the network does"
 test "a mistake is explained, and what was typed stays" with scenarios, test_tabs {
   play(() => {
     tab = clerk_of("Mill", "ann").open_tab("/corrections/new")
-    fill_in(tab)
+    fill_in(tab, for_ida)
     tab.type("Member number", "M 1")
     tab.type("Amount left unpaid", "-5")
     tab.click("Hand in")
@@ -218,13 +212,10 @@ test "a mistake is explained, and what was typed stays" with scenarios, test_tab
 test "what a clerk typed for one employer isn't handed in for the one that they're moved to"
     with scenarios, test_tabs {
   play(() => {
-    admin = signed_in("admin")
-    mill = Position.clerk(admin.send(Server.employers.add("Mill")))
-    bakery = Position.clerk(admin.send(Server.employers.add("Bakery")))
-    (ann, ann_id) = invited("ann", mill)
+    (admin, ann) = (signed_in("admin"), clerk_of("Mill", "ann"))
     tab = ann.open_tab("/corrections/new")
-    fill_in(tab)
-    _ = admin.send(Server.people.set_position(ann_id, Edit.of(mill, bakery)))
+    fill_in(tab, for_ida)
+    _ = move_to_bakery(admin)
     wait(20s)
     expect tab.texts(css("h1")) == ["New correction for Mill"]
     tab.click("Hand in")

@@ -9,10 +9,11 @@ import ../share/money { Amount, PaymentAmount, Price }
 import ./account { signed_in }
 import ./correction { Id }
 import ./corrections { CaseFile }
+import ./employers
 import ./filing
 import ./payment { PaymentId }
 import ./payments
-import ./people { clerk_of }
+import ./people { clerk_of, move_clerk }
 import ./prices
 import ./recording
 import ./review { Preview }
@@ -120,6 +121,24 @@ pub fn employer_of(clerk: TestClient) -> Text {
 
 pub fn hand_in(clerk: TestClient, member: MemberNumber, when: Str, amount: Amount) -> Id {
   clerk.send(handing_in(clerk, missed(member, when, amount)))
+}
+
+// Ann goes to work for the bakery, which is added unless the plan has it. This returns its id.
+pub fn move_to_bakery(admin: TestClient) -> Text {
+  bakery = admin.send(Server.employers.list()).first_where(it => it.name == "Bakery")?.id
+    else admin.send(Server.employers.add("Bakery"))
+  move_clerk(admin, "ann", :clerk(bakery))
+  bakery
+}
+
+// The fields that a correction's form requires.
+pub const form_labels: List<Text> = [
+  "Member number", "Member's name", "Month missed", "Amount left unpaid",
+]
+
+// `entries` are in the order of those labels.
+pub fn fill_in(tab: BrowserTab, entries: [Str]) {
+  for i, label in form_labels { tab.type(label, entries[i]) }
 }
 
 pub fn open_correction(person: TestClient, id: Id) -> BrowserTab {

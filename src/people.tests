@@ -11,12 +11,17 @@ pub fn invited(name: Str, position: Position = :unassigned) -> (TestClient, Text
   (admin, since) = (signed_in("admin"), checkpoint())
   admin.send(Server.people.invite(Invitation { name, email: "{name}@example.com", position }))
   anonymous().send(Server.reset.set_password(mailed_code(name, since), "a-password"))
-  (signed_in(name), id_of(admin, name))
+  (signed_in(name), copy listed(admin, name).id)
 }
 
-fn id_of(staff: TestClient, name: Str) -> Text {
+fn listed(staff: TestClient, name: Str) -> Person {
   everyone = staff.send(Server.people.list())
-  copy (everyone.first_where(it => it.email == "{name}@example.com") else panic("not listed")).id
+  everyone.first_where(it => it.email == "{name}@example.com") else panic("not listed")
+}
+
+pub fn move_clerk(admin: TestClient, name: Str, to: Position) {
+  person = listed(admin, name)
+  _ = admin.send(Server.people.set_position(person.id, Edit.of(person.position, to)))
 }
 
 // Adds an employer, and returns a clerk who works for it.
@@ -70,7 +75,7 @@ test "a clerk can't invite anyone, or choose their own employer" with scenarios 
 test "an admin can disable another, even the first, but not themselves" with scenarios {
   play(() => {
     ((ann, ann_id), first) = (invited("ann", :administrator), signed_in("admin"))
-    ann.send(Server.people.set_disabled(id_of(ann, "admin"), true))
+    ann.send(Server.people.set_disabled(listed(ann, "admin").id, true))
     expect first.send(Server.people.list()) fails e and e.kind is :signed_out
     expect ann.send(Server.people.set_disabled(ann_id, true)) fails e and e.kind is :forbidden
   })

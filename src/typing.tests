@@ -6,39 +6,26 @@ import ../share/entries { Details }
 import ./account { signed_in }
 import ./employers
 import ./helpers {
-  employer_of, hand_in, handing_in, missed, month, set_up_bill, set_up_january,
-  skip_to_end_of_january,
+  employer_of, fill_in, form_labels, hand_in, handing_in, missed, month, move_to_bakery,
+  set_up_bill, set_up_january, skip_to_end_of_january,
 }
 import ./main { play }
-import ./people { Position }
 import ./filing
 import ./prices
 
 with scenarios, test_tabs
 
-const labels: List<Text> = ["Member number", "Member's name", "Month missed", "Amount left unpaid"]
+const for_zoe: List<Str> = ["Z7", "Zoe Ash", "March 2026", "55"]
 
-fn entries(tab: BrowserTab) -> List<Text> { labels.map(label => tab.value(label)) }
-
-fn fill_in(tab: BrowserTab) {
-  for i, text in ["Z7", "Zoe Ash", "March 2026", "55"] { tab.type(labels[i], text) }
-}
-
-// Ann leaves the mill. This returns the bakery's id.
-fn move_to_bakery(admin: TestClient) -> Text {
-  bakery = admin.send(Server.employers.add("Bakery"))
-  ann = admin.send(Server.people.list()).first_where(it => it.name == "ann") else never
-  _ = admin.send(Server.people.set_position(ann.id, Edit.of(ann.position, Position.clerk(bakery))))
-  wait(20s)
-  bakery
-}
+fn entries(tab: BrowserTab) -> List<Text> { form_labels.map(label => tab.value(label)) }
 
 test "the mill's entries don't come back in the bakery's form" {
   play(() => {
     (admin, ann) = set_up_january()
     tab = ann.open_tab("/corrections/new")
-    fill_in(tab)
+    fill_in(tab, for_zoe)
     _ = move_to_bakery(admin)
+    wait(20s)
     tab.click("Hand in")
     expect tab.has_text(css("main"), "This was filled in for an employer that you don't work for.")
     if each(false, true) {
@@ -112,11 +99,12 @@ test "however a clerk who was moved comes back, nothing that they typed is in a 
     if is_import {
       tab.paste("Rows to import", "member,name,month,amount\nZ7,Zoe Ash,2026-03,55")
     } else {
-      fill_in(tab)
+      fill_in(tab, for_zoe)
     }
 
     // With the old one's name, the new employer's screen looks just the same.
     bakery = move_to_bakery(admin)
+    wait(20s)
     if each(false, true) {
       _ = admin.send(Server.employers.rename(mill, Edit.of("Mill", "Old Mill")))
       _ = admin.send(Server.employers.rename(bakery, Edit.of("Bakery", "Mill")))
@@ -164,7 +152,7 @@ test "however a clerk comes back to a form, it has all that they entered or none
     address = each("/corrections/new", "/corrections/{employer_of(ann)}/1/amend")
     tab = ann.open_tab(address)
     at_first = whole_form(tab)
-    fill_in(tab)
+    fill_in(tab, for_zoe)
     tab.type("Note (optional)", "Overtime")
     tab.click(css("input[type=checkbox]"))
 
@@ -195,7 +183,7 @@ test "a form has all or none of it, even if the correction or the month has chan
     clerk = signed_in("ann")
     address = each("/corrections/new", "/corrections/{id.employer_id}/1/amend")
     tab = clerk.open_tab(address)
-    fill_in(tab)
+    fill_in(tab, for_zoe)
     entered = entries(tab)
     if each(false, true) {
       wait(10m)
@@ -213,7 +201,7 @@ test "a reload puts back what was typed for the same employer" {
   play(() => {
     (_, ann) = set_up_january()
     form = ann.open_tab("/corrections/new")
-    fill_in(form)
+    fill_in(form, for_zoe)
     form.reload()
     expect entries(form) == ["Z7", "Zoe Ash", "2026-03", "55"]
 
