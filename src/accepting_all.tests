@@ -1,7 +1,7 @@
 // The administrator accepts all the waiting corrections that match.
 import test_tabs { BrowserTab, css, role }
 import extra/data_table { Query }
-import server/scenarios { TestClient, kill, move_clock, start, wait }
+import server/scenarios { TestClient, kill, start, wait }
 import ../share/costing { Cost }
 import ../share/entries { Details, MemberNumber, MonthlyPrice }
 import ../share/stages { Stage }
@@ -9,7 +9,7 @@ import ./account { signed_in }
 import ./correction { Id }
 import ./helpers {
   accepting, case_file, change_price, for_members, hand_in, hand_in_three, handing_in, importing,
-  missed, month, pay, returning, set_up_january,
+  missed, month, move_clock_to, pay, returning, set_up_january,
 }
 import ./main { play, play_with_small_changes }
 import ./people { clerk_of }
@@ -177,7 +177,7 @@ test "those that it takes are paid as one acceptance, by number, however the lis
 test "it can't be used until this month has a price" {
   play(() => {
     _ = set_up()
-    move_clock(24h * 24)
+    move_clock_to("2027-02-01")
     (admin, needed) = (signed_in("admin"), "Accept all needs the price for February 2027.")
     tab = admin.open_tab("/")
     expect tab.is_disabled("Accept all") and tab.is_visible(needed)

@@ -2,13 +2,13 @@
 import calls { Edit }
 import tasks
 import test_tabs { css }
-import server/scenarios { TestClient, kill, move_clock, start, wait }
+import server/scenarios { TestClient, kill, start, wait }
 import ../share/entries { Details }
 import ./account { signed_in }
 import ./filing
 import ./helpers {
-  accepting, case_file, for_members, hand_in, handing_in, importing, missed, returning,
-  set_up_january, withdrawing,
+  accepting, case_file, for_members, hand_in, handing_in, importing, missed, move_clock_to,
+  returning, set_up_january, withdrawing,
 }
 import ./correction { Id }
 import ./main { play }
@@ -61,10 +61,10 @@ test "an employer hands in up to 50,000 in a month, whatever becomes of them" {
       start([])
     }
 
-    // The month ends in UTC. It's now just after 09:00 on January 8.
-    move_clock(24h * 23 + 14h + 50m)
+    // The month ends in UTC.
+    move_clock_to("2027-01-31", at: "23:50")
     expect hand_in(signed_in("ann"), "B", "2026-03", 100) fails e and e.message == refusal("0")
-    move_clock(10m)
+    move_clock_to("2027-02-01", at: "00:00")
     expect hand_in(signed_in("ann"), "B", "2026-03", 100).number == 50_001
   })
 }

@@ -1,8 +1,9 @@
-import server/scenarios { TestClient, move_clock }
+import server/scenarios { TestClient }
 import ./account { signed_in }
 import ./balances
 import ./helpers {
-  accepting, add_march_bill, employer_of, hand_in, month, pay, reversing, set_up_bill, transfer,
+  accepting, add_march_bill, employer_of, hand_in, month, move_clock_to, pay, reversing,
+  set_up_bill, transfer,
 }
 import ./main { play }
 import ./payments
@@ -27,10 +28,9 @@ test "a statement is overdue once the following month has ended" {
     _ = set_up_bill()
     expect balance_lines(signed_in("ann")) == ["Mill 240.00 0.00 240.00 0.00"]
 
-    // It's now just after 09:00 on January 8, and this goes to 23:50 on February 28.
-    move_clock(24h * 51 + 14h + 50m)
+    move_clock_to("2027-02-28", at: "23:50")
     expect balance_lines(signed_in("ann")) == ["Mill 240.00 0.00 240.00 0.00"]
-    move_clock(10m)
+    move_clock_to("2027-03-01", at: "00:00")
     expect balance_lines(signed_in("ann")) == ["Mill 240.00 0.00 240.00 240.00"]
   })
 }

@@ -9,7 +9,7 @@ import ./account { signed_in }
 import ./filing
 import ./helpers {
   accepting, change_price, for_members, hand_in, handing_in, importing, missed, month,
-  open_correction, preview, returning, set_up_plan, skip_to_april, table_rows, withdrawing,
+  open_correction, preview, returning, set_up_plan, skip_to, table_rows, withdrawing,
 }
 import ./ledger
 import ./main { play }
@@ -31,7 +31,7 @@ test "an accepted correction shows the month, prices and times of its acceptance
 
     wait(2h)
     admin.send(accepting(admin, [id]))
-    skip_to_april()
+    skip_to("2027-04-01")
     signed_in("admin").send(Server.prices.add(month("2027-04"), 30))
 
     tab = open_correction(signed_in("ann"), id)
@@ -257,7 +257,7 @@ test "the estimate follows the month, the amount and the newest price" {
       and tab.texts(css("select option"))[361..] == ["February 1997"]
 
     tab.close()  // An open tab would keep calling the stopped server all month.
-    skip_to_april()
+    skip_to("2027-04-01")
     april = signed_in("ann").open_tab("/corrections/new")
     april.type("Amount left unpaid", "45")
     april.type("Month missed", "January 2027")
@@ -311,7 +311,7 @@ test "a statement and its file have every figure under its own heading" {
     ]
 
     tab.close()
-    skip_to_april()
+    skip_to("2027-04-01")
     later = signed_in("ann").open_tab("/statements/{first.employer_id}/2027-03")
     expect later.texts(css("hgroup > *"))
       == ["Statement for March 2027", "Mill · 2 corrections accepted"]

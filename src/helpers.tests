@@ -49,7 +49,7 @@ pub fn set_up_plan() -> (TestClient, TestClient) {
 
 // The same on January 8, 2027. The price is $12, and was $10 in March 2026.
 pub fn set_up_january() -> (TestClient, TestClient) {
-  move_clock(24h * -52)
+  move_clock_to("2027-01-08")
   admin = signed_in("admin")
   admin.send(Server.prices.add(month("2026-03"), 10))
   admin.send(Server.prices.add(month("2027-01"), 12))
@@ -79,7 +79,7 @@ pub fn set_up_bill() -> (TestClient, TestClient, Text) {
 
 // Goes on from there to March 1, when the price is $15 and the mill is charged $80 + $70 more.
 pub fn add_march_bill() -> (TestClient, TestClient) {
-  move_clock(24h * 52)
+  move_clock_to("2027-03-01")
   (admin, ann) = (signed_in("admin"), signed_in("ann"))
   admin.send(Server.prices.add(month("2027-03"), 15))
   admin.send(accepting(admin, [hand_in(ann, "M2", "2026-04", 80)]))
@@ -200,14 +200,16 @@ pub fn reversing(id: PaymentId) -> ExportCall<()> {
   Server.recording.reverse(id.employer_id, id.number, "It bounced.")
 }
 
-// The server is stopped meanwhile, so that its timers needn't run for a month.
-pub fn skip_to_april() {
-  kill()
-  wait(24h * 31)
-  start([])
+fn time_until(day: Str, at: Str) -> Duration {
+  (time.parse("{day}T{at}:00Z") else panic("that isn't a day and a time")) - Clock.now()
 }
 
-// Goes on from January 8 to 23:55 UTC on January 31. Everyone has to sign in again.
-pub fn skip_to_end_of_january() {
-  move_clock((time.parse("2027-01-31T23:55:00Z") else never) - Clock.now())
+// The time is in UTC. After a move of some weeks, everyone has to sign in again.
+pub fn move_clock_to(day: Str, at: Str = "09:00") { move_clock(time_until(day, at)) }
+
+// The server is stopped meanwhile, so that its timers needn't run for a month.
+pub fn skip_to(day: Str) {
+  kill()
+  wait(time_until(day, "09:00"))
+  start([])
 }

@@ -5,7 +5,7 @@ import ../share/entries { Details, MemberNumber, Name }
 import ./corrections { Version }
 import ./account { joined, signed_in }
 import ./helpers {
-  accepting, change_price, hand_in, handing_in, missed, returning, set_up_plan, skip_to_april,
+  accepting, change_price, hand_in, handing_in, missed, returning, set_up_plan, skip_to,
 }
 import ./main { play }
 import ./people { clerk_of }
@@ -117,7 +117,7 @@ test "in a new month, the list keeps the last price and says that a new one is n
     with scenarios, test_tabs {
   play(() => {
     _ = set_up_ledger()
-    skip_to_april()
+    skip_to("2027-04-01")
     tab = signed_in("bo").open_tab("/")
     expect tab.is_visible("Corrections are held up with no price for April 2027.")
     expect totals(tab) == ["$50.00", "$10.00", "$60.00"]

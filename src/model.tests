@@ -4,7 +4,7 @@ import calls { Edit, ExportCall, Seen }
 import random { Rng }
 import time { YearMonth }
 import extra/data_table { Query }
-import server/scenarios { TestClient, kill, start, wait }
+import server/scenarios { TestClient }
 import ../share/entries { Details, MemberNumber, Reference, Transfer }
 import ../share/money { Amount, PaymentAmount, Price, Usd, UsdPerUnit }
 import ../share/months
@@ -14,7 +14,7 @@ import ./balances
 import ./correction { Id }
 import ./filing
 import ./helpers {
-  accepting, case_file, change_price, missed, month, paying, preview, returning, reversing,
+  accepting, case_file, change_price, missed, month, paying, preview, returning, reversing, skip_to,
   withdrawing,
 }
 import ./ledger
@@ -392,7 +392,7 @@ test "over three months, the server agrees with a plain model" (seed: u16) with 
   play(() => {
     (_, _) = (clerk_of("Mill", "ann"), clerk_of("Bakery", "bo"))
     var rng = random.new(seed), model = Model {}
-    for _ in 0..3 {
+    for next_day in ["2027-04-01", "2027-05-02", "2027-06-02"] {
       people = sign_in_everyone()
       for step in 0..90 {
         match rng.below(19) {
@@ -416,9 +416,7 @@ test "over three months, the server agrees with a plain model" (seed: u16) with 
         }
       }
 
-      kill()
-      wait(24h * 31)
-      start([])
+      skip_to(next_day)
       model.this_month = model.this_month.plus_months(1) else never
     }
   })

@@ -4,7 +4,7 @@ import server/scenarios { TestClient, becomes_true, wait }
 import ./account { signed_in }
 import ./helpers {
   accepting, add_march_bill, change_price, hand_in, month, pay, set_up_bill, set_up_january,
-  skip_to_end_of_january,
+  move_clock_to,
 }
 import ./main { play }
 import ./payments
@@ -110,7 +110,7 @@ test "a payment's day stays as it was when the form opened" {
     (first_admin, ann) = set_up_january()
     id = hand_in(ann, "M1", "2026-03", 100)
     first_admin.send(accepting(first_admin, [id]))
-    skip_to_end_of_january()
+    move_clock_to("2027-01-31", at: "23:55")
     admin = signed_in("admin")
     tab = previewing(admin, id.employer_id, "120", "A")
     wait(10m)

@@ -6,8 +6,8 @@ import ../share/entries { Name }
 import ./account { signed_in }
 import ./employers
 import ./helpers {
-  accepting, add_march_bill, change_price, hand_in, pay, paying, transfer, reversing, set_up_bill,
-  table_rows,
+  accepting, add_march_bill, change_price, hand_in, move_clock_to, pay, paying, reversing,
+  set_up_bill, table_rows, transfer,
 }
 import ./main { play }
 import ./people { clerk_of, invited }
@@ -101,7 +101,7 @@ test "paying a statement changes none of its rows, its sums or its file" {
 test "a payment's screen and file have a credit for each member" {
   play(() => {
     (admin, ann, mill) = set_up_bill()
-    move_clock(24h)
+    move_clock_to("2027-01-09")
     _ = admin.send(paying(admin, mill, transfer(240, "Wire 5")))
     tab = each(admin, ann).open_tab("/payments/{mill}")
     tab.click("Payment 1")

@@ -1,7 +1,8 @@
 import server/scenarios { move_clock }
 import ./account { signed_in }
 import ./helpers {
-  accepting, change_price, credited, hand_in, hand_in_three, pay, paying, set_up_bill, transfer,
+  accepting, change_price, credited, hand_in, hand_in_three, move_clock_to, pay, paying,
+  set_up_bill, transfer,
 }
 import ./main { play }
 import ./people { clerk_of }
@@ -50,7 +51,7 @@ test "corrections are paid in the order of their acceptance, and a waiting one i
 test "a payment buys units in the month that it arrived, though this one has no price" {
   play(() => {
     (_, _, mill) = set_up_bill()
-    move_clock(24h * 25)
+    move_clock_to("2027-02-02")
     admin = signed_in("admin")
     expect credited(
       admin,

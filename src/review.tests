@@ -1,12 +1,12 @@
 import calls { Edit }
 import test_tabs { BrowserTab, css }
-import server/scenarios { TestClient, becomes_true, kill, move_clock, start, wait }
+import server/scenarios { TestClient, becomes_true, kill, start, wait }
 import ../share/entries { Details }
 import ./account { signed_in }
 import ./correction { Id }
 import ./helpers {
-  accepting, case_file, change_price, hand_in, month, open_correction, preview, returning,
-  set_up_january, set_up_plan, skip_to_april,
+  accepting, case_file, change_price, hand_in, month, move_clock_to, open_correction, preview,
+  returning, set_up_january, set_up_plan, skip_to,
 }
 import ./main { play }
 import ./prices
@@ -91,7 +91,7 @@ test "in a new month, nothing is accepted until that has a price" with scenarios
     (march_admin, ann) = set_up_plan()
     id = hand_in(ann, "M1", "2027-01", 100)
     from_march = accepting(march_admin, [id])
-    skip_to_april()
+    skip_to("2027-04-01")
     admin = signed_in("admin")
     expect admin.send(from_march) fails e and e.message == "Enter the price for April 2027 first."
 
@@ -113,10 +113,10 @@ test "if the clock is set back a month, nothing is accepted at that month's pric
     (march_admin, ann) = set_up_plan()
     id = hand_in(ann, "M1", "2027-01", 100)
     from_march = accepting(march_admin, [id])
-    skip_to_april()
+    skip_to("2027-04-01")
     admin = signed_in("admin")
     admin.send(Server.prices.add(month("2027-04"), 20))
-    move_clock(-24h)
+    move_clock_to("2027-03-31")
 
     refusal = "April 2027 has a price, but the server's clock says that it's March 2027."
     expect admin.send(from_march) fails e and e.message.starts_with(refusal)
@@ -124,7 +124,7 @@ test "if the clock is set back a month, nothing is accepted at that month's pric
     tab.click("Accept $200.00")
     expect tab.has_text(css("body"), refusal)
 
-    move_clock(24h)
+    move_clock_to("2027-04-01")
     tab.click("Accept $200.00")
     expect case_file(admin, id).row.stage is :accepted
   })

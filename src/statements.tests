@@ -1,7 +1,7 @@
 import test_tabs { css }
 import server/scenarios
 import ./account { signed_in }
-import ./helpers { accepting, hand_in, month, set_up_plan, skip_to_april }
+import ./helpers { accepting, hand_in, month, set_up_plan, skip_to }
 import ./main { play }
 import ./people { clerk_of }
 import ./prices
@@ -16,7 +16,7 @@ test "a statement has what was accepted from one employer in one month" with sce
     ]
     (later, _) = (hand_in(ann, "M3", "2027-01", 10), hand_in(ann, "M4", "2027-01", 999))
     admin.send(accepting(admin, first))
-    skip_to_april()
+    skip_to("2027-04-01")
     april_admin = signed_in("admin")
     april_admin.send(Server.prices.add(month("2027-04"), 25))
     april_admin.send(accepting(april_admin, [later]))

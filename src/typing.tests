@@ -7,7 +7,7 @@ import ./account { signed_in }
 import ./employers
 import ./helpers {
   employer_of, fill_in, form_labels, hand_in, handing_in, missed, month, move_to_bakery,
-  set_up_bill, set_up_january, skip_to_end_of_january,
+  set_up_bill, set_up_january, move_clock_to,
 }
 import ./main { play }
 import ./filing
@@ -179,7 +179,7 @@ test "a form has all or none of it, even if the correction or the month has chan
     (_, ann) = set_up_january()
     was = missed("7", "2026-02", 100)
     id = ann.send(handing_in(ann, was))
-    skip_to_end_of_january()
+    move_clock_to("2027-01-31", at: "23:55")
     clerk = signed_in("ann")
     address = each("/corrections/new", "/corrections/{id.employer_id}/1/amend")
     tab = clerk.open_tab(address)
@@ -219,7 +219,7 @@ test "no day or month in an open form changes as the month ends and the next get
   play(() => {
     (_, ann) = set_up_january()
     mill = hand_in(ann, "M1", "2026-05", 100).employer_id
-    skip_to_end_of_january()
+    move_clock_to("2027-01-31", at: "23:55")
     (name, address, button, label) = each(
       ("admin", "/payments/{mill}", some("Record a payment"), "Day it arrived"),
       ("admin", "/prices", some("Enter a price"), "Month"),
