@@ -46,10 +46,15 @@ fn accepted(price_now: Price, growth: Usd) -> Status {
 
 // Returns the name of the rule that this edit breaks. Only "admin" is an administrator.
 fn broken_rule(user_id: Str, make_edit: fn(edit State), now: Moment = march_first) -> Text? {
-  broken_from(sample_state(), user_id, make_edit, now)
+  broken_from(sample_state(), user_id, make_edit, now: now)
 }
 
-fn broken_from(before: State, user_id: Str, make_edit: fn(edit State), now: Moment) -> Text? {
+fn broken_from(
+  before: State,
+  user_id: Str,
+  make_edit: fn(edit State),
+  now: Moment = march_first,
+) -> Text? {
   role = if user_id == "admin" { Role.administrator } else { Role.clerk }
   var after = copy before, tx = saved_state.fake_tx(user_id, now, role.rank())
   make_edit(edit after)
@@ -57,7 +62,19 @@ fn broken_from(before: State, user_id: Str, make_edit: fn(edit State), now: Mome
   tx.broken_rule.map(rule => "{rule.text()}")
 }
 
-// The same, for an edit to one of the mill's corrections, which is added to its history.
+// Takes one of the mill's corrections to that status, and adds a true line to its history.
+fn move_on(edit db: State, number: Int, status: Status, user_id: Str) {
+  var saved = opened(db.corrections.get(mill(number))) else never
+  saved.move_to(status, stamp_by(user_id))
+  if status is :accepted(_) {
+    db.save_accepted(mill(number), saved)
+  } else {
+    db.save(mill(number), saved)
+  }
+}
+
+// Returns the rule that's broken by an edit to one of the mill's corrections, which is
+// added to its history.
 fn broken_by(user_id: Str, number: Int, make_edit: fn(edit Correction)) -> Text? {
   broken_by_history(user_id, number, make_edit, _ => {})
 }
@@ -141,9 +158,7 @@ test "a correction stays with its employer, and is never deleted" {
 
 test "a change to a correction leaves no trace where other employers can see it" {
   expect broken_rule("admin", db => {
-    var saved = opened(db.corrections.get(mill(1))) else never
-    saved.move_to(:returned("Why?"), stamp_by("admin"))
-    db.save(mill(1), saved)
+    move_on(edit db, 1, :returned("Why?"), "admin")
     match each(0..4) {
       0 => db.names.put("admin", "Returned one")
       1 => db.employers.put("bakery", Employer { name: "Returned one" })
@@ -200,13 +215,9 @@ test "an acceptance has the right months, counts of changes and time" {
 
 test "acceptance is at the newest price, even if the clock has been set back" {
   var before = sample_state()
-  var tx = saved_state.fake_tx("admin", march_first, Role.administrator.rank())
   set_price(edit before, "2027-04", 20)
-  var after = copy before, saved = opened(before.corrections.get(mill(1))) else never
-  saved.move_to(accepted(12, 20), stamp_by("admin"))
-  after.save_accepted(mill(1), saved)
-  saved_state.run_rules(before, after, edit tx)
-  expect tx.broken_rule?.text() == "acceptance is at the newest price there is"
+  expect broken_from(before, "admin", db => move_on(edit db, 1, accepted(12, 20), "admin"))
+    == "acceptance is at the newest price there is"
 }
 
 test "a past month's statement stays as it was" {
@@ -256,15 +267,11 @@ test "a history's newest line says what happened, and nothing else will do" {
 }
 
 test "a history can't grow without end" {
-  var before = sample_state(), saved = opened(before.corrections.get(mill(1))) else never
+  var before = sample_state()
   size = each(50, 51)
-  for _ in 2..size { saved.move_to(:waiting, stamp_by("ann")) }
-  before.save(mill(1), saved)
-  var after = copy before, tx = saved_state.fake_tx("ann", march_first, Role.clerk.rank())
-  saved.move_to(:waiting, stamp_by("ann"))
-  after.save(mill(1), saved)
-  saved_state.run_rules(before, after, edit tx)
-  expect (tx.broken_rule is none) == (size == 50)
+  for _ in 2..size { move_on(edit before, 1, :waiting, "ann") }
+  broken = broken_from(before, "ann", db => move_on(edit db, 1, :waiting, "ann"))
+  expect (broken is none) == (size == 50)
 }
 
 test "an employer can't hand in over 50,000 in a month, but can change those that it has" {
@@ -273,20 +280,14 @@ test "an employer can't hand in over 50,000 in a month, but can change those tha
   withdrawn.move_to(:withdrawn, stamp_by("ann"))
   for number in 4..=49_999 { before.save(mill(number), withdrawn) }
   for number in 50_000..=50_001 {
-    var after = copy before, tx = saved_state.fake_tx("ann", march_first, Role.clerk.rank())
-    after.add(mill(number), Correction(missed("M{number}", "2027-01", 1), stamp_by("ann")))
-    saved_state.run_rules(before, after, edit tx)
-    expect (tx.broken_rule is none) == (number == 50_000)
-    before = after
+    new = Correction(missed("M{number}", "2027-01", 1), stamp_by("ann"))
+    expect (broken_from(before, "ann", db => db.add(mill(number), new)) is none)
+      == (number == 50_000)
+    before.add(mill(number), new)
   }
 
   // An earlier release may have saved as many as there now are.
-  var after = copy before, tx = saved_state.fake_tx("ann", march_first, Role.clerk.rank())
-  var saved = opened(before.corrections.get(mill(1))) else never
-  saved.move_to(:withdrawn, stamp_by("ann"))
-  after.save(mill(1), saved)
-  saved_state.run_rules(before, after, edit tx)
-  expect tx.broken_rule is none
+  expect broken_from(before, "ann", db => move_on(edit db, 1, :withdrawn, "ann")) is none
 }
 
 test "a withdrawal can't hide an amendment" {
@@ -334,29 +335,17 @@ test "not even a further amount can be open beside a correction that's been retu
   var before = sample_state(), returned = copy further
   returned.move_to(:returned("Why?"), stamp_by("admin"))
   before.save(mill(3), returned)
-  var after = copy before, tx = saved_state.fake_tx("ann", march_first, Role.clerk.rank())
-  after.add(mill(4), further)
-  saved_state.run_rules(before, after, edit tx)
-  expect tx.broken_rule?.text() == repeat_rule
+  expect broken_from(before, "ann", db => db.add(mill(4), further)) == repeat_rule
 }
 
 test "a further amount that was saved with nothing before it can be accepted, returned or withdrawn" {
   var before = sample_state()
-  var saved =
-    Correction(Details { ..missed("M9", "2027-01", 100), is_further: true }, stamp_by("ann"))
-  before.add(mill(4), saved)
+  baseless = Details { ..missed("M9", "2027-01", 100), is_further: true }
+  before.add(mill(4), Correction(baseless, stamp_by("ann")))
   status: Status = each(accepted(12, 20), :returned("Why?"), :withdrawn)
-  (user_id, role) = if status is :withdrawn {
-    ("ann", Role.clerk)
-  } else {
-    ("admin", Role.administrator)
-  }
-
-  var after = copy before, tx = saved_state.fake_tx(user_id, march_first, role.rank())
-  saved.move_to(status, stamp_by(user_id))
-  after.save_accepted(mill(4), saved)
-  saved_state.run_rules(before, after, edit tx)
-  expect all_stand_together(before) and tx.broken_rule is none
+  user_id = if status is :withdrawn { "ann" } else { "admin" }
+  expect all_stand_together(before)
+  expect broken_from(before, user_id, db => move_on(edit db, 4, status, user_id)) is none
 }
 
 test "saved rows are refused if they charge twice for one member and month" {
@@ -409,7 +398,7 @@ fn broken_once_paid(user_id: Str, make_edit: fn(edit State)) -> Text? {
     reversal: reversal_by("admin"),
   })
 
-  broken_from(db, user_id, make_edit, march_first)
+  broken_from(db, user_id, make_edit)
 }
 
 // An administrator edits a payment and saves it. Number 3 is a new one, for $36.
