@@ -2,22 +2,20 @@
 """Gives the built server the largest import that it allows, and then 20,000 more corrections.
 Its totals are compared with ones that are worked out here, in exact fractions."""
 import math
-from datetime import datetime, timezone
 from fractions import Fraction
-from support.plan import new_plan
+from support.plan import LARGEST_AMOUNT, LONGEST_NAME, LONGEST_NOTE, THIS_MONTH, new_plan
 
 
 def check_totals(admin, clerk):
     months = [f"{2000 + i // 12}-{i % 12 + 1:02}" for i in range(240)]
     prices = {month: f"{5 + i % 31}.{i * 3571 % 10000:04}" for i, month in enumerate(months)}
-    this_month = f"{datetime.now(timezone.utc):%Y-%m}"
-    prices[this_month] = "27.1828"
-    admin.call("prices/add_batch", batch=[{"month": m, "price": p} for m, p in prices.items()])
+    prices[THIS_MONTH] = "27.1828"
+    admin.enter_prices(prices)
 
     def owed(row):
         missed = Fraction(row["missed"])
         units = missed / Fraction(prices[row["month"]])
-        return max(missed, Fraction(math.ceil(units * Fraction(prices[this_month]) * 100), 100))
+        return max(missed, Fraction(math.ceil(units * Fraction(prices[THIS_MONTH]) * 100), 100))
 
     rows = [
         {
@@ -29,7 +27,7 @@ def check_totals(admin, clerk):
         for i in range(20_500)
     ]
     for row in rows[:500]:
-        row.update(member_name="𠮷" * 100, note="𠮷" * 500, missed="1000000.00")
+        row.update(member_name=LONGEST_NAME, note=LONGEST_NOTE, missed=LARGEST_AMOUNT)
     clerk.hand_in(rows)
 
     waiting = admin.call("ledger/list", stage="waiting", query={"page_size": 1000})
@@ -37,8 +35,7 @@ def check_totals(admin, clerk):
     assert sum(map(Fraction, waiting["total"].values())) == sum(map(owed, rows))
 
     page = waiting["page"]["rows"]
-    previews = [{"version": row["version"], "quote": row["quote"]} for row in page]
-    admin.call("review/accept", seen=previews)
+    admin.accept(page)
     [statement] = clerk.call("statements/list")
     assert statement["count"] == 1000
     assert sum(map(Fraction, statement["total"].values())) == sum(owed(r["details"]) for r in page)

@@ -1,16 +1,13 @@
 #!/usr/bin/env python3
 """Has the built server accept all of 10,000 corrections of the largest size, at the largest sums."""
-from datetime import datetime, timezone
-from support.plan import Refusal, new_plan
+from support.plan import Refusal, largest_correction, largest_corrections, new_plan
 
 COUNT = 10_000
 
 with new_plan() as (admin, clerk):
-    prices = {"2020-01": "0.01", f"{datetime.now(timezone.utc):%Y-%m}": "10000"}
-    admin.call("prices/add_batch", batch=[dict(month=month, price=price) for month, price in prices.items()])
-    details = dict(member_name="𠮷" * 100, note="𠮷" * 500, month="2020-01", missed="1000000.00")
-    clerk.hand_in([dict(details, member_number=f"M{i:019}") for i in range(COUNT)])
-    clerk.hand_in([dict(details, member_number="B1")])
+    admin.enter_two_prices(then="0.01", now="10000")
+    clerk.hand_in(largest_corrections(COUNT))
+    clerk.hand_in([largest_correction("B1")])
 
     try:
         admin.call("review/preview_all", query={})

@@ -1,21 +1,16 @@
 #!/usr/bin/env python3
 """Has the built server share one payment among 50,000 corrections of the largest size, each for a
 different member, and then reverse it. Each screen that shows it has to open before and after."""
-from datetime import datetime, timezone
 from decimal import Decimal
-from support.plan import new_plan
+from support.plan import LONGEST_NAME, LONGEST_NOTE, TODAY, largest_corrections, new_plan
 
 COUNT = 50_000
-NAME = "𠮷" * 100
-TODAY = f"{datetime.now(timezone.utc):%Y-%m-%d}"
 
 
 def charge(admin, clerk):
-    prices = {"2020-01": "10", TODAY[:7]: "12"}
-    admin.call("prices/add_batch", batch=[dict(month=month, price=price) for month, price in prices.items()])
-    admin.call("employers/rename", id=clerk.employer_id, name={"was": "Mill", "now": NAME})
-    details = dict(member_name=NAME, note="𠮷" * 500, month="2020-01", missed="100.00")
-    clerk.hand_in([dict(details, member_number=f"M{i:019}") for i in range(COUNT)])
+    admin.enter_two_prices()
+    admin.call("employers/rename", id=clerk.employer_id, name={"was": "Mill", "now": LONGEST_NAME})
+    clerk.hand_in(largest_corrections(COUNT, missed="100.00"))
 
     quote = admin.call("corrections/get", employer_id=clerk.employer_id, number=1)["row"]["quote"]
     ids = [{"employer_id": clerk.employer_id, "number": i + 1} for i in range(COUNT)]
@@ -47,12 +42,12 @@ def check_credits(person, payment, is_reversed):
 
 with new_plan() as (admin, clerk):
     charge(admin, clerk)
-    transfer = dict(amount="6000000.00", arrived=TODAY, reference=NAME)
+    transfer = dict(amount="6000000.00", arrived=TODAY, reference=LONGEST_NAME)
     preview = admin.call("recording/preview", employer_id=clerk.employer_id, transfer=transfer)
     payment = admin.call("recording/record", seen=preview)
     for is_reversed in [False, True]:
         if is_reversed:
-            admin.call("recording/reverse", reason="𠮷" * 500, **payment)
+            admin.call("recording/reverse", reason=LONGEST_NOTE, **payment)
         for person in [admin, clerk]:
             check_credits(person, payment, is_reversed)
             check_balances(person, clerk.employer_id, is_paid=not is_reversed)

@@ -2,19 +2,16 @@
 """Checks that a clerk can't shut anyone out of a screen of the built server, by handing in all the
 corrections that a month allows, each as large as it may be. None is ever deleted, so it would be
 for good."""
-from datetime import datetime, timezone
-from support.plan import new_plan
+from support.plan import LONGEST_NAME, largest_corrections, new_plan
 
 COUNT = 50_000
-NAME = "𠮷" * 100
 ORDERS = [
     "details.member_name", "employer", "id.number", "details.month", "details.missed", "quote.cost.growth", "owed"
 ]
 
 
 def accept(admin, count):
-    rows = admin.call("ledger/list", stage="waiting", query={"page_size": count})["page"]["rows"]
-    admin.call("review/accept", seen=[{"version": it["version"], "quote": it["quote"]} for it in rows])
+    admin.accept(admin.call("ledger/list", stage="waiting", query={"page_size": count})["page"]["rows"])
 
 
 def check_screens(admin, clerk, accepted):
@@ -37,11 +34,9 @@ def check_screens(admin, clerk, accepted):
 
 
 with new_plan() as (admin, clerk):
-    prices = {"2020-01": "10", f"{datetime.now(timezone.utc):%Y-%m}": "12"}
-    admin.call("prices/add_batch", batch=[dict(month=month, price=price) for month, price in prices.items()])
-    admin.call("employers/rename", id=clerk.employer_id, name={"was": "Mill", "now": NAME})
-    details = dict(member_name=NAME, note="𠮷" * 500, month="2020-01", missed="1000000.00")
-    clerk.hand_in([dict(details, member_number=f"M{i:019}") for i in range(COUNT)])
+    admin.enter_two_prices()
+    admin.call("employers/rename", id=clerk.employer_id, name={"was": "Mill", "now": LONGEST_NAME})
+    clerk.hand_in(largest_corrections(COUNT))
 
     accept(admin, 1)
     check_screens(admin, clerk, accepted=1)

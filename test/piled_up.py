@@ -2,14 +2,14 @@
 """Checks that the built server hands in quickly, however an employer's corrections have piled up.
 Everyone else's changes wait for it."""
 from itertools import count
-from support.plan import check_quick, new_plan
+from support.plan import LONGEST_NOTE, check_quick, new_plan
 
 MONTHS = (f"{year:04}-{month:02}" for year in count(1) for month in range(1, 13))
 MEMBERS = (f"M{number}" for number in count(2))
 
 
 def details(member, month):
-    return dict(member_number=member, member_name="Ida", month=month, missed="5.00", note="𠮷" * 500)
+    return dict(member_number=member, member_name="Ida", month=month, missed="5.00", note=LONGEST_NOTE)
 
 
 def check_handing_in(clerk, pile, new_row):

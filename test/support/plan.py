@@ -1,9 +1,29 @@
 """Starts the built server, and calls it as the page would."""
 import contextlib, json, os, re, subprocess, tempfile, time, urllib.error, urllib.request, uuid
+from datetime import datetime, timezone
 from pathlib import Path
 
 URL = os.environ["URL"]
 PASSWORD = "a-long-test-password"
+TODAY = f"{datetime.now(timezone.utc):%Y-%m-%d}"
+THIS_MONTH = TODAY[:7]
+MISSED_MONTH = "2020-01"
+
+# Each of these characters takes four bytes.
+LONGEST_NAME = "𠮷" * 100
+LONGEST_NOTE = "𠮷" * 500
+LARGEST_AMOUNT = "1000000.00"
+
+
+def largest_correction(member_number, missed=LARGEST_AMOUNT):
+    return dict(
+        member_number=member_number, member_name=LONGEST_NAME, note=LONGEST_NOTE, month=MISSED_MONTH, missed=missed
+    )
+
+
+def largest_corrections(count, missed=LARGEST_AMOUNT):
+    """Each is for a different member, whose number is as long as it may be."""
+    return [largest_correction(f"M{i:019}", missed) for i in range(count)]
 
 
 class Refusal(Exception):
@@ -42,6 +62,17 @@ def wait_for(log, pattern):
     raise SystemExit(f"The server never logged {pattern}:\n{log.read_text()}")
 
 
+class Administrator(Person):
+    def enter_prices(self, prices):
+        self.call("prices/add_batch", batch=[dict(month=month, price=price) for month, price in prices.items()])
+
+    def enter_two_prices(self, then="10", now="12"):
+        self.enter_prices({MISSED_MONTH: then, THIS_MONTH: now})
+
+    def accept(self, rows):
+        self.call("review/accept", seen=[{"version": row["version"], "quote": row["quote"]} for row in rows])
+
+
 class Clerk(Person):
     def hand_in(self, rows):
         for start in range(0, len(rows), 500):
@@ -50,7 +81,7 @@ class Clerk(Person):
 
 
 def set_up_people(log):
-    admin, clerk = Person(), Clerk()
+    admin, clerk = Administrator(), Clerk()
     admin.call("account/sign_in", email="admin@example.com", password=PASSWORD)
     clerk.employer_id = admin.call("employers/add", name="Mill")
     invitation = {"name": "Ann", "email": "ann@example.com", "position": {"clerk": clerk.employer_id}}
