@@ -211,6 +211,21 @@ test "between commas, a cell in quotes may have a comma or a doubled quote" {
     == [("Ek, Max", `the "late" run`)]
 }
 
+test "text after a closing quote is refused, and so is a stray quote between commas" {
+  (text, message) = each(
+    (
+      "member\tname\tmonth\tamount\nA1\t\"Red\" Lee\t2026-03\t50.00",
+      "It can't be read: there's text after a cell's closing quote.",
+    ),
+    (
+      "member,name,month,amount,note\nA1,Ida,2026-03,50.00,5\" pipe",
+      "It can't be read: an unquoted cell contains a quote.",
+    ),
+  )
+
+  expect corrections(text) == Sheet { problems: [Problem { line: 2, message }] }
+}
+
 // Cells as they may be written between tabs, and what each means.
 const whole_cells: List<(Text, Text)> = [
   ("Ida", "Ida"),

@@ -1,6 +1,6 @@
 import test_tabs { css }
 import server/scenarios { TestClient, wait }
-import ../share/entries { MonthlyPrice }
+import ../share/entries { Details, MonthlyPrice }
 import ./account { signed_in }
 import ./filing
 import ./helpers {
@@ -96,6 +96,29 @@ test "pasted cells are handed in with their quotes" with scenarios, test_tabs {
   })
 }
 
+test "between bars, a comma is part of its cell" with scenarios, test_tabs {
+  play(() => {
+    (_, ann) = set_up_january()
+    tab = ann.open_tab("/corrections/import")
+    tab.paste("Rows to import", "member|name|month|amount|note\nA1|Ek, Max|Mar 2026|1,250|50")
+    tab.click("Hand in 1 correction")
+    expect ann.send(Server.corrections.get(employer_of(ann), 1)).row.details
+      == Details { ..missed("A1", "2026-03", 1_250), member_name: "Ek, Max", note: "50" }
+  })
+}
+
+test "a file of over 1 MB is refused, and the rows that were typed stay" with scenarios, test_tabs {
+  play(() => {
+    tab = set_up_january().1.open_tab("/corrections/import")
+    typed = "member,name,month,amount\nA1,Ida,2026-03,50.00"
+    tab.type("Rows to import", typed)
+    tab.add_file("large.csv", "text/csv", "a".repeat(1_000_001))
+    tab.type(css("input[type=file]"), "large.csv")
+    expect tab.is_visible("Choose a CSV file in UTF-8, of up to 1 MB.")
+    expect tab.value("Rows to import") == typed and tab.is_enabled("Hand in 1 correction")
+  })
+}
+
 test "a batch of up to 500 is saved whole, or not at all" with scenarios {
   play(() => {
     (_, ann) = set_up_plan()
@@ -124,6 +147,26 @@ test "an import of prices adds the new months, and never changes a saved one"
     tab.click("Import 2 prices")
     expect tab.texts(css("td.price")) == ["$12.0000", "$15.0000", "$10.0000", "$9.0000", "$8.1234"]
   })
+}
+
+test "a month that's listed twice is only imported if both lines have the same price"
+    with scenarios, test_tabs {
+  play(() => {
+    (admin, _) = set_up_january()
+    tab = admin.open_tab("/prices/import")
+    tab.type("Rows to import", "month,price\n2026-04,11\n2026-04,11.5")
+    tab.click("Import 2 prices")
+    expect tab.has_text(css("body"), "April 2026 already has a price.")
+    expect saved_prices(admin) == ["2026-03 10.0000", "2027-01 12.0000"]
+
+    tab.type("Rows to import", "month,price\n2026-04,11\n2026-04,11.00")
+    tab.click("Import 2 prices")
+    expect saved_prices(admin) == ["2026-03 10.0000", "2026-04 11.0000", "2027-01 12.0000"]
+  })
+}
+
+fn saved_prices(admin: TestClient) -> List<Text> {
+  admin.send(Server.prices.list()).rows.map(row => "{row.month} {row.price}")
 }
 
 test "prices to import are charted in the order of their months" with scenarios, test_tabs {

@@ -5,7 +5,8 @@ import ../share/entries { Details, MemberNumber, Name }
 import ./corrections { Version }
 import ./account { joined, signed_in }
 import ./helpers {
-  accepting, change_price, hand_in, handing_in, missed, returning, set_up_plan, skip_to,
+  accepting, change_price, hand_in, handing_in, missed, returning, set_up_january, set_up_plan,
+  skip_to,
 }
 import ./main { play }
 import ./people { clerk_of }
@@ -157,6 +158,28 @@ test "a search ignores case and accents, and has room for any name" with scenari
       and e.message == "Search for up to 200 characters."
     filter = List.filled_by(400, i => "employer:{i.zero_pad(32)}").join(",")
     expect ann.send(Server.ledger.list(:waiting, Query { filter })).page.total == 0
+  })
+}
+
+test "Sep names a month but Sept doesn't, and an employer's name isn't searched"
+    with scenarios, test_tabs {
+  play(() => {
+    ((admin, ann), bo) = (set_up_january(), clerk_of("Bakery", "bo"))
+    for details in [missed("2026", "2025-09", 100), missed("A1", "2026-09", 100)] {
+      _ = ann.send(handing_in(ann, Details { ..details, member_name: "Ida Lund" }))
+    }
+
+    _ = bo.send(handing_in(bo, Details {
+      ..missed("B1", "2026-03", 100),
+      member_name: "Tom Miller",
+    }))
+
+    tab = admin.open_tab("/")
+    for (search, found) in [("Sep 2026", "A1"), ("Sept 2026", "2026 A1"), ("Mill", "B1")] {
+      tab.type("Search", search)
+      wait(1s)
+      expect members(tab).join(" ") == found
+    }
   })
 }
 

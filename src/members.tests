@@ -101,3 +101,16 @@ test "however a member's number is typed, each screen finds them and shows it as
     expect csv.rows(tab.downloads()[0].text(), ',')[1][1] == "{mark}{newer}"
   })
 }
+
+test "the form suggests the first eight members that match" {
+  play(() => {
+    (_, ann) = set_up_january()
+    numbers = List.filled_by(9, i => "{1700 + i}")
+    ann.send(importing(ann, for_march(numbers.map(it => it[..]))))
+    form = ann.open_tab("/corrections/new")
+    form.type("Member number", "17")
+    expect form.texts(css("[role=option]")) == numbers[..8].map(it => "{it} · Member {it}")
+    form.type("Member number", "1708")
+    expect form.texts(css("[role=option]")) == ["1708 · Member 1708"]
+  })
+}

@@ -57,6 +57,30 @@ test "an administrator invites a clerk, moves them to another employer, and disa
   })
 }
 
+test "someone whose invitation is withdrawn isn't listed, and can't get in"
+    with scenarios, test_tabs {
+  play(() => {
+    (admin, since) = (signed_in("admin"), checkpoint())
+    admin.send(Server.people.invite(Invitation {
+      name: "Cy",
+      email: "cy@example.com",
+      position: :unassigned,
+    }))
+
+    code = mailed_code("cy", since)
+    office = admin.open_tab("/people")
+    expect office.texts(css("li strong")) == ["Administrator", "Cy"]
+    office.click("Manage cy@example.com")
+    office.click("Withdraw invitation")
+    expect office.texts(css("li strong")) == ["Administrator"]
+    expect anonymous().send(Server.reset.set_password(code, "a-password")) fails e
+      and e.message == "This link has been used or has expired."
+    expect anonymous().send(Server.account.join("Cy", "cy@example.com", "a-password", none)) fails e
+      and e.kind is :forbidden
+      and e.message == "You need an invitation to join."
+  })
+}
+
 test "a clerk can't invite anyone, or choose their own employer" with scenarios {
   play(() => {
     mill = Position.clerk(signed_in("admin").send(Server.employers.add("Mill")))

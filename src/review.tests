@@ -246,6 +246,31 @@ test "Accept selected works once the missing price has been entered" with scenar
   })
 }
 
+test "one that was ticked at last month's price has to be ticked again once this month has one"
+    with scenarios, test_tabs {
+  play(() => {
+    id = hand_in(set_up_january().1, "M1", "2026-03", 100)
+    move_clock_to("2027-02-01")
+    admin = signed_in("admin")
+    tab = admin.open_tab("/")
+    tab.click(css("tbody input"))
+    tab.click("Enter the price for Feb 2027")
+    tab.type("Unit price", "15")
+    tab.click("Save price")
+    tab.click("Accept selected")
+    expect tab.has_text(css("dialog"), "This fixes $120.00 for good")
+    tab.click("Accept")
+    expect tab.has_text(css("body"), price_changed) and case_file(admin, id).row.stage is :waiting
+
+    tab.click(css("tbody input"))
+    tab.click("Accept selected")
+    expect tab.has_text(css("dialog"), "This fixes $150.00 for good")
+    tab.click("Accept")
+    row = case_file(admin, id).row
+    expect row.stage is :accepted and row.quote?.cost.owed() == 150
+  })
+}
+
 type Change =
   | amend_unpriced
   | amend_priced
