@@ -5,7 +5,8 @@ import extra/data_table { column }
 import widgets/toasts
 import ../../share/entries { Details }
 import ../../share/months
-import ../../share/spreadsheet { Problem, Sheet }
+import ../../share/sheet_rows { Problem, Sheet }
+import ../../share/spreadsheet
 import ../../src/account
 import ../../src/filing
 import ./figures { dollars }

@@ -2,7 +2,7 @@
 import icons { Icon }
 import uploads
 import widgets/toasts
-import ../../share/spreadsheet { Problem }
+import ../../share/sheet_rows { Problem }
 
 const max_file_bytes = 1_000_000
 
