@@ -67,6 +67,10 @@ pub fn row(db: State, id: Id, saved: Correction) -> Row {
   }
 }
 
+pub fn listed_row(db: State, viewer: Viewer, id: Id) -> Row {
+  row(db, id, viewer.find(db, id) else panic("the viewer has just listed it"))
+}
+
 pub data HistoryLine { step: Step, person: Text, at: Moment }
 
 // What a standing payment gave a correction.

@@ -10,7 +10,7 @@ import ../share/months
 import ./access { Viewer }
 import ./correction { Correction, Id, Quote, QuotedPrice, Settlement, Stamp }
 import ./corrections { Version }
-import ./ledger { Wanted }
+import ./matching { Wanted }
 import ./quotes
 import ./roles { Role }
 import ./state { State, stamp }
@@ -29,7 +29,7 @@ export query preview_all(staff: Staff, db: State, now: Now, query: Query) -> All
   // It takes each one that's waiting, matches and has a price, and no other.
   claim if succeeds and is_sound {
     every id: Id {
-      is_taken(db, id, ledger.read_query(query))
+      is_taken(db, id, matching.read_query(query))
         == any preview in result.previews { preview.version.id == id }
     }
   }
@@ -37,7 +37,7 @@ export query preview_all(staff: Staff, db: State, now: Now, query: Query) -> All
   // If the search names a month, it takes no other month's.
   claim if succeeds {
     every preview in result.previews {
-      every named in ledger.read_search(query.search).months {
+      every named in matching.read_search(query.search).months {
         state.saved_at(db, preview.version.id)?.details.month == named
       }
     }
@@ -48,7 +48,7 @@ export query preview_all(staff: Staff, db: State, now: Now, query: Query) -> All
   }
 
   viewer = access.viewer(db, User.of_staff(staff))
-  found = waiting_among(db, viewer, viewer.ids(db), ledger.read_query(query))
+  found = waiting_among(db, viewer, viewer.ids(db), matching.read_query(query))
   this_month = months.containing(now)
   if accepting_all.obstacle(this_month, db.prices.has(this_month), found.previews.size)
       is some(why) {
@@ -68,8 +68,8 @@ fn waiting_among(db: State, viewer: Viewer, ids: [Id], wanted: Wanted) -> AllWai
     invariant are_previews_of(db, found.previews, ids[..done], wanted)
     invariant has_all_of(db, found.previews, ids[..done], wanted)
 
-    row = ledger.row_at(db, viewer, id)
-    if row.stage is not :waiting or not ledger.matches(row, wanted) { continue }
+    row = corrections.listed_row(db, viewer, id)
+    if row.stage is not :waiting or not matching.matches(row, wanted) { continue }
     if row.quote is none {
       found.unpriced += 1
     } else {
@@ -203,7 +203,7 @@ spec fn is_taken(db: State, id: Id, wanted: Wanted) -> Bool {
 spec fn is_wanted(db: State, id: Id, wanted: Wanted) -> Bool {
   state.saved_at(db, id) is some(saved)
     and saved.status is :waiting
-    and ledger.matches(corrections.row(db, id, saved), wanted)
+    and matching.matches(corrections.row(db, id, saved), wanted)
 }
 
 spec fn has_price(db: State, id: Id) -> Bool {
