@@ -1,7 +1,6 @@
 import test_tabs { BrowserTab, css }
 import server/scenarios { TestClient, wait }
 import ../share/entries { Details }
-import ./corrections
 import ./account { joined, signed_in }
 import ./helpers {
   accepting, change_price, hand_in, handing_in, missed, returning, set_up_january, set_up_plan,

@@ -12,7 +12,7 @@ import ./correction_cells { CorrectionCell }
 import ./correction_parts { Totals }
 import ./layout { Shell }
 import ./price_forms { PriceButton }
-import ./review_buttons { AcceptAll, AcceptSeveral }
+import ./review_buttons { AcceptAll, AcceptSelected }
 
 view LedgerScreen(
   edit stage: Stage = :waiting,
@@ -24,22 +24,11 @@ view LedgerScreen(
 ) at "/" in Shell {
   live me = await Server.account.me()
   live known = await Server.employers.list()
-  live found = await Server.ledger.list(@stage, Query {
-    search: @search,
-    filter: @filter,
-    sort: @sort,
-    page: @page,
-    page_size: @page_size,
-  })
 
-  live query = Query {
-    search: @search,
-    filter: @filter,
-    sort: @sort,
-    page: @page,
-    page_size: @page_size,
-  }
-
+  // An awaited call can only use the screen's parameters, so it can't be passed `@query`.
+  live found =
+    await Server.ledger.list(@stage, query_of(@search, @filter, @sort, @page, @page_size))
+  live query = query_of(@search, @filter, @sort, @page, @page_size)
   live may_accept = @me.is_administrator and @stage is :waiting
   var is_narrow = Window.size().0 < 1_000
   live columns = columns_for(@me, @known, @is_narrow)
@@ -82,7 +71,7 @@ view LedgerScreen(
       view buttons() {
         if @may_accept {
           <AcceptAll found={@found} query={@query} on.send={@table.clear_selection()}/>
-          <AcceptSeveral
+          <AcceptSelected
             ticked={@table.rows_when_selected()}
             shown={@found.page.rows}
             on.send={@table.clear_selection()}
@@ -91,6 +80,10 @@ view LedgerScreen(
       }
     </data_table.DataTable>
   </tabs.Panel>
+}
+
+fn query_of(search: Text, filter: Text, sort: Text, page: Int, page_size: Int) -> Query {
+  Query { search, filter, sort, page, page_size }
 }
 
 fn count_at(found: Ledger, stage: Stage) -> Int {

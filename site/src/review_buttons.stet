@@ -63,7 +63,7 @@ view ReturnButton(row: Row) {
 
 // `ticked` are as they were when they were ticked, so a correction or a price that has changed
 // since is noticed. Only one that had no price then takes its sum from the rows that are `shown`.
-pub view AcceptSeveral(ticked: List<Row>, shown: List<Row>, on.send) {
+pub view AcceptSelected(ticked: List<Row>, shown: List<Row>, on.send) {
   fn ask_and_accept(previews: List<Preview>) {
     if not await ask(previews, sums_of(previews)) { return }
     await on.send()
