@@ -1,9 +1,8 @@
 import test_tabs { css }
 import server/scenarios { becomes_true }
-import ./account { joined }
 import ./helpers { hand_in, month, open_correction, set_up_plan }
 import ./main { play }
-import ./people { clerk_of }
+import ./people { clerk_of, invited }
 import ./prices
 
 test "a clerk sees the units, and the shortfall apart from the lost growth"
@@ -59,7 +58,7 @@ test "another employer's correction looks just like one that doesn't exist" with
   play(() => {
     (_, ann) = set_up_plan()
     id = hand_in(ann, "M1", "2027-01", 10)
-    for stranger in [clerk_of("Bakery", "bo"), joined("cy")] {
+    for stranger in [clerk_of("Bakery", "bo"), invited("cy").0] {
       for number in [1, 2] {
         expect stranger.send(Server.corrections.get(id.employer_id, number)) fails e
           and e.message == "There's no such correction."

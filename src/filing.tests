@@ -1,19 +1,19 @@
 import test_tabs { css }
 import server/scenarios { anonymous, wait }
-import ./account { joined, signed_in }
+import ./account { signed_in }
 import ./helpers {
   accepting, case_file, fill_in, hand_in, handing_in, importing, missed, move_to_bakery,
   open_correction, returning, set_up_january, set_up_plan, withdrawing,
 }
 import ./main { play }
-import ./people { clerk_of }
+import ./people { clerk_of, invited }
 
 test "only a clerk with an employer can hand in a correction" with scenarios {
   play(() => {
     (ann, bo) = (clerk_of("Mill", "ann"), clerk_of("Bakery", "bo"))
     for_mill = handing_in(ann, missed("M1", "2027-02", 100))
     expect anonymous().send(for_mill) fails e and e.kind is :signed_out
-    expect joined("cy").send(for_mill) fails e and e.kind is :forbidden
+    expect invited("cy").0.send(for_mill) fails e and e.kind is :forbidden
     expect signed_in("admin").send(for_mill) fails e and e.kind is :forbidden
     expect bo.send(for_mill) fails e and e.kind is :forbidden
     expect ann.send(for_mill).number == 1

@@ -1,13 +1,13 @@
 import test_tabs { BrowserTab, css }
 import server/scenarios { TestClient, wait }
 import ../share/entries { Details }
-import ./account { joined, signed_in }
+import ./account { signed_in }
 import ./helpers {
   accepting, change_price, hand_in, handing_in, missed, returning, set_up_january, set_up_plan,
   skip_to,
 }
 import ./main { play }
-import ./people { clerk_of }
+import ./people { clerk_of, invited }
 
 // The mill has three corrections waiting, one accepted and one returned. The bakery has one
 // waiting.
@@ -87,7 +87,7 @@ test "with nothing to list, the first screen says what to do" with scenarios, te
     tab = signed_in("admin").open_tab("/")
     expect tab.is_visible("Set up the plan") and totals(tab) == ["$0.00", "$0.00", "$0.00"]
     _ = set_up_ledger()
-    newcomer = joined("cy").open_tab("/")
+    newcomer = invited("cy").0.open_tab("/")
     expect newcomer.has_text(css("main"), "You have no employer yet.")
     expect newcomer.is_visible("There are no waiting corrections.")
   })

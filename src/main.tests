@@ -1,7 +1,7 @@
 // Scenes run the real main on a simulated network, disk and clock. A scene begins on March 1,
 // 2027.
 import server/scenarios
-import ./account { joined }  // so that stet eval has it
+import ./account { signed_in }  // so that stet eval has it
 
 // Starts the server and runs a scene.
 pub fn play(scene: fn()) { scenarios.run(main, settings: scene_settings(), scene) }

@@ -1,9 +1,10 @@
 import random
 import test_tabs { css }
 import server/scenarios { wait }
-import ./account { joined, signed_in }
+import ./account { signed_in }
 import ./helpers { change_price, month, set_up_plan }
 import ./main { play }
+import ./people { invited }
 
 test "prices are listed newest first, each with its change from the month before"
     with scenarios, test_tabs {
@@ -71,7 +72,7 @@ test "a price can't be for a month to come, or overwrite one that wasn't seen" w
 test "a clerk can read the prices, but can't enter one" with scenarios, test_tabs {
   play(() => {
     signed_in("admin").send(Server.prices.add(month("2027-03"), 12))
-    ann = joined("ann")
+    ann = invited("ann").0
     tab = ann.open_tab("/prices")
     expect tab.texts(css("td.price")) == ["$12.0000"] and not tab.is_visible("Enter a price")
     expect ann.send(Server.prices.add(month("2027-02"), 1)) fails e and e.kind is :forbidden

@@ -42,7 +42,6 @@ pub fn add(edit router: backend.Router) {
   router.with(http.Options { max_body: 4_000_000 }, group => review.add_routes(edit group))
   statements.add_routes(edit router)
   backend.add_sign_out(edit router, database)
-  router.background(() => account_mail.send_codes(database))
   router.background(() => account_mail.send_links(database))
 }
 
