@@ -3,7 +3,7 @@ import calls
 import time { YearMonth }
 import server/backend { User }
 import server/private_rows { Private }
-import ./correction { Correction, Id, Settlement }
+import ./correction { Charge, Correction, Id }
 import ./payment { Payment, PaymentId }
 import ./roles
 import ./sharing { Share }
@@ -112,16 +112,16 @@ pub fn Viewer.ids_of(self, db: State, employer_id: Str) -> List<Id> {
   ids
 }
 
-pub fn Viewer.accepted_from(self, db: State, employer_id: Str) -> List<(Id, Settlement)> {
+pub fn Viewer.accepted_from(self, db: State, employer_id: Str) -> List<Charge> {
   claim if not @may_see(employer_id) { result.is_empty() }
   claim if @may_see(employer_id) and db.has_known_employers() {
     lists_accepted(db, result, employer_id)
   }
 
-  claim result.strictly_sorted((a, b) => a.0.number < b.0.number)
-  claim every (id, settlement) in result {
-    id.employer_id == employer_id
-      and identical(state.saved_at(db, id)?.settlement(), some(settlement))
+  claim result.strictly_sorted((a, b) => a.id.number < b.id.number)
+  claim every charge in result {
+    charge.id.employer_id == employer_id
+      and identical(state.saved_at(db, charge.id)?.settlement(), some(charge.settlement))
   }
 
   @accepted_among(db, @ids_of(db, employer_id))
@@ -129,34 +129,34 @@ pub fn Viewer.accepted_from(self, db: State, employer_id: Str) -> List<(Id, Sett
 
 // The list has each of the employer's acceptances once, in the order of their numbers, and no
 // others.
-pub spec fn lists_accepted(db: State, list: [(Id, Settlement)], employer_id: Str) -> Bool {
-  list.strictly_sorted((a, b) => a.0.number < b.0.number)
-    and (every (id, settlement) in list {
-      id.employer_id == employer_id
-        and identical(state.saved_at(db, id)?.settlement(), some(settlement))
+pub spec fn lists_accepted(db: State, list: [Charge], employer_id: Str) -> Bool {
+  list.strictly_sorted((a, b) => a.id.number < b.id.number)
+    and (every charge in list {
+      charge.id.employer_id == employer_id
+        and identical(state.saved_at(db, charge.id)?.settlement(), some(charge.settlement))
     })
     and (every id: Id {
       if id.employer_id == employer_id
           and state.saved_at(db, id)?.settlement() is some(settlement) {
-        list.has((id, settlement))
+        list.has(Charge { id, settlement })
       }
     })
 }
 
-fn Viewer.accepted_among(self, db: State, ids: [Id]) -> List<(Id, Settlement)> {
+fn Viewer.accepted_among(self, db: State, ids: [Id]) -> List<Charge> {
   claim every id in ids {
-    if @find(db, id)?.settlement() is some(settlement) { result.has((id, settlement)) }
+    if @find(db, id)?.settlement() is some(settlement) { result.has(Charge { id, settlement }) }
   }
 
-  claim every (id, settlement) in result {
-    ids.has(id) and identical(@find(db, id)?.settlement(), some(settlement))
+  claim every charge in result {
+    ids.has(charge.id) and identical(@find(db, charge.id)?.settlement(), some(charge.settlement))
   }
 
   claim if ids.strictly_sorted((a, b) => a.number < b.number) {
-    result.strictly_sorted((a, b) => a.0.number < b.0.number)
+    result.strictly_sorted((a, b) => a.id.number < b.id.number)
   }
 
-  ids.filter_map(id => some((id, try @find(db, id)?.settlement())))
+  ids.filter_map(id => some(Charge { id, settlement: try @find(db, id)?.settlement() }))
 }
 
 pub fn Viewer.corrections_of_member(

@@ -4,6 +4,7 @@ import time { YearMonth }
 import ../share/costing { Cost }
 import ../share/entries { Details, Reason }
 import ../share/money { Price }
+import ../share/months
 import ../share/stages { Stage }
 
 // Each employer's numbers start from 1, so they give away nothing about another's.
@@ -21,6 +22,13 @@ pub Quote is Json
 // Those that were accepted together share a `batch`, and later ones sort after it even if the clock
 // has stood still or gone back. It's blank if it was saved before the app recorded payments.
 pub data Settlement { quote: Quote, accepted_at: Moment, batch: Text = "" }
+
+// All that's kept of an accepted correction while sums are added up or paid, since whole ones
+// wouldn't fit in a request's memory.
+pub data Charge { id: Id, settlement: Settlement }
+
+// The month of the statement that it's on.
+pub fn Charge.month(self) -> YearMonth { months.containing(@settlement.accepted_at) }
 
 pub type Status = waiting | returned(Reason) | accepted(Settlement) | withdrawn
 

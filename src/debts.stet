@@ -2,8 +2,8 @@
 import ../share/costing { Cost }
 import ../share/months
 import ./access { Viewer }
-import ./correction { Id, Settlement }
-import ./sharing { Debt, Paid, Part }
+import ./correction { Charge, Id, Settlement }
+import ./sharing { Debt, Paid }
 import ./state { State }
 
 pub fn paid_by(db: State, viewer: Viewer, employer_id: Str) -> Paid {
@@ -31,34 +31,39 @@ pub fn owed_by(db: State, viewer: Viewer, employer_id: Str) -> List<Debt> {
 
   paid = paid_by(db, viewer, employer_id)
   accepted = in_order_of_acceptance(viewer.accepted_from(db, employer_id))
-  all = accepted.map(((id, settlement)) => debt_of(id, settlement, paid))
-  prove every i, (id, _) in accepted {
-    all[i].correction == id.number and (all[i].left == Cost {}) == is_paid_off(db, id)
+  all = accepted.map(charge => debt_of(charge, paid))
+  prove every i, charge in accepted {
+    all[i].correction == charge.id.number and (all[i].left == Cost {}) == is_paid_off(db, charge.id)
   }
 
   all.filter(debt => debt.left != Cost {})
 }
 
 // The sort is stable, so those that were accepted together stay in the order of their numbers.
-fn in_order_of_acceptance(take accepted: List<(Id, Settlement)>) -> List<(Id, Settlement)> {
+fn in_order_of_acceptance(take accepted: List<Charge>) -> List<Charge> {
   claim is_permutation(result, old accepted)
-  claim if (old accepted).strictly_sorted((a, b) => a.0.number < b.0.number) {
+  claim if (old accepted).strictly_sorted((a, b) => a.id.number < b.id.number) {
     every j in 0..result.size {
       every i in 0..j {
-        is_earlier(result[i].1, result[i].0.number, result[j].1, result[j].0.number)
+        is_earlier(
+          result[i].settlement,
+          result[i].id.number,
+          result[j].settlement,
+          result[j].id.number,
+        )
       }
     }
   }
 
-  accepted.sort_by(((_, it)) => (it.batch[..], it.accepted_at))
+  accepted.sort_by(it => (it.settlement.batch[..], it.settlement.accepted_at))
   accepted
 }
 
-fn debt_of(id: Id, settlement: Settlement, paid: Paid) -> Debt {
+fn debt_of(charge: Charge, paid: Paid) -> Debt {
   Debt {
-    correction: id.number,
-    billed_in: months.containing(settlement.accepted_at),
-    left: settlement.quote.cost.minus(paid.on(id.number)),
+    correction: charge.id.number,
+    billed_in: charge.month(),
+    left: charge.settlement.quote.cost.minus(paid.on(charge.id.number)),
   }
 }
 

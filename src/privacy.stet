@@ -364,7 +364,7 @@ proof fn accepted_agree(a: State, b: State, user: User, employer_id: Text) {
     same_members_sorted(
       viewer.accepted_from(a, employer_id),
       viewer.accepted_from(b, employer_id),
-      (x, y) => x.0.number < y.0.number,
+      (x, y) => x.id.number < y.id.number,
     )
   }
 }

@@ -6,14 +6,14 @@ spec fn billed_in(db: State, id: Id) -> YearMonth? {
   months.containing(settlement.accepted_at)
 }
 
-// It has each correction that was accepted from its employer in its month, once, and nothing else.
-spec fn is_right(db: State, tally: Tally, now: Moment) -> Bool {
-  Tally { summary, charges } = tally
+// The summary is of these charges. They have each correction that was accepted from its employer in
+// its month, once, and nothing else.
+spec fn is_right(db: State, summary: Summary, charges: [Charge], now: Moment) -> Bool {
   not charges.is_empty()
-    and adds_up(tally, now)
-    and is_balanced(db, tally, now)
+    and adds_up(summary, charges, now)
+    and is_balanced(db, summary, charges, now)
     and charges.strictly_sorted((a, b) => a.id.number < b.id.number)
-    and (every charge in charges { is_line(db, charge, summary.employer_id, summary.month) })
+    and (every charge in charges { is_billed(db, charge, summary.employer_id, summary.month) })
     and (every id: Id {
       if id.employer_id == summary.employer_id and billed_in(db, id) == summary.month {
         any charge in charges { charge.id == id }
@@ -21,34 +21,35 @@ spec fn is_right(db: State, tally: Tally, now: Moment) -> Bool {
     })
 }
 
-spec fn is_line(db: State, charge: Charge, employer_id: Str, month: YearMonth) -> Bool {
+spec fn is_billed(db: State, charge: Charge, employer_id: Str, month: YearMonth) -> Bool {
   charge.id.employer_id == employer_id
     and billed_in(db, charge.id) == month
     and state.saved_at(db, charge.id)?.status is some(:accepted(settlement))
-    and charge.quote == settlement.quote
+    and charge.settlement == settlement
 }
 
-spec fn charges_on(rows: [Row]) -> [Charge] {
-  rows.map(row => Charge { id: row.id, quote: row.quote })
+spec fn are_rows_for(rows: [Row], charges: [Charge]) -> Bool {
+  rows.size == charges.size and every i, row in rows {
+    row.id == charges[i].id and row.quote == charges[i].settlement.quote
+  }
 }
 
 spec fn has_saved_details(db: State, row: Row) -> Bool {
   state.saved_at(db, row.id) is some(saved) and row.details == Details { ..saved.details, note: "" }
 }
 
-spec fn adds_up(tally: Tally, now: Moment) -> Bool {
-  Tally { summary, charges } = tally
+spec fn adds_up(summary: Summary, charges: [Charge], now: Moment) -> Bool {
   summary.count == charges.size
     and summary.total.shortfall.units
-      == charges.sum(charge => charge.quote?.cost.shortfall.units else 0)
-    and summary.total.growth.units == charges.sum(charge => charge.quote?.cost.growth.units else 0)
+      == charges.sum(charge => charge.settlement.quote.cost.shortfall.units)
+    and summary.total.growth.units
+      == charges.sum(charge => charge.settlement.quote.cost.growth.units)
     and summary.is_final == (summary.month < months.containing(now))
 }
 
 // It's been paid what standing payments have given its corrections. The rest is outstanding, and is
 // overdue once the following month has ended.
-spec fn is_balanced(db: State, tally: Tally, now: Moment) -> Bool {
-  Tally { summary, charges } = tally
+spec fn is_balanced(db: State, summary: Summary, charges: [Charge], now: Moment) -> Bool {
   today = time.date(now)
   months_on = (today.year - summary.month.year) * 12 + today.month - summary.month.month
   summary.paid.units == charges.sum(it => cents_paid(db, summary.employer_id, it.id.number))
@@ -71,7 +72,7 @@ spec fn are_distinct(summaries: [Summary]) -> Bool {
 }
 
 spec fn is_summary(db: State, summary: Summary, now: Moment) -> Bool {
-  any tally: Tally { tally.summary == summary and is_right(db, tally, now) }
+  any charges: List<Charge> { is_right(db, summary, charges, now) }
 }
 
 spec fn is_listed(db: State, id: Id, summaries: [Summary]) -> Bool {
@@ -81,33 +82,22 @@ spec fn is_listed(db: State, id: Id, summaries: [Summary]) -> Bool {
   }
 }
 
-// ## For the proof of `tallies_of`
+// ## For the proofs
 
-spec fn charges_in(lines: [Line], month: YearMonth) -> [Charge] {
-  lines.filter(line => line.month == month).map(line => line.charge)
+spec fn charges_in(accepted: [Charge], month: YearMonth) -> [Charge] {
+  accepted.filter(charge => charge.month() == month)
 }
 
-proof fn month_is_right(db: State, lines: [Line], tally: Tally, now: Moment) {
-  require are_lines_of(db, tally.summary.employer_id, lines)
-  require adds_up(tally, now) and is_balanced(db, tally, now) and not tally.charges.is_empty()
-  require identical(tally.charges, charges_in(lines, tally.summary.month))
-  claim is_right(db, tally, now)
+proof fn month_is_right(db: State, accepted: [Charge], summary: Summary, now: Moment) {
+  spec charges = charges_in(accepted, summary.month)
 
-  spec kept = lines.filter(line => line.month == tally.summary.month)
-  prove kept.strictly_sorted((a, b) => a.charge.id.number < b.charge.id.number)
-  prove every line in lines {
-    if line.month == tally.summary.month {
-      any charge in tally.charges { charge.id == line.charge.id }
-    }
+  require access.lists_accepted(db, accepted, summary.employer_id) and not charges.is_empty()
+  require adds_up(summary, charges, now) and is_balanced(db, summary, charges, now)
+
+  claim is_right(db, summary, charges, now)
+
+  prove charges.strictly_sorted((a, b) => a.id.number < b.id.number)
+  prove every charge in accepted {
+    if charge.month() == summary.month { charges.has(charge) }
   }
-}
-
-spec fn are_lines_of(db: State, employer_id: Str, lines: [Line]) -> Bool {
-  lines.strictly_sorted((a, b) => a.charge.id.number < b.charge.id.number)
-    and (every line in lines { is_line(db, line.charge, employer_id, line.month) })
-    and (every id: Id {
-      if id.employer_id == employer_id and billed_in(db, id) is not none {
-        any line in lines { line.charge.id == id }
-      }
-    })
 }

@@ -10,7 +10,7 @@ import ../share/entries { Details }
 import ../share/money { Usd }
 import ../share/months
 import ./access { Viewer }
-import ./correction { Id, Quote, Settlement }
+import ./correction { Charge, Id }
 import ./corrections { Row }
 import ./debts
 import ./employers
@@ -95,8 +95,7 @@ pub fn summaries_of(db: State, viewer: Viewer, employer_id: Str, now: Moment) ->
   }
 
   paid = debts.paid_by(db, viewer, employer_id)
-  tallies_of(db, employer_id, viewer.accepted_from(db, employer_id), paid, now)
-    .map(it => it.summary)
+  summaries_by_month(db, employer_id, viewer.accepted_from(db, employer_id), paid, now)
 }
 
 export query get(
@@ -115,24 +114,27 @@ export query get(
   claim if db.has_known_employers() and succeeds {
     result.summary.employer_id == employer_id
       and result.summary.month == month
-      and is_right(db, Tally { summary: result.summary, charges: charges_on(result.rows) }, now)
+      and (any charges: List<Charge> {
+        is_right(db, result.summary, charges, now) and are_rows_for(result.rows, charges)
+      })
       and every row in result.rows { has_saved_details(db, row) }
   }
 
   viewer = access.viewer(db, user)
+  accepted = viewer.accepted_from(db, employer_id)
+  charges = accepted.filter(charge => charge.month() == month)
+  if charges.is_empty() { fail calls.not_found("There's no such statement.") }
+
   paid = debts.paid_by(db, viewer, employer_id)
-  all = tallies_of(db, employer_id, viewer.accepted_from(db, employer_id), paid, now)
-  prove every it in all {
-    if db.has_known_employers() {
-      it.charges.size > 0 and is_line(db, it.charges[0], employer_id, it.summary.month)
-    }
+  summary = summary_of(db, employer_id, month, charges, paid, now)
+  rows = charges.map(charge => row_for(db, viewer, charge.id))
+  prove if db.has_known_employers() { is_right(db, summary, charges, now) } by {
+    month_is_right(db, accepted, summary, now)
   }
 
-  tally = all.first_where(it => it.summary.month == month)
-    else fail calls.not_found("There's no such statement.")
-  rows = tally.charges.map(charge => row_for(db, viewer, charge.id))
-  prove if db.has_known_employers() { identical(charges_on(rows), tally.charges) }
-  Statement { summary: tally.summary, rows }
+  prove if db.has_known_employers() { is_billed(db, charges[0], employer_id, month) }
+  prove if db.has_known_employers() { are_rows_for(rows, charges) }
+  Statement { summary, rows }
 }
 
 fn row_for(db: State, viewer: Viewer, id: Id) -> Row {
@@ -141,98 +143,76 @@ fn row_for(db: State, viewer: Viewer, id: Id) -> Row {
   corrections.row(db, id, saved)
 }
 
-// All that's kept of a correction while they're added up, since whole rows wouldn't fit in a
-// request's memory.
-data Charge { id: Id, quote: Quote? }
-
-data Tally { summary: Summary, charges: List<Charge> }
-
-// `month` is the one in which the correction was accepted.
-data Line { month: YearMonth, charge: Charge }
-
-fn tallies_of(
+fn summaries_by_month(
   db: State,
   employer_id: Str,
-  filed: [(Id, Settlement)],
+  accepted: [Charge],
   paid: Paid,
   now: Moment,
-) -> List<Tally> {
-  spec is_whole = access.lists_accepted(db, filed, employer_id) and db.has_paid(employer_id, paid)
-  claim if filed.is_empty() { result.is_empty() }
+) -> List<Summary> {
+  spec is_whole =
+    access.lists_accepted(db, accepted, employer_id) and db.has_paid(employer_id, paid)
+  claim if accepted.is_empty() { result.is_empty() }
   claim every j in 0..result.size {
-    every i in 0..j { result[i].summary.month != result[j].summary.month }
+    every i in 0..j { result[i].month != result[j].month }
   }
 
-  claim every tally in result { tally.summary.employer_id == employer_id }
+  claim every summary in result { summary.employer_id == employer_id }
   claim if is_whole {
-    every tally in result { is_right(db, tally, now) }
+    every summary in result { is_summary(db, summary, now) }
   }
 
   claim if is_whole {
     every id: Id {
       if id.employer_id == employer_id and billed_in(db, id) is some(month) {
-        any tally in result { tally.summary.month == month }
+        any summary in result { summary.month == month }
       }
     }
   }
 
-  lines = lines_of(filed)
-  prove if is_whole { are_lines_of(db, employer_id, lines) }
-  by_month = lines.group_by(line => line.month)
-  tallies = by_month.map(
-    (month, group) => tally_for(db, employer_id, month, group.map(line => line.charge), paid, now)
-  )
-
-  prove every tally in tallies {
-    tally.summary.employer_id == employer_id
-      and adds_up(tally, now)
-      and (not is_whole or is_balanced(db, tally, now))
-      and not tally.charges.is_empty()
-      and identical(tally.charges, charges_in(lines, tally.summary.month))
+  by_month = accepted.group_by(charge => charge.month())
+  summaries =
+    by_month.map((month, charges) => summary_of(db, employer_id, month, charges, paid, now))
+  prove every summary in summaries {
+    summary.employer_id == employer_id
+      and not charges_in(accepted, summary.month).is_empty()
+      and adds_up(summary, charges_in(accepted, summary.month), now)
+      and (not is_whole or is_balanced(db, summary, charges_in(accepted, summary.month), now))
   }
 
-  prove every tally in tallies {
-    if is_whole { is_right(db, tally, now) }
+  prove every summary in summaries {
+    if is_whole { is_summary(db, summary, now) }
   } by {
-    month_is_right(db, lines, tally, now)
+    month_is_right(db, accepted, summary, now)
   }
 
   prove every month, _ in by_month {
-    any tally in tallies { tally.summary.month == month }
+    any summary in summaries { summary.month == month }
   }
 
-  prove every line in lines {
-    any tally in tallies { tally.summary.month == line.month }
+  prove every charge in accepted {
+    any summary in summaries { summary.month == charge.month() }
   }
 
-  tallies
+  summaries
 }
 
-fn lines_of(filed: [(Id, Settlement)]) -> List<Line> {
-  filed.map(((id, settlement)) => Line {
-    month: months.containing(settlement.accepted_at),
-    charge: Charge { id, quote: settlement.quote },
-  })
-}
-
-fn tally_for(
+fn summary_of(
   db: State,
   employer_id: Str,
   month: YearMonth,
-  take charges: List<Charge>,
+  charges: [Charge],
   paid: Paid,
   now: Moment,
-) -> Tally {
-  claim identical(result.charges, charges)
-    and result.summary.employer_id == employer_id
-    and result.summary.month == month
-  claim adds_up(result, now)
-  claim if db.has_paid(employer_id, paid) { is_balanced(db, result, now) }
+) -> Summary {
+  claim result.employer_id == employer_id and result.month == month
+  claim adds_up(result, charges, now)
+  claim if db.has_paid(employer_id, paid) { is_balanced(db, result, charges, now) }
 
-  total = costing.total(charges.filter_map(charge => charge.quote?.cost))
+  total = costing.total(charges.map(charge => charge.settlement.quote.cost))
   received = charges.sum(charge => paid.on(charge.id.number).owed())
   outstanding = total.owed() - received
-  summary = Summary {
+  Summary {
     employer_id,
     employer: employers.name_of(db, employer_id),
     month,
@@ -243,6 +223,4 @@ fn tally_for(
     outstanding,
     overdue: if months.is_past_due(month, now) { outstanding } else { 0 },
   }
-
-  Tally { summary, charges }
 }
