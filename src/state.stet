@@ -186,24 +186,20 @@ pub State is saved_state.Stored {
 
     // privacy.stet shows that another employer's corrections and payments make no difference to a
     // reply, as long as they make none to these tables.
+    has_same_plan = is_unchanged(before.names, names)
+      and is_unchanged(before.employers, employers)
+      and is_unchanged(before.clerks, clerks)
+      and is_unchanged(before.prices, prices)
+    has_same_payments = is_unchanged(before.payments, payments)
     kept_apart = tx.keeps_rule(
       "a change to a correction changes no other table",
-      corrections.all_changes(before.corrections, (_, _, _) => false)
-        or (names.all_changes(before.names, (_, _, _) => false)
-          and employers.all_changes(before.employers, (_, _, _) => false)
-          and clerks.all_changes(before.clerks, (_, _, _) => false)
-          and prices.all_changes(before.prices, (_, _, _) => false)
-          and payments.all_changes(before.payments, (_, _, _) => false)),
+      is_unchanged(before.corrections, corrections) or (has_same_plan and has_same_payments),
     )
     proved require kept_apart
 
     kept_payments_apart = tx.keeps_rule(
       "a change to a payment changes no other table",
-      payments.all_changes(before.payments, (_, _, _) => false)
-        or (names.all_changes(before.names, (_, _, _) => false)
-          and employers.all_changes(before.employers, (_, _, _) => false)
-          and clerks.all_changes(before.clerks, (_, _, _) => false)
-          and prices.all_changes(before.prices, (_, _, _) => false)),
+      has_same_payments or has_same_plan,
     )
     proved require kept_payments_apart
 
@@ -250,4 +246,13 @@ pub State is saved_state.Stored {
     proved require if checks.have_passed() { has_employers and stand_together }
     proved require if before.is_valid() and checks.have_passed() { after.is_valid() }
   }
+}
+
+// `all_changes` tests just the rows that differ, so a test that's always false passes only if none
+// does.
+fn is_unchanged<K: store.SavedKey, V: Equal + Owned + Copy, By: store.Indexes<K, V>>(
+  before: store.Table<K, V, store.InMemory, By>,
+  after: store.Table<K, V, store.InMemory, By>,
+) -> Bool {
+  after.all_changes(before, (_, _, _) => false)
 }
