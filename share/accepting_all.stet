@@ -2,6 +2,8 @@
 import time { YearMonth }
 import ./months
 
+// The claims in src/review.stet write this as a number, on purpose, so that a slip here fails a
+// proof. To change the limit, change it there too.
 pub const max_taken = 10_000
 
 pub const advice = "Narrow the list with the search or the employer filter."

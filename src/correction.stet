@@ -46,6 +46,9 @@ pub Step is Json
 pub data Stamp { user_id: Text, at: Moment }
 pub data Event { step: Step, stamp: Stamp }
 
+// The rules and the claims write these two limits as numbers, on purpose. They check the code that
+// uses the constants, so a slip here fails a proof. To change a limit, change it there too.
+
 // A correction whose history has this many lines can still be closed, but not amended.
 pub const max_history = 50
 

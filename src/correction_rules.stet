@@ -1,4 +1,7 @@
 // How a saved correction may change. `was` is none for one that's being handed in.
+//
+// The limits are numbers here, and not `max_history` and `max_per_month`, so that a slip in one of
+// those can't change the rule along with the code.
 part of state
 
 fn keep_correction_rules(before: State, after: State, edit tx: saved_state.Tx) {

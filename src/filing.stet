@@ -1,4 +1,6 @@
 // What a payroll clerk does with their employer's corrections.
+//
+// The claims say 50,000, and not `max_per_month`, so that they don't share a slip with the code.
 part filing_claims
 
 import calls { Edit, Seen }

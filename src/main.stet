@@ -39,6 +39,8 @@ claim never uses members.set_role except [people.give_position]
 
 fn main() { serve(state.store_options) }
 
+// This is apart from `main` so that main.tests can lower the size of the largest change, for the
+// test in which Accept all has too much to save.
 fn serve(store_options: saved_state.Options) {
   system.private_file_modes()  // so that this machine's other users can't read what it saves
   host = settings.host("HOST") else "127.0.0.1"

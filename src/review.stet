@@ -45,6 +45,7 @@ export query preview_all(staff: Staff, db: State, now: Now, query: Query) -> All
     }
   }
 
+  // This doesn't say `max_taken`, so that it doesn't share a slip with the code.
   claim if succeeds {
     1 <= result.previews.size <= 10_000 and db.prices.row(month) is not none
   }
