@@ -16,7 +16,7 @@
 ### Corrections
 - A correction names a member, a month that has ended, and an amount above zero.
 - No correction is ever deleted, and each change adds a line to its history that says what happened.
-- An employer never has two open corrections for one member and month, and is never charged twice for them unless the second is marked as a further amount. A correction is only handed in or amended with that mark if its employer has an accepted one for that member and month.
+- An employer never has two open corrections for one member and month, and is never charged twice for them unless the second is marked as a further amount. That holds in whatever case or with whatever leading zeros the number is typed. A correction is only handed in or amended with that mark if its employer has an accepted one for that member and month.
 - No employer hands in more than 50,000 corrections in a calendar month. Each counts in the month in which it was first handed in, whatever became of it.
 - An import is saved whole or not at all. Each of its lines makes one correction or price, apart from the heading, blank lines, and prices that are already saved or repeat an earlier line's month and price.
 - Only a waiting correction is accepted, and only at the prices that are saved at that moment. Today's price is this calendar month's. Nothing is accepted before that's entered, or while a later month has a price, since an old price could cost a member their growth for good.
@@ -69,8 +69,3 @@
 - The order of acceptance doesn't go by the clock. Corrections that were accepted before the app recorded payments come first, and those do go by their times.
 - A payment has one credit for each member that it pays, added up from their shares, units included. Its number and name come from their last share's correction.
 - Payments are listed with the highest number first. A reversed one frees its reference, and keeps its number and its credits, with the same figures. Its file says "Reversed" on each row and in its name.
-
-### Limits
-- An employer's corrections aren't limited over all time, and nor are one member's. A clerk who used the whole limit each month could stop the administrator's list from sorting by name in two months, and from opening at all in about a year and a half.
-- A very long statement is for downloading, and not for printing.
-- Saved data doesn't open if 007 and 7 are both open for one month, even if one is marked as a further amount.
