@@ -121,15 +121,14 @@ export query get(
   }
 
   viewer = access.viewer(db, user)
-  accepted = viewer.accepted_from(db, employer_id)
-  charges = accepted.filter(charge => charge.month() == month)
+  charges = viewer.accepted_from(db, employer_id).filter(charge => charge.month() == month)
   if charges.is_empty() { fail calls.not_found("There's no such statement.") }
 
   paid = debts.paid_by(db, viewer, employer_id)
   summary = summary_of(db, employer_id, month, charges, paid, now)
   rows = charges.map(charge => row_for(db, viewer, charge.id))
   prove if db.has_known_employers() { is_right(db, summary, charges, now) } by {
-    month_is_right(db, accepted, summary, now)
+    month_is_right(db, viewer.accepted_from(db, employer_id), summary, now)
   }
 
   prove if db.has_known_employers() { is_billed(db, charges[0], employer_id, month) }
